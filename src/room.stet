@@ -1,0 +1,66 @@
+// What the author draws: walls and goals.
+import ./grid { Square }
+
+pub type Tile = floor | wall | goal
+pub type Length = Size where it >= 1
+
+// `width` and `height` measure the inside, whose top left square is (0, 0). All that's outside is
+// wall, so a room can't leak.
+pub type Room {
+  pub readonly width: Length,
+  pub readonly height: Length,
+  pub readonly walls: Set<Square>,
+  pub readonly goals: Set<Square>,
+}
+  claim every goal in @goals {
+    0 <= goal.x < @width and 0 <= goal.y < @height and not @walls.has(goal)
+  }
+
+pub fn Room.new(width: Length, height: Length) -> Room {
+  Room { width, height, walls: Set(), goals: Set() }
+}
+
+pub fn Room.contains(self, square: Square) -> Bool {
+  0 <= square.x < @width and 0 <= square.y < @height
+}
+
+// Returns whether a crate or the figure may stand on the square.
+pub fn Room.is_open(self, square: Square) -> Bool { @contains(square) and not @walls.has(square) }
+
+pub fn Room.tile(self, square: Square) -> Tile {
+  if not @is_open(square) { :wall } else if @goals.has(square) { :goal } else { :floor }
+}
+
+// Returns the open squares in reading order.
+pub fn Room.open_squares(self) -> List<Square> {
+  var squares = List<Square>()
+  for y in 0..@height {
+    for x in 0..@width {
+      if @is_open(Square { x, y }) { squares.push(Square { x, y }) }
+    }
+  }
+
+  squares
+}
+
+pub fn Room.paint(edit self, square: Square, tile: Tile) {
+  require @contains(square)
+  claim @tile(square) == tile
+  claim every other: Square { other == square or @tile(other) == (old self).tile(other) }
+
+  _ = @walls.swap_remove(square)
+  _ = @goals.swap_remove(square)
+  match tile {
+    :floor => {}
+    :wall => @walls.add(square)
+    :goal => @goals.add(square)
+  }
+}
+
+// Moves the right and bottom edges. What was drawn beyond them is dropped.
+pub fn Room.resize(edit self, width: Length, height: Length) {
+  @walls.retain(square => square.x < width and square.y < height)
+  @goals.retain(square => square.x < width and square.y < height)
+  @width = width
+  @height = height
+}

@@ -1,0 +1,57 @@
+// The rules of the game, as a player meets them.
+import ./grid { Direction, Square }
+import ./room { Room }
+
+// Where everything that can move is.
+pub data Position { figure: Square, crates: List<Square> }
+
+// Nothing is in a wall, and no two things share a square.
+pub spec fn fits(room: Room, position: Position) -> Bool {
+  room.is_open(position.figure) and every i, crate in position.crates {
+    room.is_open(crate)
+      and crate != position.figure
+      and every j in 0..i { position.crates[j] != crate }
+  }
+}
+
+pub fn is_solved(room: Room, position: Position) -> Bool {
+  position.crates.all(crate => room.goals.has(crate))
+    and room.goals.all(goal => position.crates.has(goal))
+}
+
+// Returns the position after the figure walks one square, pushing any crate that's there. Returns
+// none if that move isn't legal.
+pub fn moved(room: Room, position: Position, direction: Direction) -> Position? {
+  require room.is_open(position.figure)
+  claim if result is some(after) and fits(room, position) { fits(room, after) }
+
+  // Only the crate that the figure walks into moves, and it goes straight on.
+  claim if result is some(after) and fits(room, position) {
+    after.figure == position.figure.next(direction)
+      and after.crates.size == position.crates.size
+      and every i, crate in position.crates {
+        after.crates[i] == if crate == after.figure { crate.next(direction) } else { crate }
+      }
+  }
+
+  figure = position.figure.next(direction)
+  if not room.is_open(figure) { return none }
+
+  var crates = position.crates
+  if crates.find(figure) is some(pushed) {
+    beyond = figure.next(direction)
+    if not room.is_open(beyond) or crates.has(beyond) { return none }
+    crates[pushed] = beyond
+  }
+
+  Position { figure, crates }
+}
+
+// Every move is legal, and the room is solved by the last one and no sooner.
+pub spec fn solves(room: Room, position: Position, moves: [Direction]) -> Bool {
+  if not room.is_open(position.figure) { return false }
+  first = moves.first() else return is_solved(room, position)
+  not is_solved(room, position)
+    and moved(room, position, first) is some(after)
+    and solves(room, after, moves[1..])
+}
