@@ -37,7 +37,7 @@ pub fn moved(room: Room, position: Position, direction: Direction) -> Position? 
   figure = position.figure.next(direction)
   if not room.is_open(figure) { return none }
 
-  var crates = position.crates
+  var crates = copy position.crates
   if crates.find(figure) is some(pushed) {
     beyond = figure.next(direction)
     if not room.is_open(beyond) or crates.has(beyond) { return none }
