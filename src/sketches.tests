@@ -1,6 +1,10 @@
 // Helpers for tests. A sketch is the inside of a room on one line, with | between its rows.
+import random
+import ./grid { Direction, Square }
 import ./notation
 import ./puzzle { Puzzle }
+import ./recording { Recording, Step }
+import ./room { Length, Room, Tile }
 
 pub fn rows_of(sketch: Str) -> List<Text> {
   inside = sketch.split('|').map(row => "#{row}#")
@@ -10,4 +14,30 @@ pub fn rows_of(sketch: Str) -> List<Text> {
 
 pub fn puzzle_of(sketch: Str, solution: Str) -> Puzzle {
   notation.read_puzzle(rows_of(sketch), solution)
+}
+
+// Returns a room with walls on about a fifth of it, and at most this many goals. (0, 0) is floor.
+pub fn random_room(edit rng: random.Rng, width: Length, height: Length, goals: Int) -> Room {
+  var room = Room(width, height)
+  for index in 0..width * height / 5 + goals {
+    tile: Tile = if index < width * height / 5 { :wall } else { :goal }
+    room.paint(Square { x: rng.below(width), y: rng.below(height) }, tile)
+  }
+
+  room.paint(Square { x: 0, y: 0 }, :floor)
+  room
+}
+
+// Wanders from (0, 0), and usually pulls when it can.
+pub fn random_recording(edit rng: random.Rng, room: Room, tries: Int) -> Recording {
+  var walk = Recording { origin: Square { x: 0, y: 0 } }
+  for _ in 0..tries {
+    position = recording.replay(room, walk.origin, walk.steps).position
+    direction = Direction.all[rng.below(4)]
+    pulls = position.crates.has(position.figure.next(direction.opposite())) and rng.below(4) > 0
+    step = Step { direction, pulls }
+    if recording.obstacle_to(room, position, step) is none { walk.steps.push(step) }
+  }
+
+  walk
 }

@@ -1,0 +1,177 @@
+// The author's walk backward from the solved room, and the puzzle that it leaves behind.
+import ./grid { Direction, Square }
+import ./puzzle { Puzzle }
+import ./room { Room }
+import ./rules { Position, fits, is_solved, moved, solves }
+
+// A step that pulls brings along the crate that's behind the figure.
+pub data Step { direction: Direction, pulls: Bool }
+
+// `origin` is where the figure stands in the solved room.
+pub data Recording { origin: Square, steps: List<Step> = [] }
+
+pub type Obstacle = wall(Square) | crate(Square) | nothing_to_pull(Square)
+
+// Steps are numbered from 1, and step 0 is standing at the origin.
+pub data Break { step: Size, obstacle: Obstacle }
+
+// If the recording is broken, `position` is the one just before the break.
+pub data Replay { position: Position, broken: Break? = none }
+
+pub fn Obstacle.square(self) -> Square {
+  match self {
+    :wall(square) | :crate(square) | :nothing_to_pull(square) => square
+  }
+}
+
+pub fn obstacle_at(room: Room, position: Position, square: Square) -> Obstacle? {
+  if not room.is_open(square) { return :wall(square) }
+  if position.crates.has(square) { return :crate(square) }
+  none
+}
+
+// The figure needs an empty square ahead, and a pull needs a crate behind.
+spec fn can_take(room: Room, position: Position, step: Step) -> Bool {
+  room.is_open(position.figure)
+    and room.is_open(position.figure.next(step.direction))
+    and not position.crates.has(position.figure.next(step.direction))
+    and (not step.pulls or position.crates.has(position.figure.next(step.direction.opposite())))
+}
+
+pub fn obstacle_to(room: Room, position: Position, step: Step) -> Obstacle? {
+  require room.is_open(position.figure)
+  claim (result is none) == can_take(room, position, step)
+
+  behind = position.figure.next(step.direction.opposite())
+  if step.pulls and not position.crates.has(behind) { return :nothing_to_pull(behind) }
+  obstacle_at(room, position, position.figure.next(step.direction))
+}
+
+fn solved_position(room: Room, origin: Square) -> Position {
+  claim is_solved(room, result)
+  claim fits(room, result) == (room.tile(origin) is :floor)
+
+  Position { figure: origin, crates: room.goals.keys() }
+}
+
+spec fn after_step(position: Position, step: Step) -> Position {
+  behind = position.figure.next(step.direction.opposite())
+  Position {
+    figure: position.figure.next(step.direction),
+    crates: position.crates.map(crate => if step.pulls and crate == behind {
+      position.figure
+    } else {
+      crate
+    }),
+  }
+}
+
+fn stepped(room: Room, position: Position, step: Step) -> Position {
+  proved require fits(room, position) and can_take(room, position, step)
+  claim result == after_step(position, step)
+  claim fits(room, result)
+
+  // A player can undo any step of the author's, with one legal move.
+  claim moved(room, result, step.direction.opposite()) == position
+
+  var crates = copy position.crates
+  if step.pulls and crates.find(position.figure.next(step.direction.opposite())) is some(pulled) {
+    crates[pulled] = position.figure
+  }
+
+  Position { figure: position.figure.next(step.direction), crates }
+}
+
+// The position after these steps, or none if any of them can't be taken.
+pub spec fn walked(room: Room, origin: Square, steps: [Step]) -> Position? {
+  last = steps.last()
+    else return if room.tile(origin) is :floor { solved_position(room, origin) } else { none }
+  before = try walked(room, origin, steps[..steps.size - 1])
+  if can_take(room, before, last) { after_step(before, last) } else { none }
+}
+
+pub fn replay(room: Room, origin: Square, steps: [Step]) -> Replay {
+  claim if result.broken is none { walked(room, origin, steps) == result.position }
+
+  // The step that's named can't be taken, and every step before it can.
+  claim if result.broken is some(broken) {
+    broken.step <= steps.size
+      and walked(room, origin, steps[..broken.step]) is none
+      and every count in 0..broken.step { walked(room, origin, steps[..count]) is not none }
+  }
+
+  var position = solved_position(room, origin)
+  if obstacle_at(room, position, origin) is some(obstacle) {
+    return Replay { position, broken: Break { step: 0, obstacle } }
+  }
+
+  for index, step in steps {
+    invariant walked(room, origin, steps[..index]) == position and fits(room, position)
+    invariant every count in 0..index { walked(room, origin, steps[..count]) is not none }
+
+    if obstacle_to(room, position, step) is some(obstacle) {
+      return Replay { position, broken: Break { step: index + 1, obstacle } }
+    }
+
+    position = stepped(room, position, step)
+  }
+
+  Replay { position }
+}
+
+// Returns the puzzle that starts where the recording ends. A game is over as soon as it's solved,
+// so the solution leaves out any steps from before the room was last solved.
+pub fn Recording.puzzle(self, room: Room) -> Puzzle? {
+  // Every unbroken recording that leaves a crate off its goal makes a puzzle.
+  claim if walked(room, @origin, @steps) is some(start) and not is_solved(room, start) {
+    result is some(made) and made.start == start and identical(made.room, room)
+  } else {
+    result is none
+  }
+
+  (start, solution) = try @unwind(room)
+  if is_solved(room, start) { return none }
+  Puzzle(room, start, solution) catch _ { panic("`unwind` is proved to give a solution") }
+}
+
+// Returns where the recording ends, and the moves that lead back from there.
+fn Recording.unwind(self, room: Room) -> (Position, List<Direction>)? {
+  claim if result is some((start, moves)) {
+    walked(room, @origin, @steps) == start and fits(room, start) and solves(room, start, moves)
+  } else {
+    walked(room, @origin, @steps) is none
+  }
+
+  if room.tile(@origin) is not :floor {
+    proof stays_broken(room, @origin, @steps, 0)
+    return none
+  }
+
+  var position = solved_position(room, @origin), moves = List<Direction>()
+  for index, step in @steps {
+    invariant walked(room, @origin, @steps[..index]) == position and fits(room, position)
+    invariant solves(room, position, moves)
+
+    if obstacle_to(room, position, step) is not none {
+      proof stays_broken(room, @origin, @steps, index + 1)
+      return none
+    }
+
+    position = stepped(room, position, step)
+    if is_solved(room, position) {
+      moves.clear()
+    } else {
+      moves.insert(0, step.direction.opposite())
+    }
+  }
+
+  (position, moves)
+}
+
+// No later step mends a broken recording.
+proof fn stays_broken(room: Room, origin: Square, steps: [Step], count: Int) {
+  require 0 <= count <= steps.size and walked(room, origin, steps[..count]) is none
+  claim walked(room, origin, steps) is none
+
+  if count < steps.size { stays_broken(room, origin, steps[..steps.size - 1], count) }
+}
