@@ -67,3 +67,17 @@ pub fn Plan.explore(edit self, figure: Cell, targets: [Cell] = []) {
 
 // Returns none if the last `explore` didn't reach the cell.
 pub fn Plan.steps_to(self, cell: Cell) -> Size? { @steps[cell] }
+
+// Returns a shortest walk to a cell that the last `explore` reached.
+pub fn Plan.route_to(self, target: Cell) -> List<Direction> {
+  length = @steps[target] else panic("the cell wasn't reached")
+  var route = List<Direction>(), cell = target
+  for steps in reverse 0..length {
+    back = Direction.all.first_where(direction => @steps[@next(cell, direction)] == steps)
+      else panic("a reached cell has a nearer neighbor")
+    route.push(back.opposite())
+    cell = @next(cell, back)
+  }
+
+  route.reversed()
+}
