@@ -1,0 +1,62 @@
+import random
+import sim
+import system { FakeDisk, FakeLog }
+import tasks
+import ./sketches { puzzle_of, random_recording, random_room }
+
+with Fs, Disk, FileInfo, FileControl = FakeDisk.new(), Log = FakeLog.new()
+
+fn corridor(name: Str, length: Int) -> Entry {
+  Entry { name, puzzle: puzzle_of("@${" ".repeat(length - 1)}.", "R".repeat(length)) }
+}
+
+test "a room reads back as it was saved" (seed: u32, name: Text) {
+  var rng = random.new(seed)
+  room = random_room(edit rng, 6, 4, 3)
+  made = random_recording(edit rng, room, 60).puzzle(room) else return
+  _ = store("rooms", Entry { name, puzzle: made }, none)
+  [entry] = load("rooms") else panic("there should be one room")
+  expect entry.name == name and entry.puzzle.room == room
+  expect entry.puzzle.solution == made.solution and entry.puzzle.start.figure == made.start.figure
+  expect Set.of(entry.puzzle.start.crates) == Set.of(made.start.crates)
+}
+
+test "a room is only replaced or removed by someone who has seen it" {
+  (first, second, other) = (corridor("a", 1), corridor("a", 2), corridor("b", 3))
+  expect store("rooms", first, none) == [first]
+  expect store("rooms", other, first) == [first, other]
+  expect store("rooms", second, none) fails NameTaken { .. }
+  expect store("rooms", second, first) == [second, other]
+  expect store("rooms", corridor("a", 4), first) fails NameTaken { .. }
+  expect remove("rooms", first) == [second, other]
+  expect remove("rooms", second) == [other] and load("rooms") == [other]
+}
+
+test "a damaged file is refused, and left as it is" {
+  good = `{"name":"a","rows":["#####","#@$.#","#####"],"solution":"R"}`
+  (rooms, message) = each(
+    (good.replace(`"R"`, `"uR"`), `the room "a" is damaged: move 1 of its solution isn't legal`),
+    ("{good},{good}", `two rooms are named "a"`),
+    ("milk", "the file isn't a collection of rooms"),
+  )
+  contents = `{"rooms":[` + rooms + "]}"
+  Fs.write_file("rooms", contents)
+  expect ({ "{load("rooms").size} rooms" } catch e { e.message }).starts_with(message)
+  expect store("rooms", corridor("b", 1), none) fails Trouble { .. }
+  expect Fs.files["rooms"] == contents
+}
+
+test "saves at the same time lose nothing, whatever fails" {
+  _ = store("rooms", corridor("old", 1), none)
+  _ = simulate(() => sim.with_crashes(() => tasks.map(["a", "b", "c"], name => {
+    _ = store("rooms", corridor(name, 2), none) catch _ { return }
+    Log.line("saved {name}")
+  })))
+
+  Disk.restart(Sim.below(9))
+  entries = load("rooms")
+  expect entries.has(corridor("old", 1))
+  for name in ["a", "b", "c"] {
+    if Log.lines.has("saved {name}") { expect entries.has(corridor(name, 2)) }
+  }
+}
