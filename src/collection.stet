@@ -58,7 +58,7 @@ fn put(edit rooms: List<SavedRoom>, room: SavedRoom, replacing: SavedRoom?) -> S
     return none
   }
 
-  if rooms[index] != replacing and rooms[index] != room { return rooms[index] }
+  if rooms[index] != replacing and rooms[index] != room { return copy rooms[index] }
   rooms[index] = room
   none
 }

@@ -1,0 +1,95 @@
+// Draws a room. Everything has a shape of its own, so that it can be read without color.
+import extra/term_ui as ui
+import extra/tui { Frame, Style }
+import ./grid { Square }
+import ./room { Room, Tile }
+import ./rules { Position }
+
+pub data Marks { cursor: Square? = none, obstacle: Square? = none, is_gripping: Bool = false }
+
+// The colors are among the terminal's 256. With no `paper`, the floor's shows through.
+table Look       | small: Str | top: Str | bottom: Str | ink: u8 | paper: u8? {
+  wall           | "██"       | "████"   | "████"      | 60      | 60
+  floor          | "  "       | "    "   | "    "      | 240     | none
+  dead           | "░░"       | "░░░░"   | "░░░░"      | 131     | none
+  goal           | "()"       | " ╭╮ "   | " ╰╯ "      | 114     | none
+  crate          | "[]"       | "┌──┐"   | "└──┘"      | 52      | 179
+  crate_on_goal  | "<>"       | "╔══╗"   | "╚══╝"      | 22      | 114
+  figure         | "oo"       | "(oo)"   | " ╯╰ "      | 123     | none
+  figure_on_goal | "OO"       | "(OO)"   | " ╯╰ "      | 123     | 22
+}
+
+const cursor_style = Style { color: :numbered(226), background: :numbered(16), bold: true }
+const obstacle_style = Style { color: :numbered(231), background: :numbered(160), bold: true }
+
+// A square is 4 cells by 2 if the room fits that way, and otherwise 2 by 1. A room that's still too
+// large scrolls to keep the cursor, or else the figure, in view.
+pub fn show(room: Room, position: Position, dead: Set<Square>, marks: Marks = Marks {}) {
+  ui.canvas((edit frame) => {
+    is_large = 4 * (room.width + 2) <= frame.columns and 2 * (room.height + 2) <= frame.rows
+    (width, height) = if is_large { (4, 2) } else { (2, 1) }
+    focus = marks.cursor else position.figure
+    left = first_shown(room.width, frame.columns / width, focus.x)
+    top = first_shown(room.height, frame.rows / height, focus.y)
+    crates = Set.of(position.crates)
+
+    for y in max(top, -1)..min(top + frame.rows / height, room.height + 1) {
+      for x in max(left, -1)..min(left + frame.columns / width, room.width + 1) {
+        square = Square { x, y }
+        (column, row) = ((x - left) * width, (y - top) * height)
+        look = look_of(
+          room.tile(square),
+          crates.has(square),
+          square == position.figure,
+          dead.has(square),
+        )
+        style = style_of(look, square)
+        frame.put(column, row, if is_large { look.top } else { look.small }, style)
+        if is_large {
+          has_arms_out = marks.is_gripping and look is :figure | :figure_on_goal
+          frame.put(column, row + 1, if has_arms_out { "═╯╰═" } else { look.bottom }, style)
+        }
+
+        if square == marks.obstacle {
+          frame.put(column + 1, row, if is_large { "!!" } else { "!" }, obstacle_style)
+        }
+
+        if square == marks.cursor { draw_cursor(edit frame, column, row, is_large) }
+      }
+    }
+  })
+}
+
+table look_of(tile: Tile, has_crate: Bool, has_figure: Bool, is_dead: Bool) -> Look {
+  :wall  | _    | _    | _    => :wall
+  :goal  | true | _    | _    => :crate_on_goal
+  :goal  | _    | true | _    => :figure_on_goal
+  :goal  | _    | _    | _    => :goal
+  :floor | true | _    | _    => :crate
+  :floor | _    | true | _    => :figure
+  :floor | _    | _    | true => :dead
+  :floor | _    | _    | _    => :floor
+}
+
+fn style_of(look: Look, square: Square) -> Style {
+  checker: u8 = if (square.x + square.y) % 2 == 0 { 234 } else { 235 }
+  Style { color: :numbered(look.ink), background: :numbered(look.paper else checker), bold: true }
+}
+
+fn draw_cursor(edit frame: Frame, column: Int, row: Int, is_large: Bool) {
+  if not is_large { return frame.put(column, row, "»", cursor_style) }
+  for (right, down, corner) in [(0, 0, "▛"), (3, 0, "▜"), (0, 1, "▙"), (3, 1, "▟")] {
+    frame.put(column + right, row + down, corner, cursor_style)
+  }
+}
+
+// Returns the coordinate at the frame's edge, when `shown` squares fit along one of a room's sides.
+fn first_shown(length: Int, shown: Int, focus: Int) -> Int {
+  spare = shown - (length + 2)
+  if spare >= 0 { -1 - spare / 2 } else { (focus - shown / 2).clamp(-1, length + 1 - shown) }
+}
+
+test "the square in focus is always in view" (length: u8, shown: u8, focus: u8) {
+  first = first_shown(length, shown, focus)
+  if shown > 0 and focus < length { expect first <= focus < first + shown }
+}
