@@ -1,6 +1,13 @@
 // The state of the whole program. This module knows nothing about the screen.
 import ./collection { Entry }
+import ./game { Demo, Game }
 
-pub data App { entries: List<Entry>, selected: Size = 0 }
+pub data App {
+  entries: List<Entry>,
+  selected: Size = 0,
+  // Each of these screens that's open covers those before it.
+  game: Game? = none,
+  demo: Demo? = none,
+}
 
 pub fn App.selection(self) -> Entry? { @entries.get(@selected) }

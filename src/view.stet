@@ -2,10 +2,24 @@
 import extra/term_ui as ui
 import ./app { App }
 import ./board
+import ./game { Demo, Game }
+import ./game_view
 import ./widgets { command }
 
 // This runs again after every key or timer, so the state only changes inside a handler.
-pub fn show(edit app: App) { collection_screen(edit app) }
+pub fn show(edit app: App) {
+  if edit app.demo is some(demo) {
+    if game_view.watch(edit demo) { app.demo = none }
+  } else if edit app.game is some(current) {
+    match game_view.play(edit current) {
+      some(:leave) => app.game = none
+      some(:show_solution) => app.demo = Demo(current.title, current.puzzle)
+      none => {}
+    }
+  } else {
+    collection_screen(edit app)
+  }
+}
 
 fn collection_screen(edit app: App) {
   widgets.title("CRATES", app.entries.size.with_noun("room", "rooms"))
@@ -16,6 +30,11 @@ fn collection_screen(edit app: App) {
         app.selected =
           ui.list("rooms", app.entries.size, app.selected, i => ui.label(app.entries[i].name))
       })
+
+      if app.selection() is some(entry) {
+        if command(:enter, "play") { app.game = Game(entry.name, entry.puzzle) }
+        if command(:char('v'), "view the solution") { app.demo = Demo(entry.name, entry.puzzle) }
+      }
 
       if command(:char('q'), "quit") { ui.quit() }
     })

@@ -45,3 +45,35 @@ test "the selected room is previewed" {
   expect window.press("↓").count("╔══╗") == 1
   expect window.press("↓").count("┌──┐") == 3
 }
+
+test "a room is played to its end" {
+  var window = with_samples()
+  expect window.press("\r←→→↑↑→→↓").contains("The Pantry: 7 moves, 0 pushes")
+  expect window.press("←").contains("Solved!")
+  expect window.press("←").contains("The Pantry: 8 moves, 1 push")
+  expect window.press("r").contains("The Pantry: 0 moves, 0 pushes")
+  expect window.press("\x1b").contains("4 rooms")
+}
+
+test "a crate on a shaded square is pointed out, until that's undone" {
+  var window = with_samples()
+  expect window.press("\r").contains("░░░░")
+  expect window.press("→→↑→").contains("No crate can come back")
+  screen = window.press("u")
+  expect screen.contains("3 moves, 0 pushes") and not screen.contains("No crate can come back")
+}
+
+fn Window.wait(edit self, time: Duration) -> Text {
+  _ = @press("")
+  @session.advance(time)
+  @press("")
+}
+
+test "a solution plays by itself or a move at a time, and leaves the game as it was" {
+  var window = with_samples()
+  expect window.press("\r→v").contains("Move 0 of 8  →→↑↑→→↓◄")
+  expect window.wait(200ms).contains("Move 1 of 8")
+  expect window.press("........").contains("╔══╗")
+  expect window.press(",").contains("Move 7 of 8") and window.wait(1s).contains("Move 7 of 8")
+  expect window.press("\x1b").contains("The Pantry: 1 move,")
+}

@@ -1,0 +1,78 @@
+// The screens for playing a room, and for watching its solution.
+import extra/term_ui as ui
+import ./board { Marks }
+import ./game { Demo, Game }
+import ./widgets { command }
+
+const demo_beat = 200ms
+
+pub type Request = leave | show_solution
+
+pub fn play(edit game: Game) -> Request? {
+  var request: Request? = none
+  widgets.title("PLAY", "{game.title}: {game.score()}")
+  ui.row(height: :fill, () => {
+    board.show(game.puzzle.room, game.position(), game.dead, Marks {
+      obstacle: game.stranded_crate(),
+    })
+
+    widgets.sidebar(() => {
+      if widgets.arrows("walk and push") is some(direction) { game.move(direction) }
+      if command(:char('u'), "undo") or ui.is_pressed(:backspace) { game.undo() }
+      if command(:char('r'), "restart") { game.restart() }
+      if command(:char('v'), "view the solution") { request = :show_solution }
+      if command(:escape, "back") { request = :leave }
+    })
+  })
+
+  if game.is_won() {
+    ui.label("Solved! The author took {game.puzzle.score()}.", style: widgets.good)
+  } else if game.stranded_crate() is not none {
+    ui.label("No crate can come back from a shaded square. Press u to undo.", style: widgets.bad)
+  } else {
+    ui.label("Push every crate onto a goal, and keep them off the shaded squares.")
+  }
+
+  request
+}
+
+// Returns true when the viewer leaves.
+pub fn watch(edit demo: Demo) -> Bool {
+  var is_leaving = false
+  widgets.title("VIEW", "{demo.game.title}: {demo.game.puzzle.score()}")
+  ui.row(height: :fill, () => {
+    board.show(demo.game.puzzle.room, demo.game.position(), demo.game.dead)
+    widgets.sidebar(() => {
+      if command(:char(' '), if demo.is_paused { "go on" } else { "pause" }) {
+        demo.is_paused = not demo.is_paused
+      }
+
+      if command(:char(','), "one move back") {
+        demo.is_paused = true
+        demo.back()
+      }
+
+      if command(:char('.'), "one move on") {
+        demo.is_paused = true
+        demo.forward()
+      }
+
+      is_leaving = command(:escape, "back")
+    })
+  })
+
+  if not demo.is_paused and not demo.game.is_won() and ui.every("demo", demo_beat) {
+    demo.forward()
+  }
+
+  shown = demo.game.puzzle
+  pushes = shown.pushes()
+  widgets.tape(
+    "Move",
+    demo.game.score().moves,
+    pushes.size,
+    none,
+    i => (shown.solution[i], pushes[i]),
+  )
+  is_leaving
+}
