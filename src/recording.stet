@@ -119,6 +119,17 @@ pub fn replay(room: Room, origin: Square, steps: [Step]) -> Replay {
   Replay { position }
 }
 
+// Returns the walk whose reverse is the puzzle's solution.
+pub fn Recording.of(made: Puzzle) -> Recording {
+  var figure = made.start.figure, steps = List<Step>()
+  for index, pulls in made.pushes() {
+    figure = figure.next(made.solution[index])
+    steps.push(Step { direction: made.solution[index].opposite(), pulls })
+  }
+
+  Recording { origin: figure, steps: steps.reversed() }
+}
+
 // Returns the puzzle that starts where the recording ends. A game is over as soon as it's solved,
 // so the solution leaves out any steps from before the room was last solved.
 pub fn Recording.puzzle(self, room: Room) -> Puzzle? {

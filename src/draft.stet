@@ -1,0 +1,78 @@
+// A room that's being built: its drawing, its recording, and the edits that can be undone.
+import ./grid { Direction, Square }
+import ./recording { Recording, Replay, Step, obstacle_to, replay }
+import ./room { Room }
+
+pub type Edit =
+  | set_room(Room)
+  | set_origin(Square)
+  | set_recording(Recording)
+  | add_steps(List<Step>)
+  | cut_after(Size)
+
+pub type Draft {
+  pub readonly room: Room,
+  pub readonly recording: Recording,
+  pub readonly end: Replay,
+  undos: List<Edit> = [],
+  redos: List<Edit> = [],
+}
+  // What's reported about the recording is never out of date.
+  claim @end == replay(@room, @recording.origin, @recording.steps)
+
+pub fn Draft.new(room: Room, recording: Recording) -> Draft {
+  Draft { room, recording, end: replay(room, recording.origin, recording.steps) }
+}
+
+pub fn Draft.change(edit self, take change: Edit) {
+  // Drawing never costs the author a step.
+  claim if old change is :set_room(_) { @recording == old @recording }
+
+  inverse = @apply(change)
+  @undos.push(inverse)
+  @redos.clear()
+}
+
+pub fn Draft.undo(edit self) {
+  inverse = @apply(@undos.pop() else return)
+  @redos.push(inverse)
+}
+
+pub fn Draft.redo(edit self) {
+  inverse = @apply(@redos.pop() else return)
+  @undos.push(inverse)
+}
+
+// Returns the edit that undoes this one.
+fn Draft.apply(edit self, take change: Edit) -> Edit {
+  inverse: Edit = match take change {
+    :set_room(room) => :set_room(replace(edit @room, room))
+    :set_origin(origin) => :set_origin(replace(edit @recording.origin, origin))
+    :set_recording(recording) => :set_recording(replace(edit @recording, recording))
+    :cut_after(count) => :add_steps(@recording.steps.split_off(count))
+    :add_steps(steps) => {
+      count = @recording.steps.size
+      @recording.steps.append(steps)
+      :cut_after(count)
+    }
+  }
+
+  @end = replay(@room, @recording.origin, @recording.steps)
+  inverse
+}
+
+// Returns how many steps come before the break, or all of them if there's none.
+pub fn Draft.sound_steps(self) -> Size {
+  if @end.broken is some(broken) { max(broken.step - 1, 0) } else { @recording.steps.size }
+}
+
+// Returns the step that goes this way from the end of the recording, or none if it's blocked. With
+// a grip, it pulls any crate that's behind the figure.
+pub fn Draft.next_step(self, direction: Direction, is_gripping: Bool) -> Step? {
+  require @end.broken is none
+
+  position = @end.position
+  pulls = is_gripping and position.crates.has(position.figure.next(direction.opposite()))
+  step = Step { direction, pulls }
+  if obstacle_to(@room, position, step) is none { step } else { none }
+}
