@@ -5,6 +5,8 @@ import ./board
 import ./game { Demo, Game }
 import ./game_view
 import ./widgets { command }
+import ./workshop { Workshop }
+import ./workshop_view
 
 // This runs again after every key or timer, so the state only changes inside a handler.
 pub fn show(edit app: App) {
@@ -14,6 +16,12 @@ pub fn show(edit app: App) {
     match game_view.play(edit current) {
       some(:leave) => app.game = none
       some(:show_solution) => app.demo = Demo(current.title, current.puzzle)
+      none => {}
+    }
+  } else if edit app.workshop is some(shop) {
+    match workshop_view.show(edit shop) {
+      some(:leave) => app.workshop = none
+      some(:play(made)) => app.game = Game("Your draft", made)
       none => {}
     }
   } else {
@@ -36,6 +44,7 @@ fn collection_screen(edit app: App) {
         if command(:char('v'), "view the solution") { app.demo = Demo(entry.name, entry.puzzle) }
       }
 
+      if command(:char('n'), "build a new room") { app.workshop = Workshop.blank() }
       if command(:char('q'), "quit") { ui.quit() }
     })
   })

@@ -77,3 +77,59 @@ test "a solution plays by itself or a move at a time, and leaves the game as it 
   expect window.press(",").contains("Move 7 of 8") and window.wait(1s).contains("Move 7 of 8")
   expect window.press("\x1b").contains("The Pantry: 1 move,")
 }
+
+// Puts a goal in the middle of a new room and the figure beside it, pulls the crate two squares to
+// the right, and steps up. The cursor stays where the figure started.
+const two_pulls = "ng→f\t→→↑"
+
+test "a room that's built backward is played forward" {
+  var window = Window.new()
+  expect window.press(two_pulls).contains("Step 3 of 3  ►►↑")
+  expect window.press("p↓←←").contains("Solved! The author took 3 moves, 2 pushes.")
+  expect window.press("\x1b").contains("Step 3 of 3")
+}
+
+test "a figure that lets go leaves the crate behind" {
+  var window = Window.new()
+  expect window.press("ng→f\t→ →→").contains("Step 2 of 2  ►→")
+  expect window.press("uup").contains("There's no puzzle yet")
+}
+
+test "a wall names the first step that it breaks, and taking it away mends that" {
+  var window = Window.new()
+  expect window.press(two_pulls + "\t→→↑w").contains("at step 3: the figure walks into a wall")
+  expect window.press("↓w").contains("breaks at step 2") and window.press("").contains("!!")
+  expect window.press("p").contains("Mend the recording first")
+  expect window.press("w").contains("breaks at step 3")
+  screen = window.press("↑w")
+  expect screen.contains("Step 3 of 3") and not screen.contains("breaks")
+}
+
+test "other edits name the step that they break too" {
+  (keys, message) = each(
+    ("w", "before step 1: the figure starts in a wall"),
+    ("←w", "at step 1: there's no crate to pull"),
+    ("→→g", "at step 2: the figure walks into a crate"),
+    ("[", "at step 2: the figure walks into a wall"),
+    ("↑w →→", "at step 3: the figure walks into a wall"),
+  )
+  var window = Window.new()
+  expect window.press("{two_pulls}\t{keys}").contains(message)
+}
+
+test "steps are only dropped on request" {
+  var window = Window.new()
+  screen = window.press(two_pulls + each(",,", "\t→→w\t") + "↓")
+  expect screen.contains("Step 1 of 3") and screen.contains("first press x")
+  expect window.press("x↓").contains("Step 2 of 2  ►↓")
+  expect window.press("uu").contains("of 3  ►►↑")
+}
+
+test "the shading follows the drawing" {
+  var window = Window.new()
+
+  // Each square has two rows, and the figure hides one of the 22 along the walls.
+  expect window.press("ng").count("░░░░") == 2 * 21
+  expect window.press("↑↑↑g").count("░░░░") == 2 * 16
+  expect window.press("↓u").count("░░░░") == 2 * 21
+}

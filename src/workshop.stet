@@ -1,0 +1,135 @@
+// The author's tools, and what each does to the draft.
+import ./distances
+import ./draft { Draft, Edit }
+import ./grid { Direction, Square }
+import ./puzzle { Puzzle }
+import ./recording { Recording, replay }
+import ./room { Length, Room, Tile }
+import ./rules { Position }
+
+pub type Mode = drawing | pulling
+
+pub type Workshop {
+  pub readonly draft: Draft,
+  pub readonly dead: Set<Square>,
+  pub readonly mode: Mode = :drawing,
+  pub readonly cursor: Square,
+  // While the pen is down, the cursor paints this wherever it goes.
+  pub readonly pen: Tile? = none,
+  pub is_gripping: Bool = true,
+  // How many steps back from the end, or from the break, the author is looking.
+  rewound: Size = 0,
+  // The answer to the last key, if it needs one.
+  pub notice: Text = "",
+}
+
+pub fn Workshop.blank() -> Workshop {
+  Workshop.of(Draft(Room(7, 6), Recording { origin: Square { x: 0, y: 0 } }))
+}
+
+fn Workshop.of(take draft: Draft) -> Workshop {
+  cursor = Square { x: draft.room.width / 2, y: draft.room.height / 2 }
+  Workshop { dead: distances.dead_squares(draft.room), cursor, draft }
+}
+
+pub fn Workshop.switch_mode(edit self) {
+  @mode = if @mode is :drawing { :pulling } else { :drawing }
+  @pen = none
+}
+
+fn Workshop.change(edit self, take change: Edit) { @revise((edit draft) => draft.change(change)) }
+
+pub fn Workshop.undo(edit self) { @revise((edit draft) => draft.undo()) }
+pub fn Workshop.redo(edit self) { @revise((edit draft) => draft.redo()) }
+
+// Every change to the draft goes through here, so that nothing worked out from it goes stale.
+fn Workshop.revise(edit self, update: fn(edit Draft)) {
+  room = @draft.room
+  update(edit @draft)
+  if @draft.room != room { @dead = distances.dead_squares(@draft.room) }
+  @cursor.x = min(@cursor.x, @draft.room.width - 1)
+  @cursor.y = min(@cursor.y, @draft.room.height - 1)
+  @rewound = 0
+}
+
+pub fn Workshop.move_cursor(edit self, direction: Direction) {
+  if not @draft.room.contains(@cursor.next(direction)) { return }
+  @cursor = @cursor.next(direction)
+  if @pen is some(tile) { @paint(tile) }
+}
+
+// Paints the tile under the cursor, or erases it if it's there already.
+pub fn Workshop.toggle(edit self, tile: Tile) {
+  @pen = none
+  @paint(if @draft.room.tile(@cursor) == tile { :floor } else { tile })
+}
+
+pub fn Workshop.toggle_pen(edit self) {
+  @pen = if @pen is none { @draft.room.tile(@cursor) } else { none }
+}
+
+fn Workshop.paint(edit self, tile: Tile) {
+  if @draft.room.tile(@cursor) == tile { return }
+  var room = @draft.room
+  room.paint(@cursor, tile)
+  @change(:set_room(room))
+}
+
+pub fn Workshop.grow(edit self, columns: Int, rows: Int) {
+  width = Length.of(@draft.room.width + columns) else return
+  height = Length.of(@draft.room.height + rows) else return
+  var room = @draft.room
+  room.resize(width, height)
+  @change(:set_room(room))
+}
+
+pub fn Workshop.place_figure(edit self) {
+  if @draft.room.tile(@cursor) is not :floor {
+    @notice = "The figure has to start on bare floor, since every goal starts with a crate."
+  } else if @cursor != @draft.recording.origin {
+    @change(:set_origin(@cursor))
+  }
+}
+
+pub fn Workshop.walk(edit self, direction: Direction) {
+  if @shown_steps() < @draft.recording.steps.size {
+    @notice = "To walk on from here, first press x to cut off the later steps."
+  } else if @draft.end.broken is not none {
+    @notice = "First press Tab, and then f on bare floor, to start the figure there."
+  } else if @draft.next_step(direction, @is_gripping) is some(step) {
+    @change(:add_steps([step]))
+  }
+}
+
+pub fn Workshop.shown_steps(self) -> Size { @draft.sound_steps() - @rewound }
+
+pub fn Workshop.shown_position(self) -> Position {
+  if @rewound == 0 { return @draft.end.position }
+  replay(@draft.room, @draft.recording.origin, @draft.recording.steps[..@shown_steps()]).position
+}
+
+pub fn Workshop.look_earlier(edit self) {
+  if @shown_steps() > 0 { @rewound += 1 }
+}
+
+pub fn Workshop.look_later(edit self) {
+  if @rewound > 0 { @rewound -= 1 }
+}
+
+pub fn Workshop.cut(edit self) {
+  if @shown_steps() < @draft.recording.steps.size { @change(:cut_after(@shown_steps())) }
+}
+
+// Returns the draft as a puzzle, or leaves a notice of why it isn't one yet.
+pub fn Workshop.finished_puzzle(edit self) -> Puzzle? {
+  made = @draft.recording.puzzle(@draft.room)
+  if made is none {
+    @notice = if @draft.end.broken is none {
+      "There's no puzzle yet. Pull a crate off its goal first."
+    } else {
+      "Mend the recording first."
+    }
+  }
+
+  made
+}

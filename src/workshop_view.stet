@@ -1,0 +1,126 @@
+// The screen for building a room.
+import extra/term_ui as ui
+import ./board { Marks }
+import ./puzzle { Puzzle }
+import ./recording { Break }
+import ./widgets { command }
+import ./workshop { Workshop }
+
+pub type Request = leave | play(Puzzle)
+
+pub fn show(edit shop: Workshop) -> Request? {
+  var request: Request? = none
+  ui.intercept_keys(_ => {
+    shop.notice.clear()
+    false
+  })
+
+  size = "{shop.draft.room.width} by {shop.draft.room.height}"
+  widgets.title(if shop.mode is :drawing { "DRAW" } else { "PULL" }, size)
+  ui.row(height: :fill, () => {
+    board.show(shop.draft.room, shop.shown_position(), shop.dead, marks(shop))
+    widgets.sidebar(() => {
+      if shop.mode is :drawing { drawing_keys(edit shop) } else { pulling_keys(edit shop) }
+      ui.separator()
+      request = common_keys(edit shop)
+    })
+  })
+
+  ui.column(height: :fixed(4), () => status(shop))
+  request
+}
+
+fn marks(shop: Workshop) -> Marks {
+  Marks {
+    cursor: if shop.mode is :drawing { shop.cursor } else { none },
+    obstacle: shop.draft.end.broken.map(broken => broken.obstacle.square()),
+    is_gripping: shop.mode is :pulling and shop.is_gripping,
+  }
+}
+
+fn drawing_keys(edit shop: Workshop) {
+  if command(:tab, "go and pull") { shop.switch_mode() }
+  help: Text = if shop.pen is some(tile) { "paint {tile}" } else { "move the cursor" }
+  if widgets.arrows(help) is some(direction) { shop.move_cursor(direction) }
+  if command(:char('w'), "wall on or off") { shop.toggle(:wall) }
+  if command(:char('g'), "goal on or off") { shop.toggle(:goal) }
+  if command(:char('f'), "figure starts here") { shop.place_figure() }
+  if command(:char(' '), if shop.pen is none { "drag this tile" } else { "stop dragging" }) {
+    shop.toggle_pen()
+  }
+
+  widgets.legend("[ ]", "narrower, wider")
+  widgets.legend("- +", "shorter, taller")
+  for (key, columns, rows) in [('[', -1, 0), (']', 1, 0), ('-', 0, -1), ('+', 0, 1), ('=', 0, 1)] {
+    if ui.is_pressed(:char(key)) { shop.grow(columns, rows) }
+  }
+}
+
+fn pulling_keys(edit shop: Workshop) {
+  if command(:tab, "go and draw") { shop.switch_mode() }
+  help = if shop.is_gripping { "walk and pull" } else { "just walk" }
+  if widgets.arrows(help) is some(direction) { shop.walk(direction) }
+  if command(:char(' '), if shop.is_gripping { "let go" } else { "grip" }) {
+    shop.is_gripping = not shop.is_gripping
+  }
+
+  if command(:char(','), "look a step back") { shop.look_earlier() }
+  if command(:char('.'), "look a step on") { shop.look_later() }
+}
+
+fn common_keys(edit shop: Workshop) -> Request? {
+  var request: Request? = none
+  if command(:char('x'), "cut later steps") { shop.cut() }
+  if command(:char('u'), "undo") or ui.is_pressed(:backspace) { shop.undo() }
+  if command(:char('r'), "redo") { shop.redo() }
+  if command(:char('p'), "play it") and shop.finished_puzzle() is some(made) {
+    request = :play(made)
+  }
+
+  if command(:escape, "back") { request = :leave }
+  request
+}
+
+fn status(shop: Workshop) {
+  steps = shop.draft.recording.steps
+  broken = shop.draft.end.broken
+  widgets.tape(
+    "Step",
+    shop.shown_steps(),
+    steps.size,
+    broken?.step,
+    i => (steps[i].direction, steps[i].pulls),
+  )
+
+  if broken is some(fault) { ui.text(describe_break(fault), style: widgets.bad) }
+  if shop.notice.is_empty() {
+    ui.text(advice(shop))
+  } else {
+    ui.text(shop.notice, style: widgets.caution)
+  }
+}
+
+fn describe_break(broken: Break) -> Text {
+  (place, verb) = if broken.step == 0 { ("before", "starts in") } else { ("at", "walks into") }
+  reason: Text = match broken.obstacle {
+    :wall(_) => "the figure {verb} a wall"
+    :crate(_) => "the figure {verb} a crate"
+    :nothing_to_pull(_) => "there's no crate to pull"
+  }
+
+  "The recording breaks {place} step {max(broken.step, 1)}: {reason}."
+}
+
+fn advice(shop: Workshop) -> Str {
+  if shop.draft.end.broken?.step == 0 {
+    "Undo that with u, or start the figure somewhere else with f."
+  } else if shop.draft.end.broken is not none {
+    "Your steps are kept. Mend the room, undo with u, or cut them off with x."
+  } else if shop.draft.room.goals.is_empty() {
+    "Draw the solved room. Every goal starts with a crate on it."
+  } else if shop.mode is :drawing {
+    "No crate could get back to a goal from a shaded square."
+  } else {
+    "Back away from a crate to pull it. The puzzle starts wherever you stop."
+  }
+}
