@@ -1,15 +1,67 @@
-// The state of the whole program. This module knows nothing about the screen.
-import ./collection { Entry }
+// The state of the whole program, and the actions that change the collection's file.
+import unicode
+import ./collection { Entry, NameTaken, Trouble }
 import ./game { Demo, Game }
+import ./puzzle { Puzzle }
 import ./workshop { Workshop }
 
+pub type Question = name(Puzzle) | replace(Puzzle, existing: Entry) | remove(Entry) | discard
+
 pub data App {
+  path: Path,
   entries: List<Entry>,
   selected: Size = 0,
   // Each of these screens that's open covers those before it.
   workshop: Workshop? = none,
   game: Game? = none,
   demo: Demo? = none,
+  question: Question? = none,
+  typed_name: Text = "",
+  // Why the answer to the question couldn't be carried out. The question then stays open.
+  problem: Text = "",
 }
 
 pub fn App.selection(self) -> Entry? { @entries.get(@selected) }
+
+pub fn App.close_question(edit self) {
+  @question = none
+  @problem.clear()
+}
+
+// Saves the workshop's puzzle under the name that was typed. It asks before it replaces any room
+// but the one that's being edited, or the one that the author has `agreed` to replace.
+pub fn App.save(edit self, made: Puzzle, agreed: Entry? = none) {
+  edit shop = @workshop else panic("only the workshop saves")
+  entry = Entry { name: unicode.trim(@typed_name), puzzle: made }
+  if entry.name.is_empty() {
+    @problem = "It needs a name."
+    return
+  }
+
+  @entries = collection.store(@path, entry, agreed else shop.saved_as) catch e {
+    match e {
+      NameTaken(taken) => (@question, @problem) = (:replace(made, taken.existing), "")
+      Trouble(trouble) => @problem = "Not saved: {trouble.message}"
+    }
+
+    return
+  }
+
+  shop.mark_saved(entry)
+  @selected = @entries.find_where(saved => saved.name == entry.name) else panic("it was just saved")
+  @close_question()
+}
+
+pub fn App.remove(edit self, entry: Entry) {
+  @entries = collection.remove(@path, entry) catch trouble {
+    @problem = "Not deleted: {trouble.message}"
+    return
+  }
+
+  if @entries.first_where(kept => kept.name == entry.name) is some(changed) {
+    @question = :remove(changed)
+    @problem = "Someone has changed it since you last looked."
+  } else {
+    @close_question()
+  }
+}

@@ -44,7 +44,7 @@ fn main() -> u8 {
     return 1
   }
 
-  var app = App { entries }
+  var app = App { path, entries }
   ending = run_on_screen(edit app) catch e {
     return io.report(1, "crates: can't use the terminal: {e}")
   }

@@ -4,6 +4,7 @@ import ./app { App }
 import ./board
 import ./game { Demo, Game }
 import ./game_view
+import ./question_view
 import ./widgets { command }
 import ./workshop { Workshop }
 import ./workshop_view
@@ -20,13 +21,19 @@ pub fn show(edit app: App) {
     }
   } else if edit app.workshop is some(shop) {
     match workshop_view.show(edit shop) {
-      some(:leave) => app.workshop = none
+      some(:leave) => if shop.has_changes() { app.question = :discard } else { app.workshop = none }
+      some(:save(made)) => {
+        app.typed_name = shop.saved_as?.name else ""
+        app.question = :name(made)
+      }
       some(:play(made)) => app.game = Game("Your draft", made)
       none => {}
     }
   } else {
     collection_screen(edit app)
   }
+
+  if app.question is some(question) { question_view.show(edit app, question) }
 }
 
 fn collection_screen(edit app: App) {
@@ -42,6 +49,8 @@ fn collection_screen(edit app: App) {
       if app.selection() is some(entry) {
         if command(:enter, "play") { app.game = Game(entry.name, entry.puzzle) }
         if command(:char('v'), "view the solution") { app.demo = Demo(entry.name, entry.puzzle) }
+        if command(:char('e'), "edit") { app.workshop = Workshop.open(entry) }
+        if command(:char('d'), "delete") { app.question = :remove(entry) }
       }
 
       if command(:char('n'), "build a new room") { app.workshop = Workshop.blank() }

@@ -1,6 +1,7 @@
 // These tests type into the whole interface, with no terminal.
 import system { FakeDisk, FakeLog }
 import ./collection
+import ./notation
 
 const samples: [u8] = embed "../samples.json"
 
@@ -9,7 +10,10 @@ with Fs, Disk, FileInfo, FileControl = FakeDisk.new(), Log = FakeLog.new()
 type Window { app: App, session: ui.Session }
 
 fn Window.new() -> Window {
-  Window { app: App { entries: collection.load("rooms") }, session: ui.Session.new((80, 24)) }
+  Window {
+    app: App { path: "rooms", entries: collection.load("rooms") },
+    session: ui.Session.new((80, 24)),
+  }
 }
 
 fn with_samples() -> Window {
@@ -132,4 +136,51 @@ test "the shading follows the drawing" {
   expect window.press("ng").count("░░░░") == 2 * 21
   expect window.press("↑↑↑g").count("░░░░") == 2 * 16
   expect window.press("↓u").count("░░░░") == 2 * 21
+}
+
+fn saved_rooms() -> List<Text> {
+  collection.load("rooms").map(entry => "{entry.name} {notation.write_solution(entry.puzzle)}")
+}
+
+test "a saved room can be played and edited in a later session" {
+  var first = Window.new()
+  expect first.press(two_pulls + "\r \r").contains("It needs a name")
+  expect first.press("pun\r").contains("Saved, with a solution of 3 moves, 2 pushes")
+  expect first.press("\x1b").contains("1 room") and saved_rooms() == ["pun dLL"]
+
+  var second = Window.new()
+  expect second.press("\r↓←←").contains("Solved!")
+  expect second.press("\x1be").contains("Step 3 of 3  ►►↑")
+  expect second.press("\t←\r\r").contains("Saved") and saved_rooms() == ["pun rdLL"]
+}
+
+test "a broken or unfinished room can't be saved" {
+  var window = Window.new()
+  expect not window.press(each("n", "ng", two_pulls + "\t→w") + "\r").contains("Save as")
+}
+
+test "one window asks before it replaces or deletes another's work" {
+  var first = Window.new(), second = Window.new()
+  _ = first.press(two_pulls + "\rhall\r\x1b")
+  expect second.press(two_pulls + "↑\rhall\r").contains("Replace the room")
+  expect second.press("n").contains("not saved") and saved_rooms() == ["hall dLL"]
+  expect second.press("\rhall\ry").contains("Saved") and saved_rooms() == ["hall ddLL"]
+  expect first.press("dy").contains("Someone has changed it") and saved_rooms() == ["hall ddLL"]
+  expect first.press("y").contains("0 rooms") and saved_rooms().is_empty()
+}
+
+test "a save that fails says so, and can be tried again" {
+  var window = with_samples()
+  Fs.free_bytes = 0
+  expect window.press(two_pulls + "\rhall\r").contains("Not saved:") and saved_rooms().size == 4
+  Fs.free_bytes = 1 << 20
+  expect window.press("\r").contains("Saved, with") and saved_rooms().size == 5
+}
+
+test "leaving asks before it throws work away" {
+  var window = Window.new()
+  expect window.press("n\x1b").contains("0 rooms")
+  expect window.press(two_pulls + "\x1b").contains("isn't saved")
+  expect window.press("\x1b").contains("Step 3 of 3")
+  expect window.press("\x1by").contains("0 rooms")
 }

@@ -1,4 +1,5 @@
 // The author's tools, and what each does to the draft.
+import ./collection { Entry }
 import ./distances
 import ./draft { Draft, Edit }
 import ./grid { Direction, Square }
@@ -11,6 +12,9 @@ pub type Mode = drawing | pulling
 
 pub type Workshop {
   pub readonly draft: Draft,
+  pub readonly saved_as: Entry?,
+  // The draft as it was when it was opened or last saved.
+  baseline: (Room, Recording),
   pub readonly dead: Set<Square>,
   pub readonly mode: Mode = :drawing,
   pub readonly cursor: Square,
@@ -24,12 +28,32 @@ pub type Workshop {
 }
 
 pub fn Workshop.blank() -> Workshop {
-  Workshop.of(Draft(Room(7, 6), Recording { origin: Square { x: 0, y: 0 } }))
+  Workshop.of(Draft(Room(7, 6), Recording { origin: Square { x: 0, y: 0 } }), none)
 }
 
-fn Workshop.of(take draft: Draft) -> Workshop {
+pub fn Workshop.open(entry: Entry) -> Workshop {
+  Workshop.of(Draft(entry.puzzle.room, Recording.of(entry.puzzle)), entry)
+}
+
+fn Workshop.of(take draft: Draft, saved_as: Entry?) -> Workshop {
   cursor = Square { x: draft.room.width / 2, y: draft.room.height / 2 }
-  Workshop { dead: distances.dead_squares(draft.room), cursor, draft }
+  Workshop {
+    saved_as,
+    baseline: (draft.room, draft.recording),
+    dead: distances.dead_squares(draft.room),
+    cursor,
+    draft,
+  }
+}
+
+pub fn Workshop.has_changes(self) -> Bool {
+  @draft.room != @baseline.0 or @draft.recording != @baseline.1
+}
+
+pub fn Workshop.mark_saved(edit self, entry: Entry) {
+  @saved_as = entry
+  @baseline = (@draft.room, @draft.recording)
+  @notice = "Saved, with a solution of {entry.puzzle.score()}."
 }
 
 pub fn Workshop.switch_mode(edit self) {

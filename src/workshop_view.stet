@@ -6,7 +6,7 @@ import ./recording { Break }
 import ./widgets { command }
 import ./workshop { Workshop }
 
-pub type Request = leave | play(Puzzle)
+pub type Request = leave | play(Puzzle) | save(Puzzle)
 
 pub fn show(edit shop: Workshop) -> Request? {
   var request: Request? = none
@@ -16,7 +16,9 @@ pub fn show(edit shop: Workshop) -> Request? {
   })
 
   size = "{shop.draft.room.width} by {shop.draft.room.height}"
-  widgets.title(if shop.mode is :drawing { "DRAW" } else { "PULL" }, size)
+  name = shop.saved_as?.name else "New room"
+  subject = "{name}, {size}{if shop.has_changes() { " (not saved)" } else { "" }}"
+  widgets.title(if shop.mode is :drawing { "DRAW" } else { "PULL" }, subject)
   ui.row(height: :fill, () => {
     board.show(shop.draft.room, shop.shown_position(), shop.dead, marks(shop))
     widgets.sidebar(() => {
@@ -77,6 +79,7 @@ fn common_keys(edit shop: Workshop) -> Request? {
     request = :play(made)
   }
 
+  if command(:enter, "save") and shop.finished_puzzle() is some(made) { request = :save(made) }
   if command(:escape, "back") { request = :leave }
   request
 }

@@ -1,0 +1,42 @@
+// The dialogs that come before work is saved or thrown away.
+import extra/term_ui as ui
+import ./app { App, Question }
+import ./widgets { command }
+
+pub fn show(edit app: App, question: Question) {
+  ui.dialog(heading(question), heading(question), () => ui.column(padding: (1, 0), () => {
+    match question {
+      :name(made) => {
+        if ui.text_input("name", edit app.typed_name, placeholder: "a name") { app.save(made) }
+        ui.separator()
+        widgets.legend("Enter", "save")
+      }
+      :replace(made, existing) => if agrees(
+        "Replace the room that's saved as \"{existing.name}\"?"
+      ) {
+        app.save(made, existing)
+      }
+      :remove(entry) => if agrees("Delete \"{entry.name}\" for good?") { app.remove(entry) }
+      :discard => if agrees("This room isn't saved. Throw your changes away?") {
+        app.workshop = none
+        app.close_question()
+      }
+    }
+
+    if command(:escape, "cancel") or ui.is_pressed(:char('n')) { app.close_question() }
+    if not app.problem.is_empty() { ui.text(app.problem, style: widgets.bad) }
+  }))
+}
+
+table heading(question: Question) -> Str {
+  :name(_)       => "Save as"
+  :replace(_, _) => "Replace"
+  :remove(_)     => "Delete"
+  :discard       => "Leave"
+}
+
+fn agrees(question: Str) -> Bool {
+  ui.text(question)
+  ui.separator()
+  command(:char('y'), "yes")
+}
