@@ -3,12 +3,14 @@ import unicode
 import ./collection { Entry, NameTaken, Trouble }
 import ./game { Demo, Game }
 import ./puzzle { Puzzle }
+import ./search { Limits }
 import ./workshop { Workshop }
 
 pub type Question = name(Puzzle) | replace(Puzzle, existing: Entry) | remove(Entry) | discard
 
 pub data App {
   path: Path,
+  limits: Limits,
   entries: List<Entry>,
   selected: Size = 0,
   // Each of these screens that's open covers those before it.

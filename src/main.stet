@@ -1,4 +1,4 @@
-// crates [FILE]
+// crates [FILE] [--search-time TIME]
 //
 // A workshop for crate-pushing puzzles, which are built backward from the solved room.
 import cli
@@ -8,11 +8,13 @@ import terminal
 import extra/term_ui as ui
 import ./app { App }
 import ./collection
+import ./search { Limits }
 import ./view
 
 // Builds crate-pushing puzzles backward, and plays them.
 data Options {
-  file: cli.File?,  // the collection of rooms, or else crates.json
+  file: cli.File?,             // the collection of rooms, or else crates.json
+  search_time: Duration = 5s,  // how long a search for shortcuts may take
 }
 
 Options is cli.Cli { file as "FILE" }
@@ -44,7 +46,7 @@ fn main() -> u8 {
     return 1
   }
 
-  var app = App { path, entries }
+  var app = App { path, limits: Limits { time: options.search_time }, entries }
   ending = run_on_screen(edit app) catch e {
     return io.report(1, "crates: can't use the terminal: {e}")
   }

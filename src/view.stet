@@ -27,6 +27,8 @@ pub fn show(edit app: App) {
         app.question = :name(made)
       }
       some(:play(made)) => app.game = Game("Your draft", made)
+      some(:search) => shop.start_search(app.limits, ui.elapsed())
+      some(:watch(shortcut)) => app.demo = Demo("The shortcut", shortcut)
       none => {}
     }
   } else {
@@ -34,6 +36,13 @@ pub fn show(edit app: App) {
   }
 
   if app.question is some(question) { question_view.show(edit app, question) }
+
+  // A search goes on behind any screen that covers the workshop, since its clock does.
+  if edit app.workshop is some(shop)
+      and shop.inquiry is :running(_, _)
+      and ui.every("search", 1ms) {
+    shop.continue_search(ui.elapsed())
+  }
 }
 
 fn collection_screen(edit app: App) {

@@ -1,7 +1,9 @@
 // These tests type into the whole interface, with no terminal.
+import random
 import system { FakeDisk, FakeLog }
 import ./collection
 import ./notation
+import ./search { Limits }
 
 const samples: [u8] = embed "../samples.json"
 
@@ -11,7 +13,7 @@ type Window { app: App, session: ui.Session }
 
 fn Window.new() -> Window {
   Window {
-    app: App { path: "rooms", entries: collection.load("rooms") },
+    app: App { path: "rooms", limits: Limits { time: 5s }, entries: collection.load("rooms") },
     session: ui.Session.new((80, 24)),
   }
 }
@@ -183,4 +185,55 @@ test "leaving asks before it throws work away" {
   expect window.press(two_pulls + "\x1b").contains("isn't saved")
   expect window.press("\x1b").contains("Step 3 of 3")
   expect window.press("\x1by").contains("0 rooms")
+}
+
+// Pulls the crate right, down and left, which leaves it one push from its goal.
+const detour = "ng→f\t→↓←↓←↑←"
+
+test "a shortcut can be watched and adopted" {
+  var window = Window.new()
+  expect window.press(detour + "s").contains("Looking for a way with fewer pushes")
+  expect window.wait(1ms).contains("It takes 3 moves, 1 push, and yours takes 7 moves, 3 pushes")
+  expect window.press("v").contains("Move 0 of 3  ↓→▲")
+  expect window.press("\x1bas").contains("Step 3 of 3  ▼←↑")
+  expect window.wait(1ms).contains("Your solution is the shortest.")
+  expect window.press("u").contains("Step 7 of 7")
+}
+
+test "a search that's late or stopped never says shortest" {
+  var window = Window.new()
+  _ = window.press(two_pulls + "s")
+  late = window.wait(5s)
+  expect late.contains("The search ran out of time.") and not late.contains("shortest")
+  expect window.press("ss").contains("was stopped") and not window.wait(1ms).contains("shortest")
+
+  // Each search gets the whole time.
+  _ = window.press("s")
+  expect window.wait(4s).contains("shortest")
+}
+
+test "any edit ends a search, and withdraws its answer" {
+  var window = Window.new()
+  _ = window.press(two_pulls + "s")
+  if each(true, false) { expect window.wait(1ms).contains("shortest") }
+  _ = window.press(each("↓", "u", ",x", "\t↓w", "\t]", "\t↓f"))
+  screen = window.wait(1ms)
+  expect not screen.contains("shortest") and not screen.contains("Looking")
+}
+
+test "no keys on any size of screen crash it, or save a room that doesn't replay" (
+  seed: u32,
+  columns: u8,
+  rows: u8,
+) {
+  keys = "←←↑↑→→↓↓\t\r\x1b wgf[]-+,.xurpsvaedny".char_list()
+  var window = with_samples(), rng = random.new(seed)
+  window.session.resize((Int(columns) / 2, Int(rows) / 8))
+  _ = window.press(["", "↓↓e", detour][rng.below(3)])
+  for _ in 0..40 {
+    window.session.advance(200ms)
+    _ = window.press("{keys[rng.below(keys.size)]}")
+  }
+
+  expect collection.load("rooms") == window.app.entries
 }

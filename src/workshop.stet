@@ -3,12 +3,16 @@ import ./collection { Entry }
 import ./distances
 import ./draft { Draft, Edit }
 import ./grid { Direction, Square }
-import ./puzzle { Puzzle }
+import ./puzzle { Puzzle, Score }
 import ./recording { Recording, replay }
 import ./room { Length, Room, Tile }
 import ./rules { Position }
+import ./search { Limits, Outcome, Search }
 
 pub type Mode = drawing | pulling
+
+// What's known about shortcuts in the draft as it is now.
+pub type Inquiry = unasked | running(Search, started: Duration) | answered(Outcome, yours: Score)
 
 pub type Workshop {
   pub readonly draft: Draft,
@@ -23,6 +27,7 @@ pub type Workshop {
   pub is_gripping: Bool = true,
   // How many steps back from the end, or from the break, the author is looking.
   rewound: Size = 0,
+  pub readonly inquiry: Inquiry = :unasked,
   // The answer to the last key, if it needs one.
   pub notice: Text = "",
 }
@@ -74,6 +79,7 @@ fn Workshop.revise(edit self, update: fn(edit Draft)) {
   @cursor.x = min(@cursor.x, @draft.room.width - 1)
   @cursor.y = min(@cursor.y, @draft.room.height - 1)
   @rewound = 0
+  @inquiry = :unasked
 }
 
 pub fn Workshop.move_cursor(edit self, direction: Direction) {
@@ -156,4 +162,26 @@ pub fn Workshop.finished_puzzle(edit self) -> Puzzle? {
   }
 
   made
+}
+
+// Here and in `continue_search`, `now` is the time since the program started.
+pub fn Workshop.start_search(edit self, limits: Limits, now: Duration) {
+  if @finished_puzzle() is some(made) { @inquiry = :running(Search(made, limits), now) }
+}
+
+pub fn Workshop.continue_search(edit self, now: Duration) {
+  if edit @inquiry is :running(search, started) and search.advance(now - started) is some(outcome) {
+    @inquiry = :answered(outcome, search.puzzle.score())
+  }
+}
+
+pub fn Workshop.stop_search(edit self) {
+  @inquiry = :unasked
+  @notice = "The search was stopped. There may still be a shortcut."
+}
+
+// Makes another solution the recording.
+pub fn Workshop.adopt(edit self, shortcut: Puzzle) {
+  @change(:set_recording(Recording.of(shortcut)))
+  @notice = "That's your solution now. Search again to see whether it can be beaten."
 }

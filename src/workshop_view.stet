@@ -3,10 +3,11 @@ import extra/term_ui as ui
 import ./board { Marks }
 import ./puzzle { Puzzle }
 import ./recording { Break }
+import ./search_view
 import ./widgets { command }
 import ./workshop { Workshop }
 
-pub type Request = leave | play(Puzzle) | save(Puzzle)
+pub type Request = leave | play(Puzzle) | save(Puzzle) | search | watch(Puzzle)
 
 pub fn show(edit shop: Workshop) -> Request? {
   var request: Request? = none
@@ -79,6 +80,17 @@ fn common_keys(edit shop: Workshop) -> Request? {
     request = :play(made)
   }
 
+  if shop.inquiry is :running(_, _) {
+    if command(:char('s'), "stop searching") { shop.stop_search() }
+  } else if command(:char('s'), "seek a shortcut") {
+    request = :search
+  }
+
+  if shop.inquiry is :answered(:shortcut(found), _) {
+    if command(:char('v'), "view the shortcut") { request = :watch(found) }
+    if command(:char('a'), "adopt the shortcut") { shop.adopt(found) }
+  }
+
   if command(:enter, "save") and shop.finished_puzzle() is some(made) { request = :save(made) }
   if command(:escape, "back") { request = :leave }
   request
@@ -96,10 +108,11 @@ fn status(shop: Workshop) {
   )
 
   if broken is some(fault) { ui.text(describe_break(fault), style: widgets.bad) }
-  if shop.notice.is_empty() {
-    ui.text(advice(shop))
-  } else {
-    ui.text(shop.notice, style: widgets.caution)
+  if not shop.notice.is_empty() { ui.text(shop.notice, style: widgets.caution) }
+  match shop.inquiry {
+    :unasked => if shop.notice.is_empty() { ui.text(advice(shop)) }
+    :running(search, _) => search_view.progress(search)
+    :answered(outcome, yours) => search_view.report(outcome, yours)
   }
 }
 

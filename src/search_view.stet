@@ -1,0 +1,52 @@
+// What the author is told about a search.
+import extra/term_ui as ui
+import ./puzzle { Score }
+import ./search { Measure, Outcome, Search }
+import ./widgets
+
+pub fn progress(search: Search) {
+  seen = search.layouts_seen().with_commas()
+  ui.spinner(title: "Looking for a way with fewer {search.measure}: {seen} positions so far")
+}
+
+// `yours` is the score of the solution that the search tried to beat.
+pub fn report(outcome: Outcome, yours: Score) {
+  style = if outcome is :shortest { widgets.good } else { widgets.caution }
+  ui.text("{headline(outcome)} {detail(outcome, yours)}", style: style)
+}
+
+fn headline(outcome: Outcome) -> Str {
+  claim (result == "Your solution is the shortest.") == (outcome is :shortest)
+  claim (result == "The search ran out of time.") == (outcome is :out_of_time(_))
+
+  match outcome {
+    :shortcut(_) => "There's a shortcut!"
+    :shortest => "Your solution is the shortest."
+    :out_of_time(_) => "The search ran out of time."
+    :out_of_memory(_) => "The search ran out of memory."
+  }
+}
+
+fn detail(outcome: Outcome, yours: Score) -> Text {
+  match outcome {
+    :shortcut(found) =>
+      "It takes {found.score()}, and yours takes {yours}. {meaning(found.score(), yours)}"
+    :shortest => "Nothing beats {yours} on either count."
+    :out_of_time(measure) | :out_of_memory(measure) => what_is_open(measure)
+  }
+}
+
+fn meaning(found: Score, yours: Score) -> Str {
+  if found.pushes < yours.pushes {
+    "It may bypass your trick."
+  } else if found.pushes == yours.pushes {
+    "It saves walking, but nothing saves a push."
+  } else {
+    "It trades more pushes for less walking."
+  }
+}
+
+table what_is_open(measure: Measure) -> Str {
+  :pushes => "There may still be a shortcut."
+  :moves  => "No way has fewer pushes, but one may have fewer moves."
+}
