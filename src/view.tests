@@ -95,6 +95,13 @@ test "a room that's built backward is played forward" {
   expect window.press("\x1b").contains("Step 3 of 3")
 }
 
+test "the recording begins with the first pull" {
+  var window = Window.new()
+  expect window.press("ng\t↓↓↓→→").contains("Step 0 of 0")
+  screen = window.press("←\t←←←w")
+  expect screen.contains("Step 1 of 1  ◄") and not screen.contains("breaks")
+}
+
 test "a figure that lets go leaves the crate behind" {
   var window = Window.new()
   expect window.press("ng→f\t→ →→").contains("Step 2 of 2  ►→")

@@ -127,7 +127,13 @@ pub fn Workshop.walk(edit self, direction: Direction) {
   } else if @draft.end.broken is not none {
     @notice = "First press Tab, and then f on bare floor, to start the figure there."
   } else if @draft.next_step(direction, @is_gripping) is some(step) {
-    @change(:add_steps([step]))
+    // No solution needs the walk to the first crate, so a wall across that shouldn't break
+    // anything.
+    if @draft.recording.steps.is_empty() and not step.pulls {
+      @change(:set_origin(@draft.recording.origin.next(direction)))
+    } else {
+      @change(:add_steps([step]))
+    }
   }
 }
 
