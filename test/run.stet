@@ -1,7 +1,7 @@
 // Types into the built program, PROGRAM, on a terminal of its own, and checks what it draws.
-//
-// Keep this to starting, a key or two and quitting. Test whole screens with a ui.Session.
 import exec
+import io
+import json
 import net
 import settings
 import tasks
@@ -15,7 +15,8 @@ fn wait_for(terminal: net.Conn, edit screen: tui.Pane, text: Str) {
   }
 }
 
-fn main() {
+// Runs the program once. Each step is some keys, and the text that they should bring up.
+fn session(steps: [(Str, Str)]) {
   program = settings.program("PROGRAM") else panic("PROGRAM isn't set")
   options = exec.Start {
     input: :terminal,
@@ -25,14 +26,45 @@ fn main() {
     input_permit: exec.any_input(),
   }
 
-  // To pass arguments, write "{program} ARG" in place of `program`.
-  :started(child) = exec.start(program, options) else panic("it didn't start")
+  command = exec.any_command(program.words() + ["--search-time", "50ms"])
+  :started(child) = exec.start(command, options) else panic("it didn't start")
   terminal = Exec.stream(child, :input) else panic("it has no terminal")
   var screen = tui.Pane.new(80, 24, 0)
-  wait_for(terminal, edit screen, "0 rooms")
+  for (keys, expected) in steps {
+    terminal.add(keys.bytes)
+    wait_for(terminal, edit screen, expected)
+  }
+
   terminal.add("q".bytes)
 
   // Read to the end, since it can't end while the terminal's buffer is full.
   while tasks.limit_waits(10s, () => terminal.next()) is not none {}
   if not exec.wait_for_end(child) is :exited(0) { panic("it didn't end cleanly") }
+}
+
+// A room of 100 by 100, with a crate to push along each row. It's far too large to search.
+fn save_warehouse() {
+  edge = "#".repeat(102)
+  lanes = List.filled_by(100, y => "#{if y == 0 { "@" } else { " " }}${" ".repeat(97)}.#")
+  solution = List.filled(100, "R".repeat(98)).join("l".repeat(98) + "d")
+  room = json.object()
+    .put("name", "Warehouse")
+    .put("rows", [edge] + lanes + [edge])
+    .put("solution", solution)
+    .finish()
+  io.save("crates.json", `{"rooms":[` + room + "]}")
+}
+
+fn main() {
+  session([("", "0 rooms"), ("ng\x1b[Cf\t\x1b[C\rHall\r", "Saved"), ("\x1b", "1 room")])
+  session([("", "Hall"), ("\r\x1b[D", "Solved!"), ("\x1b", "1 room")])
+
+  save_warehouse()
+  session([
+    ("", "Warehouse"),
+    ("es", "The search ran out of time."),
+    ("w", "The recording breaks at step"),
+    ("u\r\r", "Saved, with a solution of 19,601 moves"),
+    ("\x1b", "1 room"),
+  ])
 }
