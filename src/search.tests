@@ -24,6 +24,11 @@ test "it finds fewer pushes, and failing that, fewer moves" {
   expect finish(puzzle_of("@ $ .", "rRR")) is :shortest
 }
 
+test "it finds a shortcut that saves just one move" {
+  expect shortcut_in(".$@ $.", "rRllL") == "LrrR"
+  expect finish(puzzle_of(".$@ $.", "LrrR")) is :shortest
+}
+
 test "a search that runs out of time says so, however near its end it was" {
   made = puzzle_of("    |@ $.|    ", "rR")
   var search = Search(made, roomy)
