@@ -11,3 +11,15 @@
 4. A shortcut that I'm shown really solves the room, and really is shorter than my solution.
 5. A square is shaded only if no crate could get from there to a goal.
 6. Saving a room never loses another, and never replaces one without my say.
+
+## Other rules
+- A game ends as soon as every crate is on a goal. So if a recording passes through the solved room again, its solution leaves out the steps before that.
+- A room in which every crate starts on a goal can't be saved, played or searched.
+- Changing a goal, the room's size or the figure's start can break a recording just as a wall can, and is reported in the same way.
+- Shading considers one crate alone, with the figure wherever suits it best. A crate on an unshaded square may still be stuck.
+- Any edit stops a search and withdraws its answer.
+- One solution may have the fewest pushes and another the fewest moves. Each is then a shortcut for the other, and neither is called shortest.
+- A shortcut that's found in the second half of a search's time or memory may not be the best one.
+- Names are compared exactly, once spaces are trimmed from their ends. Saving an edited room under a new name keeps the old one too.
+- Only finished rooms are saved. Esc asks before it drops a draft, but Ctrl-C quits at once.
+- If any room in the file is damaged, the program names it, exits with 1 and leaves the file alone.
