@@ -114,8 +114,11 @@ fn Search.next_lead(edit self) -> Lead? {
 }
 
 // With half of a limit gone, any shortcut will do, so this favors the leads that are nearly solved.
-// None is dropped, so a search that runs out of them has still tried everything.
 fn Search.hurry(edit self) {
+  // No lead is dropped, so a search that runs out of them has still tried everything.
+  claim is_permutation(@leads.items(), (old @leads).items())
+  claim identical(self, Search { ..old self, leads: @leads, is_hurrying: true })
+
   if @is_hurrying { return }
   @is_hurrying = true
   order = @order()

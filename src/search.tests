@@ -6,11 +6,14 @@ import ./sketches { puzzle_of, random_recording, random_room }
 const roomy = Limits { time: 10s }
 
 // Runs a search to its end, on a clock that has stopped at `elapsed`.
-fn finish(puzzle: Puzzle, limits: Limits = roomy, elapsed: Duration = 0s) -> Outcome {
-  var search = Search(puzzle, limits)
+fn run(take search: Search, elapsed: Duration) -> Outcome {
   loop {
     if search.advance(elapsed) is some(outcome) { return outcome }
   }
+}
+
+fn finish(puzzle: Puzzle, limits: Limits = roomy, elapsed: Duration = 0s) -> Outcome {
+  run(Search(puzzle, limits), elapsed)
 }
 
 fn shortcut_in(sketch: Str, solution: Str) -> Text? {
@@ -67,7 +70,35 @@ fn least_cost(made: Puzzle, walk_cost: Int) -> Int {
   panic("a puzzle has a solution")
 }
 
-test "it agrees with trying every move, even when it hurries" (seed: u32, hurries: Bool) {
+// `best` has the fewest moves and the fewest pushes that any solution takes.
+fn expect_answer(outcome: Outcome, yours: Score, best: Score, is_hurried: Bool) {
+  expect (outcome is :shortest) == (yours == best)
+  if yours == best { return }
+
+  :shortcut(found) = outcome else panic("it missed a shortcut")
+  score = found.score()
+  if best.pushes < yours.pushes {
+    expect score.pushes < yours.pushes and (is_hurried or score.pushes == best.pushes)
+  } else {
+    expect score.moves < yours.moves and (is_hurried or score.moves == best.moves)
+  }
+}
+
+// Runs a search a lead at a time. After 0, 1, 3, 7 … leads, a copy of it is hurried to its end.
+fn finish_and_hurry_copies(made: Puzzle, best: Score) -> Outcome {
+  var search = Search(made, roomy), leads = 0, next_copy = 0
+  loop {
+    if leads == next_copy {
+      expect_answer(run(search, elapsed: 9s), made.score(), best, is_hurried: true)
+      next_copy = 2 * leads + 1
+    }
+
+    if search.advance(0s, work: 1) is some(outcome) { return outcome }
+    leads += 1
+  }
+}
+
+test "it agrees with trying every move, whenever it begins to hurry" (seed: u32) {
   var rng = random.new(seed)
   room = random_room(edit rng, 5, 4, 3)
   var made = random_recording(edit rng, room, 120).puzzle(room) else return
@@ -75,19 +106,10 @@ test "it agrees with trying every move, even when it hurries" (seed: u32, hurrie
 
   // Taking each shortcut leads to solutions that are barely beaten, or not at all.
   for _ in 0..4 {
-    score = made.score()
-    outcome = finish(made, elapsed: if hurries { 9s } else { 0s })
-    expect (outcome is :shortest) == (score == best)
-    if score == best { return }
-
-    :shortcut(found) = outcome else panic("it missed a shortcut")
-    if best.pushes < score.pushes {
-      expect found.score().pushes < score.pushes
-        and (hurries or found.score().pushes == best.pushes)
-    } else {
-      expect found.score().moves < score.moves and (hurries or found.score().moves == best.moves)
-    }
-
+    outcome = finish_and_hurry_copies(made, best)
+    expect_answer(outcome, made.score(), best, is_hurried: false)
+    taken = if rng.below(2) == 0 { outcome } else { finish(made, elapsed: 9s) }
+    :shortcut(found) = taken else return
     made = found
   }
 }
