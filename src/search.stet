@@ -62,6 +62,7 @@ pub fn Search.layouts_seen(self) -> Size { @visits.size }
 // the search began.
 pub fn Search.advance(edit self, elapsed: Duration, work: Int = work_per_slice) -> Outcome? {
   claim (result is some(:out_of_time(_))) == (elapsed >= old @limits.time)
+  claim if result is some(:out_of_time(measure) | :out_of_memory(measure)) { measure == @measure }
   claim if result is some(:shortest) { @measure is :moves and @leads.is_empty() }
   claim if result is some(:shortcut(found)) { is_same_room(found, old @puzzle) }
 

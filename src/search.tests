@@ -48,6 +48,9 @@ test "a search that runs out of time says so, however near its end it was" {
 test "a search that runs out of memory says so" {
   made = puzzle_of("     |@$  .|     ", "udRRR")
   expect finish(made, Limits { ..roomy, bytes: 300 }) == :out_of_memory(:moves)
+
+  detour = puzzle_of("    |@$. |    |    ", "urDldRdrU")
+  expect finish(detour, Limits { ..roomy, bytes: 300 }) == :out_of_memory(:pushes)
 }
 
 // Tries every legal move from every position, with no pruning. A push costs 1.
@@ -88,6 +91,8 @@ fn expect_answer(outcome: Outcome, yours: Score, best: Score, is_hurried: Bool) 
 fn finish_and_hurry_copies(made: Puzzle, best: Score) -> Outcome {
   var search = Search(made, roomy), leads = 0, next_copy = 0
   loop {
+    // If it stopped now, it would say that no way has fewer pushes.
+    if search.measure is :moves { expect search.to_beat.pushes == best.pushes }
     if leads == next_copy {
       expect_answer(run(search, elapsed: 9s), made.score(), best, is_hurried: true)
       next_copy = 2 * leads + 1

@@ -12,7 +12,23 @@ pub fn progress(search: Search) {
 // `yours` is the score of the solution that the search tried to beat.
 pub fn report(outcome: Outcome, yours: Score) {
   style = if outcome is :shortest { widgets.good } else { widgets.caution }
-  ui.text("{headline(outcome)} {detail(outcome, yours)}", style: style)
+  ui.text(verdict(outcome, yours), style: style)
+}
+
+fn verdict(outcome: Outcome, yours: Score) -> Text {
+  // A search that stops early says why, and rules out no more than it has tried.
+  claim match outcome {
+    :out_of_time(:pushes) => result == "The search ran out of time. There may still be a shortcut."
+    :out_of_time(:moves) =>
+      result == "The search ran out of time. No way has fewer pushes, but one may have fewer moves."
+    :out_of_memory(:pushes) =>
+      result == "The search ran out of memory. There may still be a shortcut."
+    :out_of_memory(:moves) => result
+      == "The search ran out of memory. No way has fewer pushes, but one may have fewer moves."
+    :shortcut(_) | :shortest => result.starts_with(headline(outcome))
+  }
+
+  "{headline(outcome)} {detail(outcome, yours)}"
 }
 
 fn headline(outcome: Outcome) -> Str {

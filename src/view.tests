@@ -219,6 +219,31 @@ test "a search that's late or stopped never says shortest" {
   expect window.wait(4s).contains("shortest")
 }
 
+// Returns the words below the tape of steps, on one line.
+fn status_of(screen: Str) -> Text {
+  lines = screen.lines()
+  tape = lines.find_where(line => line.starts_with("Step ")) else panic("there's no tape")
+  lines[tape + 1..].join(" ").words().list().join(" ")
+}
+
+test "a search that stops while it counts pushes rules nothing out" {
+  (limits, resource) =
+    each((Limits { time: 1ms }, "time"), (Limits { time: 5s, bytes: 0 }, "memory"))
+  var window = Window.new()
+  window.app.limits = limits
+  _ = window.press(detour + "s")
+  expect status_of(window.wait(1ms))
+    == "The search ran out of {resource}. There may still be a shortcut."
+}
+
+test "a search that stops while it counts moves only rules out fewer pushes" {
+  var window = Window.new()
+  window.app.limits.bytes = 0
+  _ = window.press(two_pulls + "s")
+  expect status_of(window.wait(1ms))
+    == "The search ran out of memory. No way has fewer pushes, but one may have fewer moves."
+}
+
 test "any edit ends a search, and withdraws its answer" {
   var window = Window.new()
   _ = window.press(two_pulls + "s")
