@@ -19,6 +19,8 @@ pub data Break { step: Size, obstacle: Obstacle }
 pub data Replay { position: Position, broken: Break? = none }
 
 pub fn Obstacle.square(self) -> Square {
+  claim self == :wall(result) or self == :crate(result) or self == :nothing_to_pull(result)
+
   match self {
     :wall(square) | :crate(square) | :nothing_to_pull(square) => square
   }
@@ -38,9 +40,22 @@ spec fn can_take(room: Room, position: Position, step: Step) -> Bool {
     and (not step.pulls or position.crates.has(position.figure.next(step.direction.opposite())))
 }
 
+// The obstacle is really there, on the square that the step enters or pulls from.
+spec fn stops(room: Room, position: Position, step: Step, obstacle: Obstacle) -> Bool {
+  if not room.is_open(position.figure) { return false }
+  ahead = position.figure.next(step.direction)
+  behind = position.figure.next(step.direction.opposite())
+  match obstacle {
+    :wall(square) => square == ahead and room.tile(square) is :wall
+    :crate(square) => square == ahead and position.crates.has(square)
+    :nothing_to_pull(square) => square == behind and step.pulls and not position.crates.has(square)
+  }
+}
+
 pub fn obstacle_to(room: Room, position: Position, step: Step) -> Obstacle? {
   require room.is_open(position.figure)
   claim (result is none) == can_take(room, position, step)
+  claim if result is some(obstacle) { stops(room, position, step, obstacle) }
 
   behind = position.figure.next(step.direction.opposite())
   if step.pulls and not position.crates.has(behind) { return :nothing_to_pull(behind) }
@@ -98,6 +113,17 @@ pub fn replay(room: Room, origin: Square, steps: [Step]) -> Replay {
     broken.step <= steps.size
       and walked(room, origin, steps[..broken.step]) is none
       and every count in 0..broken.step { walked(room, origin, steps[..count]) is not none }
+  }
+
+  // The position is the one just before that step, and the obstacle is what stops it.
+  claim if result.broken is some(broken) and 0 < broken.step <= steps.size {
+    walked(room, origin, steps[..broken.step - 1]) == result.position
+      and stops(room, result.position, steps[broken.step - 1], broken.obstacle)
+  }
+
+  claim if result.broken is some(broken) and broken.step == 0 {
+    result.position == solved_position(room, origin)
+      and broken.obstacle == if room.tile(origin) is :wall { :wall(origin) } else { :crate(origin) }
   }
 
   var position = solved_position(room, origin)

@@ -130,6 +130,59 @@ test "other edits name the step that they break too" {
   expect window.press("{two_pulls}\t{keys}").contains(message)
 }
 
+// Returns the column and the row at which the text first appears in the room, which is below the
+// title, and to the left of the keys.
+fn place_of(screen: Str, text: Str) -> (Int, Int) {
+  for row, line in screen.lines()[1..] {
+    if line.cut_text(text) is (before, some(_)) and before.char_count() < 54 {
+      return (before.char_count(), row)
+    }
+  }
+
+  panic("{text} isn't in the room")
+}
+
+// Returns the square that shows `text`, by counting from the corner of the outer wall.
+fn square_showing(screen: Str, text: Str, is_large: Bool = true) -> (Int, Int) {
+  (left, top) = place_of(screen, "█")
+  (column, row) = place_of(screen, text)
+  (width, height) = if is_large { (4, 2) } else { (2, 1) }
+  ((column - left) / width - 1, (row - top) / height - 1)
+}
+
+test "a break is marked on the square at fault, with the figure where it was just before" {
+  // The goal is at (3, 3), and the figure walks from (4, 3) to (6, 3), and then to (6, 2).
+  (keys, obstacle, figure) = each(
+    ("→w", (5, 3), (4, 3)),
+    ("→→g", (6, 3), (5, 3)),
+    ("→→↑w", (6, 2), (6, 3)),
+    ("←w", (3, 3), (4, 3)),
+    ("[", (6, 3), (5, 3)),
+    ("↑↑f", (3, 1), (4, 1)),
+  )
+  (growth, is_large) = each(("", true), ("++++", false))
+  var window = Window.new()
+  screen = window.press("{two_pulls}\t{growth}{keys}↓↓" + each("", "\t"))
+  expect screen.count("!") == if is_large { 2 } else { 1 }
+  expect square_showing(screen, "!", is_large) == obstacle
+  expect square_showing(screen, "oo", is_large) == figure
+}
+
+test "a wall on the figure's start is marked there, until that's undone" {
+  var window = Window.new()
+  expect square_showing(window.press(two_pulls + "\tw↓"), "!") == (4, 3)
+  expect not window.press("u").contains("!")
+}
+
+test "looking back from a break moves the figure, and not the mark" {
+  var window = Window.new()
+  _ = window.press(two_pulls + "\t→→↑w\t")
+  for (key, x) in [(",", 5), (",", 4), (",", 4), (".", 5), (".", 6), (".", 6)] {
+    screen = window.press(key)
+    expect square_showing(screen, "oo") == (x, 3) and square_showing(screen, "!") == (6, 2)
+  }
+}
+
 test "steps are only dropped on request" {
   var window = Window.new()
   screen = window.press(two_pulls + each(",,", "\t→→w\t") + "↓")

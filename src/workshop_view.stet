@@ -34,6 +34,11 @@ pub fn show(edit shop: Workshop) -> Request? {
 }
 
 fn marks(shop: Workshop) -> Marks {
+  claim match shop.draft.end.broken {
+    some(broken) => result.obstacle == broken.obstacle.square()
+    none => result.obstacle is none
+  }
+
   Marks {
     cursor: if shop.mode is :drawing { shop.cursor } else { none },
     obstacle: shop.draft.end.broken.map(broken => broken.obstacle.square()),
@@ -117,6 +122,10 @@ fn status(shop: Workshop) {
 }
 
 fn describe_break(broken: Break) -> Text {
+  claim if broken.step > 0 {
+    result.starts_with("The recording breaks at step {broken.step}: ")
+  }
+
   (place, verb) = if broken.step == 0 { ("before", "starts in") } else { ("at", "walks into") }
   reason: Text = match broken.obstacle {
     :wall(_) => "the figure {verb} a wall"
