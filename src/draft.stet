@@ -25,8 +25,18 @@ pub fn Draft.new(room: Room, recording: Recording) -> Draft {
 }
 
 pub fn Draft.change(edit self, take change: Edit) {
-  // Drawing never costs the author a step.
-  claim if old change is :set_room(_) { @recording == old @recording }
+  // Drawing never costs the author a step, and nor does moving the figure's start.
+  claim match old change {
+    :set_room(_) => @recording == old @recording
+    :set_origin(origin) => @recording.origin == origin and @recording.steps == old @recording.steps
+    :set_recording(recording) => @recording == recording
+    :add_steps(steps) => @recording.origin == old @recording.origin
+      and @recording.steps == old @recording.steps + steps
+    :cut_after(count) => @recording.origin == old @recording.origin
+      and @recording.steps == (old @recording.steps).first_items(count)
+  }
+
+  claim identical(@room, if old change is :set_room(room) { room } else { old @room })
 
   inverse = @apply(change)
   @undos.push(inverse)

@@ -191,6 +191,13 @@ test "steps are only dropped on request" {
   expect window.press("uu").contains("of 3  ►►↑")
 }
 
+test "moving the figure's start keeps every step" {
+  var window = Window.new()
+  expect window.press(two_pulls + "\t↑f").contains("Step 0 of 3  ►►↑")
+  screen = window.press("↓f")
+  expect screen.contains("Step 3 of 3  ►►↑") and not screen.contains("breaks")
+}
+
 test "the shading follows the drawing" {
   var window = Window.new()
 

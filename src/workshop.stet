@@ -31,6 +31,10 @@ pub type Workshop {
   // The answer to the last key, if it needs one.
   pub notice: Text = "",
 }
+  // No tool costs the author a step, apart from those that are meant to.
+  claim every pub method except [cut, undo, redo, adopt] {
+    (old @draft.recording.steps).is_prefix_of(@draft.recording.steps)
+  }
 
 pub fn Workshop.blank() -> Workshop {
   Workshop.of(Draft(Room(7, 6), Recording { origin: Square { x: 0, y: 0 } }), none)
