@@ -39,7 +39,14 @@ pub fn store(path: Path, entry: Entry, replacing: Entry?) -> List<Entry> {
 // Removes the room, unless it has changed since it was read. Returns all that the file then holds.
 pub fn remove(path: Path, entry: Entry) -> List<Entry> {
   unwanted = entry.saved()
-  change(path, (edit rooms) => rooms.retain(room => room != unwanted))
+  change(path, (edit rooms) => delete(edit rooms, unwanted))
+}
+
+fn delete(edit rooms: List<SavedRoom>, unwanted: SavedRoom) {
+  claim every kept in old rooms { rooms.has(kept) == (kept != unwanted) }
+  claim every left in rooms { (old rooms).has(left) }
+
+  rooms.retain(room => room != unwanted)
 }
 
 // Returns the room that's in the way, if there is one.

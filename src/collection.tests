@@ -32,6 +32,38 @@ test "a room is only replaced or removed by someone who has seen it" {
   expect remove("rooms", second) == [other] and load("rooms") == [other]
 }
 
+// There are few rooms, so that they often share a name or a drawing.
+type Name = a | b | c
+type Pushes = Int where 1 <= it <= 2
+type Action = save(Name, Pushes, replacing: (Name, Pushes)?) | delete(Name, Pushes)
+
+test "saving or deleting a room leaves every other in its place" (actions: List<Action>) {
+  var model: List<Entry> = [corridor("a", 1), corridor("b", 1)]
+  for entry in model { _ = store("rooms", entry, none) }
+  for action in actions {
+    match action {
+      :save(name, pushes, replacing) => {
+        entry = corridor(name.name, pushes)
+        known = replacing.map(((other, length)) => corridor(other.name, length))
+        place = model.find_where(saved => saved.name == entry.name)
+        if place is some(index) and model[index] != entry and model[index] != known {
+          expect store("rooms", entry, known) fails NameTaken { .. }
+        } else {
+          if place is some(index) { model[index] = entry } else { model.push(entry) }
+          expect store("rooms", entry, known) == model
+        }
+      }
+      :delete(name, pushes) => {
+        entry = corridor(name.name, pushes)
+        if model.find(entry) is some(index) { model.remove(index) }
+        expect remove("rooms", entry) == model
+      }
+    }
+
+    expect load("rooms") == model
+  }
+}
+
 test "a damaged file is refused, and left as it is" {
   good = `{"name":"a","rows":["#####","#@$.#","#####"],"solution":"R"}`
   (rooms, message) = each(
@@ -59,4 +91,22 @@ test "saves at the same time lose nothing, whatever fails" {
   for name in ["a", "b", "c"] {
     if Log.lines.has("saved {name}") { expect entries.has(corridor(name, 2)) }
   }
+}
+
+test "a delete beside a save loses no other room, whatever fails" {
+  (kept, unwanted, added) = (corridor("a", 1), corridor("b", 1), corridor("c", 1))
+  for entry in [kept, unwanted] { _ = store("rooms", entry, none) }
+  _ = simulate(() => sim.with_crashes(() => tasks.map([true, false], saves => {
+    _ = (if saves { store("rooms", added, none) } else { remove("rooms", unwanted) }) catch _ {
+      return
+    }
+
+    if saves { Log.line("saved") } else { Log.line("deleted") }
+  })))
+
+  Disk.restart(Sim.below(9))
+  entries = load("rooms")
+  expect entries.has(kept)
+  if Log.lines.has("saved") { expect entries.has(added) }
+  if Log.lines.has("deleted") { expect not entries.has(unwanted) }
 }
