@@ -33,6 +33,8 @@ pub fn Room.tile(self, square: Square) -> Tile {
 
 // Returns the open squares in reading order.
 pub fn Room.open_squares(self) -> List<Square> {
+  claim every square: Square { result.has(square) == @is_open(square) }
+
   var squares = List<Square>()
   for y in 0..@height {
     for x in 0..@width {
