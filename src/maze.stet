@@ -39,6 +39,14 @@ pub spec fn Maze.next(self, cell: Int, direction: Direction) -> Int {
 
 pub spec fn Maze.can_enter(self, cell: Int) -> Bool { 0 <= cell < @is_free.size and @is_free[cell] }
 
+pub spec fn Maze.with_crate(self, crate: Int) -> Maze {
+  if @can_enter(crate) {
+    Maze { ..self, is_free: @is_free.with_item_at(crate, false) }
+  } else {
+    self
+  }
+}
+
 // There's a walk of exactly this many steps.
 pub spec fn Maze.has_walk(self, from: Int, to: Int, steps: Int) -> Bool {
   decreases steps

@@ -74,6 +74,10 @@ pub fn Plan.can_enter(self, cell: Cell) -> Bool { @is_free[cell] }
 pub fn Plan.block(edit self, cell: Cell) { @is_free[cell] = false }
 pub fn Plan.free(edit self, cell: Cell) { @is_free[cell] = true }
 
+pub spec fn is_reached(steps: [Size?], cell: Int) -> Bool {
+  0 <= cell < steps.size and steps[cell] is not none
+}
+
 pub spec fn is_within(steps: [Size?], cell: Int, most: Int) -> Bool {
   0 <= cell < steps.size and steps[cell] is some(count) and count <= most
 }
@@ -112,6 +116,30 @@ pub proof fn no_walk_is_shorter(maze: Maze, start: Int, steps: [Size?], cell: In
   }
 }
 
+// A walk can be taken backward, so one that ends on a reached cell begins on one.
+pub proof fn no_walk_leads_in(
+  maze: Maze,
+  start: Int,
+  steps: [Size?],
+  from: Int,
+  to: Int,
+  length: Int,
+) {
+  require is_complete(maze, start, steps) and is_reached(steps, to)
+  require maze.can_enter(from) and maze.has_walk(from, to, length)
+  claim is_reached(steps, from)
+  decreases length
+
+  if length > 0 {
+    prove every back: Direction {
+      if maze.has_walk(from, maze.next(to, back), length - 1) { is_reached(steps, from) }
+    } by {
+      prove is_spread(maze, steps, to)
+      no_walk_leads_in(maze, start, steps, from, maze.next(to, back), length - 1)
+    }
+  }
+}
+
 // Returns -1 for a cell that wasn't reached.
 spec fn depth(steps: [Size?], cell: Int) -> Int {
   if 0 <= cell < steps.size and steps[cell] is some(count) { count } else { -1 }
@@ -128,8 +156,7 @@ spec fn is_nearest_first(reached: [Cell], steps: [Size?]) -> Bool {
 pub fn Plan.explore(edit self, figure: Cell, targets: [Cell] = []) {
   claim @maze() == (old self).maze() and @explored == @maze() and @start == figure
   claim is_complete(@maze(), figure, @steps)
-    or (not targets.is_empty()
-      and every target in targets { 0 <= target < @steps.size and @steps[target] is not none })
+    or (not targets.is_empty() and every target in targets { is_reached(@steps, target) })
 
   for index, cell in @reached {
     invariant every other, known in @steps {
