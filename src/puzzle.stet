@@ -1,7 +1,7 @@
 // A finished room. It can't be made without a solution.
 import ./grid { Direction }
 import ./room { Room }
-import ./rules { Position, fits, is_solved, moved, solves }
+import ./rules { Position, fits, is_solved, moved, push_count, solves }
 
 pub type Puzzle {
   pub readonly room: Room,
@@ -64,8 +64,13 @@ fn has_overlap(room: Room, position: Position) -> Bool {
 
 // Returns, for each move of the solution, whether it pushes a crate.
 pub fn Puzzle.pushes(self) -> List<Bool> {
+  claim result.count(is_push => is_push) == push_count(@room, @start, @solution)
+
   var pushes = List<Bool>(), position = copy @start
-  for direction in @solution {
+  for index, direction in @solution {
+    invariant pushes.count(is_push => is_push) + push_count(@room, position, @solution[index..])
+      == push_count(@room, @start, @solution)
+
     pushes.push(position.crates.has(position.figure.next(direction)))
     position = moved(@room, position, direction) else panic("a puzzle's solution is legal")
   }
@@ -83,5 +88,7 @@ pub Score is Shown {
 }
 
 pub fn Puzzle.score(self) -> Score {
+  claim result.moves == @solution.size and result.pushes == push_count(@room, @start, @solution)
+
   Score { moves: @solution.size, pushes: @pushes().count(is_push => is_push) }
 }

@@ -25,6 +25,14 @@ pub fn moved(room: Room, position: Position, direction: Direction) -> Position? 
   require room.is_open(position.figure)
   claim if result is some(after) and fits(room, position) { fits(room, after) }
 
+  // Only a wall stops a move, or a crate with a wall or another crate beyond it.
+  spec ahead = position.figure.next(direction)
+  claim (result is not none)
+    == (room.is_open(ahead)
+      and (not position.crates.has(ahead)
+        or (room.is_open(ahead.next(direction))
+          and not position.crates.has(ahead.next(direction)))))
+
   // Only the crate that the figure walks into moves, and it goes straight on.
   claim if result is some(after) and fits(room, position) {
     after.figure == position.figure.next(direction)
@@ -54,4 +62,14 @@ pub spec fn solves(room: Room, position: Position, moves: [Direction]) -> Bool {
   not is_solved(room, position)
     and moved(room, position, first) is some(after)
     and solves(room, after, moves[1..])
+}
+
+// How many of the moves push a crate, up to any that isn't legal.
+pub spec fn push_count(room: Room, position: Position, moves: [Direction]) -> Int {
+  claim 0 <= result <= moves.size
+
+  if not room.is_open(position.figure) { return 0 }
+  first = moves.first() else return 0
+  after = moved(room, position, first) else return 0
+  push_count(room, after, moves[1..]) + if position.crates.has(after.figure) { 1 } else { 0 }
 }
