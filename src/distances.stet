@@ -42,6 +42,17 @@ pub spec fn is_lower_bound(room: Room, pushes: [Int?]) -> Bool {
   }
 }
 
+// Only an open cell has a count, and only a goal's is 0.
+pub spec fn counts_from_goals(room: Room, pushes: [Int?]) -> Bool {
+  every cell, known in pushes {
+    if known is some(count) {
+      Maze.of(room).can_enter(cell)
+        and count >= 0
+        and (count > 0 or any goal in room.goals { cell_of(room, goal) == cell })
+    }
+  }
+}
+
 // Returns the open squares from which no crate could reach a goal, wherever the figure stood, and
 // even with no other crate in the way.
 pub fn dead_squares(room: Room) -> Set<Square> {
@@ -68,13 +79,14 @@ data Stance { crate: Cell, side: Direction }
 // a goal. It pulls a crate outward from the goals, and only changes direction where the figure can
 // get around the crate.
 pub fn pushes_to_goal(room: Room) -> List<Int?> {
-  claim is_lower_bound(room, result)
+  claim is_lower_bound(room, result) and counts_from_goals(room, result)
 
   var floor = Plan(room), seen = Set<Stance>(), pending = Deque<(Stance, Int)>()
   var pushes: List<Int?> = List.filled(floor.cell_count(), none)
   spec empty = Maze.of(room)
   for goal in room.goals {
     invariant every known in pushes { known is none or known == 0 }
+    invariant counts_from_goals(room, pushes)
     invariant every item in pending.items() { item.1 == 0 }
     invariant every done in room.goals {
       _rest.has(done)
@@ -94,7 +106,7 @@ pub fn pushes_to_goal(room: Room) -> List<Int?> {
     invariant every known: Stance { seen.has(known) == counts.has(known) }
     invariant is_in_order(pending.items(), level)
     invariant every known in pushes { (known else 0) <= level + 1 }
-    invariant level >= 0
+    invariant level >= 0 and counts_from_goals(room, pushes)
     invariant every known: Stance {
       if counts.get(known) is some(count) {
         count <= level + 1 and is_at_most(pushes, known.crate, count)

@@ -47,6 +47,20 @@ pub spec fn Maze.with_crate(self, crate: Int) -> Maze {
   }
 }
 
+pub spec fn Maze.with_crates(self, crates: [Int]) -> Maze {
+  opaque
+
+  claim result.stride == @stride and result.is_free.size == @is_free.size
+  claim every cell, is_free in result.is_free {
+    is_free == (@can_enter(cell) and not crates.has(cell))
+  }
+
+  Maze {
+    ..self,
+    is_free: range_list(0, @is_free.size).map(cell => @can_enter(cell) and not crates.has(cell)),
+  }
+}
+
 // There's a walk of exactly this many steps.
 pub spec fn Maze.has_walk(self, from: Int, to: Int, steps: Int) -> Bool {
   decreases steps

@@ -3,10 +3,15 @@
 // It's an A* search in which each edge is a walk and then a push. It runs once for fewer pushes,
 // and if that finds nothing, again for fewer moves. It works in short slices, so that the screen
 // can answer keys between them.
-import ./distances
-import ./grid { Direction }
-import ./plan { Cell, Plan }
+part proofs/layouts, proofs/shortcuts
+
+import ./distances { brings_home, counts_from_goals, is_at_most, is_lower_bound, pushes_of }
+import ./grid { Direction, Square }
+import ./maze { Maze, cell_of, cells_differ, neighbors_match }
+import ./plan { Cell, Plan, is_complete, no_walk_is_shorter }
 import ./puzzle { Puzzle, Score }
+import ./room { Room }
+import ./rules { Position, fits, is_solved, moved, push_count, solves }
 
 // Counted in cells that are visited or copied. A slice takes some tens of milliseconds.
 const work_per_slice = 1_000_000
@@ -42,8 +47,24 @@ pub type Search {
   leads: Heap<Lead> = Heap(),
   is_hurrying: Bool = false,
 }
+  claim @to_beat.moves == @puzzle.solution.size
+    and @to_beat.pushes == push_count(@puzzle.room, @puzzle.start, @puzzle.solution)
+  claim @floor.maze() == Maze.of(@puzzle.room)
+  claim is_lower_bound(@puzzle.room, @pushes_to_goal)
+    and counts_from_goals(@puzzle.room, @pushes_to_goal)
+  // Every layout can really be reached, as cheaply as its visit says.
+  claim every index in 0..@visits.size { is_layout(@puzzle.room, @visits.key_at(index)) }
+  claim every index in 0..@visits.size {
+    is_traced(@puzzle, @pushes_to_goal, @measure, @visits, index)
+  }
+  // Every lead could still beat the author.
+  claim every lead in @leads.items() {
+    is_hopeful(lead, @pushes_to_goal, @measure, @visits, @to_beat)
+  }
 
 pub fn Search.new(puzzle: Puzzle, limits: Limits) -> Search {
+  claim identical(result.puzzle, puzzle) and result.limits == limits
+
   var search = Search {
     puzzle,
     limits,
@@ -64,7 +85,11 @@ pub fn Search.advance(edit self, elapsed: Duration, work: Int = work_per_slice) 
   claim (result is some(:out_of_time(_))) == (elapsed >= old @limits.time)
   claim if result is some(:out_of_time(measure) | :out_of_memory(measure)) { measure == @measure }
   claim if result is some(:shortest) { @measure is :moves and @leads.is_empty() }
-  claim if result is some(:shortcut(found)) { is_same_room(found, old @puzzle) }
+  claim if result is some(:shortcut(found)) {
+    is_same_room(found, old @puzzle) and beats(found.solution, @puzzle, @measure)
+  }
+
+  claim identical(@puzzle, old @puzzle)
 
   if elapsed >= @limits.time { return :out_of_time(@measure) }
   if elapsed >= @limits.time / 2 or @bytes_used() >= @limits.bytes / 2 { @hurry() }
@@ -73,7 +98,7 @@ pub fn Search.advance(edit self, elapsed: Duration, work: Int = work_per_slice) 
   while work_done < work {
     if @bytes_used() > @limits.bytes { return :out_of_memory(@measure) }
     if @next_lead() is some(lead) {
-      if lead.pushes_left == 0 { return :shortcut(@shortcut_to(lead.index)) }
+      if lead.pushes_left == 0 { return :shortcut(@shortcut_to(lead)) }
       work_done += @expand(lead)
     } else if @measure is :pushes {
       @begin(:moves)
@@ -87,6 +112,15 @@ pub fn Search.advance(edit self, elapsed: Duration, work: Int = work_per_slice) 
 
 spec fn is_same_room(found: Puzzle, original: Puzzle) -> Bool {
   identical(found.room, original.room) and found.start == original.start
+}
+
+// The moves solve the puzzle, and take fewer of the measure than its own solution does.
+pub spec fn beats(moves: [Direction], puzzle: Puzzle, measure: Measure) -> Bool {
+  solves(puzzle.room, puzzle.start, moves) and match measure {
+    :pushes => push_count(puzzle.room, puzzle.start, moves)
+      < push_count(puzzle.room, puzzle.start, puzzle.solution)
+    :moves => moves.size < puzzle.solution.size
+  }
 }
 
 // The other count only settles a tie.
@@ -131,13 +165,19 @@ fn Search.bytes_used(self) -> Int {
 }
 
 fn Search.begin(edit self, measure: Measure) {
+  proved require @leads.is_empty()
+
   @measure = measure
   @visits.clear()
 
   start = @puzzle.start
-  crates = start.crates.map(crate => u32(@floor.cell(crate))).sorted()
+  cells = start.crates.map(crate => u32(@floor.cell(crate)))
+  spec unsorted = cells
+  crates = cells.sorted()
   pushes_left = crates.sum(crate => @pushes_from(crate))
   layout = [u32(@floor.cell(start.figure))] + crates
+  proof start_is_depicted(@puzzle, unsorted, layout)
+  prove pushes_left == estimate(@pushes_to_goal, layout)
   @offer(layout, Visit { score: Score { moves: 0, pushes: 0 } }, pushes_left)
 }
 
@@ -147,6 +187,11 @@ fn Search.pushes_from(self, crate: Cell) -> Int {
 
 // Adds a lead, unless it can't beat the author, or the layout has been reached as cheaply before.
 fn Search.offer(edit self, layout: [u32], visit: Visit, pushes_left: Int) {
+  proved require is_layout(@puzzle.room, layout)
+    and pushes_left == estimate(@pushes_to_goal, layout)
+  proved require is_way(@puzzle, @pushes_to_goal, @measure, @visits, layout, visit)
+  claim improves(@measure, old @visits, @visits)
+
   rank = @measure.rank(visit.score)
   if rank.0 + pushes_left >= @measure.rank(@to_beat).0 { return }
 
@@ -158,6 +203,21 @@ fn Search.offer(edit self, layout: [u32], visit: Visit, pushes_left: Int) {
     known = visit
   }
 
+  prove improves(@measure, old @visits, @visits)
+  prove every other in 0..@visits.size {
+    is_traced(@puzzle, @pushes_to_goal, @measure, @visits, other)
+  } by {
+    way_stays(
+      @puzzle,
+      @pushes_to_goal,
+      @measure,
+      old @visits,
+      @visits,
+      @visits.key_at(other),
+      @visits.value_at(other),
+    )
+  }
+
   order = @order()
   lead = Lead { index: u32(index), pushes_left: u32(pushes_left), score: visit.score }
   @leads.push(lead, (a, b) => order.is_before(a, b))
@@ -165,6 +225,9 @@ fn Search.offer(edit self, layout: [u32], visit: Visit, pushes_left: Int) {
 
 // Offers every push that the figure can walk to, and returns how much work that was.
 fn Search.expand(edit self, lead: Lead) -> Int {
+  proved require is_hopeful(lead, @pushes_to_goal, @measure, @visits, @to_beat)
+    and lead.pushes_left > 0
+
   // A cheaper way to this layout has a lead of its own.
   if @visits.value_at(lead.index).score != lead.score { return 1 }
 
@@ -172,8 +235,12 @@ fn Search.expand(edit self, lead: Lead) -> Int {
   @explore(layout)
   var work = @floor.reached.size + layout.size, after = Layout()
   for slot in 1..layout.size {
+    invariant improves(@measure, old @visits, @visits)
+
     crate = Int(layout[slot])
     for direction in Direction.all {
+      invariant improves(@measure, old @visits, @visits)
+
       walk = @floor.steps_to(@floor.next(crate, direction.opposite())) else continue
       target = @floor.next(crate, direction)
       pushes_from_target = @pushes_to_goal[target] else continue
@@ -182,7 +249,13 @@ fn Search.expand(edit self, lead: Lead) -> Int {
       after.clear()
       after.extend(layout)
       (after[0], after[slot]) = (u32(crate), u32(target))
+      spec unsorted = after
       after[1..].sort()
+      proof sorting_keeps_the_push(Maze.of(@puzzle.room), layout, slot, direction, unsorted, after)
+      prove can_push(@puzzle.room, layout, crate, direction, walk)
+      proof push_leads_on(@puzzle.room, @measure, layout, direction, walk, after)
+      proof estimate_after_push(Maze.of(@puzzle.room), @pushes_to_goal, layout, direction, after)
+
       score = Score { moves: lead.score.moves + walk + 1, pushes: lead.score.pushes + 1 }
       visit = Visit { score, last_push: Push { from: lead.index, direction } }
       @offer(after, visit, Int(lead.pushes_left) - @pushes_from(crate) + pushes_from_target)
@@ -194,26 +267,94 @@ fn Search.expand(edit self, lead: Lead) -> Int {
 }
 
 fn Search.explore(edit self, layout: [u32]) {
-  for crate in layout[1..] { @floor.block(crate) }
+  proved require is_layout(@puzzle.room, layout)
+  claim @floor.explored == maze_of(@puzzle.room, layout) and @floor.start == figure_in(layout)
+  claim is_complete(@floor.explored, @floor.start, @floor.steps)
+
+  spec empty = Maze.of(@puzzle.room)
+  spec crates = crates_in(layout)
+  proof crates_are_on_open_cells(@puzzle.room, layout)
+  for index, crate in layout[1..] {
+    invariant @floor.maze() == empty.with_crates(crates[..index])
+
+    @floor.block(crate)
+  }
+
   @floor.explore(layout[0])
-  for crate in layout[1..] { @floor.free(crate) }
+  for index, crate in layout[1..] {
+    invariant @floor.maze().stride == empty.stride
+      and @floor.maze().is_free.size == empty.is_free.size
+    invariant every cell, is_free in @floor.maze().is_free {
+      is_free == empty.is_free[cell] or crates[index..].has(cell)
+    }
+
+    @floor.free(crate)
+  }
+}
+
+fn Search.shortcut_to(edit self, lead: Lead) -> Puzzle {
+  proved require is_hopeful(lead, @pushes_to_goal, @measure, @visits, @to_beat)
+    and lead.pushes_left == 0
+
+  moves = @moves_to(lead)
+  Puzzle(@puzzle.room, @puzzle.start, moves) catch _ {
+    panic("`moves_to` is proved to give a solution")
+  }
 }
 
 // Follows the pushes back from a solved layout, and fills in the walks between them.
-fn Search.shortcut_to(edit self, solved: Int) -> Puzzle {
-  var moves = List<Direction>(), index = solved
+fn Search.moves_to(edit self, lead: Lead) -> List<Direction> {
+  proved require is_hopeful(lead, @pushes_to_goal, @measure, @visits, @to_beat)
+    and lead.pushes_left == 0
+  claim beats(result, @puzzle, @measure)
+
+  var moves = List<Direction>(), index = Int(lead.index)
+  spec room = @puzzle.room
+  spec var spent = 0
+  proof nothing_is_left(room, @pushes_to_goal, @measure, @visits.key_at(index))
   while @visits.value_at(index).last_push is some(push) {
+    invariant 0 <= index < @visits.size
+    invariant finishes(room, @measure, @visits.key_at(index), moves.reversed(), spent)
+    invariant @measure.of(@visits.value_at(index).score) + spent < @measure.of(@to_beat)
+
+    prove is_traced(@puzzle, @pushes_to_goal, @measure, @visits, index)
+    spec after = @visits.key_at(index)
+    spec rest = moves.reversed()
+    spec allowed =
+      @measure.of(@visits.value_at(index).score) - @measure.of(@visits.value_at(push.from).score)
+
     figure = @floor.next(@visits.key_at(index)[0], push.direction.opposite())
     index = push.from
     @explore(@visits.key_at(index))
+    route = @floor.route_to(figure)
     moves.push(push.direction)
-    moves.append(@floor.route_to(figure).reversed())
+    moves.append(route.reversed())
+
+    prove moves.reversed() == route + [push.direction] + rest
+    proof route_is_short_enough(
+      room,
+      @measure,
+      @visits.key_at(index),
+      push.direction,
+      after,
+      allowed,
+      @floor.steps,
+      route.size,
+    )
+    proof earlier_push_finishes(
+      room,
+      @pushes_to_goal,
+      @measure,
+      @visits.key_at(index),
+      route,
+      push.direction,
+      after,
+      rest,
+      spent,
+    )
+    spec spent += @measure.of_push(route.size)
   }
 
-  found = Puzzle(@puzzle.room, @puzzle.start, moves.reversed()) catch _ {
-    panic("the search made an illegal move")
-  }
-
-  if @measure.rank(found.score()).0 >= @measure.rank(@to_beat).0 { panic("it isn't a shortcut") }
-  found
+  prove is_traced(@puzzle, @pushes_to_goal, @measure, @visits, index)
+  moves.reversed()
 }
