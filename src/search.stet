@@ -3,12 +3,12 @@
 // It's an A* search in which each edge is a walk and then a push. It runs once for fewer pushes,
 // and if that finds nothing, again for fewer moves. It works in short slices, so that the screen
 // can answer keys between them.
-part proofs/layouts, proofs/shortcuts
+part proofs/layouts, proofs/shortcuts, proofs/thoroughness
 
 import ./distances { brings_home, counts_from_goals, is_at_most, is_lower_bound, pushes_of }
 import ./grid { Direction, Square }
 import ./maze { Maze, cell_of, cells_differ, neighbors_match }
-import ./plan { Cell, Plan, is_complete, no_walk_is_shorter }
+import ./plan { Cell, Plan, is_complete, is_reached, no_walk_is_shorter }
 import ./puzzle { Puzzle, Score }
 import ./room { Room }
 import ./rules { Position, fits, is_solved, moved, push_count, solves }
@@ -63,7 +63,7 @@ pub type Search {
   }
 
 pub fn Search.new(puzzle: Puzzle, limits: Limits) -> Search {
-  claim identical(result.puzzle, puzzle) and result.limits == limits
+  claim identical(result.puzzle, puzzle) and result.limits == limits and result.has_missed_nothing()
 
   var search = Search {
     puzzle,
@@ -80,22 +80,24 @@ pub fn Search.new(puzzle: Puzzle, limits: Limits) -> Search {
 pub fn Search.layouts_seen(self) -> Size { @visits.size }
 
 // Does one slice of the work, and returns none if there's more to do. `elapsed` is the time since
-// the search began.
+// the search began. Once it has given an outcome, it mustn't be called again.
 pub fn Search.advance(edit self, elapsed: Duration, work: Int = work_per_slice) -> Outcome? {
+  proved require @has_missed_nothing()
+  claim if result is none { @has_missed_nothing() }
   claim (result is some(:out_of_time(_))) == (elapsed >= old @limits.time)
   claim if result is some(:out_of_time(measure) | :out_of_memory(measure)) { measure == @measure }
   claim if result is some(:shortest) { @measure is :moves and @leads.is_empty() }
-  claim if result is some(:shortcut(found)) {
-    is_same_room(found, old @puzzle) and beats(found.solution, @puzzle, @measure)
-  }
-
   claim identical(@puzzle, old @puzzle)
+  claim if result is some(outcome) { outcome.is_true_of(@puzzle) }
 
   if elapsed >= @limits.time { return :out_of_time(@measure) }
   if elapsed >= @limits.time / 2 or @bytes_used() >= @limits.bytes / 2 { @hurry() }
 
   var work_done = 0
   while work_done < work {
+    invariant @has_missed_nothing()
+
+    proof if @leads.is_empty() { nothing_wins(self) }
     if @bytes_used() > @limits.bytes { return :out_of_memory(@measure) }
     if @next_lead() is some(lead) {
       if lead.pushes_left == 0 { return :shortcut(@shortcut_to(lead)) }
@@ -123,6 +125,22 @@ pub spec fn beats(moves: [Direction], puzzle: Puzzle, measure: Measure) -> Bool 
   }
 }
 
+pub spec fn is_unbeaten(puzzle: Puzzle, measure: Measure) -> Bool {
+  every moves: List<Direction> { not beats(moves, puzzle, measure) }
+}
+
+// What each outcome tells the author.
+pub spec fn Outcome.is_true_of(self, puzzle: Puzzle) -> Bool {
+  match self {
+    :shortcut(found) => is_same_room(found, puzzle)
+      and (beats(found.solution, puzzle, :pushes)
+        or (beats(found.solution, puzzle, :moves) and is_unbeaten(puzzle, :pushes)))
+    :shortest => is_unbeaten(puzzle, :pushes) and is_unbeaten(puzzle, :moves)
+    :out_of_time(measure) | :out_of_memory(measure) =>
+      measure is :pushes or is_unbeaten(puzzle, :pushes)
+  }
+}
+
 // The other count only settles a tie.
 fn Measure.rank(self, score: Score) -> (Int, Int) {
   match self {
@@ -144,6 +162,13 @@ fn Order.key(self, lead: Lead) -> (Int, Int, Int) {
 fn Search.order(self) -> Order { Order { measure: @measure, is_hurrying: @is_hurrying } }
 
 fn Search.next_lead(edit self) -> Lead? {
+  proved require @has_missed_nothing()
+  claim if result is some(lead) {
+    @is_covered_by(@leads.items() + [lead])
+  } else {
+    identical(self, old self) and @leads.is_empty()
+  }
+
   order = @order()
   @leads.pop((a, b) => order.is_before(a, b))
 }
@@ -153,6 +178,7 @@ fn Search.hurry(edit self) {
   // No lead is dropped, so a search that runs out of them has still tried everything.
   claim is_permutation(@leads.items(), (old @leads).items())
   claim identical(self, Search { ..old self, leads: @leads, is_hurrying: true })
+  claim if (old self).has_missed_nothing() { @has_missed_nothing() }
 
   if @is_hurrying { return }
   @is_hurrying = true
@@ -165,7 +191,8 @@ fn Search.bytes_used(self) -> Int {
 }
 
 fn Search.begin(edit self, measure: Measure) {
-  proved require @leads.is_empty()
+  proved require @leads.is_empty() and (measure is :pushes or is_unbeaten(@puzzle, :pushes))
+  claim @has_missed_nothing()
 
   @measure = measure
   @visits.clear()
@@ -178,6 +205,10 @@ fn Search.begin(edit self, measure: Measure) {
   layout = [u32(@floor.cell(start.figure))] + crates
   proof start_is_depicted(@puzzle, unsorted, layout)
   prove pushes_left == estimate(@pushes_to_goal, layout)
+  prove every moves: List<Direction> {
+    if beats(moves, @puzzle, measure) { @contest().can_win(layout, 0, moves.size) }
+  }
+
   @offer(layout, Visit { score: Score { moves: 0, pushes: 0 } }, pushes_left)
 }
 
@@ -190,7 +221,23 @@ fn Search.offer(edit self, layout: [u32], visit: Visit, pushes_left: Int) {
   proved require is_layout(@puzzle.room, layout)
     and pushes_left == estimate(@pushes_to_goal, layout)
   proved require is_way(@puzzle, @pushes_to_goal, @measure, @visits, layout, visit)
-  claim improves(@measure, old @visits, @visits)
+  claim @follows(old self)
+  claim every length: Size {
+    if @contest().has_winner(old @visits, length)
+        or @contest().can_win(layout, @measure.of(visit.score), length) {
+      @contest().has_winner(@visits, length)
+    }
+  } by {
+    winner_is_kept(
+      @contest(),
+      @pushes_to_goal,
+      old @visits,
+      @visits,
+      layout,
+      @measure.of(visit.score),
+      length,
+    )
+  }
 
   rank = @measure.rank(visit.score)
   if rank.0 + pushes_left >= @measure.rank(@to_beat).0 { return }
@@ -228,19 +275,37 @@ fn Search.expand(edit self, lead: Lead) -> Int {
   proved require is_hopeful(lead, @pushes_to_goal, @measure, @visits, @to_beat)
     and lead.pushes_left > 0
 
+  proved require @is_covered_by(@leads.items() + [lead])
+  claim @has_missed_nothing()
+
   // A cheaper way to this layout has a lead of its own.
   if @visits.value_at(lead.index).score != lead.score { return 1 }
 
   layout = copy @visits.key_at(lead.index)
   @explore(layout)
   var work = @floor.reached.size + layout.size, after = Layout()
+  spec contest = @contest()
+  spec spent = @measure.of(lead.score)
   for slot in 1..layout.size {
-    invariant improves(@measure, old @visits, @visits)
+    invariant @follows(old self)
+    invariant every done in 1..slot {
+      every way: Direction { contest.is_tried(@visits, layout, spent, layout[done], way) }
+    }
 
     crate = Int(layout[slot])
-    for direction in Direction.all {
-      invariant improves(@measure, old @visits, @visits)
+    for tried, direction in Direction.all {
+      invariant @follows(old self)
+      invariant every done in 1..slot {
+        every way: Direction { contest.is_tried(@visits, layout, spent, layout[done], way) }
+      }
 
+      invariant every way: Direction {
+        if Int(way) < tried { contest.is_tried(@visits, layout, spent, crate, way) }
+      }
+
+      proof winning_push_is_seen(
+        contest, @pushes_to_goal, @floor.steps, layout, spent, crate, direction,
+      )
       walk = @floor.steps_to(@floor.next(crate, direction.opposite())) else continue
       target = @floor.next(crate, direction)
       pushes_from_target = @pushes_to_goal[target] else continue
@@ -254,6 +319,7 @@ fn Search.expand(edit self, lead: Lead) -> Int {
       proof sorting_keeps_the_push(Maze.of(@puzzle.room), layout, slot, direction, unsorted, after)
       prove can_push(@puzzle.room, layout, crate, direction, walk)
       proof push_leads_on(@puzzle.room, @measure, layout, direction, walk, after)
+      proof winning_push_leads_on(contest, @floor.steps, layout, spent, direction, walk, after)
       proof estimate_after_push(Maze.of(@puzzle.room), @pushes_to_goal, layout, direction, after)
 
       score = Score { moves: lead.score.moves + walk + 1, pushes: lead.score.pushes + 1 }
@@ -263,6 +329,7 @@ fn Search.expand(edit self, lead: Lead) -> Int {
     }
   }
 
+  proof lead_is_used_up(old self, self, lead)
   work
 }
 

@@ -31,6 +31,7 @@ pub type Workshop {
   // The answer to the last key, if it needs one.
   pub notice: Text = "",
 }
+  claim if @inquiry is :running(search, _) { search.has_missed_nothing() }
   // No tool costs the author a step, apart from those that are meant to.
   claim every pub method except [cut, undo, redo, adopt] {
     (old @draft.recording.steps).is_prefix_of(@draft.recording.steps)
