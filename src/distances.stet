@@ -53,19 +53,23 @@ pub spec fn counts_from_goals(room: Room, pushes: [Int?]) -> Bool {
   }
 }
 
-// Returns the open squares from which no crate could reach a goal, wherever the figure stood, and
-// even with no other crate in the way.
-pub fn dead_squares(room: Room) -> Set<Square> {
-  // No legal moves bring a crate from one of them to a goal, wherever everything else is.
-  claim every position: Position {
+// No legal moves bring a crate from one of the squares to a goal, wherever everything else is.
+pub spec fn are_dead(room: Room, squares: Set<Square>) -> Bool {
+  every position: Position {
     every moves: List<Direction> {
       every index, crate in position.crates {
-        if fits(room, position) and result.has(crate) {
+        if fits(room, position) and squares.has(crate) {
           not brings_home(room, position, moves, index)
         }
       }
     }
   }
+}
+
+// Returns the open squares from which no crate could reach a goal, wherever the figure stood, and
+// even with no other crate in the way.
+pub fn dead_squares(room: Room) -> Set<Square> {
+  claim are_dead(room, result)
 
   floor = Plan(room)
   pushes = pushes_to_goal(room)

@@ -13,6 +13,7 @@ pub type Game {
   now: Turn,
   past: List<Turn> = [],
 }
+  claim distances.are_dead(@puzzle.room, @dead)
 
 pub fn Game.new(title: Str, puzzle: Puzzle) -> Game {
   Game {

@@ -207,6 +207,19 @@ test "the shading follows the drawing" {
   expect window.press("↓u").count("░░░░") == 2 * 21
 }
 
+test "the shading is drawn on the dead squares" {
+  var window = Window.new()
+
+  // With a goal in the top row, only its ends are dead. The figure stands on one that isn't.
+  lines = window.press("nf↑↑↑g↓↓").lines().filter(line => line.contains("░"))
+  shading = List.filled_by(6, y => {
+    inside = lines[2 * y].trim_start().char_list()[4..]
+    List.filled_by(7, x => if inside[4 * x] == '░' { "x" } else { "-" }).join("")
+  })
+
+  expect shading.join("|") == "x-----x|x-----x|x-----x|x-----x|x-----x|xxxxxxx"
+}
+
 fn saved_rooms() -> List<Text> {
   collection.load("rooms").map(entry => "{entry.name} {notation.write_solution(entry.puzzle)}")
 }

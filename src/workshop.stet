@@ -31,7 +31,18 @@ pub type Workshop {
   // The answer to the last key, if it needs one.
   pub notice: Text = "",
 }
-  claim if @inquiry is :running(search, _) { search.has_missed_nothing() }
+  // The shading, a search and its answer are all about the draft as it is now.
+  claim distances.are_dead(@draft.room, @dead)
+  claim if @inquiry is :running(search, _) {
+    @draft.recording.puzzle(@draft.room) is some(made)
+      and identical(search.puzzle, made)
+      and search.has_missed_nothing()
+  }
+  claim if @inquiry is :answered(outcome, yours) {
+    @draft.recording.puzzle(@draft.room) is some(made)
+      and outcome.is_true_of(made)
+      and yours == made.score()
+  }
   // No tool costs the author a step, apart from those that are meant to.
   claim every pub method except [cut, undo, redo, adopt] {
     (old @draft.recording.steps).is_prefix_of(@draft.recording.steps)
@@ -80,6 +91,10 @@ pub fn Workshop.redo(edit self) { @revise((edit draft) => draft.redo()) }
 fn Workshop.revise(edit self, update: fn(edit Draft)) {
   room = @draft.room
   update(edit @draft)
+  proof if @draft.room == room {
+    distances.equal_rooms_share_dead_squares(room, @draft.room, @dead)
+  }
+
   if @draft.room != room { @dead = distances.dead_squares(@draft.room) }
   @cursor.x = min(@cursor.x, @draft.room.width - 1)
   @cursor.y = min(@cursor.y, @draft.room.height - 1)

@@ -256,3 +256,38 @@ proof fn every_play_is_counted(room: Room, counts: Counts, pushes: [Int?]) {
     play_is_counted(room, counts, pushes, position, moves, index)
   }
 }
+
+// Rooms that are equal may have been drawn in different orders.
+pub proof fn equal_rooms_share_dead_squares(a: Room, b: Room, squares: Set<Square>) {
+  require a == b and are_dead(a, squares)
+  claim are_dead(b, squares)
+
+  prove every position: Position {
+    every moves: List<Direction> {
+      every index in 0..position.crates.size {
+        brings_home(a, position, moves, index) == brings_home(b, position, moves, index)
+      }
+    }
+  } by {
+    equal_rooms_play_alike(a, b, position, moves, index)
+  }
+}
+
+proof fn equal_rooms_play_alike(
+  a: Room,
+  b: Room,
+  position: Position,
+  moves: [Direction],
+  index: Int,
+) {
+  require a == b
+  claim brings_home(a, position, moves, index) == brings_home(b, position, moves, index)
+  decreases moves.size
+
+  if a.is_open(position.figure) and moves.first() is some(first) {
+    prove moved(a, position, first) == moved(b, position, first)
+    if moved(a, position, first) is some(after) {
+      equal_rooms_play_alike(a, b, after, moves[1..], index)
+    }
+  }
+}
