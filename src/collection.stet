@@ -73,6 +73,8 @@ fn put(edit rooms: List<SavedRoom>, room: SavedRoom, replacing: SavedRoom?) -> S
 fn change<E>(path: Path, update: pure fn(edit List<SavedRoom>) fails E) -> List<Entry> {
   var entries = List<Entry>()
   io.update(path, contents => {
+    claim if succeeds { last decode(checked) returned _ and checked == result }
+
     var rooms = if contents is some(bytes) { decode(bytes).map(entry => entry.saved()) } else { [] }
     update(edit rooms)
     text = json.pretty(json.encode(Saved { rooms })) + "\n"

@@ -11,6 +11,9 @@ import ./collection
 import ./search { Limits }
 import ./view
 
+// Nothing is written except by the function that first replays every solution.
+claim never uses files except [files.read, collection.change]
+
 // Builds crate-pushing puzzles backward, and plays them.
 data Options {
   file: cli.File?,             // the collection of rooms, or else crates.json

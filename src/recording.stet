@@ -156,6 +156,13 @@ pub fn Recording.of(made: Puzzle) -> Recording {
   Recording { origin: figure, steps: steps.reversed() }
 }
 
+// The moves undo the latest steps, one for one.
+spec fn retraces(moves: [Direction], steps: [Step]) -> Bool {
+  moves.size <= steps.size and every index, direction in moves {
+    direction == steps[steps.size - 1 - index].direction.opposite()
+  }
+}
+
 // Returns the puzzle that starts where the recording ends. A game is over as soon as it's solved,
 // so the solution leaves out any steps from before the room was last solved.
 pub fn Recording.puzzle(self, room: Room) -> Puzzle? {
@@ -165,6 +172,8 @@ pub fn Recording.puzzle(self, room: Room) -> Puzzle? {
   } else {
     result is none
   }
+
+  claim if result is some(made) { retraces(made.solution, @steps) }
 
   (start, solution) = try @unwind(room)
   if is_solved(room, start) { return none }
@@ -179,6 +188,8 @@ fn Recording.unwind(self, room: Room) -> (Position, List<Direction>)? {
     walked(room, @origin, @steps) is none
   }
 
+  claim if result is some((_, moves)) { retraces(moves, @steps) }
+
   if room.tile(@origin) is not :floor {
     proof stays_broken(room, @origin, @steps, 0)
     return none
@@ -187,7 +198,7 @@ fn Recording.unwind(self, room: Room) -> (Position, List<Direction>)? {
   var position = solved_position(room, @origin), moves = List<Direction>()
   for index, step in @steps {
     invariant walked(room, @origin, @steps[..index]) == position and fits(room, position)
-    invariant solves(room, position, moves)
+    invariant solves(room, position, moves) and retraces(moves, @steps[..index])
 
     if obstacle_to(room, position, step) is not none {
       proof stays_broken(room, @origin, @steps, index + 1)
