@@ -2,7 +2,7 @@
 part proofs/distances
 
 import ./grid { Direction, Square }
-import ./maze { Maze, cell_of, cells_differ, neighbors_match }
+import ./maze { Maze, cell_of, neighbors_match }
 import ./plan { Cell, Plan, is_complete, is_reached, no_walk_leads_in }
 import ./room { Room }
 import ./rules { Position, fits, moved }

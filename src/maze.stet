@@ -88,11 +88,4 @@ pub proof fn neighbors_match(room: Room, square: Square, direction: Direction) {
     == cell_of(room, square.next(direction))
   claim Maze.of(room).can_enter(cell_of(room, square.next(direction)))
     == room.is_open(square.next(direction))
-
-  spec neighbor = square.next(direction)
-  prove every other: Square {
-    if room.is_open(other) and cell_of(room, other) == cell_of(room, neighbor) { other == neighbor }
-  } by {
-    cells_differ(room, other, neighbor)
-  }
 }

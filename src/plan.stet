@@ -40,16 +40,7 @@ pub fn Plan.new(room: Room) -> Plan {
   }
 
   squares = room.open_squares()
-  for index, square in squares {
-    invariant plan.stride == stride and plan.is_free.size == size
-    invariant every cell, is_free in plan.is_free {
-      if is_free { is_open_cell(room, cell) }
-    }
-
-    invariant every done in squares[..index] { plan.maze().can_enter(cell_of(room, done)) }
-
-    plan.free(plan.cell(square))
-  }
+  for square in squares { plan.free(plan.cell(square)) }
 
   prove every cell, is_free in plan.is_free { is_free == is_open_cell(room, cell) }
   plan
@@ -110,8 +101,6 @@ pub proof fn no_walk_is_shorter(maze: Maze, start: Int, steps: [Size?], cell: In
       if maze.has_walk(start, maze.next(cell, back), length - 1) { is_within(steps, cell, length) }
     } by {
       no_walk_is_shorter(maze, start, steps, maze.next(cell, back), length - 1)
-      prove is_spread(maze, steps, maze.next(cell, back))
-      prove maze.next(maze.next(cell, back), back.opposite()) == cell
     }
   }
 }
@@ -134,7 +123,6 @@ pub proof fn no_walk_leads_in(
     prove every back: Direction {
       if maze.has_walk(from, maze.next(to, back), length - 1) { is_reached(steps, from) }
     } by {
-      prove is_spread(maze, steps, to)
       no_walk_leads_in(maze, start, steps, from, maze.next(to, back), length - 1)
     }
   }
@@ -158,13 +146,7 @@ pub fn Plan.explore(edit self, figure: Cell, targets: [Cell] = []) {
   claim is_complete(@maze(), figure, @steps)
     or (not targets.is_empty() and every target in targets { is_reached(@steps, target) })
 
-  for index, cell in @reached {
-    invariant every other, known in @steps {
-      if known is not none { @reached[index..].has(other) }
-    }
-
-    @steps[cell] = none
-  }
+  for cell in @reached { @steps[cell] = none }
 
   @reached.clear()
   @reached.push(figure)
@@ -174,13 +156,13 @@ pub fn Plan.explore(edit self, figure: Cell, targets: [Cell] = []) {
 
   var done = 0
   while done < @reached.size {
-    invariant 0 <= done <= @reached.size
     invariant is_within(@steps, figure, 0)
     invariant is_nearest_first(@reached, @steps)
     invariant if done < @reached.size {
       every other in @reached { depth(@steps, other) <= depth(@steps, @reached[done]) + 1 }
     }
 
+    // This is what makes the steps the fewest, once every reached cell is done.
     invariant every i in 0..done { is_spread(@explored, @steps, @reached[i]) }
 
     if not targets.is_empty() and targets.all(target => @steps[target] is not none) { return }
@@ -188,8 +170,6 @@ pub fn Plan.explore(edit self, figure: Cell, targets: [Cell] = []) {
     steps = @steps[cell] else panic("a reached cell has its steps")
     for tried, direction in Direction.all {
       invariant done < @reached.size and @reached[done] == cell and depth(@steps, cell) == steps
-      invariant is_within(@steps, figure, 0)
-      invariant is_nearest_first(@reached, @steps)
       invariant every other in @reached { depth(@steps, other) <= steps + 1 }
       invariant every i in 0..done { is_spread(@explored, @steps, @reached[i]) }
       invariant every way: Direction {

@@ -5,7 +5,7 @@
 // can answer keys between them.
 part proofs/layouts, proofs/shortcuts, proofs/thoroughness
 
-import ./distances { brings_home, counts_from_goals, is_at_most, is_lower_bound, pushes_of }
+import ./distances { brings_home, counts_from_goals, is_lower_bound, pushes_of }
 import ./grid { Direction, Square }
 import ./maze { Maze, cell_of, cells_differ, neighbors_match }
 import ./plan { Cell, Plan, is_complete, is_reached, no_walk_is_shorter }
@@ -253,16 +253,6 @@ fn Search.offer(edit self, layout: [u32], visit: Visit, pushes_left: Int) {
   prove improves(@measure, old @visits, @visits)
   prove every other in 0..@visits.size {
     is_traced(@puzzle, @pushes_to_goal, @measure, @visits, other)
-  } by {
-    way_stays(
-      @puzzle,
-      @pushes_to_goal,
-      @measure,
-      old @visits,
-      @visits,
-      @visits.key_at(other),
-      @visits.value_at(other),
-    )
   }
 
   order = @order()
@@ -274,7 +264,6 @@ fn Search.offer(edit self, layout: [u32], visit: Visit, pushes_left: Int) {
 fn Search.expand(edit self, lead: Lead) -> Int {
   proved require is_hopeful(lead, @pushes_to_goal, @measure, @visits, @to_beat)
     and lead.pushes_left > 0
-
   proved require @is_covered_by(@leads.items() + [lead])
   claim @has_missed_nothing()
 
@@ -378,9 +367,8 @@ fn Search.moves_to(edit self, lead: Lead) -> List<Direction> {
   var moves = List<Direction>(), index = Int(lead.index)
   spec room = @puzzle.room
   spec var spent = 0
-  proof nothing_is_left(room, @pushes_to_goal, @measure, @visits.key_at(index))
   while @visits.value_at(index).last_push is some(push) {
-    invariant 0 <= index < @visits.size
+    // The moves so far solve the room from this layout, and leave enough to reach it.
     invariant finishes(room, @measure, @visits.key_at(index), moves.reversed(), spent)
     invariant @measure.of(@visits.value_at(index).score) + spent < @measure.of(@to_beat)
 
@@ -422,6 +410,5 @@ fn Search.moves_to(edit self, lead: Lead) -> List<Direction> {
     spec spent += @measure.of_push(route.size)
   }
 
-  prove is_traced(@puzzle, @pushes_to_goal, @measure, @visits, index)
   moves.reversed()
 }

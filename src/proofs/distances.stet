@@ -170,12 +170,7 @@ proof fn side_is_counted(
     crate_follows(room, position, first, after, index)
     if position.crates[index] == after.figure {
       side_is_counted(room, counts, pushes, after, moves[1..], index, first.opposite(), 0)
-      prove is_counted(counts, crate, first.opposite(), pushes_of(room, position, moves, index))
-      spec walk = Walk { length }
-      prove empty.with_crate(crate)
-        .has_walk(empty.next(crate, side), empty.next(crate, first.opposite()), walk.length)
       prove can_go_around(empty, crate, side, first.opposite())
-      prove is_counted(counts, crate, side, pushes_of(room, position, moves, index))
     } else {
       side_is_counted(room, counts, pushes, after, moves[1..], index, side, length + 1)
     }
@@ -208,7 +203,6 @@ proof fn crate_follows(
 
   neighbors_match(room, position.figure, direction)
   neighbors_match(room, after.figure, direction)
-  cells_differ(room, after.figure, after.crates[index])
 }
 
 proof fn play_is_counted(
@@ -233,7 +227,6 @@ proof fn play_is_counted(
     crate_follows(room, position, first, after, index)
     if position.crates[index] == after.figure {
       side_is_counted(room, counts, pushes, after, moves[1..], index, first.opposite(), 0)
-      prove is_counted(counts, crate, first.opposite(), pushes_of(room, position, moves, index))
     } else {
       play_is_counted(room, counts, pushes, after, moves[1..], index)
     }
@@ -285,7 +278,6 @@ proof fn equal_rooms_play_alike(
   decreases moves.size
 
   if a.is_open(position.figure) and moves.first() is some(first) {
-    prove moved(a, position, first) == moved(b, position, first)
     if moved(a, position, first) is some(after) {
       equal_rooms_play_alike(a, b, after, moves[1..], index)
     }

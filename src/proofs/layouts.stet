@@ -95,18 +95,6 @@ proof fn start_is_depicted(puzzle: Puzzle, cells: [u32], layout: [u32]) {
 proof fn crates_are_on_open_cells(room: Room, layout: [u32]) {
   require is_layout(room, layout)
   claim every cell in crates_in(layout) { Maze.of(room).can_enter(cell) }
-
-  prove every position: Position {
-    if depicts(room, layout, position) {
-      every cell in crates_in(layout) { Maze.of(room).can_enter(cell) }
-    }
-  } by {
-    prove every crate in position.crates { Maze.of(room).can_enter(cell_of(room, crate)) } by {
-      neighbors_match(room, crate, :up)
-    }
-
-    permutation_has_same_items(crates_in(layout), crate_cells(room, position))
-  }
 }
 
 // An open square's neighbor holds the same thing in the layout as in the position.
@@ -127,12 +115,7 @@ proof fn step_matches(
     == (room.is_open(ahead) and not position.crates.has(ahead))
 
   neighbors_match(room, square, direction)
-  prove every crate in position.crates { (cell_of(room, crate) == cell) == (crate == ahead) } by {
-    cells_differ(room, crate, ahead)
-  }
-
-  prove crate_cells(room, position).has(cell) == position.crates.has(ahead)
-  permutation_has_same_items(crates_in(layout), crate_cells(room, position))
+  prove every crate in position.crates { (cell_of(room, crate) == cell) == (crate == ahead) }
 }
 
 // A step onto a free cell is a legal move that pushes nothing.
@@ -204,13 +187,6 @@ proof fn sorting_keeps_the_push(
   claim is_push(empty, before, direction, after)
 
   permutation_map(after[1..], unsorted[1..], cell => Int(cell))
-  same_after_exchange(
-    crates_in(before),
-    crates_in(after),
-    crates_in(before),
-    slot - 1,
-    empty.next(before[slot], direction),
-  )
 }
 
 proof fn estimate_after_push(
@@ -226,12 +202,6 @@ proof fn estimate_after_push(
   spec target = empty.next(crate, direction)
   claim estimate(pushes, after)
     == estimate(pushes, before) - distance(pushes, crate) + distance(pushes, target)
-
-  permutation_sum(
-    crates_in(after) + [crate],
-    crates_in(before) + [target],
-    cell => distance(pushes, cell),
-  )
 }
 
 proof fn only_solved_has_no_estimate(

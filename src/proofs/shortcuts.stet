@@ -67,20 +67,6 @@ spec fn improves(measure: Measure, before: Visits, after: Visits) -> Bool {
   }
 }
 
-proof fn way_stays(
-  puzzle: Puzzle,
-  pushes: [Int?],
-  measure: Measure,
-  before: Visits,
-  after: Visits,
-  layout: [u32],
-  visit: Visit,
-) {
-  require is_way(puzzle, pushes, measure, before, layout, visit)
-    and improves(measure, before, after)
-  claim is_way(puzzle, pushes, measure, after, layout, visit)
-}
-
 // The moves solve every position that the layout depicts, at this cost.
 spec fn finishes(
   room: Room,
@@ -137,21 +123,7 @@ proof fn walk_has_an_end(room: Room, layout: [u32], cell: Int, walk: Int) {
           has_crates(room, layout, Position { ..position, figure })
         }
       }
-    } by {
-      permutation_has_same_items(crates_in(layout), crate_cells(room, position))
     }
-  }
-}
-
-proof fn nothing_is_left(room: Room, pushes: [Int?], measure: Measure, layout: [u32]) {
-  require is_lower_bound(room, pushes) and counts_from_goals(room, pushes)
-  require estimate(pushes, layout) == 0
-  claim finishes(room, measure, layout, [], 0)
-
-  prove every position: Position {
-    if depicts(room, layout, position) { is_solved(room, position) }
-  } by {
-    only_solved_has_no_estimate(room, pushes, layout, position)
   }
 }
 
@@ -255,12 +227,10 @@ proof fn leg_is_legal(
 
   if route.first() is some(first) {
     walk_matches(room, before, position, first)
-    prove moves[1..] == route[1..] + [direction] + rest
     if moved(room, position, first) is some(next) {
       leg_is_legal(room, measure, before, next, route[1..], direction, after, rest, cost)
     }
   } else {
     push_matches(room, before, position, direction, after)
-    prove moves[1..] == rest
   }
 }

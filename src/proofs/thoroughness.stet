@@ -156,8 +156,6 @@ proof fn pushes_add_up(room: Room, position: Position, moves: [Direction]) {
         index => pushes_of(room, after, moves[1..], index),
       )
     }
-  } else {
-    prove every index in indexes { pushes_of(room, position, moves, index) == 0 }
   }
 }
 
@@ -174,42 +172,9 @@ proof fn estimate_is_never_high(room: Room, pushes: [Int?], layout: [u32], play:
     every_crate_comes_home(room, play.position, play.moves, index)
   }
 
-  permutation_sum(crates_in(layout), cells, cell => distance(pushes, cell))
   prove cells.sum(cell => distance(pushes, cell))
     <= indexes.sum(index => pushes_of(room, play.position, play.moves, index))
   pushes_add_up(room, play.position, play.moves)
-}
-
-proof fn cheaper_still_wins(contest: Contest, layout: [u32], spent: Int, less: Int, length: Int) {
-  claim if contest.can_win(layout, spent, length) and less <= spent {
-    contest.can_win(layout, less, length)
-  }
-
-  unfold contest.can_win(layout, spent, length)
-  unfold contest.can_win(layout, less, length)
-}
-
-proof fn winner_stays(contest: Contest, before: Visits, after: Visits, length: Int) {
-  require improves(contest.measure, before, after)
-  claim if contest.has_winner(before, length) { contest.has_winner(after, length) }
-
-  prove every index in 0..before.size {
-    if contest.can_win(
-      before.key_at(index),
-      contest.measure.of(before.value_at(index).score),
-      length,
-    ) {
-      contest.has_winner(after, length)
-    }
-  } by {
-    cheaper_still_wins(
-      contest,
-      after.key_at(index),
-      contest.measure.of(before.value_at(index).score),
-      contest.measure.of(after.value_at(index).score),
-      length,
-    )
-  }
 }
 
 // An offer is only turned down if it can't win, or if its layout has been reached as cheaply.
@@ -231,28 +196,11 @@ proof fn winner_is_kept(
     contest.has_winner(after, length)
   }
 
-  winner_stays(contest, before, after, length)
   if spent + estimate(pushes, layout) >= contest.bound {
-    unfold contest.can_win(layout, spent, length)
     prove every play: Play {
       not (depicts(contest.room, layout, play.position) and contest.is_won_by(play, spent))
     } by {
       estimate_is_never_high(contest.room, pushes, layout, play)
-    }
-  } else if contest.can_win(layout, spent, length) {
-    prove every index in 0..after.size {
-      if after.key_at(index) == layout
-          and contest.measure.of(after.value_at(index).score) <= spent {
-        contest.has_winner(after, length)
-      }
-    } by {
-      cheaper_still_wins(
-        contest,
-        layout,
-        spent,
-        contest.measure.of(after.value_at(index).score),
-        length,
-      )
     }
   }
 }
@@ -373,7 +321,6 @@ proof fn first_push_is_tried(
         first,
       )
       prove contest.can_win_after(layout, spent, cell, first, length - 1)
-      prove contest.is_tried(visits, layout, spent, cell, first)
     } else {
       walk_matches(room, layout, play.position, first)
       first_push_is_tried(contest, visits, layout, spent, walk + 1, rest, length)
@@ -434,8 +381,6 @@ proof fn lead_is_used_up(before: Search, after: Search, lead: Lead) {
   trying_every_push_expands(contest, before.pushes_to_goal, after.visits, layout, spent)
   prove every length: Size {
     if contest.has_winner(before.visits, length) { contest.has_winner(after.visits, length) }
-  } by {
-    winner_stays(contest, before.visits, after.visits, length)
   }
 }
 
