@@ -1,6 +1,7 @@
 // These tests type into the whole interface, with no terminal.
 import random
 import system { FakeDisk, FakeLog }
+import extra/tui { Frame }
 import ./collection
 import ./notation
 import ./search { Limits }
@@ -37,7 +38,15 @@ fn Window.press(edit self, keys: Str) -> Text {
     @session.send_keys(typed)
   }
 
-  @session.render((edit provider) => with ui.View = edit provider { show(edit @app) }).text()
+  @frame().text()
+}
+
+fn Window.frame(edit self) -> Frame {
+  @session.render((edit provider) => with ui.View = edit provider { show(edit @app) })
+}
+
+fn tape_row(screen: Str) -> Int {
+  screen.lines().find_where(line => line.starts_with("Step ")) else panic("there's no tape")
 }
 
 test "an empty collection says how to begin" {
@@ -183,6 +192,16 @@ test "looking back from a break moves the figure, and not the mark" {
   }
 }
 
+test "the tape of a long recording scrolls to the broken step, and picks it out" {
+  var window = Window.new()
+  pacing = "←→".repeat(30)
+  screen = window.press("{two_pulls}{pacing}↑↓{pacing}\t→→↑↑w")
+  expect screen.contains("Step 63 of 125 …") and screen.contains("breaks at step 64:")
+
+  runs = window.frame().runs()[tape_row(screen)]
+  expect runs.filter(run => run.style.reverse).map(run => "{run.text}") == ["↑"]
+}
+
 test "steps are only dropped on request" {
   var window = Window.new()
   screen = window.press(two_pulls + each(",,", "\t→→w\t") + "↓")
@@ -251,6 +270,16 @@ test "one window asks before it replaces or deletes another's work" {
   expect first.press("y").contains("0 rooms") and saved_rooms().is_empty()
 }
 
+test "only the selected room is deleted, and only after a yes" {
+  var window = with_samples(), rooms = saved_rooms()
+  index = each(0..4)
+  _ = window.press("↓".repeat(index) + "dn")
+  expect saved_rooms() == rooms
+
+  rooms.remove(index)
+  expect window.press("dy").contains("3 rooms") and saved_rooms() == rooms
+}
+
 test "a save that fails says so, and can be tried again" {
   var window = with_samples()
   Fs.free_bytes = 0
@@ -294,9 +323,7 @@ test "a search that's late or stopped never says shortest" {
 
 // Returns the words below the tape of steps, on one line.
 fn status_of(screen: Str) -> Text {
-  lines = screen.lines()
-  tape = lines.find_where(line => line.starts_with("Step ")) else panic("there's no tape")
-  lines[tape + 1..].join(" ").words().list().join(" ")
+  screen.lines()[tape_row(screen) + 1..].join(" ").words().list().join(" ")
 }
 
 test "a search that stops while it counts pushes rules nothing out" {
