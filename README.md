@@ -21,16 +21,22 @@ For a first room, try `n` `g` → `f` Tab → ↓ ← ↓ ← ↑ ← `s`. You'v
 **Proved**
 - Every finished room has a solution that's legal move for move, and that solves it on the last move.
 - Every unbroken recording that leaves a crate off the goals reverses into such a solution.
-- A draft always knows whether its recording is broken. The step that it names can't be taken, and every earlier one can. A change to the drawing drops no step.
-- A search whose time is up answers that it ran out of time. It answers "shortest" only when it has no position left to try, and only that answer gets the headline that says so.
-- A shortcut solves the same room from the same start.
-- Adding a room to the collection keeps every other, except one of the same name that it was told to replace.
+- A draft always knows whether its recording is broken. The step that it names can't be taken, and every earlier one can. It keeps the position just before that step, and the square that it marks has what stops the step.
+- Drawing, resizing, walking and moving the figure's start drop no step. Only cutting, undoing, redoing and adopting a shortcut can.
+- A search answers "shortest" only if no solution has fewer pushes or fewer moves, whenever it began to hurry. Only that answer gets the headline that says so.
+- A search whose time is up answers that it ran out of time. One that runs out of time or memory says which, and says that no way has fewer pushes only if that's true.
+- A shortcut solves the same room from the same start. It has fewer pushes than the author's solution, or if nothing does, fewer moves.
+- No crate can get from a shaded square to a goal.
+- The shading, and any answer from a search, are about the draft as it is now.
+- Adding a room to the list of rooms keeps every other, except one of the same name that it was told to replace. Deleting one keeps every other.
+
+The proofs stop at what's handed to the screen and to the file. They don't show that a search ends, or that nothing panics. A panic would end the program, and lose an unsaved draft.
 
 **Checked every time**
-- Each solution is replayed when the file is read, and again from the bytes that are about to be written.
-- A shortcut is shorter than the author's solution.
+- Each solution is replayed when the file is read, and again from the bytes that are about to be written. The compiler checks that only the function which does that writes files.
 
 **Only tested**
-- That the search overlooks nothing, and that exactly the right squares are shaded. Both are compared with trying every move, on small random rooms.
-- That the file survives crashes, a failing disk and several saves at once.
-- The screens and keys, including the clock that they give the search, and asking before a room is replaced.
+- That every square from which a lone crate can't return is shaded, and that an unhurried search finds the best shortcut. Both are compared with trying every move, on small random rooms.
+- That a room reads back from the file as it was saved, and that the file survives crashes, a failing disk, and saves and deletes at the same time.
+- Undo and redo, and turning a solution back into a recording, to edit a room or adopt a shortcut.
+- The screens and keys, including where the mark and the shading are drawn, the words that describe an obstacle or a shortcut, the clock that the search is given, and asking before a room is replaced or deleted.
