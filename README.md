@@ -26,8 +26,8 @@ For a first room, try `n` `g` → `f` Tab → ↓ ← ↓ ← ↑ ← `s`. You'v
 - A search answers "shortest" only if no solution has fewer pushes or fewer moves, whenever it began to hurry. Only that answer gets the headline that says so.
 - A search whose time is up answers that it ran out of time. One that runs out of time or memory says which, and says that no way has fewer pushes only if that's true.
 - A shortcut solves the same room from the same start. It has fewer pushes than the author's solution, or if nothing does, fewer moves.
-- No crate can get from a shaded square to a goal.
-- The shading, and any answer from a search, are about the draft as it is now.
+- Any answer from a search is true of the draft as it is now.
+- No crate can get from a shaded square to a goal, whatever edits have been made.
 - Adding a room to the list of rooms keeps every other, except one of the same name that it was told to replace. Deleting one keeps every other.
 
 The proofs stop at what's handed to the screen and to the file. They don't show that a search ends, or that nothing panics. A panic would end the program, and lose an unsaved draft.
