@@ -1,6 +1,8 @@
 // These tests type into the whole interface, with no terminal.
+import io
 import random
 import system { FakeDisk, FakeLog }
+import tasks
 import extra/tui { Frame }
 import ./collection
 import ./notation
@@ -286,6 +288,29 @@ test "a save that fails says so, and can be tried again" {
   expect window.press(two_pulls + "\rhall\r").contains("Not saved:") and saved_rooms().size == 4
   Fs.free_bytes = 1 << 20
   expect window.press("\r").contains("Saved, with") and saved_rooms().size == 5
+}
+
+test "a window that's stuck in a save doesn't freeze this one" {
+  run_as_written()
+  (keys, confirm, rooms) = each((two_pulls + "\rhall", "\r", 5), ("d", "y", 3))
+  var window = with_samples()
+  _ = window.press(keys)
+  _ = tasks.all(
+    () => {
+      _ = tasks.sleep(1s)
+      started = Clock.monotonic()
+      screen = window.press(confirm)
+      expect Clock.monotonic() - started < 5s
+      expect screen.contains("Not ") and screen.contains("busy")
+    },
+    () => io.update("rooms", _ => {
+      _ = tasks.sleep(1m)
+      copy samples
+    }),
+  )
+
+  expect saved_rooms().size == 4
+  expect not window.press(confirm).contains("busy") and saved_rooms().size == rooms
 }
 
 test "leaving asks before it throws work away" {
