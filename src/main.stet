@@ -14,6 +14,9 @@ import ./view
 // Nothing is written except by the function that first replays every solution.
 claim never uses files except [files.read, collection.change]
 
+// The screen takes no keys while it waits for another window's turn at the file.
+claim before io.update(wait: longest) { longest <= 5s }
+
 // Builds crate-pushing puzzles backward, and plays them.
 data Options {
   file: cli.File?,             // the collection of rooms, or else crates.json
