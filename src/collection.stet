@@ -4,6 +4,9 @@ import json { Json }
 import ./notation
 import ./puzzle { Flaw, Puzzle }
 
+// How long a change waits for another window to finish its own.
+const patience = 3s
+
 pub data Entry { name: Text, puzzle: Puzzle }
 
 data SavedRoom { name: Text, rows: List<Text>, solution: Text }
@@ -72,7 +75,7 @@ fn put(edit rooms: List<SavedRoom>, room: SavedRoom, replacing: SavedRoom?) -> S
 
 fn change<E>(path: Path, update: pure fn(edit List<SavedRoom>) fails E) -> List<Entry> {
   var entries = List<Entry>()
-  io.update(path, contents => {
+  io.update(path, wait: patience, contents => {
     claim if succeeds { last decode(checked) returned _ and checked == result }
 
     var rooms = if contents is some(bytes) { decode(bytes).map(entry => entry.saved()) } else { [] }
