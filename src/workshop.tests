@@ -1,4 +1,5 @@
 import tasks
+import ./sketches { puzzle_of }
 
 // Returns a room of 40 by 40, after the pen has drawn walls on all but its last row and column.
 fn walled_workshop() -> Workshop {
@@ -22,4 +23,41 @@ test "drawing a large room takes little memory" {
   run_as_written()
   limits = tasks.Limits { memory: 4 << 20 }
   expect tasks.isolated(limits, () => walled_workshop().draft.room.walls.size) == 39 * 39
+}
+
+type Tool = wall | goal | widen | heighten | place_figure | walk | cut | undo | redo
+
+// Uses the tool one way and then, if it has one, the other.
+fn Workshop.use(edit self, tool: Tool) {
+  for (direction, growth) in [(Direction.left, 1), (Direction.right, -1)] {
+    match tool {
+      :wall => @toggle(:wall)
+      :goal => @toggle(:goal)
+      :widen => @grow(growth, 0)
+      :heighten => @grow(0, growth)
+      :place_figure => {
+        @move_cursor(direction)
+        @place_figure()
+      }
+      :walk => @walk(direction)
+      :cut => {
+        @look_earlier()
+        @cut()
+      }
+      :undo => @undo()
+      :redo => @redo()
+    }
+  }
+}
+
+test "no tool keeps a copy of the room or the recording" {
+  run_as_written()
+  tool = each(Tool.all)
+  tasks.isolated(tasks.Limits { memory: 4 << 20 }, () => {
+    walls = List.filled(20, "#".repeat(40)).join("|")
+    made = puzzle_of("{walls}|{" ".repeat(37)}@$.|{walls}", "lr".repeat(10_000) + "R")
+    var shop = Workshop.open(Entry { name: "large", puzzle: made })
+    for _ in 0..100 { shop.use(tool) }
+    for _ in 0..100 { shop.use(:undo) }
+  })
 }
