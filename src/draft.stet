@@ -1,10 +1,13 @@
 // A room that's being built: its drawing, its recording, and the edits that can be undone.
 import ./grid { Direction, Square }
 import ./recording { Recording, Replay, Step, obstacle_to, replay }
-import ./room { Room }
+import ./room { Length, Room, Tile }
 
+// Edits are kept for as long as the draft is, so each holds only what it changes. Undoing a
+// `resize` paints the tiles that it dropped, which are `restored`.
 pub type Edit =
-  | set_room(Room)
+  | paint(Square, Tile)
+  | resize(Length, Length, restored: List<(Square, Tile)>)
   | set_origin(Square)
   | set_recording(Recording)
   | add_steps(List<Step>)
@@ -27,7 +30,7 @@ pub fn Draft.new(room: Room, recording: Recording) -> Draft {
 pub fn Draft.change(edit self, take change: Edit) {
   // Drawing never costs the author a step, and nor does moving the figure's start.
   claim match old change {
-    :set_room(_) => @recording == old @recording
+    :paint(_, _) | :resize(_, _, _) => @recording == old @recording
     :set_origin(origin) => @recording.origin == origin and @recording.steps == old @recording.steps
     :set_recording(recording) => @recording == recording
     :add_steps(steps) => @recording.origin == old @recording.origin
@@ -36,7 +39,13 @@ pub fn Draft.change(edit self, take change: Edit) {
       and @recording.steps == (old @recording.steps).first_items(count)
   }
 
-  claim identical(@room, if old change is :set_room(room) { room } else { old @room })
+  claim match old change {
+    :paint(painted, tile) => every square: Square {
+      @room.tile(square) == if square == painted { tile } else { (old @room).tile(square) }
+    }
+    :resize(width, height, _) => @room.width == width and @room.height == height
+    else => identical(@room, old @room)
+  }
 
   inverse = @apply(change)
   @undos.push(inverse)
@@ -56,7 +65,17 @@ pub fn Draft.redo(edit self) {
 // Returns the edit that undoes this one.
 fn Draft.apply(edit self, take change: Edit) -> Edit {
   inverse: Edit = match take change {
-    :set_room(room) => :set_room(replace(edit @room, room))
+    :paint(square, tile) => {
+      covered = @room.tile(square)
+      @room.paint(square, tile)
+      :paint(square, covered)
+    }
+    :resize(width, height, restored) => {
+      back = Edit.resize(@room.width, @room.height, @room.drawn_beyond(width, height))
+      @room.resize(width, height)
+      for (square, tile) in restored { @room.paint(square, tile) }
+      back
+    }
     :set_origin(origin) => :set_origin(replace(edit @recording.origin, origin))
     :set_recording(recording) => :set_recording(replace(edit @recording, recording))
     :cut_after(count) => :add_steps(@recording.steps.split_off(count))

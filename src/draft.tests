@@ -1,30 +1,28 @@
 import random
-import ./room { Tile }
 import ./sketches { random_recording, random_room }
 
 type Place = Int where 0 <= it < 4
 
 type Action =
   | paint(Place, Place, Tile)
-  | shrink(Place)
+  | resize(Place, Place)
   | place(Place, Place)
   | walk(Direction, Bool)
   | cut
   | rerecord
 
 fn edit_for(draft: Draft, action: Action) -> Edit? {
-  var room = copy draft.room
   match action {
-    :paint(x, y, tile) => if x < room.width { room.paint(Square { x, y }, tile) }
-    :shrink(last) => room.resize(last + 1, 4)
-    :place(x, y) => return :set_origin(Square { x, y })
-    :walk(_, _) if draft.end.broken is not none => return none
-    :walk(direction, grips) => return :add_steps([try draft.next_step(direction, grips)])
-    :cut => return :cut_after(draft.sound_steps())
-    :rerecord => return :set_recording(Recording.of(try draft.recording.puzzle(room)))
+    :paint(x, _, _) if x >= draft.room.width => none
+    :paint(_, y, _) if y >= draft.room.height => none
+    :paint(x, y, tile) => :paint(Square { x, y }, tile)
+    :resize(right, bottom) => :resize(right + 1, bottom + 1, [])
+    :place(x, y) => :set_origin(Square { x, y })
+    :walk(_, _) if draft.end.broken is not none => none
+    :walk(direction, grips) => :add_steps([try draft.next_step(direction, grips)])
+    :cut => :cut_after(draft.sound_steps())
+    :rerecord => :set_recording(Recording.of(try draft.recording.puzzle(draft.room)))
   }
-
-  :set_room(room)
 }
 
 test "undo and redo pass through every version" (seed: u32, actions: List<Action>) {

@@ -59,6 +59,13 @@ pub fn Room.paint(edit self, square: Square, tile: Tile) {
   }
 }
 
+// Returns the walls and goals that wouldn't fit in a room of this size.
+pub fn Room.drawn_beyond(self, width: Length, height: Length) -> List<(Square, Tile)> {
+  (@walls.keys() + @goals.keys())
+    .filter(square => square.x >= width or square.y >= height)
+    .map(square => (square, @tile(square)))
+}
+
 // Moves the right and bottom edges. What was drawn beyond them is dropped.
 pub fn Room.resize(edit self, width: Length, height: Length) {
   @walls.retain(square => square.x < width and square.y < height)

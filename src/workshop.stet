@@ -119,18 +119,13 @@ pub fn Workshop.toggle_pen(edit self) {
 }
 
 fn Workshop.paint(edit self, tile: Tile) {
-  if @draft.room.tile(@cursor) == tile { return }
-  var room = @draft.room
-  room.paint(@cursor, tile)
-  @change(:set_room(room))
+  if @draft.room.tile(@cursor) != tile { @change(:paint(@cursor, tile)) }
 }
 
 pub fn Workshop.grow(edit self, columns: Int, rows: Int) {
   width = Length.of(@draft.room.width + columns) else return
   height = Length.of(@draft.room.height + rows) else return
-  var room = @draft.room
-  room.resize(width, height)
-  @change(:set_room(room))
+  @change(:resize(width, height, []))
 }
 
 pub fn Workshop.place_figure(edit self) {

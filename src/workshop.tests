@@ -53,11 +53,14 @@ fn Workshop.use(edit self, tool: Tool) {
 test "no tool keeps a copy of the room or the recording" {
   run_as_written()
   tool = each(Tool.all)
-  tasks.isolated(tasks.Limits { memory: 4 << 20 }, () => {
+  is_changed = tasks.isolated(tasks.Limits { memory: 4 << 20 }, () => {
     walls = List.filled(20, "#".repeat(40)).join("|")
     made = puzzle_of("{walls}|{" ".repeat(37)}@$.|{walls}", "lr".repeat(10_000) + "R")
     var shop = Workshop.open(Entry { name: "large", puzzle: made })
     for _ in 0..100 { shop.use(tool) }
     for _ in 0..100 { shop.use(:undo) }
+    shop.has_changes()
   })
+
+  expect not is_changed
 }
