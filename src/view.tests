@@ -378,6 +378,18 @@ test "any edit ends a search, and withdraws its answer" {
   expect not screen.contains("shortest") and not screen.contains("Looking")
 }
 
+test "a redo with nothing to redo leaves a search and its answer alone" {
+  var window = Window.new()
+  expect window.press(detour + "sr").contains("Looking for a way")
+  _ = window.wait(1ms)
+  expect window.press("r").contains("There's a shortcut!")
+}
+
+test "an undo with nothing to undo leaves a search alone" {
+  var window = with_samples()
+  expect window.press("esu").contains("Looking for a way")
+}
+
 test "no keys on any size of screen crash it, or save a room that doesn't replay" (
   seed: u32,
   columns: u8,
