@@ -47,6 +47,10 @@ pub type Workshop {
   claim every pub method except [cut, undo, redo, adopt] {
     (old @draft.recording.steps).is_prefix_of(@draft.recording.steps)
   }
+  // Only a change to the draft costs the author a search or its answer.
+  claim every pub method except [start_search, continue_search, stop_search] {
+    if identical(@draft, old @draft) { identical(@inquiry, old @inquiry) }
+  }
 
 pub fn Workshop.blank() -> Workshop {
   Workshop.of(Draft(Room(7, 6), Recording { origin: Square { x: 0, y: 0 } }), none)
