@@ -52,6 +52,9 @@ pub fn Draft.change(edit self, take change: Edit) {
   @redos.clear()
 }
 
+pub fn Draft.can_undo(self) -> Bool { not @undos.is_empty() }
+pub fn Draft.can_redo(self) -> Bool { not @redos.is_empty() }
+
 pub fn Draft.undo(edit self) {
   inverse = @apply(@undos.pop() else return)
   @redos.push(inverse)

@@ -88,8 +88,13 @@ pub fn Workshop.switch_mode(edit self) {
 
 fn Workshop.change(edit self, take change: Edit) { @revise((edit draft) => draft.change(change)) }
 
-pub fn Workshop.undo(edit self) { @revise((edit draft) => draft.undo()) }
-pub fn Workshop.redo(edit self) { @revise((edit draft) => draft.redo()) }
+pub fn Workshop.undo(edit self) {
+  if @draft.can_undo() { @revise((edit draft) => draft.undo()) }
+}
+
+pub fn Workshop.redo(edit self) {
+  if @draft.can_redo() { @revise((edit draft) => draft.redo()) }
+}
 
 // Every change to the draft goes through here, so that nothing worked out from it goes stale.
 fn Workshop.revise(edit self, update: fn(edit Draft)) {
