@@ -272,6 +272,20 @@ test "one window asks before it replaces or deletes another's work" {
   expect first.press("y").contains("0 rooms") and saved_rooms().is_empty()
 }
 
+test "a delete that asks again shows the room that it would delete" {
+  var first = with_samples(), second = Window.new()
+  _ = second.press("dye\t←\r\r")
+  screen = first.press("↓dy")
+  expect screen.contains("Delete \"Back Stairs\"") and screen.contains("Its solution has 24 moves")
+  expect first.press("nd").contains("Delete \"Back Stairs\"")
+}
+
+test "saving a room that another window has edited too says so" {
+  var first = with_samples(), second = Window.new()
+  _ = second.press("e\t↑\r\r")
+  expect first.press("e\t→\r\r").contains("Someone has changed it")
+}
+
 test "only the selected room is deleted, and only after a yes" {
   var window = with_samples(), rooms = saved_rooms()
   index = each(0..4)
