@@ -2,13 +2,9 @@ import random
 import sim
 import system { FakeDisk, FakeLog }
 import tasks
-import ./sketches { puzzle_of, random_recording, random_room }
+import ./sketches { corridor, random_recording, random_room }
 
 with Fs, Disk, FileInfo, FileControl = FakeDisk.new(), Log = FakeLog.new()
-
-fn corridor(name: Str, length: Int) -> Entry {
-  Entry { name, puzzle: puzzle_of("@${" ".repeat(length - 1)}.", "R".repeat(length)) }
-}
 
 test "a room reads back as it was saved" (seed: u32, name: Text) {
   var rng = random.new(seed)

@@ -1,5 +1,6 @@
 // Helpers for tests. A sketch is the inside of a room on one line, with | between its rows.
 import random
+import ./collection { Entry }
 import ./grid { Direction, Square }
 import ./notation
 import ./puzzle { Puzzle }
@@ -14,6 +15,10 @@ pub fn rows_of(sketch: Str) -> List<Text> {
 
 pub fn puzzle_of(sketch: Str, solution: Str) -> Puzzle {
   notation.read_puzzle(rows_of(sketch), solution)
+}
+
+pub fn corridor(name: Str, length: Int) -> Entry {
+  Entry { name, puzzle: puzzle_of("@${" ".repeat(length - 1)}.", "R".repeat(length)) }
 }
 
 // Returns a room with walls on about a fifth of it, and at most this many goals. (0, 0) is floor.

@@ -4,9 +4,10 @@ import random
 import system { FakeDisk, FakeLog }
 import tasks
 import extra/tui { Frame }
-import ./collection
+import ./collection { Entry }
 import ./notation
 import ./search { Limits }
+import ./sketches { corridor }
 
 const samples: [u8] = embed "../samples.json"
 
@@ -284,6 +285,41 @@ test "saving a room that another window has edited too says so" {
   var first = with_samples(), second = Window.new()
   _ = second.press("e\t↑\r\r")
   expect first.press("e\t→\r\r").contains("Someone has changed it")
+}
+
+// Saves or deletes a few rooms, as another window might.
+fn meddle(edit rng: random.Rng) {
+  for _ in 0..rng.below(4) {
+    name = ["a", "b", "c"][rng.below(3)]
+    if collection.load("rooms").first_where(entry => entry.name == name) is some(entry) {
+      _ = collection.remove("rooms", entry)
+    }
+
+    if rng.below(4) > 0 {
+      _ = collection.store("rooms", corridor(name, 1 + rng.below(3)), none)
+    }
+  }
+}
+
+test "whatever another window does, a question says what would be lost" {
+  // A generated seed would get only a handful of runs, since each draws many screens.
+  var rng = random.new(each(0..60))
+  for name in ["a", "b", "c"] { _ = collection.store("rooms", corridor(name, 1), none) }
+  var window = Window.new(), seen = corridor("b", 1)
+  meddle(edit rng)
+
+  // These delete b, edit it, and save a new room over it.
+  var screen = window.press(["↓d", "↓e+\r\r", two_pulls + "\rb\r"][rng.below(3)])
+  while window.app.question is some(:remove(asked) | :replace(_, asked)) {
+    expect screen.contains("Someone has changed it") == (asked != seen)
+    if window.app.workshop is none { expect window.app.selection() == asked }
+    seen = asked
+
+    meddle(edit rng)
+    before = collection.load("rooms")
+    screen = window.press("y")
+    expect before.all(entry => entry == seen or collection.load("rooms").has(entry))
+  }
 }
 
 test "only the selected room is deleted, and only after a yes" {
