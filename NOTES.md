@@ -23,5 +23,6 @@
 - A shortcut that's found in the second half of a search's time or memory may not be the best one.
 - Names are compared exactly, once spaces are trimmed from their ends. Saving an edited room under a new name keeps the old one too.
 - Only finished rooms are saved. Esc asks before it drops a draft, but Ctrl-C quits at once.
+- Before it replaces or deletes a room that another window has saved meanwhile, the program says so, and asks.
 - A save or a delete waits 3 seconds for another window to finish its own. Then it says that the file is busy, and can be tried again.
 - If any room in the file is damaged, the program names it, exits with 1 and leaves the file alone.

@@ -8,6 +8,8 @@ import ./workshop { Workshop }
 
 pub type Question = name(Puzzle) | replace(Puzzle, existing: Entry) | remove(Entry) | discard
 
+const changed_meanwhile = "Someone has changed it since you last looked."
+
 pub data App {
   path: Path,
   limits: Limits,
@@ -24,6 +26,10 @@ pub data App {
 }
 
 pub fn App.selection(self) -> Entry? { @entries.get(@selected) }
+
+fn App.select(edit self, name: Str) {
+  @selected = @entries.find_where(entry => entry.name == name) else panic("the room is listed")
+}
 
 pub fn App.close_question(edit self) {
   @question = none
@@ -42,7 +48,11 @@ pub fn App.save(edit self, made: Puzzle, agreed: Entry? = none) {
 
   @entries = collection.store(@path, entry, agreed else shop.saved_as) catch e {
     match e {
-      NameTaken(taken) => (@question, @problem) = (:replace(made, taken.existing), "")
+      NameTaken(taken) => {
+        is_as_last_seen = agreed is none and @entries.has(taken.existing)
+        @question = :replace(made, taken.existing)
+        @problem = if is_as_last_seen { "" } else { changed_meanwhile }
+      }
       Trouble(trouble) => @problem = "Not saved: {trouble.message}"
     }
 
@@ -50,7 +60,7 @@ pub fn App.save(edit self, made: Puzzle, agreed: Entry? = none) {
   }
 
   shop.mark_saved(entry)
-  @selected = @entries.find_where(saved => saved.name == entry.name) else panic("it was just saved")
+  @select(entry.name)
   @close_question()
 }
 
@@ -62,7 +72,8 @@ pub fn App.remove(edit self, entry: Entry) {
 
   if @entries.first_where(kept => kept.name == entry.name) is some(changed) {
     @question = :remove(changed)
-    @problem = "Someone has changed it since you last looked."
+    @problem = changed_meanwhile
+    @select(entry.name)
   } else {
     @close_question()
   }
