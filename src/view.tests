@@ -213,6 +213,12 @@ test "steps are only dropped on request" {
   expect window.press("uu").contains("of 3  ►►↑")
 }
 
+test "a blocked start isn't blamed on the steps after it" {
+  var window = Window.new()
+  screen = window.press(two_pulls + "\tw\t→")
+  expect screen.contains("breaks before step 1") and not screen.contains("press x")
+}
+
 test "moving the figure's start keeps every step" {
   var window = Window.new()
   expect window.press(two_pulls + "\t↑f").contains("Step 0 of 3  ►►↑")
