@@ -219,6 +219,33 @@ test "a blocked start isn't blamed on the steps after it" {
   expect screen.contains("breaks before step 1") and not screen.contains("press x")
 }
 
+test "every key that's advised for a break mends it" {
+  breaking = each(
+    "ng→fw",
+    "ng→fg",
+    two_pulls + "\tw",
+    two_pulls + "\tg",
+    two_pulls + "\t←w",
+    two_pulls + "\t→→g",
+    two_pulls + "\t[",
+    two_pulls + "\t↑f",
+  )
+  (attempt, back_to_drawing) = each(("", ""), ("\t", "\t"), ("\t↓", "\t"))
+  var window = Window.new()
+  advice = status_of(window.press(breaking + attempt))
+  words = advice.words().map(word => word.trim_suffix(".").trim_suffix(","))
+  advised = ["u", "x", "f"].filter(key => words.has(key))
+  expect advice.contains("breaks") and not advised.is_empty()
+
+  for key in advised {
+    var follower = Window.new()
+
+    // Two squares below the cursor is bare floor.
+    keys = "{breaking}{attempt}{back_to_drawing}↓↓{key}"
+    expect not follower.press(keys).contains("breaks")
+  }
+}
+
 test "moving the figure's start keeps every step" {
   var window = Window.new()
   expect window.press(two_pulls + "\t↑f").contains("Step 0 of 3  ►►↑")
