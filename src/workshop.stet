@@ -146,10 +146,14 @@ pub fn Workshop.place_figure(edit self) {
 }
 
 pub fn Workshop.walk(edit self, direction: Direction) {
-  if @shown_steps() < @draft.recording.steps.size {
+  if @draft.end.broken?.step == 0 {
+    @notice = if @draft.recording.steps.is_empty() {
+      "First press Tab, and then f on bare floor, to start the figure there."
+    } else {
+      "First clear the square that the figure starts on, or undo with u."
+    }
+  } else if @shown_steps() < @draft.recording.steps.size {
     @notice = "To walk on from here, first press x to cut off the later steps."
-  } else if @draft.end.broken is not none {
-    @notice = "First press Tab, and then f on bare floor, to start the figure there."
   } else if @draft.next_step(direction, @is_gripping) is some(step) {
     // No solution needs the walk to the first crate, so a wall across that shouldn't break
     // anything.

@@ -137,8 +137,10 @@ fn describe_break(broken: Break) -> Text {
 }
 
 fn advice(shop: Workshop) -> Str {
-  if shop.draft.end.broken?.step == 0 {
+  if shop.draft.end.broken?.step == 0 and shop.draft.recording.steps.is_empty() {
     "Undo that with u, or start the figure somewhere else with f."
+  } else if shop.draft.end.broken?.step == 0 {
+    "Your steps are kept. Clear the figure's starting square, or undo with u."
   } else if shop.draft.end.broken is not none {
     "Your steps are kept. Mend the room, undo with u, or cut them off with x."
   } else if shop.draft.room.goals.is_empty() {
