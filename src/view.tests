@@ -186,6 +186,13 @@ test "a wall on the figure's start is marked there, until that's undone" {
   expect not window.press("u").contains("!")
 }
 
+test "a start that the room has shrunk past is still marked" {
+  var window = Window.new()
+  screen = window.press("ng→→→f[[[")
+  expect screen.contains("the figure starts in a wall") and screen.contains("!")
+  expect square_showing(screen, "!") == (6, 3)
+}
+
 test "looking back from a break moves the figure, and not the mark" {
   var window = Window.new()
   _ = window.press(two_pulls + "\t→→↑w\t")
