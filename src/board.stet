@@ -93,3 +93,29 @@ test "the square in focus is always in view" (length: u8, shown: u8, focus: u8) 
   first = first_shown(length, shown, focus)
   if shown > 0 and focus < length { expect first <= focus < first + shown }
 }
+
+test "an obstacle is always marked or pointed to" (size: (u8, u8), cursor: (u8, u8), at: (u8, u8)) {
+  room = Room(1 + size.0 % 40, 1 + size.1 % 30)
+  focus = Square { x: cursor.0 % room.width, y: cursor.1 % room.height }
+  obstacle = Square { x: at.0 % 45, y: at.1 % 35 }
+  var session = ui.Session.new((54, 19))
+  frame = session.render((edit provider) => with ui.View = edit provider {
+    show(room, Position { figure: focus, crates: [] }, Set(), Marks { cursor: focus, obstacle })
+  })
+
+  var signs = ""
+  for runs in frame.runs() {
+    for run in runs {
+      if run.style == obstacle_style { signs.add(run.text) }
+    }
+  }
+
+  expect match signs.char_list().first() {
+    some('!') => true
+    some('←') => obstacle.x < focus.x
+    some('→') => obstacle.x > focus.x
+    some('↑') => obstacle.y < focus.y
+    some('↓') => obstacle.y > focus.y
+    else => false
+  }
+}
