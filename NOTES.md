@@ -16,7 +16,7 @@
 - A game ends as soon as every crate is on a goal. So if a recording passes through the solved room again, its solution leaves out the steps before that.
 - A room in which every crate starts on a goal can't be saved, played or searched.
 - Changing a goal, the room's size or the figure's start can break a recording just as a wall can, and is reported in the same way.
-- A break's square is marked only while it's in view. It may be out of view in a room that scrolls, or that has shrunk past the figure's start. The step is named either way.
+- A break's square is marked even if the room has shrunk past it. If it's out of view, an arrow at the edge points to it.
 - Shading considers one crate alone, with the figure wherever suits it best. A crate on an unshaded square may still be stuck.
 - Any edit stops a search and withdraws its answer.
 - One solution may have the fewest pushes and another the fewest moves. Each is then a shortcut for the other, and neither is called shortest.

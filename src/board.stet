@@ -28,13 +28,16 @@ pub fn show(room: Room, position: Position, dead: Set<Square>, marks: Marks = Ma
   ui.canvas((edit frame) => {
     is_large = 4 * (room.width + 2) <= frame.columns and 2 * (room.height + 2) <= frame.rows
     (width, height) = if is_large { (4, 2) } else { (2, 1) }
+    (across, down) = (frame.columns / width, frame.rows / height)
+    if across == 0 or down == 0 { return }
+
     focus = marks.cursor else position.figure
-    left = first_shown(room.width, frame.columns / width, focus.x)
-    top = first_shown(room.height, frame.rows / height, focus.y)
+    left = first_shown(room.width, across, focus.x)
+    top = first_shown(room.height, down, focus.y)
     crates = Set.of(position.crates)
 
-    for y in max(top, -1)..min(top + frame.rows / height, room.height + 1) {
-      for x in max(left, -1)..min(left + frame.columns / width, room.width + 1) {
+    for y in max(top, -1)..min(top + down, room.height + 1) {
+      for x in max(left, -1)..min(left + across, room.width + 1) {
         square = Square { x, y }
         (column, row) = ((x - left) * width, (y - top) * height)
         look = look_of(
@@ -50,14 +53,28 @@ pub fn show(room: Room, position: Position, dead: Set<Square>, marks: Marks = Ma
           frame.put(column, row + 1, if has_arms_out { "═╯╰═" } else { look.bottom }, style)
         }
 
-        if square == marks.obstacle {
-          frame.put(column + 1, row, if is_large { "!!" } else { "!" }, obstacle_style)
-        }
-
         if square == marks.cursor { draw_cursor(edit frame, column, row, is_large) }
       }
     }
+
+    if marks.obstacle is some(obstacle) {
+      x = obstacle.x.clamp(left, left + across - 1)
+      y = obstacle.y.clamp(top, top + down - 1)
+      sign = sign_toward(obstacle, Square { x, y }).repeat(width / 2)
+      frame.put((x - left) * width + 1, (y - top) * height, sign, obstacle_style)
+    }
   })
+}
+
+// An obstacle that's out of view is pointed to, from the `nearest` square that's in view.
+fn sign_toward(obstacle: Square, nearest: Square) -> Str {
+  match ((obstacle.x - nearest.x).sign(), (obstacle.y - nearest.y).sign()) {
+    (-1, _) => "←"
+    (1, _) => "→"
+    (_, -1) => "↑"
+    (_, 1) => "↓"
+    else => "!"
+  }
 }
 
 table look_of(tile: Tile, has_crate: Bool, has_figure: Bool, is_dead: Bool) -> Look {
