@@ -1,12 +1,13 @@
 // These tests run the real main on a fake terminal. Time is simulated, so waiting takes no time.
 import sockets { FakeSignals }
 import system { FakeDisk, FakeEnv, FakeLog, FakeStdin, FakeStdout }
-import unix { FakeTerminal }
+import unix { FakeStderr, FakeTerminal }
 
 with Env = FakeEnv.new(),
   Fs, Disk, FileInfo, FileControl = FakeDisk.new(),
   Log = FakeLog.new(),
   Signals = FakeSignals.new(),
+  Stderr = FakeStderr.new(),
   Stdin = FakeStdin { input: [], stays_open: true },
   Stdout, Console = FakeStdout.new(),
   Terminal = FakeTerminal.new()
@@ -41,4 +42,13 @@ test "a file that isn't a collection is left alone" {
   run_as_written()
   Fs.write_file("crates.json", "shopping list")
   expect main() == 1 and Fs.files["crates.json"] == "shopping list"
+}
+
+test "a damaged room's name can't send codes to the terminal" {
+  run_as_written()
+  Fs.write_file("crates.json", `{"rooms":[{"name":"a\u001b[8m\nb","rows":[],"solution":""}]}`)
+  expect main() == 1
+  printed = (Stderr.bytes.utf8_lossy() + Log.lines.join("\n")).trim()
+  expect printed.starts_with(`crates: the room "a`)
+  expect not printed.contains("\x1b") and not printed.contains("\n")
 }
