@@ -4,6 +4,7 @@
 import cli
 import io
 import screen_io { ScreenIo }
+import system
 import terminal
 import extra/term_ui as ui
 import ./app { App }
@@ -48,8 +49,7 @@ fn main() -> u8 {
   options = cli.read<Options>("crates") catch e { return cli.report(e) }
   path: Path = options.file?.path() else "crates.json"
   entries = collection.load(path) catch trouble {
-    io.print_error("crates: {trouble.message}")
-    return 1
+    return io.report(1, "crates: {system.unquoted_line(trouble.message)}")
   }
 
   var app = App { path, limits: Limits { time: options.search_time }, entries }
