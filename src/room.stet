@@ -68,6 +68,13 @@ pub fn Room.drawn_beyond(self, width: Length, height: Length) -> List<(Square, T
 
 // Moves the right and bottom edges. What was drawn beyond them is dropped.
 pub fn Room.resize(edit self, width: Length, height: Length) {
+  claim @width == width and @height == height
+  claim every square: Square {
+    if @contains(square) and (old self).contains(square) {
+      @tile(square) == (old self).tile(square)
+    }
+  }
+
   @walls.retain(square => square.x < width and square.y < height)
   @goals.retain(square => square.x < width and square.y < height)
   @width = width

@@ -85,9 +85,10 @@ pub fn Search.advance(edit self, elapsed: Duration, work: Int = work_per_slice) 
   proved require @has_missed_nothing()
   claim if result is none { @has_missed_nothing() }
   claim (result is some(:out_of_time(_))) == (elapsed >= old @limits.time)
+  claim if result is some(:out_of_memory(_)) { @bytes_used() > @limits.bytes }
   claim if result is some(:out_of_time(measure) | :out_of_memory(measure)) { measure == @measure }
   claim if result is some(:shortest) { @measure is :moves and @leads.is_empty() }
-  claim identical(@puzzle, old @puzzle)
+  claim identical(@puzzle, old @puzzle) and @limits == old @limits
   claim if result is some(outcome) { outcome.is_true_of(@puzzle) }
 
   if elapsed >= @limits.time { return :out_of_time(@measure) }

@@ -204,6 +204,13 @@ pub fn Workshop.start_search(edit self, limits: Limits, now: Duration) {
 }
 
 pub fn Workshop.continue_search(edit self, now: Duration) {
+  claim if old @inquiry is :running(search, started) {
+    (@inquiry is :answered(:out_of_time(_), _)) == (now - started >= search.limits.time)
+      and if @inquiry is :running(later, since) {
+        since == started and later.limits == search.limits
+      }
+  }
+
   if edit @inquiry is :running(search, started) and search.advance(now - started) is some(outcome) {
     @inquiry = :answered(outcome, search.puzzle.score())
   }
