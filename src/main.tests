@@ -20,6 +20,15 @@ test "q quits, and the terminal is put back" {
   expect Stdout.out.contains("CRATES")
 }
 
+test "the command line chooses the file and the search's time" {
+  run_as_written()
+  Env.arguments = ["mine.json", "--search-time", "1ms"]
+  Stdin.after(1s, "ng\x1b[Cf\t\x1b[Cs")
+  Stdin.after(2s, "\rHall\r\x1bq")
+  expect main() == 0 and Stdout.out.contains("The search ran out of time.")
+  expect collection.load("mine.json").size == 1 and not Fs.files.has("crates.json")
+}
+
 test "Ctrl-C isn't a success" {
   run_as_written()
   Stdin.after(1s, "\x03")

@@ -411,6 +411,20 @@ test "leaving asks before it throws work away" {
   expect window.press("\x1by").contains("0 rooms")
 }
 
+test "any one edit is work to ask about, until it's undone" {
+  var window = with_samples()
+  edit_keys = each("w", "g", "]", "-", "↑f", "\t↑", "\t,x")
+  expect window.press("e{edit_keys}\x1b").contains("isn't saved")
+  expect window.press("nur\x1b").contains("isn't saved")
+  expect window.press("nu\x1b").contains("4 rooms")
+}
+
+test "a room that was just saved is saved again without a question" {
+  var window = Window.new()
+  _ = window.press(two_pulls + "\rhall\r")
+  expect window.press("↑\r\r").contains("Saved, with") and saved_rooms() == ["hall ddLL"]
+}
+
 // Pulls the crate right, down and left, which leaves it one push from its goal.
 const detour = "ng→f\t→↓←↓←↑←"
 
