@@ -3,6 +3,7 @@
 ## Open questions
 - **What is a shortcut?** The program can't know the intended trick. It counts any solution with fewer pushes than the author's as a shortcut, and failing that, any with fewer moves. "Shortest" means that there is neither. Another way that's just as long isn't reported.
 - **Which step is "first"?** Steps are numbered as the author recorded them, from the solved room backward. So the first step affected is the latest of the player's moves.
+- **Should an unfinished draft be kept?** The spec only saves finished rooms, so Ctrl-C, a closed terminal or a panic loses a draft without a question. Ctrl-C could ask as Esc does. Surviving the others would take a file of drafts, apart from the collection.
 
 ## Rules that must always hold
 1. Every room that I save comes with a solution that replays legally, move for move, and ends with every crate on a goal.
@@ -20,7 +21,7 @@
 - Shading considers one crate alone, with the figure wherever suits it best. A crate on an unshaded square may still be stuck.
 - Any edit stops a search and withdraws its answer.
 - One solution may have the fewest pushes and another the fewest moves. Each is then a shortcut for the other, and neither is called shortest.
-- A shortcut that's found in the second half of a search's time or memory may not be the best one.
+- Once a search has used half of its time or memory, a shortcut that it finds may not be the best one.
 - Names are compared exactly, once spaces are trimmed from their ends. Saving an edited room under a new name keeps the old one too.
 - Only finished rooms are saved. Esc asks before it drops a draft, but Ctrl-C quits at once.
 - Before it replaces or deletes a room that another window has saved meanwhile, the program says so, and asks.

@@ -6,7 +6,7 @@ A terminal workshop for crate-pushing puzzles that are built backward. You draw 
     cp samples.json crates.json    # optional: four rooms to start with
     tmp/main
 
-Rooms are kept in crates.json, in the usual Sokoban notation. `tmp/main mine.json --search-time 30s` uses another file, and gives each search more than the usual 5 seconds. A search also stops at about 500 MB. The screen fits 80 by 24, and lists its keys.
+Rooms are kept in crates.json, as walled rectangles in the usual Sokoban notation. `tmp/main mine.json --search-time 30s` uses another file, and gives each search more than the usual 5 seconds. A search also stops at about 500 MB. The screen fits 80 by 24, and lists its keys.
 
 ## Building a room
 1. Press `n`. Move the cursor with the arrows, and draw walls with `w` and goals with `g`. Squares from which no crate could return are shaded. `f` puts the figure under the cursor.
@@ -26,11 +26,11 @@ For a first room, try `n` `g` → `f` Tab → ↓ ← ↓ ← ↑ ← `s`. You'v
 - A search answers "shortest" only if no solution has fewer pushes or fewer moves, whenever it began to hurry. Only that answer gets the headline that says so.
 - A search whose time is up answers that it ran out of time. One that runs out of time or memory says which, and says that no way has fewer pushes only if that's true.
 - A shortcut solves the same room from the same start. It has fewer pushes than the author's solution, or if nothing does, fewer moves.
-- Any answer from a search is true of the draft as it is now.
+- Any answer from a search is true of the draft as it is now. A tool that leaves the draft alone doesn't end a search or withdraw its answer.
 - No crate can get from a shaded square to a goal, whatever edits have been made.
 - Adding a room to the list of rooms keeps every other, except one of the same name that it was told to replace. Deleting one keeps every other.
 
-The proofs stop at what's handed to the screen and to the file. They don't show that a search ends, or that nothing panics. A panic would end the program, and lose an unsaved draft.
+The proofs stop at what's handed to the screen and to the file. They share the code's definitions of an open square and a solved room, which are only tested. They don't show that a search ends, or that nothing panics. A panic would end the program, and lose an unsaved draft.
 
 **Checked every time**
 - Each solution is replayed when the file is read, and again from the bytes that are about to be written. The compiler checks that only the function which does that writes files.
@@ -38,5 +38,6 @@ The proofs stop at what's handed to the screen and to the file. They don't show 
 **Only tested**
 - That every square from which a lone crate can't return is shaded, and that an unhurried search finds the best shortcut. Both are compared with trying every move, on small random rooms.
 - That a room reads back from the file as it was saved, and that the file survives crashes, a failing disk, and saves and deletes at the same time.
+- That a save or a delete gives up on a busy file, and that the undo history stays small.
 - Undo and redo, and turning a solution back into a recording, to edit a room or adopt a shortcut.
-- The screens and keys, including where the mark and the shading are drawn, the words that describe an obstacle or a shortcut, the clock that the search is given, and asking before a room is replaced or deleted.
+- The screens and keys, including where the mark and the shading are drawn, the words that describe an obstacle or a shortcut, the clock that the search is given, and asking before a room is replaced or deleted, or a draft is dropped.
