@@ -12,7 +12,7 @@ Rooms are kept in crates.json, as walled rectangles in the usual Sokoban notatio
 1. Press `n`. Move the cursor with the arrows, and draw walls with `w` and goals with `g`. Squares from which no crate could return are shaded. `f` puts the figure under the cursor.
 2. Press Tab, and back away from a crate to pull it. Space lets go, and grips again. The recording begins with your first pull.
 3. Tab goes back to drawing at any time. If an edit breaks the recording, you see the first step affected, and the square is marked. Mend the room, undo with `u`, or cut the recording there with `x`.
-4. Press `s` to seek a shortcut: a solution with fewer pushes, or else fewer moves. `v` shows it, and `a` adopts it.
+4. Press `s` to seek a shortcut: a solution with fewer pushes, or as many pushes and fewer moves. `v` shows it, and `a` adopts it.
 5. Press `p` to play the room, and Enter to save it.
 
 For a first room, try `n` `g` → `f` Tab → ↓ ← ↓ ← ↑ ← `s`. You've pulled three times, and the search finds that one push will do.
@@ -23,9 +23,9 @@ For a first room, try `n` `g` → `f` Tab → ↓ ← ↓ ← ↑ ← `s`. You'v
 - Every unbroken recording that leaves a crate off the goals reverses into such a solution.
 - A draft always knows whether its recording is broken. The step that it names can't be taken, and every earlier one can. It keeps the position just before that step, and the square that it marks has what stops the step.
 - Drawing, resizing, walking and moving the figure's start drop no step. Only cutting, undoing, redoing and adopting a shortcut can.
-- A search answers "shortest" only if no solution has fewer pushes or fewer moves, whenever it began to hurry. Only that answer gets the headline that says so.
+- A search answers "shortest" only if no solution has fewer pushes, or as many in fewer moves, whenever it began to hurry. Only that answer gets the headline that says so.
 - A search whose time is up answers that it ran out of time. One that runs out of time or memory says which, and says that no way has fewer pushes only if that's true.
-- A shortcut solves the same room from the same start. It has fewer pushes than the author's solution, or if nothing does, fewer moves.
+- A shortcut solves the same room from the same start. It has fewer pushes than the author's solution, or if nothing does, as many pushes and fewer moves. So shortcuts never lead in a circle.
 - Any answer from a search is true of the draft as it is now. A tool that leaves the draft alone doesn't end a search or withdraw its answer.
 - No crate can get from a shaded square to a goal, whatever edits have been made.
 - Adding a room to the list of rooms keeps every other, except one of the same name that it was told to replace. Deleting one keeps every other.

@@ -1,8 +1,8 @@
 // The search for a solution that beats the author's.
 //
 // It's an A* search in which each edge is a walk and then a push. It runs once for fewer pushes,
-// and if that finds nothing, again for fewer moves. It works in short slices, so that the screen
-// can answer keys between them.
+// and if that finds nothing, again for as many pushes in fewer moves. It works in short slices, so
+// that the screen can answer keys between them.
 part proofs/layouts, proofs/shortcuts, proofs/thoroughness
 
 import ./distances { brings_home, counts_from_goals, is_lower_bound, pushes_of }
@@ -21,6 +21,7 @@ const bytes_per_layout = 200
 
 pub data Limits { time: Duration, bytes: Size = 1 << 29 }
 
+// Pushes always count first. Under `:moves`, the moves settle a tie.
 pub type Measure = pushes | moves
 
 // A search that stops early says which measure it was still trying to beat.
@@ -117,13 +118,14 @@ spec fn is_same_room(found: Puzzle, original: Puzzle) -> Bool {
   identical(found.room, original.room) and found.start == original.start
 }
 
-// The moves solve the puzzle, and take fewer of the measure than its own solution does.
+// The moves solve the puzzle in fewer pushes than its own solution, or under `:moves`, in as many
+// pushes and fewer moves.
 pub spec fn beats(moves: [Direction], puzzle: Puzzle, measure: Measure) -> Bool {
-  solves(puzzle.room, puzzle.start, moves) and match measure {
-    :pushes => push_count(puzzle.room, puzzle.start, moves)
-      < push_count(puzzle.room, puzzle.start, puzzle.solution)
-    :moves => moves.size < puzzle.solution.size
-  }
+  pushes = push_count(puzzle.room, puzzle.start, moves)
+  to_beat = push_count(puzzle.room, puzzle.start, puzzle.solution)
+  solves(puzzle.room, puzzle.start, moves)
+    and (pushes < to_beat
+      or (measure is :moves and pushes == to_beat and moves.size < puzzle.solution.size))
 }
 
 pub spec fn is_unbeaten(puzzle: Puzzle, measure: Measure) -> Bool {
@@ -142,22 +144,25 @@ pub spec fn Outcome.is_true_of(self, puzzle: Puzzle) -> Bool {
   }
 }
 
-// The other count only settles a tie.
+// A score beats those that rank above it.
 fn Measure.rank(self, score: Score) -> (Int, Int) {
-  match self {
-    :pushes => (score.pushes, score.moves)
-    :moves => (score.moves, score.pushes)
-  }
+  (score.pushes, if self is :moves { score.moves } else { 0 })
+}
+
+// Returns the score after this many more pushes, with no walking between them.
+fn after_pushes(score: Score, pushes: Int) -> Score {
+  Score { moves: score.moves + pushes, pushes: score.pushes + pushes }
 }
 
 data Order { measure: Measure, is_hurrying: Bool }
 
 fn Order.is_before(self, a: Lead, b: Lead) -> Bool { @key(a) < @key(b) }
 
-fn Order.key(self, lead: Lead) -> (Int, Int, Int) {
-  (spent, other) = @measure.rank(lead.score)
+fn Order.key(self, lead: Lead) -> (Int, Int, Int, Int) {
   left = Int(lead.pushes_left)
-  (spent + if @is_hurrying { 4 * left } else { left }, left, other)
+  (pushes, moves) =
+    @measure.rank(after_pushes(lead.score, if @is_hurrying { 4 * left } else { left }))
+  (pushes, moves, left, lead.score.moves)
 }
 
 fn Search.order(self) -> Order { Order { measure: @measure, is_hurrying: @is_hurrying } }
@@ -207,7 +212,7 @@ fn Search.begin(edit self, measure: Measure) {
   proof start_is_depicted(@puzzle, unsorted, layout)
   prove pushes_left == estimate(@pushes_to_goal, layout)
   prove every moves: List<Direction> {
-    if beats(moves, @puzzle, measure) { @contest().can_win(layout, 0, moves.size) }
+    if beats(moves, @puzzle, measure) { @contest().can_win(layout, Cost {}, moves.size) }
   }
 
   @offer(layout, Visit { score: Score { moves: 0, pushes: 0 } }, pushes_left)
@@ -240,14 +245,13 @@ fn Search.offer(edit self, layout: [u32], visit: Visit, pushes_left: Int) {
     )
   }
 
-  rank = @measure.rank(visit.score)
-  if rank.0 + pushes_left >= @measure.rank(@to_beat).0 { return }
+  if @measure.rank(after_pushes(visit.score, pushes_left)) >= @measure.rank(@to_beat) { return }
 
   known_count = @visits.size
   index = @visits.position_or_insert(layout, visit)
   if index < known_count {
     edit known = @visits.value_at(index)
-    if @measure.rank(known.score).0 <= rank.0 { return }
+    if @measure.rank(known.score) <= @measure.rank(visit.score) { return }
     known = visit
   }
 
@@ -367,17 +371,17 @@ fn Search.moves_to(edit self, lead: Lead) -> List<Direction> {
 
   var moves = List<Direction>(), index = Int(lead.index)
   spec room = @puzzle.room
-  spec var spent = 0
+  spec var spent = Cost {}
   while @visits.value_at(index).last_push is some(push) {
     // The moves so far solve the room from this layout, and leave enough to reach it.
     invariant finishes(room, @measure, @visits.key_at(index), moves.reversed(), spent)
-    invariant @measure.of(@visits.value_at(index).score) + spent < @measure.of(@to_beat)
+    invariant @measure.of(@visits.value_at(index).score).plus(spent) < @measure.of(@to_beat)
 
     prove is_traced(@puzzle, @pushes_to_goal, @measure, @visits, index)
     spec after = @visits.key_at(index)
     spec rest = moves.reversed()
-    spec allowed =
-      @measure.of(@visits.value_at(index).score) - @measure.of(@visits.value_at(push.from).score)
+    spec allowed = @measure.of(@visits.value_at(index).score)
+      .minus(@measure.of(@visits.value_at(push.from).score))
 
     figure = @floor.next(@visits.key_at(index)[0], push.direction.opposite())
     index = push.from
@@ -408,7 +412,7 @@ fn Search.moves_to(edit self, lead: Lead) -> List<Direction> {
       rest,
       spent,
     )
-    spec spent += @measure.of_push(route.size)
+    spec spent = spent.plus(@measure.of_push(route.size))
   }
 
   moves.reversed()

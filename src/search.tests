@@ -53,27 +53,26 @@ test "a search that runs out of memory says so" {
   expect finish(detour, Limits { ..roomy, bytes: 300 }) == :out_of_memory(:pushes)
 }
 
-// Tries every legal move from every position, with no pruning. A push costs 1.
-fn least_cost(made: Puzzle, walk_cost: Int) -> Int {
-  var pending = Deque<(Position, Int)>(), seen = Set<Position>()
-  pending.push_back((made.start, 0))
-  while pending.pop_front() is some((position, cost)) {
-    if is_solved(made.room, position) { return cost }
+// Tries every legal move from every position, with no pruning. Returns the fewest pushes that solve
+// the room, and the fewest moves that do so with those.
+fn best_score(made: Puzzle) -> Score {
+  var pending = Heap<(Int, Int, Position)>(), seen = Set<Position>()
+  pending.push((0, 0, made.start), is_cheaper)
+  while pending.pop(is_cheaper) is some((pushes, moves, position)) {
+    if is_solved(made.room, position) { return Score { moves, pushes } }
     if not seen.add(position) { continue }
     for direction in Direction.all {
       after = moved(made.room, position, direction) else continue
-      if after.crates == position.crates and walk_cost == 0 {
-        pending.push_front((after, cost))
-      } else {
-        pending.push_back((after, cost + 1))
-      }
+      pushed = if after.crates == position.crates { 0 } else { 1 }
+      pending.push((pushes + pushed, moves + 1, after), is_cheaper)
     }
   }
 
   panic("a puzzle has a solution")
 }
 
-// `best` has the fewest moves and the fewest pushes that any solution takes.
+fn is_cheaper(a: (Int, Int, Position), b: (Int, Int, Position)) -> Bool { (a.0, a.1) < (b.0, b.1) }
+
 fn expect_answer(outcome: Outcome, yours: Score, best: Score, is_hurried: Bool) {
   expect (outcome is :shortest) == (yours == best)
   if yours == best { return }
@@ -83,6 +82,7 @@ fn expect_answer(outcome: Outcome, yours: Score, best: Score, is_hurried: Bool) 
   if best.pushes < yours.pushes {
     expect score.pushes < yours.pushes and (is_hurried or score.pushes == best.pushes)
   } else {
+    expect score.pushes == yours.pushes
     expect score.moves < yours.moves and (is_hurried or score.moves == best.moves)
   }
 }
@@ -107,7 +107,7 @@ test "it agrees with trying every move, whenever it begins to hurry" (seed: u32)
   var rng = random.new(seed)
   room = random_room(edit rng, 5, 4, 3)
   var made = random_recording(edit rng, room, 120).puzzle(room) else return
-  best = Score { moves: least_cost(made, 1), pushes: least_cost(made, 0) }
+  best = best_score(made)
 
   // Taking each shortcut leads to solutions that are barely beaten, or not at all.
   for _ in 0..4 {

@@ -25,7 +25,9 @@ fn verdict(outcome: Outcome, yours: Score) -> Text {
       result == "The search ran out of memory. There may still be a shortcut."
     :out_of_memory(:moves) => result
       == "The search ran out of memory. No way has fewer pushes, but one may have fewer moves."
-    :shortcut(_) | :shortest => result.starts_with(headline(outcome))
+    :shortest =>
+      result == "Your solution is the shortest. No way has fewer pushes, or as many in fewer moves."
+    :shortcut(_) => result.starts_with(headline(outcome))
   }
 
   "{headline(outcome)} {detail(outcome, yours)}"
@@ -47,7 +49,7 @@ fn detail(outcome: Outcome, yours: Score) -> Text {
   match outcome {
     :shortcut(found) =>
       "It takes {found.score()}, and yours takes {yours}. {meaning(found.score(), yours)}"
-    :shortest => "Nothing beats {yours} on either count."
+    :shortest => "No way has fewer pushes, or as many in fewer moves."
     :out_of_time(measure) | :out_of_memory(measure) => what_is_open(measure)
   }
 }
@@ -55,10 +57,8 @@ fn detail(outcome: Outcome, yours: Score) -> Text {
 fn meaning(found: Score, yours: Score) -> Str {
   if found.pushes < yours.pushes {
     "It may bypass your trick."
-  } else if found.pushes == yours.pushes {
-    "It saves walking, but nothing saves a push."
   } else {
-    "It trades more pushes for less walking."
+    "It saves walking, but nothing saves a push."
   }
 }
 

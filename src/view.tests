@@ -7,7 +7,7 @@ import extra/tui { Frame }
 import ./collection { Entry }
 import ./notation
 import ./search { Limits }
-import ./sketches { corridor }
+import ./sketches { corridor, puzzle_of }
 
 const samples: [u8] = embed "../samples.json"
 
@@ -453,6 +453,37 @@ test "a search that's late or stopped never says shortest" {
 // Returns the words below the tape of steps, on one line.
 fn status_of(screen: Str) -> Text {
   screen.lines()[tape_row(screen) + 1..].join(" ").words().list().join(" ")
+}
+
+// Opens a saved room, and starts a search.
+fn searching(sketch: Str, solution: Str) -> Window {
+  _ = collection.store("rooms", Entry { name: "a", puzzle: puzzle_of(sketch, solution) }, none)
+  var window = Window.new()
+  _ = window.press("es")
+  window
+}
+
+const shortest =
+  "Your solution is the shortest. No way has fewer pushes, or as many in fewer moves."
+
+// `luurrdLulD` solves this in the fewest pushes, and `UruLulDD` in the fewest moves.
+const two_ways = "   |   | $ |.@*"
+
+test "a way with more pushes isn't a shortcut, however few its moves" {
+  var window = searching(two_ways, "luurrdLulD")
+  expect status_of(window.wait(1ms)) == shortest
+}
+
+test "a shortcut saves pushes or else moves, and adopting it ends the matter" {
+  (solution, yours) = each(
+    ("lrluurrdLulD", "12 moves, 2 pushes. It saves walking, but nothing saves a push."),
+    ("UruLulDD", "8 moves, 4 pushes. It may bypass your trick."),
+  )
+  var window = searching(two_ways, solution)
+  expect status_of(window.wait(1ms))
+    == "There's a shortcut! It takes 10 moves, 2 pushes, and yours takes {yours}"
+  _ = window.press("as")
+  expect status_of(window.wait(1ms)) == shortest
 }
 
 test "a search that stops while it counts pushes rules nothing out" {

@@ -1,17 +1,35 @@
 // How the search's layouts and pushes correspond to the game's positions and moves.
 part of search
 
-spec fn Measure.of(self, score: Score) -> Int {
-  if self is :pushes { score.pushes } else { score.moves }
+// What a measure counts of a play. Pushes are compared first.
+spec data Cost { pushes: Int = 0, moves: Int = 0 }
+
+Cost is Ordered
+
+spec fn Cost.plus(self, other: Cost) -> Cost {
+  Cost { pushes: @pushes + other.pushes, moves: @moves + other.moves }
 }
+
+spec fn Cost.minus(self, other: Cost) -> Cost {
+  Cost { pushes: @pushes - other.pushes, moves: @moves - other.moves }
+}
+
+spec fn Measure.cost(self, pushes: Int, moves: Int) -> Cost {
+  Cost { pushes, moves: if self is :moves { moves } else { 0 } }
+}
+
+spec fn Measure.of(self, score: Score) -> Cost { @cost(score.pushes, score.moves) }
 
 // The cost of a walk of this many steps, and then a push.
-spec fn Measure.of_push(self, walk: Int) -> Int {
-  if self is :pushes { 1 } else { walk + 1 }
+spec fn Measure.of_push(self, walk: Int) -> Cost { @cost(1, walk + 1) }
+
+spec fn Measure.of_moves(self, room: Room, position: Position, moves: [Direction]) -> Cost {
+  @cost(push_count(room, position, moves), moves.size)
 }
 
-spec fn Measure.of_moves(self, room: Room, position: Position, moves: [Direction]) -> Int {
-  if self is :pushes { push_count(room, position, moves) } else { moves.size }
+// No play that has cost `spent`, and needs this many more pushes, can end up costing less.
+spec fn Measure.at_best(self, spent: Cost, pushes_left: Int) -> Cost {
+  spent.plus(@cost(pushes_left, pushes_left))
 }
 
 spec fn figure_in(layout: [u32]) -> Int { Int(layout.first() else 0) }

@@ -10,7 +10,7 @@ spec fn leads_to(
   before: [u32],
   direction: Direction,
   after: [u32],
-  allowed: Int,
+  allowed: Cost,
 ) -> Bool {
   is_push(Maze.of(room), before, direction, after) and any walk: Size {
     can_push(room, before, figure_in(after), direction, walk) and measure.of_push(walk) <= allowed
@@ -27,10 +27,10 @@ spec fn is_way(
   visit: Visit,
 ) -> Bool {
   cost = measure.of(visit.score)
-  push = visit.last_push else return depicts(puzzle.room, layout, puzzle.start) and cost == 0
+  push = visit.last_push else return depicts(puzzle.room, layout, puzzle.start) and cost == Cost {}
   if push.from >= visits.size { return false }
   before = visits.key_at(push.from)
-  allowed = cost - measure.of(visits.value_at(push.from).score)
+  allowed = cost.minus(measure.of(visits.value_at(push.from).score))
   estimate(pushes, before) > 0
     and leads_to(puzzle.room, measure, before, push.direction, layout, allowed)
 }
@@ -56,7 +56,7 @@ spec fn is_hopeful(
   lead.index < visits.size
     and lead.pushes_left == estimate(pushes, visits.key_at(lead.index))
     and measure.of(visits.value_at(lead.index).score) <= measure.of(lead.score)
-    and measure.of(lead.score) + lead.pushes_left < measure.of(to_beat)
+    and measure.at_best(measure.of(lead.score), lead.pushes_left) < measure.of(to_beat)
 }
 
 // Every layout has kept its place, and costs no more than it did.
@@ -73,7 +73,7 @@ spec fn finishes(
   measure: Measure,
   layout: [u32],
   moves: [Direction],
-  cost: Int,
+  cost: Cost,
 ) -> Bool {
   every position: Position {
     if depicts(room, layout, position) {
@@ -134,7 +134,7 @@ proof fn route_is_short_enough(
   before: [u32],
   direction: Direction,
   after: [u32],
-  allowed: Int,
+  allowed: Cost,
   steps: [Size?],
   length: Int,
 ) {
@@ -162,7 +162,7 @@ proof fn earlier_push_finishes(
   direction: Direction,
   after: [u32],
   rest: [Direction],
-  cost: Int,
+  cost: Cost,
 ) {
   require is_lower_bound(room, pushes)
     and counts_from_goals(room, pushes)
@@ -174,14 +174,14 @@ proof fn earlier_push_finishes(
     measure,
     before,
     route + [direction] + rest,
-    cost + measure.of_push(route.size),
+    cost.plus(measure.of_push(route.size)),
   )
 
   spec moves = route + [direction] + rest
   prove every position: Position {
     if depicts(room, before, position) {
       solves(room, position, moves)
-        and measure.of_moves(room, position, moves) == cost + measure.of_push(route.size)
+        and measure.of_moves(room, position, moves) == cost.plus(measure.of_push(route.size))
     }
   } by {
     only_solved_has_no_estimate(room, pushes, before, position)
@@ -213,7 +213,7 @@ proof fn leg_is_legal(
   direction: Direction,
   after: [u32],
   rest: [Direction],
-  cost: Int,
+  cost: Cost,
 ) {
   require has_crates(room, before, position) and not is_solved(room, position)
   require is_leg(room, before, cell_of(room, position.figure), route, direction, after)
@@ -221,7 +221,7 @@ proof fn leg_is_legal(
 
   spec moves = route + [direction] + rest
   claim solves(room, position, moves)
-    and measure.of_moves(room, position, moves) == cost + measure.of_push(route.size)
+    and measure.of_moves(room, position, moves) == cost.plus(measure.of_push(route.size))
 
   decreases route.size
 

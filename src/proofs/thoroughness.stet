@@ -5,8 +5,8 @@
 // forever, so once there's no lead, there's no winner.
 part of search
 
-// A solution wins if it takes less than `bound` of the measure.
-spec data Contest { room: Room, measure: Measure, bound: Int }
+// A solution wins if it costs less than `bound`.
+spec data Contest { room: Room, measure: Measure, bound: Cost }
 
 data Play { position: Position, moves: List<Direction> }
 
@@ -15,13 +15,13 @@ spec fn Search.contest(self) -> Contest {
 }
 
 // `spent` is what it cost to reach the play's position.
-spec fn Contest.is_won_by(self, play: Play, spent: Int) -> Bool {
+spec fn Contest.is_won_by(self, play: Play, spent: Cost) -> Bool {
   solves(@room, play.position, play.moves)
-    and spent + @measure.of_moves(@room, play.position, play.moves) < @bound
+    and spent.plus(@measure.of_moves(@room, play.position, play.moves)) < @bound
 }
 
 // A play of at most `length` moves wins from the layout.
-spec fn Contest.can_win(self, layout: [u32], spent: Int, length: Int) -> Bool {
+spec fn Contest.can_win(self, layout: [u32], spent: Cost, length: Int) -> Bool {
   opaque
   any play: Play {
     depicts(@room, layout, play.position) and play.moves.size <= length and @is_won_by(play, spent)
@@ -42,7 +42,7 @@ spec fn Contest.opens(
   self,
   opening: Opening,
   layout: [u32],
-  spent: Int,
+  spent: Cost,
   crate: Int,
   direction: Direction,
 ) -> Bool {
@@ -50,14 +50,14 @@ spec fn Contest.opens(
     and has_crates(@room, layout, opening.position)
     and Maze.of(@room).next(cell_of(@room, opening.position.figure), direction) == crate
     and moved(@room, opening.position, direction) == opening.rest.position
-    and @is_won_by(opening.rest, spent + @measure.of_push(opening.walk))
+    and @is_won_by(opening.rest, spent.plus(@measure.of_push(opening.walk)))
 }
 
 // A play wins from the layout by this first push, and at most `length` moves after it.
 spec fn Contest.can_win_after(
   self,
   layout: [u32],
-  spent: Int,
+  spent: Cost,
   crate: Int,
   direction: Direction,
   length: Int,
@@ -73,7 +73,7 @@ spec fn Contest.is_tried(
   self,
   visits: Visits,
   layout: [u32],
-  spent: Int,
+  spent: Cost,
   crate: Int,
   direction: Direction,
 ) -> Bool {
@@ -83,7 +83,7 @@ spec fn Contest.is_tried(
 }
 
 // If the layout can win, then one that has been visited wins by a shorter play.
-spec fn Contest.is_expanded(self, visits: Visits, layout: [u32], spent: Int) -> Bool {
+spec fn Contest.is_expanded(self, visits: Visits, layout: [u32], spent: Cost) -> Bool {
   every length: Size {
     if @can_win(layout, spent, length) { length > 0 and @has_winner(visits, length - 1) }
   }
@@ -184,19 +184,20 @@ proof fn winner_is_kept(
   before: Visits,
   after: Visits,
   layout: [u32],
-  spent: Int,
+  spent: Cost,
   length: Int,
 ) {
   require is_lower_bound(contest.room, pushes) and improves(contest.measure, before, after)
-  require spent + estimate(pushes, layout) >= contest.bound or any index in 0..after.size {
-    after.key_at(index) == layout and contest.measure.of(after.value_at(index).score) <= spent
-  }
+  require contest.measure.at_best(spent, estimate(pushes, layout)) >= contest.bound
+    or any index in 0..after.size {
+      after.key_at(index) == layout and contest.measure.of(after.value_at(index).score) <= spent
+    }
 
   claim if contest.has_winner(before, length) or contest.can_win(layout, spent, length) {
     contest.has_winner(after, length)
   }
 
-  if spent + estimate(pushes, layout) >= contest.bound {
+  if contest.measure.at_best(spent, estimate(pushes, layout)) >= contest.bound {
     prove every play: Play {
       not (depicts(contest.room, layout, play.position) and contest.is_won_by(play, spent))
     } by {
@@ -211,7 +212,7 @@ proof fn winning_push_is_seen(
   pushes: [Int?],
   steps: [Size?],
   layout: [u32],
-  spent: Int,
+  spent: Cost,
   crate: Int,
   direction: Direction,
 ) {
@@ -249,7 +250,7 @@ proof fn winning_push_leads_on(
   contest: Contest,
   steps: [Size?],
   layout: [u32],
-  spent: Int,
+  spent: Cost,
   direction: Direction,
   walk: Size,
   after: [u32],
@@ -257,7 +258,7 @@ proof fn winning_push_leads_on(
   spec room = contest.room
   spec crate = figure_in(after)
   spec behind = Maze.of(room).next(crate, direction.opposite())
-  spec cost = spent + contest.measure.of_push(walk)
+  spec cost = spent.plus(contest.measure.of_push(walk))
 
   require is_complete(maze_of(room, layout), figure_in(layout), steps)
   require 0 <= behind < steps.size and steps[behind] == walk
@@ -285,7 +286,7 @@ proof fn first_push_is_tried(
   contest: Contest,
   visits: Visits,
   layout: [u32],
-  spent: Int,
+  spent: Cost,
   walk: Size,
   play: Play,
   length: Size,
@@ -299,7 +300,7 @@ proof fn first_push_is_tried(
   require has_crates(room, layout, play.position) and not is_solved(room, play.position)
   require maze_of(room, layout)
     .has_walk(figure_in(layout), cell_of(room, play.position.figure), walk)
-  require contest.is_won_by(play, spent + contest.measure.of_push(walk) - 1)
+  require contest.is_won_by(play, spent.plus(contest.measure.cost(0, walk)))
     and walk + play.moves.size <= length
 
   claim length > 0 and contest.has_winner(visits, length - 1)
@@ -333,7 +334,7 @@ proof fn trying_every_push_expands(
   pushes: [Int?],
   visits: Visits,
   layout: [u32],
-  spent: Int,
+  spent: Cost,
 ) {
   require is_lower_bound(contest.room, pushes)
     and counts_from_goals(contest.room, pushes)
