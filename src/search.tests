@@ -79,12 +79,9 @@ fn expect_answer(outcome: Outcome, yours: Score, best: Score, is_hurried: Bool) 
 
   :shortcut(found) = outcome else panic("it missed a shortcut")
   score = found.score()
-  if best.pushes < yours.pushes {
-    expect score.pushes < yours.pushes and (is_hurried or score.pushes == best.pushes)
-  } else {
-    expect score.pushes == yours.pushes
-    expect score.moves < yours.moves and (is_hurried or score.moves == best.moves)
-  }
+  expect (score.pushes, score.moves) < (yours.pushes, yours.moves)
+  if best.pushes < yours.pushes { expect score.pushes < yours.pushes }
+  if not is_hurried { expect score == best }
 }
 
 // Runs a search a lead at a time. After 0, 1, 3, 7 … leads, a copy of it is hurried to its end.
@@ -117,4 +114,12 @@ test "it agrees with trying every move, whenever it begins to hurry" (seed: u32)
     :shortcut(found) = taken else return
     made = found
   }
+}
+
+test "until half of its time is gone, it shows the best shortcut" {
+  // Few rooms have several ways with the fewest pushes, so this takes many.
+  var rng = random.new(each(0..300))
+  room = random_room(edit rng, 4, 4, 3)
+  made = random_recording(edit rng, room, 200).puzzle(room) else return
+  expect_answer(finish(made, elapsed: 4999ms), made.score(), best_score(made), is_hurried: false)
 }
