@@ -1,8 +1,9 @@
 // The search for a solution that beats the author's.
 //
-// It's an A* search in which each edge is a walk and then a push. It runs once for fewer pushes,
-// and if that finds nothing, again for as many pushes in fewer moves. It works in short slices, so
-// that the screen can answer keys between them.
+// It's an A* search in which each edge is a walk and then a push. It runs once for the fewest
+// pushes, and again for the fewest moves with that many. The first pass is far quicker, so what it
+// finds is kept in case the second takes too long. It works in short slices, so that the screen can
+// answer keys between them.
 part proofs/layouts, proofs/shortcuts, proofs/thoroughness
 
 import ./distances { brings_home, counts_from_goals, is_lower_bound, pushes_of }
@@ -40,7 +41,9 @@ data Lead { index: u32, pushes_left: u32, score: Score }
 pub type Search {
   pub readonly puzzle: Puzzle,
   pub readonly limits: Limits,
-  pub readonly measure: Measure = :pushes,
+  measure: Measure = :pushes,
+  // What the first pass found. The second then has to beat that, and not just the author.
+  fallback: Puzzle? = none,
   to_beat: Score,
   floor: Plan,
   pushes_to_goal: List<Int?>,
@@ -48,8 +51,9 @@ pub type Search {
   leads: Heap<Lead> = Heap(),
   is_hurrying: Bool = false,
 }
-  claim @to_beat.moves == @puzzle.solution.size
-    and @to_beat.pushes == push_count(@puzzle.room, @puzzle.start, @puzzle.solution)
+  claim @to_beat.moves == @rival().solution.size
+    and @to_beat.pushes == push_count(@puzzle.room, @puzzle.start, @rival().solution)
+  claim if @fallback is some(found) { @measure is :moves and saves_pushes(found, @puzzle) }
   claim @floor.maze() == Maze.of(@puzzle.room)
   claim is_lower_bound(@puzzle.room, @pushes_to_goal)
     and counts_from_goals(@puzzle.room, @pushes_to_goal)
@@ -58,7 +62,7 @@ pub type Search {
   claim every index in 0..@visits.size {
     is_traced(@puzzle, @pushes_to_goal, @measure, @visits, index)
   }
-  // Every lead could still beat the author.
+  // Every lead could still beat the rival.
   claim every lead in @leads.items() {
     is_hopeful(lead, @pushes_to_goal, @measure, @visits, @to_beat)
   }
@@ -74,11 +78,16 @@ pub fn Search.new(puzzle: Puzzle, limits: Limits) -> Search {
     pushes_to_goal: distances.pushes_to_goal(puzzle.room),
   }
 
-  search.begin(:pushes)
+  search.begin(:pushes, none)
   search
 }
 
 pub fn Search.layouts_seen(self) -> Size { @visits.size }
+
+// Returns the first count on which the author's solution may still be beaten.
+pub fn Search.open_measure(self) -> Measure {
+  if @fallback is none { @measure } else { :pushes }
+}
 
 // Does one slice of the work, and returns none if there's more to do. `elapsed` is the time since
 // the search began. Once it has given an outcome, it mustn't be called again.
@@ -87,31 +96,45 @@ pub fn Search.advance(edit self, elapsed: Duration, work: Int = work_per_slice) 
   claim if result is none { @has_missed_nothing() }
   claim (result is some(:out_of_time(_))) == (elapsed >= old @limits.time)
   claim if result is some(:out_of_memory(_)) { @bytes_used() > @limits.bytes }
-  claim if result is some(:out_of_time(measure) | :out_of_memory(measure)) { measure == @measure }
+  claim if result is some(:out_of_time(measure) | :out_of_memory(measure)) {
+    measure == @open_measure()
+  }
+
   claim if result is some(:shortest) { @measure is :moves and @leads.is_empty() }
   claim identical(@puzzle, old @puzzle) and @limits == old @limits
   claim if result is some(outcome) { outcome.is_true_of(@puzzle) }
 
-  if elapsed >= @limits.time { return :out_of_time(@measure) }
-  if elapsed >= @limits.time / 2 or @bytes_used() >= @limits.bytes / 2 { @hurry() }
+  if elapsed >= @limits.time { return :out_of_time(@open_measure()) }
 
   var work_done = 0
   while work_done < work {
     invariant @has_missed_nothing()
 
+    if elapsed >= @limits.time / 2 or @bytes_used() >= @limits.bytes / 2 { @hurry() }
+    if @is_hurrying and @fallback is some(found) { return :shortcut(found) }
+    if @bytes_used() > @limits.bytes { return :out_of_memory(@open_measure()) }
+
     proof if @leads.is_empty() { nothing_wins(self) }
-    if @bytes_used() > @limits.bytes { return :out_of_memory(@measure) }
-    if @next_lead() is some(lead) {
-      if lead.pushes_left == 0 { return :shortcut(@shortcut_to(lead)) }
-      work_done += @expand(lead)
-    } else if @measure is :pushes {
-      @begin(:moves)
-    } else {
-      return :shortest
+    match @next_lead() {
+      some(lead) if lead.pushes_left > 0 => work_done += @expand(lead)
+      some(lead) => {
+        found = @shortcut_to(lead)
+        if @measure is :moves or @is_hurrying { return :shortcut(found) }
+        @begin(:moves, found)
+      }
+      none if @measure is :pushes => @begin(:moves, none)
+      none => return if @fallback is some(found) { :shortcut(found) } else { :shortest }
     }
   }
 
   none
+}
+
+// The solution that this pass has to beat.
+spec fn Search.rival(self) -> Puzzle { @fallback else @puzzle }
+
+spec fn saves_pushes(found: Puzzle, original: Puzzle) -> Bool {
+  is_same_room(found, original) and beats(found.solution, original, :pushes)
 }
 
 spec fn is_same_room(found: Puzzle, original: Puzzle) -> Bool {
@@ -196,12 +219,19 @@ fn Search.bytes_used(self) -> Int {
   @visits.size * (bytes_per_layout + 4 * @puzzle.start.crates.size)
 }
 
-fn Search.begin(edit self, measure: Measure) {
-  proved require @leads.is_empty() and (measure is :pushes or is_unbeaten(@puzzle, :pushes))
+fn Search.begin(edit self, measure: Measure, take fallback: Puzzle?) {
+  proved require match fallback {
+    some(found) => measure is :moves and saves_pushes(found, @puzzle)
+    none => measure is :pushes or is_unbeaten(@puzzle, :pushes)
+  }
+
   claim @has_missed_nothing()
 
   @measure = measure
+  @to_beat = (fallback else @puzzle).score()
+  @fallback = fallback
   @visits.clear()
+  @leads.clear()
 
   start = @puzzle.start
   cells = start.crates.map(crate => u32(@floor.cell(crate)))
@@ -212,7 +242,7 @@ fn Search.begin(edit self, measure: Measure) {
   proof start_is_depicted(@puzzle, unsorted, layout)
   prove pushes_left == estimate(@pushes_to_goal, layout)
   prove every moves: List<Direction> {
-    if beats(moves, @puzzle, measure) { @contest().can_win(layout, Cost {}, moves.size) }
+    if beats(moves, @rival(), measure) { @contest().can_win(layout, Cost {}, moves.size) }
   }
 
   @offer(layout, Visit { score: Score { moves: 0, pushes: 0 } }, pushes_left)
@@ -222,7 +252,7 @@ fn Search.pushes_from(self, crate: Cell) -> Int {
   @pushes_to_goal[crate] else panic("no crate in a search is on a dead square")
 }
 
-// Adds a lead, unless it can't beat the author, or the layout has been reached as cheaply before.
+// Adds a lead, unless it can't beat the rival, or the layout has been reached as cheaply before.
 fn Search.offer(edit self, layout: [u32], visit: Visit, pushes_left: Int) {
   proved require is_layout(@puzzle.room, layout)
     and pushes_left == estimate(@pushes_to_goal, layout)
@@ -367,7 +397,7 @@ fn Search.shortcut_to(edit self, lead: Lead) -> Puzzle {
 fn Search.moves_to(edit self, lead: Lead) -> List<Direction> {
   proved require is_hopeful(lead, @pushes_to_goal, @measure, @visits, @to_beat)
     and lead.pushes_left == 0
-  claim beats(result, @puzzle, @measure)
+  claim beats(result, @rival(), @measure)
 
   var moves = List<Direction>(), index = Int(lead.index)
   spec room = @puzzle.room

@@ -45,6 +45,17 @@ test "a search that runs out of time says so, however near its end it was" {
   }
 }
 
+test "a search that has saved a push never denies it, and shows it once half of a limit is gone" {
+  made = puzzle_of("    |$   | $. |.@$.", "UdRuuullDRlDuurrD")
+  var search = Search(made, roomy)
+  while search.fallback is none { expect search.advance(0s, work: 1) is none }
+  expect run(search, elapsed: 10s) == :out_of_time(:pushes)
+  expect run(search, elapsed: 5s) is :shortcut(late) and late.score().pushes == 4
+
+  search.limits.bytes = 0
+  expect run(search, elapsed: 0s) is :shortcut(cramped) and cramped.score().pushes == 4
+}
+
 test "a search that runs out of memory says so" {
   made = puzzle_of("     |@$  .|     ", "udRRR")
   expect finish(made, Limits { ..roomy, bytes: 300 }) == :out_of_memory(:moves)
@@ -89,7 +100,7 @@ fn finish_and_hurry_copies(made: Puzzle, best: Score) -> Outcome {
   var search = Search(made, roomy), leads = 0, next_copy = 0
   loop {
     // If it stopped now, it would say that no way has fewer pushes.
-    if search.measure is :moves { expect search.to_beat.pushes == best.pushes }
+    if search.open_measure() is :moves { expect made.score().pushes == best.pushes }
     if leads == next_copy {
       expect_answer(run(search, elapsed: 9s), made.score(), best, is_hurried: true)
       next_copy = 2 * leads + 1

@@ -6,7 +6,7 @@ import ./widgets
 
 pub fn progress(search: Search) {
   seen = search.layouts_seen().with_commas()
-  ui.spinner(title: "Looking for a way with fewer {search.measure}: {seen} positions so far")
+  ui.spinner(title: "Looking for a way with fewer {search.open_measure()}: {seen} positions so far")
 }
 
 // `yours` is the score of the solution that the search tried to beat.

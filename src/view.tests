@@ -488,7 +488,8 @@ test "a shortcut saves pushes or else moves, and adopting it ends the matter" {
 
 test "the first shortcut that's shown is the best" {
   var window = searching("    |$   | $. |.@$.", "UdRuuullDRlDuurrD")
-  expect window.wait(1ms).contains("It takes 9 moves, 4 pushes, and yours takes 17 moves, 6 pushes")
+  expect status_of(window.wait(1ms))
+    .contains("It takes 9 moves, 4 pushes, and yours takes 17 moves, 6 pushes")
   _ = window.press("as")
   expect status_of(window.wait(1ms)) == shortest
 }

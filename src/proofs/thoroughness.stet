@@ -1,6 +1,6 @@
 // Why a search that runs out of leads has overlooked nothing.
 //
-// A layout can *win* if some play from it beats the author. Each visited layout that can win either
+// A layout can *win* if some play from it beats the rival. Each visited layout that can win either
 // has a lead, or has been expanded into one that wins by a shorter play. Plays can't get shorter
 // forever, so once there's no lead, there's no winner.
 part of search
@@ -93,11 +93,11 @@ spec fn has_lead(leads: [Lead], index: Int, score: Score) -> Bool {
   any lead in leads { lead.index == index and lead.score == score }
 }
 
-// Following these leads would find any solution that beats the author's.
+// Following these leads would find any solution that beats the rival.
 spec fn Search.is_covered_by(self, leads: [Lead]) -> Bool {
-  (@measure is :pushes or is_unbeaten(@puzzle, :pushes))
+  (@open_measure() is :pushes or is_unbeaten(@puzzle, :pushes))
     and every moves: List<Direction> {
-      if beats(moves, @puzzle, @measure) { @contest().has_winner(@visits, moves.size) }
+      if beats(moves, @rival(), @measure) { @contest().has_winner(@visits, moves.size) }
     }
     and every index in 0..@visits.size {
       score = @visits.value_at(index).score
@@ -361,7 +361,9 @@ proof fn trying_every_push_expands(
 
 // Once every push from a lead has been tried, the other leads cover all that it did.
 proof fn lead_is_used_up(before: Search, after: Search, lead: Lead) {
-  require identical(before.puzzle, after.puzzle) and before.measure == after.measure
+  require identical(before.puzzle, after.puzzle)
+    and before.measure == after.measure
+    and identical(before.fallback, after.fallback)
   require before.is_covered_by(before.leads.items() + [lead]) and after.follows(before)
   require is_hopeful(lead, before.pushes_to_goal, before.measure, before.visits, before.to_beat)
     and lead.pushes_left > 0
@@ -395,9 +397,9 @@ proof fn no_winner_is_left(search: Search, length: Size) {
 
 proof fn nothing_wins(search: Search) {
   require search.is_covered_by([])
-  claim is_unbeaten(search.puzzle, search.measure)
+  claim is_unbeaten(search.rival(), search.measure)
 
-  prove every moves: List<Direction> { not beats(moves, search.puzzle, search.measure) } by {
+  prove every moves: List<Direction> { not beats(moves, search.rival(), search.measure) } by {
     no_winner_is_left(search, moves.size)
   }
 }
