@@ -15,6 +15,8 @@ Rooms are kept in crates.json, as walled rectangles in the usual Sokoban notatio
 4. Press `s` to seek a shortcut: a solution with fewer pushes, or as many pushes and fewer moves. `v` shows it, and `a` adopts it.
 5. Press `p` to play the room, and Enter to save it.
 
+Only finished rooms are written to disk. Esc and Ctrl-C ask before they drop an unsaved draft, but closing the terminal loses it.
+
 For a first room, try `n` `g` → `f` Tab → ↓ ← ↓ ← ↑ ← `s`. You've pulled three times, and the search finds that one push will do.
 
 ## How far to trust it

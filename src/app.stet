@@ -23,9 +23,13 @@ pub data App {
   typed_name: Text = "",
   // Why the answer to the question couldn't be carried out. The question then stays open.
   problem: Text = "",
+  // Ctrl-C has asked about an unsaved room. That covers everything else, even another question.
+  is_quitting: Bool = false,
 }
 
 pub fn App.selection(self) -> Entry? { @entries.get(@selected) }
+
+pub fn App.has_unsaved_room(self) -> Bool { @workshop is some(shop) and shop.has_changes() }
 
 fn App.select(edit self, name: Str) {
   @selected = @entries.find_where(entry => entry.name == name) else panic("the room is listed")

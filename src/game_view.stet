@@ -36,8 +36,8 @@ pub fn play(edit game: Game) -> Request? {
   request
 }
 
-// Returns true when the viewer leaves.
-pub fn watch(edit demo: Demo) -> Bool {
+// Returns true when the viewer leaves. The solution waits while a question covers it.
+pub fn watch(edit demo: Demo, is_covered: Bool) -> Bool {
   var is_leaving = false
   widgets.title("VIEW", "{demo.game.title}: {demo.game.puzzle.score()}")
   ui.row(height: :fill, () => {
@@ -61,9 +61,8 @@ pub fn watch(edit demo: Demo) -> Bool {
     })
   })
 
-  if not demo.is_paused and not demo.game.is_won() and ui.every("demo", demo_beat) {
-    demo.forward()
-  }
+  is_playing = not demo.is_paused and not is_covered and not demo.game.is_won()
+  if is_playing and ui.every("demo", demo_beat) { demo.forward() }
 
   shown = demo.game.puzzle
   pushes = shown.pushes()

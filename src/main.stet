@@ -57,8 +57,6 @@ fn main() -> u8 {
     return io.report(1, "crates: can't use the terminal: {e}")
   }
 
-  match ending {
-    :quit => 0
-    :interrupted => 130  // as a shell reports Ctrl-C
-  }
+  // A shell reports Ctrl-C as 130.
+  if ending is :interrupted or app.is_quitting { 130 } else { 0 }
 }

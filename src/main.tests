@@ -1,7 +1,7 @@
 // These tests run the real main on a fake terminal. Time is simulated, so waiting takes no time.
 import sockets { FakeSignals }
 import system { FakeDisk, FakeEnv, FakeLog, FakeStdin, FakeStdout }
-import unix { FakeStderr, FakeTerminal }
+import unix { FakeStderr, FakeTerminal, SignalKind }
 
 with Env = FakeEnv.new(),
   Fs, Disk, FileInfo, FileControl = FakeDisk.new(),
@@ -29,17 +29,40 @@ test "the command line chooses the file and the search's time" {
   expect collection.load("mine.json").size == 1 and not Fs.files.has("crates.json")
 }
 
-test "Ctrl-C isn't a success" {
+// Builds a room with one pull.
+const one_pull = "ng\x1b[Cf\t\x1b[C"
+
+test "with nothing unsaved, Ctrl-C quits at once, and isn't a success" {
   run_as_written()
-  Stdin.after(1s, "\x03")
-  expect main() == 130
+
+  // The list of rooms, a new room, a room that was just saved, and its game.
+  keys = each("", "n", one_pull + "\rab\r", one_pull + "\rab\r\x1b\r")
+  Stdin.after(1s, keys + "\x03")
+  expect main() == 130 and not Stdout.out.contains("Quit and throw")
 }
 
-test "the terminal is put back after SIGTERM" {
+test "Ctrl-C asks about an unsaved room, and then quits without writing it" {
+  run_as_written()
+  Stdin.after(1s, one_pull + each("", "\x1b[Bp\x1b[A", "\rab") + "\x03")
+  Stdin.after(2s, "n\x03" + each("y", "\x03"))
+  expect main() == 130 and Stdout.out.contains("Quit and throw your changes away?")
+  expect Terminal.mode is :normal and not Fs.files.has("crates.json")
+}
+
+test "after a no to Ctrl-C, the room can be saved, and the program left as usual" {
+  run_as_written()
+  (keys, status) = each(("\x03", u8(130)), ("\x1bq", u8(0)))
+  Stdin.after(1s, one_pull + "\rab\x03\x1b\r" + keys)
+  expect main() == status and collection.load("crates.json").map(entry => entry.name) == ["ab"]
+}
+
+test "a signal ends it without a question, and the terminal is put back" {
   run_as_written()  // If the signal were lost, the program would rightly keep running.
-  Signals.after(1s, :term)
+  signal: SignalKind = each(:term, :int, :hup)
+  Stdin.after(1s, each("", one_pull, one_pull + "\x03"))
+  Signals.after(2s, signal)
   _ = main()
-  expect Terminal.mode is :normal and Signals.exit_signal == :term
+  expect Terminal.mode is :normal and Signals.exit_signal == signal
 }
 
 test "it says so if there's no terminal" {

@@ -23,8 +23,15 @@ pub fn show(edit app: App, question: Question) {
       }
     }
 
-    if command(:escape, "cancel") or ui.is_pressed(:char('n')) { app.close_question() }
+    if declines() { app.close_question() }
     if not app.problem.is_empty() { ui.text(app.problem, style: widgets.bad) }
+  }))
+}
+
+pub fn confirm_quit(edit app: App) {
+  ui.dialog("Quit", "Quit", width: :fixed(62), () => ui.column(padding: (1, 0), () => {
+    if agrees("This room isn't saved. Quit and throw your changes away?") { ui.quit() }
+    if declines() { app.is_quitting = false }
   }))
 }
 
@@ -40,3 +47,5 @@ fn agrees(question: Str) -> Bool {
   ui.separator()
   command(:char('y'), "yes")
 }
+
+fn declines() -> Bool { command(:escape, "cancel") or ui.is_pressed(:char('n')) }

@@ -11,8 +11,15 @@ import ./workshop_view
 
 // This runs again after every key or timer, so the state only changes inside a handler.
 pub fn show(edit app: App) {
+  // A Ctrl-C that isn't taken here ends the program.
+  ui.intercept_keys(event => {
+    asks = event is :key(:char('c'), :ctrl) and app.has_unsaved_room() and not app.is_quitting
+    if asks { app.is_quitting = true }
+    asks
+  })
+
   if edit app.demo is some(demo) {
-    if game_view.watch(edit demo) { app.demo = none }
+    if game_view.watch(edit demo, is_covered: app.is_quitting) { app.demo = none }
   } else if edit app.game is some(current) {
     match game_view.play(edit current) {
       some(:leave) => app.game = none
@@ -36,6 +43,7 @@ pub fn show(edit app: App) {
   }
 
   if app.question is some(question) { question_view.show(edit app, question) }
+  if app.is_quitting { question_view.confirm_quit(edit app) }
 
   // A search goes on behind any screen that covers the workshop, since its clock does.
   if edit app.workshop is some(shop)

@@ -438,6 +438,46 @@ test "a shortcut can be watched and adopted" {
   expect window.press("u").contains("Step 7 of 7")
 }
 
+const ctrl_c = "\x03"
+const quit_question = "This room isn't saved. Quit and throw your changes away?"
+
+test "Ctrl-C asks over any screen of an unsaved room, and a no changes nothing" {
+  // The workshop, a notice, a game, its solution, a shortcut, and each of the other questions.
+  keys = each("", "ss", "p↓", "pv", "sv", "\rab", "\r\r", "\rThe Pantry\r", "\x1b")
+  var window = with_samples(), rooms = saved_rooms()
+  _ = window.press(detour)
+  for key in keys.chars {
+    _ = window.press("{key}")
+    _ = window.wait(1ms)
+  }
+
+  before = window.press("")
+  expect window.press(ctrl_c).contains(quit_question)
+  _ = window.press("↑u\tsq.\r")
+  expect window.wait(1s).contains(quit_question)
+  expect window.press(each("n", "\x1b")) == before and not window.session.has_quit()
+
+  _ = window.press(ctrl_c + each("y", ctrl_c))
+  expect window.session.has_quit() and saved_rooms() == rooms
+}
+
+test "a name, a game and a solution all go on from where Ctrl-C found them" {
+  var window = Window.new()
+  expect window.press("ng→f\t→{ctrl_c}n").contains("Step 1 of 1")
+  expect window.press("↓p↑{ctrl_c}n").contains("Your draft: 1 move,")
+  _ = window.press("v{ctrl_c}n")
+  expect window.wait(200ms).contains("Move 1 of 2")
+  expect window.press("\x1b\x1b\rac←{ctrl_c}\x1bb\r").contains("Saved, with")
+  expect saved_rooms() == ["abc uL"]
+}
+
+test "a search goes on behind Ctrl-C's question, and its answer stays" {
+  var window = Window.new()
+  expect window.press(detour + "s" + ctrl_c).contains("Looking for a way")
+  expect window.wait(1ms).contains("There's a shortcut!")
+  expect window.press("n{ctrl_c}n").contains("There's a shortcut!")
+}
+
 test "a search that's late or stopped never says shortest" {
   var window = Window.new()
   _ = window.press(two_pulls + "s")
@@ -548,4 +588,22 @@ test "no keys on any size of screen crash it, or save a room that doesn't replay
   }
 
   expect collection.load("rooms") == window.app.entries
+}
+
+test "no key throws away an unsaved room unless the screen has just asked" {
+  keys = "\x03\x03\x1b\x1b\r←↑→\twupsvanyq\x04".char_list()
+  var window = with_samples(), rng = random.new(each(0..40))
+  var screen = window.press([detour, "ew", "e"][rng.below(3)])
+  for _ in 0..40 {
+    is_unsaved = window.app.workshop?.has_changes() else false
+    words = screen.lower_ascii()
+    key = keys[rng.below(keys.size)]
+    screen = window.press("{key}")
+    if is_unsaved and (window.session.has_quit() or window.app.workshop is none) {
+      expect words.contains("throw your changes") and key is 'y' | '\x03'
+    }
+
+    if window.session.has_quit() { return }
+    expect key != '\x03' or (is_unsaved and screen.contains(quit_question))
+  }
 }

@@ -11,7 +11,9 @@ pub type Request = leave | play(Puzzle) | save(Puzzle) | search | watch(Puzzle)
 
 pub fn show(edit shop: Workshop) -> Request? {
   var request: Request? = none
-  ui.intercept_keys(_ => {
+
+  // Any key clears the notice, unless it's meant for a question.
+  ui.on_event(_ => {
     shop.notice.clear()
     false
   })

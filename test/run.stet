@@ -64,7 +64,8 @@ fn main() {
     ("", "Warehouse"),
     ("es", "The search ran out of time."),
     ("w", "The recording breaks at step"),
-    ("u\r\r", "Saved, with a solution of 19,601 moves"),
+    ("\x03", "Quit and throw your changes away?"),
+    ("nu\r\r", "Saved, with a solution of 19,601 moves"),
     ("\x1b", "1 room"),
   ])
 }
