@@ -28,6 +28,7 @@ For a first room, try `n` `g` → `f` Tab → ↓ ← ↓ ← ↑ ← `s`. You'v
 - A search answers "shortest" only if no solution has fewer pushes, or as many in fewer moves, whenever it began to hurry. Only that answer gets the headline that says so.
 - A search whose time is up answers that it ran out of time. One that runs out of time or memory says which, and says that no way has fewer pushes only if that's true.
 - A shortcut solves the same room from the same start. It has fewer pushes than the author's solution, or if nothing does, as many pushes and fewer moves. So shortcuts never lead in a circle.
+- Until a search has used half of its time or memory, a shortcut that it finds is the best: no solution is shorter.
 - Any answer from a search is true of the draft as it is now. A tool that leaves the draft alone doesn't end a search or withdraw its answer.
 - No crate can get from a shaded square to a goal, whatever edits have been made.
 - Adding a room to the list of rooms keeps every other, except one of the same name that it was told to replace. Deleting one keeps every other.
@@ -38,8 +39,8 @@ The proofs stop at what's handed to the screen and to the file. They share the c
 - Each solution is replayed when the file is read, and again from the bytes that are about to be written. The compiler checks that only the function which does that writes files.
 
 **Only tested**
-- That every square from which a lone crate can't return is shaded, and that an unhurried search finds the best shortcut. Both are compared with trying every move, on small random rooms.
+- That every square from which a lone crate can't return is shaded, and that a search with time to spare reaches an answer. Both are compared with trying every move, on small random rooms.
 - That a room reads back from the file as it was saved, and that the file survives crashes, a failing disk, and saves and deletes at the same time.
 - That a save or a delete gives up on a busy file, and that the undo history stays small.
 - Undo and redo, and turning a solution back into a recording, to edit a room or adopt a shortcut.
-- The screens and keys, including where the mark and the shading are drawn, the words that describe an obstacle or a shortcut, the clock that the search is given, and asking before a room is replaced or deleted, or a draft is dropped.
+- The screens and keys, including where the mark and the shading are drawn, the words that describe an obstacle or a shortcut, the clock that the search is given, and asking before a room is replaced or deleted, or Esc or Ctrl-C drops a draft.

@@ -66,9 +66,11 @@ pub type Search {
   claim every lead in @leads.items() {
     is_hopeful(lead, @pushes_to_goal, @measure, @visits, @to_beat)
   }
+  claim is_in_order(@leads.items(), Order { measure: @measure, is_hurrying: @is_hurrying })
 
 pub fn Search.new(puzzle: Puzzle, limits: Limits) -> Search {
   claim identical(result.puzzle, puzzle) and result.limits == limits and result.has_missed_nothing()
+  claim not result.is_hurrying
 
   var search = Search {
     puzzle,
@@ -104,11 +106,20 @@ pub fn Search.advance(edit self, elapsed: Duration, work: Int = work_per_slice) 
   claim identical(@puzzle, old @puzzle) and @limits == old @limits
   claim if result is some(outcome) { outcome.is_true_of(@puzzle) }
 
+  // Until half of a limit is gone, a shortcut is the best there is.
+  claim if result is some(:shortcut(found)) and not @is_hurrying { is_unbeaten(found, :moves) }
+  claim if @is_hurrying and not old @is_hurrying {
+    elapsed >= @limits.time / 2 or @bytes_used() >= @limits.bytes / 2
+  }
+
   if elapsed >= @limits.time { return :out_of_time(@open_measure()) }
 
   var work_done = 0
   while work_done < work {
     invariant @has_missed_nothing()
+    invariant if @is_hurrying and not old @is_hurrying {
+      elapsed >= @limits.time / 2 or @bytes_used() >= @limits.bytes / 2
+    }
 
     if elapsed >= @limits.time / 2 or @bytes_used() >= @limits.bytes / 2 { @hurry() }
     if @is_hurrying and @fallback is some(found) { return :shortcut(found) }
@@ -118,6 +129,7 @@ pub fn Search.advance(edit self, elapsed: Duration, work: Int = work_per_slice) 
     match @next_lead() {
       some(lead) if lead.pushes_left > 0 => work_done += @expand(lead)
       some(lead) => {
+        proof if not @is_hurrying { first_lead_is_best(self, lead) }
         found = @shortcut_to(lead)
         if @measure is :moves or @is_hurrying { return :shortcut(found) }
         @begin(:moves, found)
@@ -181,11 +193,16 @@ data Order { measure: Measure, is_hurrying: Bool }
 
 fn Order.is_before(self, a: Lead, b: Lead) -> Bool { @key(a) < @key(b) }
 
-fn Order.key(self, lead: Lead) -> (Int, Int, Int, Int) {
-  left = Int(lead.pushes_left)
-  (pushes, moves) =
-    @measure.rank(after_pushes(lead.score, if @is_hurrying { 4 * left } else { left }))
-  (pushes, moves, left, lead.score.moves)
+// Leads are taken by the rank that they can hope for, and then the nearest to being solved. The
+// numbers are wide so that any two leads can be compared.
+fn Order.key(self, lead: Lead) -> (i128, i128, u32, Int) {
+  left = i128(lead.pushes_left) * if @is_hurrying { 4 } else { 1 }
+  moves = if @measure is :moves { left + lead.score.moves } else { 0 }
+  (left + lead.score.pushes, moves, lead.pushes_left, lead.score.moves)
+}
+
+spec fn is_in_order(leads: [Lead], order: Order) -> Bool {
+  is_heap(leads, (a, b) => order.is_before(a, b))
 }
 
 fn Search.order(self) -> Order { Order { measure: @measure, is_hurrying: @is_hurrying } }
@@ -193,7 +210,7 @@ fn Search.order(self) -> Order { Order { measure: @measure, is_hurrying: @is_hur
 fn Search.next_lead(edit self) -> Lead? {
   proved require @has_missed_nothing()
   claim if result is some(lead) {
-    @is_covered_by(@leads.items() + [lead])
+    @is_covered_by(@leads.items() + [lead]) and @comes_first(lead)
   } else {
     identical(self, old self) and @leads.is_empty()
   }
@@ -210,8 +227,8 @@ fn Search.hurry(edit self) {
   claim if (old self).has_missed_nothing() { @has_missed_nothing() }
 
   if @is_hurrying { return }
+  order = Order { measure: @measure, is_hurrying: true }
   @is_hurrying = true
-  order = @order()
   @leads = Heap.of(replace(edit @leads, Heap()).into_list(), (a, b) => order.is_before(a, b))
 }
 
@@ -225,11 +242,12 @@ fn Search.begin(edit self, measure: Measure, take fallback: Puzzle?) {
     none => measure is :pushes or is_unbeaten(@puzzle, :pushes)
   }
 
-  claim @has_missed_nothing()
+  claim @has_missed_nothing() and not @is_hurrying
 
   @measure = measure
   @to_beat = (fallback else @puzzle).score()
   @fallback = fallback
+  @is_hurrying = false
   @visits.clear()
   @leads.clear()
 
@@ -242,7 +260,7 @@ fn Search.begin(edit self, measure: Measure, take fallback: Puzzle?) {
   proof start_is_depicted(@puzzle, unsorted, layout)
   prove pushes_left == estimate(@pushes_to_goal, layout)
   prove every moves: List<Direction> {
-    if beats(moves, @rival(), measure) { @contest().can_win(layout, Cost {}, moves.size) }
+    if beats(moves, @rival(), measure) { @contest().can_win(layout, Cost {}, @par_of(moves)) }
   }
 
   @offer(layout, Visit { score: Score { moves: 0, pushes: 0 } }, pushes_left)
@@ -258,10 +276,10 @@ fn Search.offer(edit self, layout: [u32], visit: Visit, pushes_left: Int) {
     and pushes_left == estimate(@pushes_to_goal, layout)
   proved require is_way(@puzzle, @pushes_to_goal, @measure, @visits, layout, visit)
   claim @follows(old self)
-  claim every length: Size {
-    if @contest().has_winner(old @visits, length)
-        or @contest().can_win(layout, @measure.of(visit.score), length) {
-      @contest().has_winner(@visits, length)
+  claim every par: Par {
+    if @contest().has_winner(old @visits, par)
+        or @contest().can_win(layout, @measure.of(visit.score), par) {
+      @contest().has_winner(@visits, par)
     }
   } by {
     winner_is_kept(
@@ -271,7 +289,7 @@ fn Search.offer(edit self, layout: [u32], visit: Visit, pushes_left: Int) {
       @visits,
       layout,
       @measure.of(visit.score),
-      length,
+      par,
     )
   }
 
@@ -300,7 +318,7 @@ fn Search.expand(edit self, lead: Lead) -> Int {
   proved require is_hopeful(lead, @pushes_to_goal, @measure, @visits, @to_beat)
     and lead.pushes_left > 0
   proved require @is_covered_by(@leads.items() + [lead])
-  claim @has_missed_nothing()
+  claim @has_missed_nothing() and @visits.size >= old @visits.size
 
   // A cheaper way to this layout has a lead of its own.
   if @visits.value_at(lead.index).score != lead.score { return 1 }
@@ -397,7 +415,7 @@ fn Search.shortcut_to(edit self, lead: Lead) -> Puzzle {
 fn Search.moves_to(edit self, lead: Lead) -> List<Direction> {
   proved require is_hopeful(lead, @pushes_to_goal, @measure, @visits, @to_beat)
     and lead.pushes_left == 0
-  claim beats(result, @rival(), @measure)
+  claim beats(result, @rival(), @measure) and @par_of(result).cost <= @measure.of(lead.score)
 
   var moves = List<Direction>(), index = Int(lead.index)
   spec room = @puzzle.room
@@ -405,7 +423,7 @@ fn Search.moves_to(edit self, lead: Lead) -> List<Direction> {
   while @visits.value_at(index).last_push is some(push) {
     // The moves so far solve the room from this layout, and leave enough to reach it.
     invariant finishes(room, @measure, @visits.key_at(index), moves.reversed(), spent)
-    invariant @measure.of(@visits.value_at(index).score).plus(spent) < @measure.of(@to_beat)
+    invariant @measure.of(@visits.value_at(index).score).plus(spent) <= @measure.of(lead.score)
 
     prove is_traced(@puzzle, @pushes_to_goal, @measure, @visits, index)
     spec after = @visits.key_at(index)

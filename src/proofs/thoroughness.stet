@@ -1,8 +1,8 @@
-// Why a search that runs out of leads has overlooked nothing.
+// Why a search that runs out of leads has overlooked nothing, and why its first solution is best.
 //
 // A layout can *win* if some play from it beats the rival. Each visited layout that can win either
-// has a lead, or has been expanded into one that wins by a shorter play. Plays can't get shorter
-// forever, so once there's no lead, there's no winner.
+// has a lead, or has been expanded into one that wins as cheaply by a play of fewer moves. Plays
+// can't get shorter forever, so for every winner there's a lead that can do as well.
 part of search
 
 // A solution wins if it costs less than `bound`.
@@ -14,29 +14,40 @@ spec fn Search.contest(self) -> Contest {
   Contest { room: @puzzle.room, measure: @measure, bound: @measure.of(@to_beat) }
 }
 
-// `spent` is what it cost to reach the play's position.
-spec fn Contest.is_won_by(self, play: Play, spent: Cost) -> Bool {
-  solves(@room, play.position, play.moves)
-    and spent.plus(@measure.of_moves(@room, play.position, play.moves)) < @bound
+// The most moves that a play may have, and the most that the solution which it ends may cost.
+spec data Par { length: Int, cost: Cost }
+
+spec fn Par.shorter(self) -> Par { Par { ..self, length: @length - 1 } }
+
+spec fn Search.par_of(self, moves: [Direction]) -> Par {
+  Par { length: moves.size, cost: @measure.of_moves(@puzzle.room, @puzzle.start, moves) }
 }
 
-// A play of at most `length` moves wins from the layout.
-spec fn Contest.can_win(self, layout: [u32], spent: Cost, length: Int) -> Bool {
+// `spent` is what it cost to reach the play's position.
+spec fn Contest.is_won_by(self, play: Play, spent: Cost, par: Par) -> Bool {
+  cost = spent.plus(@measure.of_moves(@room, play.position, play.moves))
+  solves(@room, play.position, play.moves)
+    and cost < @bound
+    and cost <= par.cost
+    and play.moves.size <= par.length
+}
+
+spec fn Contest.can_win(self, layout: [u32], spent: Cost, par: Par) -> Bool {
   opaque
   any play: Play {
-    depicts(@room, layout, play.position) and play.moves.size <= length and @is_won_by(play, spent)
+    depicts(@room, layout, play.position) and @is_won_by(play, spent, par)
   }
 }
 
-spec fn Contest.has_winner(self, visits: Visits, length: Int) -> Bool {
+spec fn Contest.has_winner(self, visits: Visits, par: Par) -> Bool {
   any index in 0..visits.size {
-    @can_win(visits.key_at(index), @measure.of(visits.value_at(index).score), length)
+    @can_win(visits.key_at(index), @measure.of(visits.value_at(index).score), par)
   }
 }
 
 // A winning play, split at its first push: the steps before it, the position that it's made from,
 // and what follows it.
-data Opening { walk: Size, position: Position, rest: Play }
+spec data Opening { walk: Int, position: Position, rest: Play }
 
 spec fn Contest.opens(
   self,
@@ -45,27 +56,26 @@ spec fn Contest.opens(
   spent: Cost,
   crate: Int,
   direction: Direction,
+  par: Par,
 ) -> Bool {
   can_push(@room, layout, crate, direction, opening.walk)
     and has_crates(@room, layout, opening.position)
     and Maze.of(@room).next(cell_of(@room, opening.position.figure), direction) == crate
     and moved(@room, opening.position, direction) == opening.rest.position
-    and @is_won_by(opening.rest, spent.plus(@measure.of_push(opening.walk)))
+    and @is_won_by(opening.rest, spent.plus(@measure.of_push(opening.walk)), par)
 }
 
-// A play wins from the layout by this first push, and at most `length` moves after it.
+// A play wins from the layout by this first push, and what follows that is within par.
 spec fn Contest.can_win_after(
   self,
   layout: [u32],
   spent: Cost,
   crate: Int,
   direction: Direction,
-  length: Int,
+  par: Par,
 ) -> Bool {
   opaque
-  any opening: Opening {
-    @opens(opening, layout, spent, crate, direction) and opening.rest.moves.size <= length
-  }
+  any opening: Opening { @opens(opening, layout, spent, crate, direction, par) }
 }
 
 // If this push can win, what it leads to has been visited, or something as good.
@@ -77,15 +87,15 @@ spec fn Contest.is_tried(
   crate: Int,
   direction: Direction,
 ) -> Bool {
-  every length: Size {
-    if @can_win_after(layout, spent, crate, direction, length) { @has_winner(visits, length) }
+  every par: Par {
+    if @can_win_after(layout, spent, crate, direction, par) { @has_winner(visits, par) }
   }
 }
 
 // If the layout can win, then one that has been visited wins by a shorter play.
 spec fn Contest.is_expanded(self, visits: Visits, layout: [u32], spent: Cost) -> Bool {
-  every length: Size {
-    if @can_win(layout, spent, length) { length > 0 and @has_winner(visits, length - 1) }
+  every par: Par {
+    if @can_win(layout, spent, par) { par.length > 0 and @has_winner(visits, par.shorter()) }
   }
 }
 
@@ -97,7 +107,7 @@ spec fn has_lead(leads: [Lead], index: Int, score: Score) -> Bool {
 spec fn Search.is_covered_by(self, leads: [Lead]) -> Bool {
   (@open_measure() is :pushes or is_unbeaten(@puzzle, :pushes))
     and every moves: List<Direction> {
-      if beats(moves, @rival(), @measure) { @contest().has_winner(@visits, moves.size) }
+      if beats(moves, @rival(), @measure) { @contest().has_winner(@visits, @par_of(moves)) }
     }
     and every index in 0..@visits.size {
       score = @visits.value_at(index).score
@@ -177,6 +187,28 @@ proof fn estimate_is_never_high(room: Room, pushes: [Int?], layout: [u32], play:
   pushes_add_up(room, play.position, play.moves)
 }
 
+proof fn winner_costs_its_estimate(
+  contest: Contest,
+  pushes: [Int?],
+  layout: [u32],
+  spent: Cost,
+  par: Par,
+) {
+  spec least = contest.measure.at_best(spent, estimate(pushes, layout))
+
+  require is_lower_bound(contest.room, pushes)
+
+  claim if contest.can_win(layout, spent, par) { least < contest.bound and least <= par.cost }
+
+  prove every play: Play {
+    if depicts(contest.room, layout, play.position) and contest.is_won_by(play, spent, par) {
+      least < contest.bound and least <= par.cost
+    }
+  } by {
+    estimate_is_never_high(contest.room, pushes, layout, play)
+  }
+}
+
 // An offer is only turned down if it can't win, or if its layout has been reached as cheaply.
 proof fn winner_is_kept(
   contest: Contest,
@@ -185,7 +217,7 @@ proof fn winner_is_kept(
   after: Visits,
   layout: [u32],
   spent: Cost,
-  length: Int,
+  par: Par,
 ) {
   require is_lower_bound(contest.room, pushes) and improves(contest.measure, before, after)
   require contest.measure.at_best(spent, estimate(pushes, layout)) >= contest.bound
@@ -193,17 +225,11 @@ proof fn winner_is_kept(
       after.key_at(index) == layout and contest.measure.of(after.value_at(index).score) <= spent
     }
 
-  claim if contest.has_winner(before, length) or contest.can_win(layout, spent, length) {
-    contest.has_winner(after, length)
+  claim if contest.has_winner(before, par) or contest.can_win(layout, spent, par) {
+    contest.has_winner(after, par)
   }
 
-  if contest.measure.at_best(spent, estimate(pushes, layout)) >= contest.bound {
-    prove every play: Play {
-      not (depicts(contest.room, layout, play.position) and contest.is_won_by(play, spent))
-    } by {
-      estimate_is_never_high(contest.room, pushes, layout, play)
-    }
-  }
+  winner_costs_its_estimate(contest, pushes, layout, spent, par)
 }
 
 // `expand` skips no push that can win.
@@ -227,12 +253,12 @@ proof fn winning_push_is_seen(
   require is_lower_bound(room, pushes)
     and is_complete(maze_of(room, layout), figure_in(layout), steps)
 
-  claim is_seen or every length: Size {
-    not contest.can_win_after(layout, spent, crate, direction, length)
+  claim is_seen or every par: Par {
+    not contest.can_win_after(layout, spent, crate, direction, par)
   }
 
   prove every opening: Opening {
-    if contest.opens(opening, layout, spent, crate, direction) { is_seen }
+    if any par: Par { contest.opens(opening, layout, spent, crate, direction, par) } { is_seen }
   } by {
     no_walk_is_shorter(maze_of(room, layout), figure_in(layout), steps, behind, opening.walk)
     spec square = opening.position.figure.next(direction)
@@ -264,15 +290,17 @@ proof fn winning_push_leads_on(
   require 0 <= behind < steps.size and steps[behind] == walk
   require is_push(Maze.of(room), layout, direction, after)
 
-  claim every length: Size {
-    if contest.can_win_after(layout, spent, crate, direction, length) {
-      contest.can_win(after, cost, length)
+  claim every par: Par {
+    if contest.can_win_after(layout, spent, crate, direction, par) {
+      contest.can_win(after, cost, par)
     }
   }
 
   prove every opening: Opening {
-    if contest.opens(opening, layout, spent, crate, direction) {
-      depicts(room, after, opening.rest.position) and contest.is_won_by(opening.rest, cost)
+    every par: Par {
+      if contest.opens(opening, layout, spent, crate, direction, par) {
+        depicts(room, after, opening.rest.position) and contest.is_won_by(opening.rest, cost, par)
+      }
     }
   } by {
     no_walk_is_shorter(maze_of(room, layout), figure_in(layout), steps, behind, opening.walk)
@@ -287,9 +315,9 @@ proof fn first_push_is_tried(
   visits: Visits,
   layout: [u32],
   spent: Cost,
-  walk: Size,
+  walk: Int,
   play: Play,
-  length: Size,
+  par: Par,
 ) {
   spec room = contest.room
 
@@ -300,10 +328,9 @@ proof fn first_push_is_tried(
   require has_crates(room, layout, play.position) and not is_solved(room, play.position)
   require maze_of(room, layout)
     .has_walk(figure_in(layout), cell_of(room, play.position.figure), walk)
-  require contest.is_won_by(play, spent.plus(contest.measure.cost(0, walk)))
-    and walk + play.moves.size <= length
+  require contest.is_won_by(play, spent.plus(contest.measure.cost(0, walk)), par)
 
-  claim length > 0 and contest.has_winner(visits, length - 1)
+  claim par.length > 0 and contest.has_winner(visits, par.shorter())
 
   decreases play.moves.size
 
@@ -320,11 +347,12 @@ proof fn first_push_is_tried(
         spent,
         cell,
         first,
+        par.shorter(),
       )
-      prove contest.can_win_after(layout, spent, cell, first, length - 1)
+      prove contest.can_win_after(layout, spent, cell, first, par.shorter())
     } else {
       walk_matches(room, layout, play.position, first)
-      first_push_is_tried(contest, visits, layout, spent, walk + 1, rest, length)
+      first_push_is_tried(contest, visits, layout, spent, walk + 1, rest, par)
     }
   }
 }
@@ -345,17 +373,15 @@ proof fn trying_every_push_expands(
 
   claim contest.is_expanded(visits, layout, spent)
 
-  prove every length: Size {
+  prove every par: Par {
     every play: Play {
-      if depicts(contest.room, layout, play.position)
-          and play.moves.size <= length
-          and contest.is_won_by(play, spent) {
-        length > 0 and contest.has_winner(visits, length - 1)
+      if depicts(contest.room, layout, play.position) and contest.is_won_by(play, spent, par) {
+        par.length > 0 and contest.has_winner(visits, par.shorter())
       }
     }
   } by {
     only_solved_has_no_estimate(contest.room, pushes, layout, play.position)
-    first_push_is_tried(contest, visits, layout, spent, 0, play, length)
+    first_push_is_tried(contest, visits, layout, spent, 0, play, par)
   }
 }
 
@@ -382,17 +408,40 @@ proof fn lead_is_used_up(before: Search, after: Search, lead: Lead) {
 
   prove identical(after.contest(), contest)
   trying_every_push_expands(contest, before.pushes_to_goal, after.visits, layout, spent)
-  prove every length: Size {
-    if contest.has_winner(before.visits, length) { contest.has_winner(after.visits, length) }
+  prove every par: Par {
+    if contest.has_winner(before.visits, par) { contest.has_winner(after.visits, par) }
   }
 }
 
-proof fn no_winner_is_left(search: Search, length: Size) {
-  require search.is_covered_by([])
-  claim not search.contest().has_winner(search.visits, length)
-  decreases length
+// The least that a solution through this lead can cost.
+spec fn Search.hope_of(self, lead: Lead) -> Cost {
+  @measure.at_best(@measure.of(lead.score), lead.pushes_left)
+}
 
-  if length > 0 { no_winner_is_left(search, length - 1) }
+// No winner does better than every lead can hope to.
+proof fn no_winner_is_left(search: Search, leads: [Lead], par: Par) {
+  require search.is_covered_by(leads)
+  require every lead in leads {
+    is_hopeful(lead, search.pushes_to_goal, search.measure, search.visits, search.to_beat)
+      and par.cost < search.hope_of(lead)
+  }
+
+  claim not search.contest().has_winner(search.visits, par)
+  decreases par.length
+
+  if par.length > 0 { no_winner_is_left(search, leads, par.shorter()) }
+  prove every lead in leads {
+    not search.contest()
+      .can_win(search.visits.key_at(lead.index), search.measure.of(lead.score), par)
+  } by {
+    winner_costs_its_estimate(
+      search.contest(),
+      search.pushes_to_goal,
+      search.visits.key_at(lead.index),
+      search.measure.of(lead.score),
+      par,
+    )
+  }
 }
 
 proof fn nothing_wins(search: Search) {
@@ -400,6 +449,27 @@ proof fn nothing_wins(search: Search) {
   claim is_unbeaten(search.rival(), search.measure)
 
   prove every moves: List<Direction> { not beats(moves, search.rival(), search.measure) } by {
-    no_winner_is_left(search, moves.size)
+    no_winner_is_left(search, [], search.par_of(moves))
+  }
+}
+
+spec fn Search.comes_first(self, lead: Lead) -> Bool {
+  @is_hurrying or every other in @leads.items() { @hope_of(lead) <= @hope_of(other) }
+}
+
+proof fn first_lead_is_best(search: Search, lead: Lead) {
+  spec leads = search.leads.items() + [lead]
+
+  require search.is_covered_by(leads) and search.comes_first(lead) and not search.is_hurrying
+  require is_hopeful(lead, search.pushes_to_goal, search.measure, search.visits, search.to_beat)
+
+  claim every moves: List<Direction> {
+    if beats(moves, search.rival(), search.measure) {
+      search.hope_of(lead) <= search.par_of(moves).cost
+    }
+  } by {
+    if search.par_of(moves).cost < search.hope_of(lead) {
+      no_winner_is_left(search, leads, search.par_of(moves))
+    }
   }
 }
