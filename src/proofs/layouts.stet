@@ -132,6 +132,7 @@ proof fn step_matches(
   claim maze_of(room, layout).can_enter(cell)
     == (room.is_open(ahead) and not position.crates.has(ahead))
 
+  // The walls agree by this lemma, and the crates because no two squares share a cell.
   neighbors_match(room, square, direction)
   prove every crate in position.crates { (cell_of(room, crate) == cell) == (crate == ahead) }
 }
