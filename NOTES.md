@@ -8,6 +8,9 @@
 5. A square is shaded only if no crate could get from there to a goal.
 6. Saving a room never loses another, and never replaces one without my say.
 7. No key throws away my unsaved room without asking me first.
+8. I'm told that my trick holds only if every solution makes every marked push, and never by a search that ran out.
+9. A bypass that I'm shown solves the room, and really skips the step that it names.
+10. A wall on a dotted square stops that bypass, and never breaks my recording.
 
 ## Other rules
 - Steps are numbered as they were recorded, from the solved room backward. So the first step affected is the latest of the player's moves.
@@ -20,6 +23,17 @@
 - One solution is shorter than another if it has fewer pushes, or as many pushes and fewer moves. A way with more pushes is never a shortcut.
 - A search that has used less than half of its time and memory shows the best shortcut: the fewest pushes, and of those the fewest moves. Past half, it may show any shortcut.
 - A search says that no way has fewer pushes, or that nothing saves a push, only when that's true.
+- Only a pull can be marked. Its mark stands for the player's push that undoes it: any crate, from that square, in that direction. The trick is all the marked pushes, in any order.
+- Marks stay on their steps through edits and breaks, and are cut with them. Marking is an edit, which leaves the view where it is.
+- Marks on steps that the solution leaves out don't count, aren't saved, and don't move to an adopted shortcut.
+- Watching my solution shows its marks. Playing doesn't, and nor does watching a shortcut or a bypass.
+- A bypass is a solution, however long, that never makes some marked push. It can't be adopted. An answer about a bypass or a shortcut names the lowest marked step that it skips.
+- A search for a bypass has the limits of one for a shortcut, and shows the best bypass until half of one is gone. The marks take turns, so one that's slow to settle doesn't hide another's quick bypass.
+- If a search has found a bypass, and its whole time goes before it can show it, it shows the bypass and also says that it ran out of time.
+- Only one search runs at a time. `s` or `b` stops it, whichever began it.
+- While a bypass is the answer, every square that it uses and my recording never touches is dotted. The recording touches every goal, and the squares of any steps that the solution leaves out.
+- Adopting a shortcut moves each mark to the lowest new step that stands for the same push, and drops the marks that have none. One undo brings everything back.
+- A saved room's `trick` has the numbers of its solution's marked moves, from 1, in rising order. A room without one has no marks. If a number is out of order, repeated or not a push of the solution, the room is damaged.
 - Names are compared exactly, once spaces are trimmed from their ends. Saving an edited room under a new name keeps the old one too.
 - Only finished rooms are written to disk. Whenever Esc would ask before it drops a draft, Ctrl-C asks too, even over a game, a solution or another question. `y` or Ctrl-C again quits with 130, and writes nothing.
 - `n` or Esc at that question puts everything back as it was. Meanwhile a search goes on, and a solution that's being watched waits.
