@@ -9,7 +9,7 @@ const patience = 3s
 
 pub data Entry { name: Text, puzzle: Puzzle }
 
-data SavedRoom { name: Text, rows: List<Text>, solution: Text }
+data SavedRoom { name: Text, rows: List<Text>, solution: Text, trick: List<Int> = [] }
 data Saved { rooms: List<SavedRoom> }
 Saved is Json { is_saved = true }
 
@@ -112,11 +112,12 @@ fn Entry.saved(self) -> SavedRoom {
     name: @name,
     rows: notation.write_rows(@puzzle.room, @puzzle.start),
     solution: notation.write_solution(@puzzle),
+    trick: @puzzle.marked_moves(),
   }
 }
 
 fn SavedRoom.entry(self) -> Entry {
-  verified = notation.read_puzzle(@rows, @solution) catch e {
+  verified = notation.read_puzzle(@rows, @solution, @trick) catch e {
     reason: Text = match e {
       notation.Mistake(mistake) => mistake.message
       Flaw(flaw) => flaw.message()

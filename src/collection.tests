@@ -2,7 +2,7 @@ import random
 import sim
 import system { FakeDisk, FakeLog }
 import tasks
-import ./sketches { corridor, random_recording, random_room }
+import ./sketches { corridor, puzzle_of, random_recording, random_room, two_ways }
 
 with Fs, Disk, FileInfo, FileControl = FakeDisk.new(), Log = FakeLog.new()
 
@@ -26,6 +26,23 @@ test "a room is only replaced or removed by someone who has seen it" {
   expect store("rooms", corridor("a", 4), first) fails NameTaken { .. }
   expect remove("rooms", first) == [second, other]
   expect remove("rooms", second) == [other] and load("rooms") == [other]
+}
+
+test "a trick is saved with its room, and a room from before tricks has none" {
+  Fs.write_file("rooms", `{"rooms":[{"name":"a","rows":["#####","#@$.#","#####"],"solution":"R"}]}`)
+  marked = Entry { name: "b", puzzle: puzzle_of(two_ways, "luurrdLulD", [7, 10]) }
+  _ = store("rooms", marked, none)
+  expect load("rooms").map(entry => entry.puzzle.marked_moves()) == [[], [7, 10]]
+  expect Fs.files["rooms"].utf8_lossy().words().list().join("").contains(`"trick":[7,10]`)
+}
+
+test "a room whose trick has changed is only replaced or removed by someone who has seen that" {
+  plain = corridor("a", 2)
+  marked = Entry { ..plain, puzzle: plain.puzzle.with_trick([2]) }
+  _ = store("rooms", plain, none)
+  expect store("rooms", marked, plain) == [marked]
+  expect store("rooms", plain, plain) fails NameTaken { .. }
+  expect remove("rooms", plain) == [marked]
 }
 
 // There are few rooms, so that they often share a name or a drawing.

@@ -71,7 +71,7 @@ pub fn watch(edit demo: Demo, is_covered: Bool) -> Bool {
     demo.game.score().moves,
     pushes.size,
     none,
-    i => (shown.solution[i], pushes[i]),
+    i => (shown.solution[i], pushes[i] is not none),
   )
   is_leaving
 }

@@ -84,3 +84,15 @@ test "a damaged room's name can't send codes to the terminal" {
   expect printed.starts_with(`crates: the room "a`)
   expect not printed.contains("\x1b") and not printed.contains("\n")
 }
+
+test "a room whose trick isn't pushes in rising order is damaged" {
+  run_as_written()
+  rows = `["#####","#   #","#   #","# $ #","#.@*#","#####"]`
+  trick = each("[6]", "[0]", "[11]", "[7, 7]", "[10, 7]", "[-1]")
+  contents =
+    `{"rooms":[{"name":"A","rows":` + rows + `,"solution":"luurrdLulD","trick":` + trick + "}]}"
+  Fs.write_file("crates.json", contents)
+  expect main() == 1 and Fs.files["crates.json"] == contents
+  printed = Stderr.bytes.utf8_lossy() + Log.lines.join("\n")
+  expect printed.contains(`the room "A" is damaged: its trick has move `)
+}

@@ -37,8 +37,8 @@ pub table letter(direction: Direction, shifts_crate: Bool) -> Char {
 
 pub fn write_solution(puzzle: Puzzle) -> Text {
   var letters = ""
-  for index, is_push in puzzle.pushes() {
-    letters.push_char(letter(puzzle.solution[index], is_push))
+  for index, push in puzzle.pushes() {
+    letters.push_char(letter(puzzle.solution[index], push is not none))
   }
 
   letters
@@ -109,7 +109,7 @@ pub fn read_rows(rows: [Text]) -> (Room, Position) {
   (room, Position { figure, crates })
 }
 
-pub fn read_puzzle(rows: [Text], solution: Str) -> Puzzle {
+pub fn read_puzzle(rows: [Text], solution: Str, trick: [Int] = []) -> Puzzle {
   (room, start) = read_rows(rows)
-  Puzzle(room, start, read_moves(solution))
+  Puzzle(room, start, read_moves(solution)).with_trick(trick)
 }

@@ -1,18 +1,35 @@
 // A finished room. It can't be made without a solution.
 import ./grid { Direction }
 import ./room { Room }
-import ./rules { Position, fits, is_solved, moved, push_count, solves }
+import ./rules { Position, Push, fits, is_solved, moved, push_count, pushes_made, solves }
+
+// A move of the solution that's part of the author's trick. Moves are numbered from 1.
+pub data Mark { move: Size, push: Push }
 
 pub type Puzzle {
   pub readonly room: Room,
   pub readonly start: Position,
   pub readonly solution: List<Direction>,
+  pub readonly trick: List<Mark> = [],
 }
   claim fits(@room, @start) and not is_solved(@room, @start)
   claim solves(@room, @start, @solution)
+  claim every mark in @trick {
+    pushes_made(@room, @start, @solution).get(mark.move - 1) is some(push) and push == mark.push
+  }
+  claim every i, mark in @trick {
+    every j in 0..i { @trick[j].move < mark.move }
+  }
 
 // Moves are numbered from 1.
-pub type Flaw = overlap | starts_solved | illegal_move(Int) | extra_move(Int) | unfinished
+pub type Flaw =
+  | overlap
+  | starts_solved
+  | illegal_move(Int)
+  | extra_move(Int)
+  | unfinished
+  | mark_out_of_order(Int)
+  | mark_without_push(Int)
 
 pub fn Flaw.message(self) -> Text {
   match self {
@@ -21,6 +38,8 @@ pub fn Flaw.message(self) -> Text {
     :illegal_move(number) => "move {number} of its solution isn't legal"
     :extra_move(number) => "it's already solved before move {number} of its solution"
     :unfinished => "its solution doesn't leave a crate on every goal, and none elsewhere"
+    :mark_out_of_order(number) => "its trick has move {number} twice, or out of order"
+    :mark_without_push(number) => "its trick has move {number}, which isn't a push of its solution"
   }
 }
 
@@ -62,21 +81,46 @@ fn has_overlap(room: Room, position: Position) -> Bool {
   not room.is_open(position.figure)
 }
 
-// Returns, for each move of the solution, whether it pushes a crate.
-pub fn Puzzle.pushes(self) -> List<Bool> {
-  claim result.count(is_push => is_push) == push_count(@room, @start, @solution)
+// Returns, for each move of the solution, the push that it makes, if any.
+pub fn Puzzle.pushes(self) -> List<Push?> {
+  claim result == pushes_made(@room, @start, @solution)
+  claim result.count(push => push is not none) == push_count(@room, @start, @solution)
 
-  var pushes = List<Bool>(), position = copy @start
+  var pushes = List<Push?>(), position = copy @start
   for index, direction in @solution {
-    invariant pushes.count(is_push => is_push) + push_count(@room, position, @solution[index..])
+    invariant pushes + pushes_made(@room, position, @solution[index..])
+      == pushes_made(@room, @start, @solution)
+    invariant pushes.count(push => push is not none)
+        + push_count(@room, position, @solution[index..])
       == push_count(@room, @start, @solution)
 
-    pushes.push(position.crates.has(position.figure.next(direction)))
+    from = position.figure.next(direction)
+    pushes.push(if position.crates.has(from) { Push { from, direction } } else { none })
     position = moved(@room, position, direction) else panic("a puzzle's solution is legal")
   }
 
   pushes
 }
+
+// Returns the same puzzle, with just these moves marked.
+pub fn Puzzle.with_trick(take self, moves: [Int]) -> Puzzle {
+  claim if succeeds {
+    identical(result, Puzzle { ..old self, trick: result.trick }) and result.marked_moves() == moves
+  }
+
+  pushes = @pushes()
+  var trick = List<Mark>()
+  for index, move in moves {
+    if not 1 <= move <= pushes.size { fail Flaw.mark_without_push(move) }
+    push = pushes[move - 1] else fail Flaw.mark_without_push(move)
+    if index > 0 and move <= moves[index - 1] { fail Flaw.mark_out_of_order(move) }
+    trick.push(Mark { move, push })
+  }
+
+  Puzzle { ..self, trick }
+}
+
+pub fn Puzzle.marked_moves(self) -> List<Int> { @trick.map(mark => Int(mark.move)) }
 
 // How long a solution is. Its moves include its pushes.
 pub data Score { moves: Int, pushes: Int }
@@ -90,5 +134,5 @@ pub Score is Shown {
 pub fn Puzzle.score(self) -> Score {
   claim result.moves == @solution.size and result.pushes == push_count(@room, @start, @solution)
 
-  Score { moves: @solution.size, pushes: @pushes().count(is_push => is_push) }
+  Score { moves: @solution.size, pushes: @pushes().count(push => push is not none) }
 }

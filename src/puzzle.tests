@@ -25,3 +25,14 @@ test "a crate can't start in a wall, on the figure or on another crate" {
     [],
   ) fails Flaw.overlap
 }
+
+test "a mark stands for the crate's square and the way that it's pushed" {
+  expect puzzle_of("@ $ .", "rRR", [3]).trick
+    == [Mark { move: 3, push: Push { from: Square { x: 3, y: 0 }, direction: :right } }]
+}
+
+test "a trick is refused unless it's pushes of the solution, in rising order" {
+  stray = each(Int.min_value(), -1, 0, 1, 4, Int.max_value())
+  expect puzzle_of("@ $ .", "rRR", [stray]) fails Flaw.mark_without_push(stray)
+  expect puzzle_of("@ $ .", "rRR", [each(2, 3), 2]) fails Flaw.mark_out_of_order(2)
+}

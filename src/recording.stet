@@ -148,9 +148,9 @@ pub fn replay(room: Room, origin: Square, steps: [Step]) -> Replay {
 // Returns the walk whose reverse is the puzzle's solution.
 pub fn Recording.of(made: Puzzle) -> Recording {
   var figure = made.start.figure, steps = List<Step>()
-  for index, pulls in made.pushes() {
+  for index, push in made.pushes() {
     figure = figure.next(made.solution[index])
-    steps.push(Step { direction: made.solution[index].opposite(), pulls })
+    steps.push(Step { direction: made.solution[index].opposite(), pulls: push is not none })
   }
 
   Recording { origin: figure, steps: steps.reversed() }

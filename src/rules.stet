@@ -5,6 +5,9 @@ import ./room { Room }
 // Where everything that can move is.
 pub data Position { figure: Square, crates: List<Square> }
 
+// A push of whichever crate is on the square `from`.
+pub data Push { from: Square, direction: Direction }
+
 // Nothing is in a wall, and no two things share a square.
 pub spec fn fits(room: Room, position: Position) -> Bool {
   room.is_open(position.figure) and every i, crate in position.crates {
@@ -72,4 +75,18 @@ pub spec fn push_count(room: Room, position: Position, moves: [Direction]) -> In
   first = moves.first() else return 0
   after = moved(room, position, first) else return 0
   push_count(room, after, moves[1..]) + if position.crates.has(after.figure) { 1 } else { 0 }
+}
+
+// The push that each move makes, if it makes one, up to any move that isn't legal.
+pub spec fn pushes_made(room: Room, position: Position, moves: [Direction]) -> [Push?] {
+  if not room.is_open(position.figure) { return [] }
+  first = moves.first() else return []
+  after = moved(room, position, first) else return []
+  push: Push? = if position.crates.has(after.figure) {
+    Push { from: after.figure, direction: first }
+  } else {
+    none
+  }
+
+  [push] + pushes_made(room, after, moves[1..])
 }

@@ -13,9 +13,12 @@ pub fn rows_of(sketch: Str) -> List<Text> {
   [edge] + inside + [edge]
 }
 
-pub fn puzzle_of(sketch: Str, solution: Str) -> Puzzle {
-  notation.read_puzzle(rows_of(sketch), solution)
+pub fn puzzle_of(sketch: Str, solution: Str, trick: [Int] = []) -> Puzzle {
+  notation.read_puzzle(rows_of(sketch), solution, trick)
 }
+
+// `luurrdLulD` solves this in the fewest pushes, and `UruLulDD` in the fewest moves.
+pub const two_ways = "   |   | $ |.@*"
 
 pub fn corridor(name: Str, length: Int) -> Entry {
   Entry { name, puzzle: puzzle_of("@${" ".repeat(length - 1)}.", "R".repeat(length)) }

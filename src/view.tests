@@ -7,7 +7,7 @@ import extra/tui { Frame }
 import ./collection { Entry }
 import ./notation
 import ./search { Limits }
-import ./sketches { corridor, puzzle_of }
+import ./sketches { corridor, puzzle_of, two_ways }
 
 const samples: [u8] = embed "../samples.json"
 
@@ -505,9 +505,6 @@ fn searching(sketch: Str, solution: Str) -> Window {
 
 const shortest =
   "Your solution is the shortest. No way has fewer pushes, or as many in fewer moves."
-
-// `luurrdLulD` solves this in the fewest pushes, and `UruLulDD` in the fewest moves.
-const two_ways = "   |   | $ |.@*"
 
 test "a way with more pushes isn't a shortcut, however few its moves" {
   var window = searching(two_ways, "luurrdLulD")
