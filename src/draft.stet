@@ -12,6 +12,7 @@ pub type Edit =
   | set_recording(Recording)
   | add_steps(List<Step>)
   | cut_after(Size)
+  | toggle_mark(index: Size)
 
 pub type Draft {
   pub readonly room: Room,
@@ -37,6 +38,13 @@ pub fn Draft.change(edit self, take change: Edit) {
       and @recording.steps == old @recording.steps + steps
     :cut_after(count) => @recording.origin == old @recording.origin
       and @recording.steps == (old @recording.steps).first_items(count)
+    :toggle_mark(toggled) => @recording.origin == old @recording.origin
+      and @recording.steps.size == (old @recording.steps).size
+      and every index, step in old @recording.steps {
+        @recording.steps[index].direction == step.direction
+          and @recording.steps[index].pulls == step.pulls
+          and (@recording.steps[index].is_marked != step.is_marked) == (index == toggled)
+      }
   }
 
   claim match old change {
@@ -86,6 +94,10 @@ fn Draft.apply(edit self, take change: Edit) -> Edit {
       count = @recording.steps.size
       @recording.steps.append(steps)
       :cut_after(count)
+    }
+    :toggle_mark(index) => {
+      @recording.steps[index].is_marked = not @recording.steps[index].is_marked
+      :toggle_mark(index)
     }
   }
 

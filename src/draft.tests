@@ -9,6 +9,7 @@ type Action =
   | place(Place, Place)
   | walk(Direction, Bool)
   | cut
+  | mark(u8)
   | rerecord
 
 fn edit_for(draft: Draft, action: Action) -> Edit? {
@@ -21,6 +22,11 @@ fn edit_for(draft: Draft, action: Action) -> Edit? {
     :walk(_, _) if draft.end.broken is not none => none
     :walk(direction, grips) => :add_steps([try draft.next_step(direction, grips)])
     :cut => :cut_after(draft.sound_steps())
+    :mark(index) => if (try draft.recording.steps.get(index % 8)).pulls {
+      :toggle_mark(index % 8)
+    } else {
+      none
+    }
     :rerecord => :set_recording(Recording.of(try draft.recording.puzzle(draft.room)))
   }
 }
@@ -35,6 +41,7 @@ test "undo and redo pass through every version" (seed: u32, actions: List<Action
     draft.change(edit_for(draft, action) else continue)
     versions.push((draft.room, draft.recording))
     if action is :walk(_, _) { expect draft.end.broken is none }
+    if action is :mark(_) { expect draft.end == before }
     if action is :cut { expect draft.end.position == before.position }
     if action is :rerecord {
       expect draft.end.broken is none and draft.end.position.figure == before.position.figure

@@ -2,7 +2,7 @@
 import extra/term_ui as ui
 import ./board { Marks }
 import ./game { Demo, Game }
-import ./widgets { command }
+import ./widgets { Arrow, command }
 
 const demo_beat = 200ms
 
@@ -66,12 +66,12 @@ pub fn watch(edit demo: Demo, is_covered: Bool) -> Bool {
 
   shown = demo.game.puzzle
   pushes = shown.pushes()
-  widgets.tape(
-    "Move",
-    demo.game.score().moves,
-    pushes.size,
-    none,
-    i => (shown.solution[i], pushes[i] is not none),
-  )
+  marked = Set.of(shown.marked_moves())
+  widgets.tape("Move", demo.game.score().moves, pushes.size, none, i => Arrow {
+    direction: shown.solution[i],
+    shifts_crate: pushes[i] is not none,
+    is_marked: marked.has(i + 1),
+  })
+
   is_leaving
 }

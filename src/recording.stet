@@ -4,11 +4,17 @@ import ./puzzle { Puzzle }
 import ./room { Room }
 import ./rules { Position, fits, is_solved, moved, solves }
 
-// A step that pulls brings along the crate that's behind the figure.
-pub data Step { direction: Direction, pulls: Bool }
+// A step that pulls brings along the crate that's behind the figure. The author can mark it as part
+// of the trick.
+pub data Step { direction: Direction, pulls: Bool, is_marked: Bool = false }
+  where pulls or not is_marked
 
 // `origin` is where the figure stands in the solved room.
 pub data Recording { origin: Square, steps: List<Step> = [] }
+
+pub spec fn Recording.unmarked(self) -> [Step] {
+  @steps.map(step => Step { ..step, is_marked: false })
+}
 
 pub type Obstacle = wall(Square) | crate(Square) | nothing_to_pull(Square)
 
@@ -153,6 +159,8 @@ pub fn Recording.of(made: Puzzle) -> Recording {
     steps.push(Step { direction: made.solution[index].opposite(), pulls: push is not none })
   }
 
+  for mark in made.trick { steps[mark.move - 1].is_marked = true }
+
   Recording { origin: figure, steps: steps.reversed() }
 }
 
@@ -164,7 +172,7 @@ spec fn retraces(moves: [Direction], steps: [Step]) -> Bool {
 }
 
 // Returns the puzzle that starts where the recording ends. A game is over as soon as it's solved,
-// so the solution leaves out any steps from before the room was last solved.
+// so the solution leaves out any steps from before the room was last solved, and their marks.
 pub fn Recording.puzzle(self, room: Room) -> Puzzle? {
   // Every unbroken recording that leaves a crate off its goal makes a puzzle.
   claim if walked(room, @origin, @steps) is some(start) and not is_solved(room, start) {
@@ -175,9 +183,23 @@ pub fn Recording.puzzle(self, room: Room) -> Puzzle? {
 
   claim if result is some(made) { retraces(made.solution, @steps) }
 
+  // The trick is the moves that undo the marked steps.
+  claim if result is some(made) {
+    every move in 1..=made.solution.size {
+      made.marked_moves().has(move) == @steps[@steps.size - move].is_marked
+    }
+  }
+
   (start, solution) = try @unwind(room)
   if is_solved(room, start) { return none }
-  Puzzle(room, start, solution) catch _ { panic("`unwind` is proved to give a solution") }
+
+  var marked = List<Int>()
+  for move in 1..=solution.size {
+    if @steps[@steps.size - move].is_marked { marked.push(move) }
+  }
+
+  made = Puzzle(room, start, solution) catch _ { panic("`unwind` is proved to give a solution") }
+  made.with_trick(marked) catch _ { panic("only pulls are marked, and a push undoes each") }
 }
 
 // Returns where the recording ends, and the moves that lead back from there.

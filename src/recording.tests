@@ -1,6 +1,6 @@
 import random
 import ./notation
-import ./sketches { random_recording, random_room, rows_of }
+import ./sketches { mark_at_random, random_recording, random_room, rows_of }
 
 // In `letters`, a capital is a pull.
 fn record(sketch: Str, letters: Str) -> (Room, Recording) {
@@ -32,6 +32,30 @@ test "the solution ends when the room is first solved" {
   // This takes the crate around a square and back to its goal, before one more pull.
   (hall, tour) = record("    | .@ |    |    ", "RdlDluLurUrdR")
   expect tour.puzzle(hall).map(notation.write_solution) == "L"
+}
+
+test "marks on the steps that a solution leaves out don't count" {
+  var (hall, tour) = record("    | .@ |    |    ", "RdlDluLurUrdR")
+  for index in [0, 9] { tour.steps[index].is_marked = true }
+  expect tour.puzzle(hall)?.marked_moves() == []
+  tour.steps[12].is_marked = true
+  expect tour.puzzle(hall)?.marked_moves() == [1]
+}
+
+test "a mark stands for the push that undoes its pull, and comes back on the same step" (
+  seed: u32,
+) {
+  var rng = random.new(seed)
+  room = random_room(edit rng, 5, 5, 3)
+  var walk = random_recording(edit rng, room, 80)
+  mark_at_random(edit rng, edit walk)
+  made = walk.puzzle(room) else return
+  expect Recording.of(made).steps == walk.steps.last_items(made.solution.size)
+  for mark in made.trick {
+    index = walk.steps.size - mark.move
+    expect mark.push.from == replay(room, walk.origin, walk.steps[..index]).position.figure
+    expect mark.push.direction == walk.steps[index].direction.opposite()
+  }
 }
 
 test "there's no puzzle without a pull, or if the recording is broken" {

@@ -49,3 +49,8 @@ pub fn random_recording(edit rng: random.Rng, room: Room, tries: Int) -> Recordi
 
   walk
 }
+
+// Marks about one pull in three.
+pub fn mark_at_random(edit rng: random.Rng, edit walk: Recording) {
+  for edit step in walk.steps { step.is_marked = step.pulls and rng.below(3) == 0 }
+}

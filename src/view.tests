@@ -495,11 +495,19 @@ fn status_of(screen: Str) -> Text {
   screen.lines()[tape_row(screen) + 1..].join(" ").words().list().join(" ")
 }
 
-// Opens a saved room, and starts a search.
-fn searching(sketch: Str, solution: Str) -> Window {
-  _ = collection.store("rooms", Entry { name: "a", puzzle: puzzle_of(sketch, solution) }, none)
+// Saves a room, and opens it in the workshop.
+fn editing(sketch: Str, solution: Str, trick: [Int] = []) -> Window {
+  entry = Entry { name: "a", puzzle: puzzle_of(sketch, solution, trick) }
+  _ = collection.store("rooms", entry, none)
   var window = Window.new()
-  _ = window.press("es")
+  _ = window.press("e")
+  window
+}
+
+// Opens a saved room, and starts a search.
+fn searching(sketch: Str, solution: Str, trick: [Int] = []) -> Window {
+  var window = editing(sketch, solution, trick)
+  _ = window.press("s")
   window
 }
 
@@ -570,12 +578,67 @@ test "an undo with nothing to undo leaves a search alone" {
   expect window.press("esu").contains("Looking for a way")
 }
 
+fn tape_of(screen: Str) -> Text { screen.lines()[tape_row(screen)].trim() }
+
+test "a pull is marked, saved, and found again after a restart" {
+  var window = editing(two_ways, "luurrdLulD")
+  expect status_of(window.press("\t,,,,,t")) == "Only a pull can be part of the trick."
+  screen = window.press(",t")
+  expect tape_of(screen) == "Step 4 of 10 (trick)  ▲→↓⇒↑←←↓↓→" and screen.contains("not saved")
+  expect window.press("\r\r").contains("Saved, with")
+  expect collection.load("rooms")[0].puzzle.marked_moves() == [7]
+
+  var later = Window.new()
+  expect tape_of(later.press("e\t")) == "Step 10 of 10  ▲→↓⇒↑←←↓↓→"
+  for step in reverse 0..10 { expect later.press(",").contains("(trick)") == (step == 4) }
+  expect status_of(later.press("t")) == "Only a pull can be part of the trick."
+}
+
+test "marking is an edit like any other, but only while pulling" {
+  var window = Window.new()
+  expect tape_of(window.press(two_pulls + ",\tt")) == "Step 2 of 3  ►►↑"
+  expect tape_of(window.press("\tt")) == "Step 2 of 3 (trick)  ►⇒↑"
+  expect tape_of(window.press("t")) == "Step 2 of 3  ►►↑"
+  expect tape_of(window.press("u")) == "Step 3 of 3  ►⇒↑"
+  expect tape_of(window.press("u")) == "Step 3 of 3  ►►↑"
+  expect tape_of(window.press("r←")) == "Step 4 of 4  ►⇒↑←"
+}
+
+test "watching the solution shows its marks, and playing gives nothing away" {
+  var window = editing(two_ways, "luurrdLulD", [7])
+  way_in = each("p", "\x1b\r")
+  playing = window.press(way_in + "←↑↑→→↓←")
+  expect playing.contains("7 moves, 1 push")
+    and not playing.contains("trick")
+    and not playing.contains("⇐")
+  expect window.press(each("v", if way_in == "p" { "\x1b\x1bv" } else { "\x1bv" }))
+    .contains("Move 0 of 10  ←↑↑→→↓⇐↑←▼")
+  for move in 1..=10 {
+    expect window.press(".").contains("Move {move} of 10 (trick)") == (move == 7)
+  }
+}
+
+test "a mark stays on its step through a break, and is cut with it" {
+  var window = editing(two_ways, "luurrdLulD", [7])
+  expect window.press("↑w").contains("breaks at step 2")
+  expect tape_of(window.press("w")) == "Step 10 of 10  ▲→↓⇒↑←←↓↓→"
+  expect tape_of(window.press("wx")) == "Step 1 of 1  ▲"
+  expect tape_of(window.press("u")) == "Step 1 of 10  ▲→↓⇒↑←←↓↓→"
+}
+
+test "a long tape still fits the screen on a marked step" {
+  pacing = "du".repeat(20)
+  var window = editing("@$ .|    ", "{pacing}R{pacing}{pacing}R", [41])
+  tape = tape_of(window.press("\t" + ",".repeat(40)))
+  expect tape.starts_with("Step 82 of 122 (trick) …") and tape.ends_with("…") and tape.contains("⇐")
+}
+
 test "no keys on any size of screen crash it, or save a room that doesn't replay" (
   seed: u32,
   columns: u8,
   rows: u8,
 ) {
-  keys = "←←↑↑→→↓↓\t\r\x1b wgf[]-+,.xurpsvaedny".char_list()
+  keys = "←←↑↑→→↓↓\t\r\x1b wgf[]-+,.xurpsvaednyt".char_list()
   var window = with_samples(), rng = random.new(seed)
   window.session.resize((Int(columns) / 2, Int(rows) / 8))
   _ = window.press(["", "↓↓e", detour][rng.below(3)])

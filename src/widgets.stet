@@ -45,11 +45,11 @@ fn key_name(key: Key) -> Text {
   }
 }
 
-table arrow(direction: Direction) -> (Key, Str, Str) {
-  :up    => (:up, "↑", "▲")
-  :down  => (:down, "↓", "▼")
-  :left  => (:left, "←", "◄")
-  :right => (:right, "→", "►")
+table arrow(direction: Direction) -> (Key, Str, Str, Str) {
+  :up    => (:up, "↑", "▲", "⇑")
+  :down  => (:down, "↓", "▼", "⇓")
+  :left  => (:left, "←", "◄", "⇐")
+  :right => (:right, "→", "►", "⇒")
 }
 
 // Like `command`, for the four arrow keys.
@@ -64,35 +64,38 @@ pub fn arrows(help: Str) -> Direction? {
 }
 
 const tape_length = 56
+const screen_width = 80
 
-// A row of arrows for the steps near the last one that's `done`. `step` gives the direction at an
-// index, and whether a crate moves too, which makes the arrow solid. Steps are numbered from 1.
-pub fn tape(
-  noun: Str,
-  done: Int,
-  count: Int,
-  broken_step: Int?,
-  step: fn(Int) -> (Direction, Bool),
-) {
-  first = max(0, min(done - tape_length / 2, count - tape_length))
-  end = min(count, first + tape_length)
-  var runs: List<Run> = [
-    Run { text: "{noun} {done} of {count} {if first > 0 { "…" } else { " " }}" },
-  ]
+// A step or a move on the tape. It's solid if a crate moves too, and double if it's marked as part
+// of the trick.
+pub data Arrow { direction: Direction, shifts_crate: Bool, is_marked: Bool }
+
+// A row of arrows for the steps near the last one that's `done`. `arrow_at` takes an index, and
+// steps are numbered from 1.
+pub fn tape(noun: Str, done: Int, count: Int, broken_step: Int?, arrow_at: fn(Int) -> Arrow) {
+  is_on_mark = done > 0 and arrow_at(done - 1).is_marked
+  label = "{noun} {done} of {count}{if is_on_mark { " (trick)" } else { "" }} "
+
+  // There may be an ellipsis at each end.
+  length = min(tape_length, screen_width - label.size - 2)
+  first = max(0, min(done - length / 2, count - length))
+  end = min(count, first + length)
+  var runs: List<Run> = [Run { text: "{label}{if first > 0 { "…" } else { " " }}" }]
   for index in first..end {
-    (direction, shifts_crate) = step(index)
-    (_, thin, solid) = arrow(direction)
+    Arrow { direction, shifts_crate, is_marked } = arrow_at(index)
+    (_, thin, solid, double) = arrow(direction)
     style = if index + 1 == broken_step {
       Style { ..bad, reverse: true }
     } else {
       Style {
-        color: if shifts_crate { :yellow } else { :usual },
+        color: if is_marked { :magenta } else if shifts_crate { :yellow } else { :usual },
         dim: index >= done,
         underline: index + 1 == done,
       }
     }
 
-    runs.push(Run { text: if shifts_crate { solid } else { thin }, style })
+    text = if is_marked { double } else if shifts_crate { solid } else { thin }
+    runs.push(Run { text, style })
   }
 
   if end < count { runs.push(Run { text: "…" }) }

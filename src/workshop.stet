@@ -45,6 +45,10 @@ pub type Workshop {
   }
   // No tool costs the author a step, apart from those that are meant to.
   claim every pub method except [cut, undo, redo, adopt] {
+    (old @draft.recording).unmarked().is_prefix_of(@draft.recording.unmarked())
+  }
+  // Nor does any other make or lose a mark on those steps.
+  claim every pub method except [cut, undo, redo, adopt, toggle_mark] {
     (old @draft.recording.steps).is_prefix_of(@draft.recording.steps)
   }
   // Only a change to the draft costs the author a search or its answer.
@@ -182,6 +186,18 @@ pub fn Workshop.look_later(edit self) {
 
 pub fn Workshop.cut(edit self) {
   if @shown_steps() < @draft.recording.steps.size { @change(:cut_after(@shown_steps())) }
+}
+
+// Marks or unmarks the step that the author is looking at, and stays on it.
+pub fn Workshop.toggle_mark(edit self) {
+  if @shown_steps() == 0 or not @draft.recording.steps[@shown_steps() - 1].pulls {
+    @notice = "Only a pull can be part of the trick."
+    return
+  }
+
+  rewound = @rewound
+  @change(:toggle_mark(@shown_steps() - 1))
+  @rewound = rewound
 }
 
 // Returns the draft as a puzzle, or leaves a notice of why it isn't one yet.

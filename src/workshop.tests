@@ -25,7 +25,7 @@ test "drawing a large room takes little memory" {
   expect tasks.isolated(limits, () => walled_workshop().draft.room.walls.size) == 39 * 39
 }
 
-type Tool = wall | goal | widen | heighten | place_figure | walk | cut | undo | redo
+type Tool = wall | goal | widen | heighten | place_figure | walk | mark | cut | undo | redo
 
 // Uses the tool one way and then, if it has one, the other.
 fn Workshop.use(edit self, tool: Tool) {
@@ -40,6 +40,7 @@ fn Workshop.use(edit self, tool: Tool) {
         @place_figure()
       }
       :walk => @walk(direction)
+      :mark => @toggle_mark()
       :cut => {
         @look_earlier()
         @cut()
@@ -57,6 +58,9 @@ test "no tool keeps a copy of the room or the recording" {
     walls = List.filled(20, "#".repeat(40)).join("|")
     made = puzzle_of("{walls}|{" ".repeat(37)}@$.|{walls}", "lr".repeat(10_000) + "R")
     var shop = Workshop.open(Entry { name: "large", puzzle: made })
+
+    // Only the first step is a pull.
+    if tool is :mark { shop.rewound = 20_000 }
     for _ in 0..100 { shop.use(tool) }
     for _ in 0..100 { shop.use(:undo) }
     shop.has_changes()

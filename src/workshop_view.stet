@@ -4,7 +4,7 @@ import ./board { Marks }
 import ./puzzle { Puzzle }
 import ./recording { Break }
 import ./search_view
-import ./widgets { command }
+import ./widgets { Arrow, command }
 import ./workshop { Workshop }
 
 pub type Request = leave | play(Puzzle) | save(Puzzle) | search | watch(Puzzle)
@@ -76,6 +76,7 @@ fn pulling_keys(edit shop: Workshop) {
 
   if command(:char(','), "look a step back") { shop.look_earlier() }
   if command(:char('.'), "look a step on") { shop.look_later() }
+  if command(:char('t'), "trick on or off") { shop.toggle_mark() }
 }
 
 fn common_keys(edit shop: Workshop) -> Request? {
@@ -106,13 +107,11 @@ fn common_keys(edit shop: Workshop) -> Request? {
 fn status(shop: Workshop) {
   steps = shop.draft.recording.steps
   broken = shop.draft.end.broken
-  widgets.tape(
-    "Step",
-    shop.shown_steps(),
-    steps.size,
-    broken?.step,
-    i => (steps[i].direction, steps[i].pulls),
-  )
+  widgets.tape("Step", shop.shown_steps(), steps.size, broken?.step, i => Arrow {
+    direction: steps[i].direction,
+    shifts_crate: steps[i].pulls,
+    is_marked: steps[i].is_marked,
+  })
 
   if broken is some(fault) { ui.text(describe_break(fault), style: widgets.bad) }
   if not shop.notice.is_empty() { ui.text(shop.notice, style: widgets.caution) }
