@@ -21,6 +21,10 @@ pub type Puzzle {
     every j in 0..i { @trick[j].move < mark.move }
   }
 
+pub spec fn is_same_room(found: Puzzle, original: Puzzle) -> Bool {
+  identical(found.room, original.room) and found.start == original.start
+}
+
 // Moves are numbered from 1.
 pub type Flaw =
   | overlap

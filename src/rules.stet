@@ -90,3 +90,7 @@ pub spec fn pushes_made(room: Room, position: Position, moves: [Direction]) -> [
 
   [push] + pushes_made(room, after, moves[1..])
 }
+
+pub spec fn makes(room: Room, position: Position, moves: [Direction], push: Push) -> Bool {
+  pushes_made(room, position, moves).has(push)
+}

@@ -10,7 +10,7 @@ import ./distances { brings_home, counts_from_goals, is_lower_bound, pushes_of }
 import ./grid { Direction, Square }
 import ./maze { Maze, cell_of, cells_differ, neighbors_match }
 import ./plan { Cell, Plan, is_complete, is_reached, no_walk_is_shorter }
-import ./puzzle { Puzzle, Score }
+import ./puzzle { Puzzle, Score, is_same_room }
 import ./room { Room }
 import ./rules { Position, fits, is_solved, moved, push_count, solves }
 
@@ -147,10 +147,6 @@ spec fn Search.rival(self) -> Puzzle { @fallback else @puzzle }
 
 spec fn saves_pushes(found: Puzzle, original: Puzzle) -> Bool {
   is_same_room(found, original) and beats(found.solution, original, :pushes)
-}
-
-spec fn is_same_room(found: Puzzle, original: Puzzle) -> Bool {
-  identical(found.room, original.room) and found.start == original.start
 }
 
 // The moves solve the puzzle in fewer pushes than its own solution, or under `:moves`, in as many

@@ -2,6 +2,7 @@
 import extra/term_ui as ui
 import ./puzzle { Score }
 import ./search { Measure, Outcome, Search }
+import ./trick { Fate }
 import ./widgets
 
 pub fn progress(search: Search) {
@@ -9,13 +10,14 @@ pub fn progress(search: Search) {
   ui.spinner(title: "Looking for a way with fewer {search.open_measure()}: {seen} positions so far")
 }
 
-// `yours` is the score of the solution that the search tried to beat.
-pub fn report(outcome: Outcome, yours: Score) {
+// `yours` is the score of the solution that the search tried to beat, and `fate` is what a
+// shortcut does with its trick.
+pub fn report(outcome: Outcome, yours: Score, fate: Fate) {
   style = if outcome is :shortest { widgets.good } else { widgets.caution }
-  ui.text(verdict(outcome, yours), style: style)
+  ui.text(verdict(outcome, yours, fate), style: style)
 }
 
-fn verdict(outcome: Outcome, yours: Score) -> Text {
+fn verdict(outcome: Outcome, yours: Score, fate: Fate) -> Text {
   // A search that stops early says why, and rules out no more than it has tried.
   claim match outcome {
     :out_of_time(:pushes) => result == "The search ran out of time. There may still be a shortcut."
@@ -30,7 +32,7 @@ fn verdict(outcome: Outcome, yours: Score) -> Text {
     :shortcut(_) => result.starts_with(headline(outcome))
   }
 
-  "{headline(outcome)} {detail(outcome, yours)}"
+  "{headline(outcome)} {detail(outcome, yours, fate)}"
 }
 
 fn headline(outcome: Outcome) -> Str {
@@ -45,20 +47,21 @@ fn headline(outcome: Outcome) -> Str {
   }
 }
 
-fn detail(outcome: Outcome, yours: Score) -> Text {
+fn detail(outcome: Outcome, yours: Score, fate: Fate) -> Text {
   match outcome {
     :shortcut(found) =>
-      "It takes {found.score()}, and yours takes {yours}. {meaning(found.score(), yours)}"
+      "It takes {found.score()}, and yours takes {yours}. {meaning(found.score(), yours, fate)}"
     :shortest => "No way has fewer pushes, or as many in fewer moves."
     :out_of_time(measure) | :out_of_memory(measure) => what_is_open(measure)
   }
 }
 
-fn meaning(found: Score, yours: Score) -> Str {
-  if found.pushes < yours.pushes {
-    "It may bypass your trick."
-  } else {
-    "It saves walking, but nothing saves a push."
+fn meaning(found: Score, yours: Score, fate: Fate) -> Text {
+  match fate {
+    :kept => "It keeps your trick."
+    :skipped(step) => "It skips step {step}."
+    :no_trick if found.pushes < yours.pushes => "It may bypass your trick."
+    :no_trick => "It saves walking, but nothing saves a push."
   }
 }
 

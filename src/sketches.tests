@@ -20,6 +20,9 @@ pub fn puzzle_of(sketch: Str, solution: Str, trick: [Int] = []) -> Puzzle {
 // `luurrdLulD` solves this in the fewest pushes, and `UruLulDD` in the fewest moves.
 pub const two_ways = "   |   | $ |.@*"
 
+// `RuululDDR` is the shortest solution of this.
+pub const three_crates = "    |$   | $. |.@$."
+
 pub fn corridor(name: Str, length: Int) -> Entry {
   Entry { name, puzzle: puzzle_of("@${" ".repeat(length - 1)}.", "R".repeat(length)) }
 }

@@ -7,7 +7,7 @@ import extra/tui { Frame }
 import ./collection { Entry }
 import ./notation
 import ./search { Limits }
-import ./sketches { corridor, puzzle_of, two_ways }
+import ./sketches { corridor, puzzle_of, three_crates, two_ways }
 
 const samples: [u8] = embed "../samples.json"
 
@@ -532,7 +532,7 @@ test "a shortcut saves pushes or else moves, and adopting it ends the matter" {
 }
 
 test "the first shortcut that's shown is the best" {
-  var window = searching("    |$   | $. |.@$.", "UdRuuullDRlDuurrD")
+  var window = searching(three_crates, "UdRuuullDRlDuurrD")
   expect status_of(window.wait(1ms))
     .contains("It takes 9 moves, 4 pushes, and yours takes 17 moves, 6 pushes")
   _ = window.press("as")
@@ -631,6 +631,26 @@ test "a long tape still fits the screen on a marked step" {
   var window = editing("@$ .|    ", "{pacing}R{pacing}{pacing}R", [41])
   tape = tape_of(window.press("\t" + ",".repeat(40)))
   expect tape.starts_with("Step 82 of 122 (trick) …") and tape.ends_with("…") and tape.contains("⇐")
+}
+
+// Returns the numbers of the steps that the tape sets apart.
+fn marked_steps(screen: Str) -> List<Int> {
+  arrows = (tape_of(screen).words().last() else "").char_list()
+  List.filled_by(arrows.size, i => i + 1).filter(step => arrows[step - 1] is '⇑' | '⇓' | '⇐' | '⇒')
+}
+
+test "a shortcut says what it does with the trick, and adopting it moves the marks" {
+  (trick, steps, ending) = each(
+    ([1, 3][..], [15, 17][..], "It skips step 17."),
+    ([3][..], [15][..], "It keeps your trick."),
+  )
+  var window = searching(three_crates, "UdRuuullDRlDuurrD", trick)
+  expect status_of(window.wait(1ms))
+    == "There's a shortcut! It takes 9 moves, 4 pushes, and yours takes 17 moves, 6 pushes. {ending}"
+  expect not window.press("v").contains("⇒")
+  adopted = window.press("\x1ba")
+  expect adopted.contains("Step 9 of 9 (trick)") and marked_steps(adopted) == [9]
+  expect marked_steps(window.press("u")) == steps
 }
 
 test "no keys on any size of screen crash it, or save a room that doesn't replay" (

@@ -8,11 +8,15 @@ import ./recording { Recording, replay }
 import ./room { Length, Room, Tile }
 import ./rules { Position }
 import ./search { Limits, Outcome, Search }
+import ./trick { Fate }
 
 pub type Mode = drawing | pulling
 
 // What's known about shortcuts in the draft as it is now.
-pub type Inquiry = unasked | running(Search, started: Duration) | answered(Outcome, yours: Score)
+pub type Inquiry =
+  | unasked
+  | running(Search, started: Duration)
+  | answered(Outcome, yours: Score, Fate)
 
 pub type Workshop {
   pub readonly draft: Draft,
@@ -38,10 +42,13 @@ pub type Workshop {
       and identical(search.puzzle, made)
       and search.has_missed_nothing()
   }
-  claim if @inquiry is :answered(outcome, yours) {
+  claim if @inquiry is :answered(outcome, yours, fate) {
     @draft.recording.puzzle(@draft.room) is some(made)
       and outcome.is_true_of(made)
       and yours == made.score()
+      and if outcome is :shortcut(found) {
+        fate.is_true_of(found.solution, made, @draft.recording.steps.size)
+      }
   }
   // No tool costs the author a step, apart from those that are meant to.
   claim every pub method except [cut, undo, redo, adopt] {
@@ -221,14 +228,20 @@ pub fn Workshop.start_search(edit self, limits: Limits, now: Duration) {
 
 pub fn Workshop.continue_search(edit self, now: Duration) {
   claim if old @inquiry is :running(search, started) {
-    (@inquiry is :answered(:out_of_time(_), _)) == (now - started >= search.limits.time)
+    (@inquiry is :answered(:out_of_time(_), _, _)) == (now - started >= search.limits.time)
       and if @inquiry is :running(later, since) {
         since == started and later.limits == search.limits
       }
   }
 
   if edit @inquiry is :running(search, started) and search.advance(now - started) is some(outcome) {
-    @inquiry = :answered(outcome, search.puzzle.score())
+    fate: Fate = if outcome is :shortcut(found) {
+      trick.fate(found, search.puzzle, @draft.recording.steps.size)
+    } else {
+      :no_trick
+    }
+
+    @inquiry = :answered(outcome, search.puzzle.score(), fate)
   }
 }
 
@@ -237,8 +250,9 @@ pub fn Workshop.stop_search(edit self) {
   @notice = "The search was stopped. There may still be a shortcut."
 }
 
-// Makes another solution the recording.
+// Makes another solution the recording, with as much of the trick as it keeps.
 pub fn Workshop.adopt(edit self, shortcut: Puzzle) {
-  @change(:set_recording(Recording.of(shortcut)))
+  made = @draft.recording.puzzle(@draft.room) else panic("only a puzzle has a shortcut")
+  @change(:set_recording(Recording.of(trick.carry_over(shortcut, made))))
   @notice = "That's your solution now. Search again to see whether it can be beaten."
 }

@@ -94,7 +94,7 @@ fn common_keys(edit shop: Workshop) -> Request? {
     request = :search
   }
 
-  if shop.inquiry is :answered(:shortcut(found), _) {
+  if shop.inquiry is :answered(:shortcut(found), _, _) {
     if command(:char('v'), "view the shortcut") { request = :watch(found) }
     if command(:char('a'), "adopt the shortcut") { shop.adopt(found) }
   }
@@ -118,7 +118,7 @@ fn status(shop: Workshop) {
   match shop.inquiry {
     :unasked => if shop.notice.is_empty() { ui.text(advice(shop)) }
     :running(search, _) => search_view.progress(search)
-    :answered(outcome, yours) => search_view.report(outcome, yours)
+    :answered(outcome, yours, fate) => search_view.report(outcome, yours, fate)
   }
 }
 

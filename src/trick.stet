@@ -1,0 +1,44 @@
+// What another solution does with the author's trick.
+import ./grid { Direction }
+import ./puzzle { Mark, Puzzle, is_same_room }
+import ./rules { makes }
+
+pub type Fate = no_trick | kept | skipped(step: Int)
+
+// The moves make this marked push of the author's, at least once.
+pub spec fn keeps(moves: [Direction], made: Puzzle, mark: Mark) -> Bool {
+  makes(made.room, made.start, moves, mark.push)
+}
+
+// `made` is the puzzle of a recording with this many steps. The last of those is the first move.
+pub spec fn Fate.is_true_of(self, moves: [Direction], made: Puzzle, step_count: Int) -> Bool {
+  match self {
+    :no_trick => made.trick.is_empty()
+    :kept => not made.trick.is_empty() and every mark in made.trick { keeps(moves, made, mark) }
+    :skipped(step) => any mark in made.trick {
+      step_count + 1 - mark.move == step and not keeps(moves, made, mark)
+    }
+      and every mark in made.trick {
+        step_count + 1 - mark.move >= step or keeps(moves, made, mark)
+      }
+  }
+}
+
+// If `other` skips any marked steps, this names the lowest.
+pub fn fate(other: Puzzle, made: Puzzle, step_count: Size) -> Fate {
+  claim if is_same_room(other, made) { result.is_true_of(other.solution, made, step_count) }
+
+  if made.trick.is_empty() { return :no_trick }
+  pushes = other.pushes()
+  skipped = made.trick.last_where(mark => not pushes.has(mark.push)) else return :kept
+  :skipped(step_count + 1 - skipped.move)
+}
+
+// Returns `other`, with each of the author's marks on the last move that makes the same push. That
+// becomes the lowest step.
+pub fn carry_over(take other: Puzzle, made: Puzzle) -> Puzzle {
+  pushes = other.pushes()
+  indexes = made.trick.filter_map(mark => pushes.find_last_where(push => push == mark.push))
+  moves = Set.of(indexes).keys().sorted().map(index => index + 1)
+  other.with_trick(moves) catch _ { panic("the moves are pushes, in rising order") }
+}
