@@ -79,6 +79,10 @@ pub spec fn push_count(room: Room, position: Position, moves: [Direction]) -> In
 
 // The push that each move makes, if it makes one, up to any move that isn't legal.
 pub spec fn pushes_made(room: Room, position: Position, moves: [Direction]) -> [Push?] {
+  claim every made in result {
+    if made is some(push) { room.is_open(push.from) }
+  }
+
   if not room.is_open(position.figure) { return [] }
   first = moves.first() else return []
   after = moved(room, position, first) else return []
@@ -93,4 +97,8 @@ pub spec fn pushes_made(room: Room, position: Position, moves: [Direction]) -> [
 
 pub spec fn makes(room: Room, position: Position, moves: [Direction], push: Push) -> Bool {
   pushes_made(room, position, moves).has(push)
+}
+
+pub spec fn avoids(room: Room, position: Position, moves: [Direction], banned: Push?) -> Bool {
+  not (banned is some(push) and makes(room, position, moves, push))
 }

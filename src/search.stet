@@ -4,6 +4,9 @@
 // pushes, and again for the fewest moves with that many. The first pass is far quicker, so what it
 // finds is kept in case the second takes too long. It works in short slices, so that the screen can
 // answer keys between them.
+//
+// A search can ban one of the author's pushes. That rules out the author's solution, so any other
+// beats it, however long.
 part proofs/layouts, proofs/shortcuts, proofs/thoroughness
 
 import ./distances { brings_home, counts_from_goals, is_lower_bound, pushes_of }
@@ -12,7 +15,7 @@ import ./maze { Maze, cell_of, cells_differ, neighbors_match }
 import ./plan { Cell, Plan, is_complete, is_reached, no_walk_is_shorter }
 import ./puzzle { Puzzle, Score, is_same_room }
 import ./room { Room }
-import ./rules { Position, fits, is_solved, moved, push_count, solves }
+import ./rules { Position, Push, avoids, fits, is_solved, makes, moved, push_count, solves }
 
 // Counted in cells that are visited or copied. A slice takes some tens of milliseconds.
 const work_per_slice = 1_000_000
@@ -32,8 +35,8 @@ pub type Outcome = shortcut(Puzzle) | shortest | out_of_time(Measure) | out_of_m
 type Layout = List<u32>
 
 // The best known way to a layout. `from` is the position in `visits` of the layout before it.
-data Visit { score: Score, last_push: Push? = none }
-data Push { from: u32, direction: Direction }
+data Visit { score: Score, last_push: LastPush? = none }
+data LastPush { from: u32, direction: Direction }
 
 // A layout that's waiting to be expanded. It needs at least `pushes_left` more pushes.
 data Lead { index: u32, pushes_left: u32, score: Score }
@@ -41,26 +44,31 @@ data Lead { index: u32, pushes_left: u32, score: Score }
 pub type Search {
   pub readonly puzzle: Puzzle,
   pub readonly limits: Limits,
+  pub readonly banned: Push? = none,
   measure: Measure = :pushes,
   // What the first pass found. The second then has to beat that, and not just the author.
-  fallback: Puzzle? = none,
-  to_beat: Score,
+  pub readonly fallback: Puzzle? = none,
+  to_beat: Score? = none,
   floor: Plan,
   pushes_to_goal: List<Int?>,
   visits: Map<Layout, Visit> = Map(),
   leads: Heap<Lead> = Heap(),
-  is_hurrying: Bool = false,
+  pub readonly is_hurrying: Bool = false,
 }
-  claim @to_beat.moves == @rival().solution.size
-    and @to_beat.pushes == push_count(@puzzle.room, @puzzle.start, @rival().solution)
-  claim if @fallback is some(found) { @measure is :moves and saves_pushes(found, @puzzle) }
+  claim if @banned is some(push) { makes(@puzzle.room, @puzzle.start, @puzzle.solution, push) }
+  claim (@to_beat is none) == (@banned is not none and @fallback is none)
+  claim if @to_beat is some(score) {
+    score.moves == @rival().solution.size
+      and score.pushes == push_count(@puzzle.room, @puzzle.start, @rival().solution)
+  }
+  claim if @fallback is some(found) { @measure is :moves and saves_pushes(found, @puzzle, @banned) }
   claim @floor.maze() == Maze.of(@puzzle.room)
   claim is_lower_bound(@puzzle.room, @pushes_to_goal)
     and counts_from_goals(@puzzle.room, @pushes_to_goal)
   // Every layout can really be reached, as cheaply as its visit says.
   claim every index in 0..@visits.size { is_layout(@puzzle.room, @visits.key_at(index)) }
   claim every index in 0..@visits.size {
-    is_traced(@puzzle, @pushes_to_goal, @measure, @visits, index)
+    is_traced(@puzzle, @banned, @pushes_to_goal, @measure, @visits, index)
   }
   // Every lead could still beat the rival.
   claim every lead in @leads.items() {
@@ -70,7 +78,7 @@ pub type Search {
 
 pub fn Search.new(puzzle: Puzzle, limits: Limits) -> Search {
   claim identical(result.puzzle, puzzle) and result.limits == limits and result.has_missed_nothing()
-  claim not result.is_hurrying
+  claim not result.is_hurrying and result.banned is none
 
   var search = Search {
     puzzle,
@@ -78,6 +86,24 @@ pub fn Search.new(puzzle: Puzzle, limits: Limits) -> Search {
     to_beat: puzzle.score(),
     floor: Plan(puzzle.room),
     pushes_to_goal: distances.pushes_to_goal(puzzle.room),
+  }
+
+  search.begin(:pushes, none)
+  search
+}
+
+// Returns a new search of the same puzzle, for a solution that never makes this push.
+pub fn Search.without(self, banned: Push) -> Search {
+  proved require makes(@puzzle.room, @puzzle.start, @puzzle.solution, banned)
+  claim identical(result.puzzle, @puzzle) and result.banned == banned
+  claim result.has_missed_nothing() and not result.is_hurrying
+
+  var search = Search {
+    puzzle: @puzzle,
+    limits: @limits,
+    banned,
+    floor: @floor,
+    pushes_to_goal: @pushes_to_goal,
   }
 
   search.begin(:pushes, none)
@@ -102,12 +128,18 @@ pub fn Search.advance(edit self, elapsed: Duration, work: Int = work_per_slice) 
     measure == @open_measure()
   }
 
-  claim if result is some(:shortest) { @measure is :moves and @leads.is_empty() }
-  claim identical(@puzzle, old @puzzle) and @limits == old @limits
-  claim if result is some(outcome) { outcome.is_true_of(@puzzle) }
+  claim if result is some(:shortest) {
+    (@measure is :moves or @banned is not none) and @leads.is_empty()
+  }
+
+  claim identical(@puzzle, old @puzzle) and @limits == old @limits and @banned == old @banned
+  claim if result is some(outcome) { outcome.is_true_of(@puzzle, @banned) }
 
   // Until half of a limit is gone, a shortcut is the best there is.
-  claim if result is some(:shortcut(found)) and not @is_hurrying { is_unbeaten(found, :moves) }
+  claim if result is some(:shortcut(found)) and not @is_hurrying {
+    is_unbeaten(found, :moves, @banned)
+  }
+
   claim if @is_hurrying and not old @is_hurrying {
     elapsed >= @limits.time / 2 or @bytes_used() >= @limits.bytes / 2
   }
@@ -124,19 +156,40 @@ pub fn Search.advance(edit self, elapsed: Duration, work: Int = work_per_slice) 
     if elapsed >= @limits.time / 2 or @bytes_used() >= @limits.bytes / 2 { @hurry() }
     if @is_hurrying and @fallback is some(found) { return :shortcut(found) }
     if @bytes_used() > @limits.bytes { return :out_of_memory(@open_measure()) }
+    if @step(edit work_done) is some(outcome) { return outcome }
+  }
 
-    proof if @leads.is_empty() { nothing_wins(self) }
-    match @next_lead() {
-      some(lead) if lead.pushes_left > 0 => work_done += @expand(lead)
-      some(lead) => {
-        proof if not @is_hurrying { first_lead_is_best(self, lead) }
-        found = @shortcut_to(lead)
-        if @measure is :moves or @is_hurrying { return :shortcut(found) }
-        @begin(:moves, found)
-      }
-      none if @measure is :pushes => @begin(:moves, none)
-      none => return if @fallback is some(found) { :shortcut(found) } else { :shortest }
+  none
+}
+
+// Like `advance`, but follows just one lead, and leaves the limits to its caller.
+pub fn Search.step(edit self, edit work_done: Int) -> Outcome? {
+  proved require @has_missed_nothing()
+  claim if result is none { @has_missed_nothing() }
+  claim result is none | some(:shortcut(_) | :shortest)
+  claim if result is some(:shortest) {
+    (@measure is :moves or @banned is not none) and @leads.is_empty()
+  }
+
+  claim identical(@puzzle, old @puzzle) and @limits == old @limits and @banned == old @banned
+  claim if result is some(outcome) { outcome.is_true_of(@puzzle, @banned) }
+  claim if result is some(:shortcut(found)) and not @is_hurrying {
+    is_unbeaten(found, :moves, @banned)
+  }
+
+  claim if @is_hurrying { old @is_hurrying }
+
+  proof if @leads.is_empty() { nothing_wins(self) }
+  match @next_lead() {
+    some(lead) if lead.pushes_left > 0 => work_done += @expand(lead)
+    some(lead) => {
+      proof if not @is_hurrying { first_lead_is_best(self, lead) }
+      found = @shortcut_to(lead)
+      if @measure is :moves or @is_hurrying { return :shortcut(found) }
+      @begin(:moves, found)
     }
+    none if @measure is :pushes and @banned is none => @begin(:moves, none)
+    none => return if @fallback is some(found) { :shortcut(found) } else { :shortest }
   }
 
   none
@@ -145,33 +198,35 @@ pub fn Search.advance(edit self, elapsed: Duration, work: Int = work_per_slice) 
 // The solution that this pass has to beat.
 spec fn Search.rival(self) -> Puzzle { @fallback else @puzzle }
 
-spec fn saves_pushes(found: Puzzle, original: Puzzle) -> Bool {
-  is_same_room(found, original) and beats(found.solution, original, :pushes)
+spec fn saves_pushes(found: Puzzle, original: Puzzle, banned: Push?) -> Bool {
+  is_same_room(found, original) and beats(found.solution, original, :pushes, banned)
 }
 
 // The moves solve the puzzle in fewer pushes than its own solution, or under `:moves`, in as many
-// pushes and fewer moves.
-pub spec fn beats(moves: [Direction], puzzle: Puzzle, measure: Measure) -> Bool {
+// pushes and fewer moves. A solution that makes a banned push beats none, and loses to any other.
+pub spec fn beats(moves: [Direction], puzzle: Puzzle, measure: Measure, banned: Push?) -> Bool {
   pushes = push_count(puzzle.room, puzzle.start, moves)
   to_beat = push_count(puzzle.room, puzzle.start, puzzle.solution)
   solves(puzzle.room, puzzle.start, moves)
-    and (pushes < to_beat
+    and avoids(puzzle.room, puzzle.start, moves, banned)
+    and (not avoids(puzzle.room, puzzle.start, puzzle.solution, banned)
+      or pushes < to_beat
       or (measure is :moves and pushes == to_beat and moves.size < puzzle.solution.size))
 }
 
-pub spec fn is_unbeaten(puzzle: Puzzle, measure: Measure) -> Bool {
-  every moves: List<Direction> { not beats(moves, puzzle, measure) }
+pub spec fn is_unbeaten(puzzle: Puzzle, measure: Measure, banned: Push?) -> Bool {
+  every moves: List<Direction> { not beats(moves, puzzle, measure, banned) }
 }
 
 // What each outcome tells the author.
-pub spec fn Outcome.is_true_of(self, puzzle: Puzzle) -> Bool {
+pub spec fn Outcome.is_true_of(self, puzzle: Puzzle, banned: Push?) -> Bool {
   match self {
     :shortcut(found) => is_same_room(found, puzzle)
-      and (beats(found.solution, puzzle, :pushes)
-        or (beats(found.solution, puzzle, :moves) and is_unbeaten(puzzle, :pushes)))
-    :shortest => is_unbeaten(puzzle, :pushes) and is_unbeaten(puzzle, :moves)
+      and (beats(found.solution, puzzle, :pushes, banned)
+        or (beats(found.solution, puzzle, :moves, banned) and is_unbeaten(puzzle, :pushes, banned)))
+    :shortest => is_unbeaten(puzzle, :pushes, banned) and is_unbeaten(puzzle, :moves, banned)
     :out_of_time(measure) | :out_of_memory(measure) =>
-      measure is :pushes or is_unbeaten(puzzle, :pushes)
+      measure is :pushes or is_unbeaten(puzzle, :pushes, banned)
   }
 }
 
@@ -216,7 +271,7 @@ fn Search.next_lead(edit self) -> Lead? {
 }
 
 // With half of a limit gone, any shortcut will do, so this favors the leads that are nearly solved.
-fn Search.hurry(edit self) {
+pub fn Search.hurry(edit self) {
   // No lead is dropped, so a search that runs out of them has still tried everything.
   claim is_permutation(@leads.items(), (old @leads).items())
   claim identical(self, Search { ..old self, leads: @leads, is_hurrying: true })
@@ -228,20 +283,20 @@ fn Search.hurry(edit self) {
   @leads = Heap.of(replace(edit @leads, Heap()).into_list(), (a, b) => order.is_before(a, b))
 }
 
-fn Search.bytes_used(self) -> Int {
+pub fn Search.bytes_used(self) -> Int {
   @visits.size * (bytes_per_layout + 4 * @puzzle.start.crates.size)
 }
 
 fn Search.begin(edit self, measure: Measure, take fallback: Puzzle?) {
   proved require match fallback {
-    some(found) => measure is :moves and saves_pushes(found, @puzzle)
-    none => measure is :pushes or is_unbeaten(@puzzle, :pushes)
+    some(found) => measure is :moves and saves_pushes(found, @puzzle, @banned)
+    none => measure is :pushes or is_unbeaten(@puzzle, :pushes, @banned)
   }
 
   claim @has_missed_nothing() and not @is_hurrying
 
   @measure = measure
-  @to_beat = (fallback else @puzzle).score()
+  @to_beat = if @banned is none { (fallback else @puzzle).score() } else { fallback?.score() }
   @fallback = fallback
   @is_hurrying = false
   @visits.clear()
@@ -256,7 +311,9 @@ fn Search.begin(edit self, measure: Measure, take fallback: Puzzle?) {
   proof start_is_depicted(@puzzle, unsorted, layout)
   prove pushes_left == estimate(@pushes_to_goal, layout)
   prove every moves: List<Direction> {
-    if beats(moves, @rival(), measure) { @contest().can_win(layout, Cost {}, @par_of(moves)) }
+    if beats(moves, @rival(), measure, @banned) {
+      @contest().can_win(layout, Cost {}, @par_of(moves))
+    }
   }
 
   @offer(layout, Visit { score: Score { moves: 0, pushes: 0 } }, pushes_left)
@@ -266,11 +323,17 @@ fn Search.pushes_from(self, crate: Cell) -> Int {
   @pushes_to_goal[crate] else panic("no crate in a search is on a dead square")
 }
 
+fn Search.bans(self, crate: Cell, direction: Direction) -> Bool {
+  claim result == is_banned(@puzzle.room, @banned, crate, direction)
+
+  @banned is some(push) and push.direction == direction and @floor.cell(push.from) == crate
+}
+
 // Adds a lead, unless it can't beat the rival, or the layout has been reached as cheaply before.
 fn Search.offer(edit self, layout: [u32], visit: Visit, pushes_left: Int) {
   proved require is_layout(@puzzle.room, layout)
     and pushes_left == estimate(@pushes_to_goal, layout)
-  proved require is_way(@puzzle, @pushes_to_goal, @measure, @visits, layout, visit)
+  proved require is_way(@puzzle, @banned, @pushes_to_goal, @measure, @visits, layout, visit)
   claim @follows(old self)
   claim every par: Par {
     if @contest().has_winner(old @visits, par)
@@ -289,7 +352,8 @@ fn Search.offer(edit self, layout: [u32], visit: Visit, pushes_left: Int) {
     )
   }
 
-  if @measure.rank(after_pushes(visit.score, pushes_left)) >= @measure.rank(@to_beat) { return }
+  hope = @measure.rank(after_pushes(visit.score, pushes_left))
+  if @to_beat is some(score) and hope >= @measure.rank(score) { return }
 
   known_count = @visits.size
   index = @visits.position_or_insert(layout, visit)
@@ -301,7 +365,7 @@ fn Search.offer(edit self, layout: [u32], visit: Visit, pushes_left: Int) {
 
   prove improves(@measure, old @visits, @visits)
   prove every other in 0..@visits.size {
-    is_traced(@puzzle, @pushes_to_goal, @measure, @visits, other)
+    is_traced(@puzzle, @banned, @pushes_to_goal, @measure, @visits, other)
   }
 
   order = @order()
@@ -347,7 +411,7 @@ fn Search.expand(edit self, lead: Lead) -> Int {
       walk = @floor.steps_to(@floor.next(crate, direction.opposite())) else continue
       target = @floor.next(crate, direction)
       pushes_from_target = @pushes_to_goal[target] else continue
-      if layout[1..].has(u32(target)) { continue }
+      if layout[1..].has(u32(target)) or @bans(crate, direction) { continue }
 
       after.clear()
       after.extend(layout)
@@ -361,7 +425,7 @@ fn Search.expand(edit self, lead: Lead) -> Int {
       proof estimate_after_push(Maze.of(@puzzle.room), @pushes_to_goal, layout, direction, after)
 
       score = Score { moves: lead.score.moves + walk + 1, pushes: lead.score.pushes + 1 }
-      visit = Visit { score, last_push: Push { from: lead.index, direction } }
+      visit = Visit { score, last_push: LastPush { from: lead.index, direction } }
       @offer(after, visit, Int(lead.pushes_left) - @pushes_from(crate) + pushes_from_target)
       work += layout.size
     }
@@ -411,17 +475,18 @@ fn Search.shortcut_to(edit self, lead: Lead) -> Puzzle {
 fn Search.moves_to(edit self, lead: Lead) -> List<Direction> {
   proved require is_hopeful(lead, @pushes_to_goal, @measure, @visits, @to_beat)
     and lead.pushes_left == 0
-  claim beats(result, @rival(), @measure) and @par_of(result).cost <= @measure.of(lead.score)
+  claim beats(result, @rival(), @measure, @banned)
+    and @par_of(result).cost <= @measure.of(lead.score)
 
   var moves = List<Direction>(), index = Int(lead.index)
   spec room = @puzzle.room
   spec var spent = Cost {}
   while @visits.value_at(index).last_push is some(push) {
     // The moves so far solve the room from this layout, and leave enough to reach it.
-    invariant finishes(room, @measure, @visits.key_at(index), moves.reversed(), spent)
+    invariant finishes(room, @measure, @banned, @visits.key_at(index), moves.reversed(), spent)
     invariant @measure.of(@visits.value_at(index).score).plus(spent) <= @measure.of(lead.score)
 
-    prove is_traced(@puzzle, @pushes_to_goal, @measure, @visits, index)
+    prove is_traced(@puzzle, @banned, @pushes_to_goal, @measure, @visits, index)
     spec after = @visits.key_at(index)
     spec rest = moves.reversed()
     spec allowed = @measure.of(@visits.value_at(index).score)
@@ -449,6 +514,7 @@ fn Search.moves_to(edit self, lead: Lead) -> List<Direction> {
       room,
       @pushes_to_goal,
       @measure,
+      @banned,
       @visits.key_at(index),
       route,
       push.direction,

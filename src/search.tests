@@ -1,7 +1,7 @@
 import random
 import ./notation
-import ./rules { Position, is_solved, moved }
-import ./sketches { puzzle_of, random_recording, random_room }
+import ./sketches { puzzle_of, random_recording, random_room, two_ways }
+import ./slow_solver
 
 const roomy = Limits { time: 10s }
 
@@ -64,25 +64,9 @@ test "a search that runs out of memory says so" {
   expect finish(detour, Limits { ..roomy, bytes: 300 }) == :out_of_memory(:pushes)
 }
 
-// Tries every legal move from every position, with no pruning. Returns the fewest pushes that solve
-// the room, and the fewest moves that do so with those.
 fn best_score(made: Puzzle) -> Score {
-  var pending = Heap<(Int, Int, Position)>(), seen = Set<Position>()
-  pending.push((0, 0, made.start), is_cheaper)
-  while pending.pop(is_cheaper) is some((pushes, moves, position)) {
-    if is_solved(made.room, position) { return Score { moves, pushes } }
-    if not seen.add(position) { continue }
-    for direction in Direction.all {
-      after = moved(made.room, position, direction) else continue
-      pushed = if after.crates == position.crates { 0 } else { 1 }
-      pending.push((pushes + pushed, moves + 1, after), is_cheaper)
-    }
-  }
-
-  panic("a puzzle has a solution")
+  slow_solver.best_score(made) else panic("a puzzle has a solution")
 }
-
-fn is_cheaper(a: (Int, Int, Position), b: (Int, Int, Position)) -> Bool { (a.0, a.1) < (b.0, b.1) }
 
 fn expect_answer(outcome: Outcome, yours: Score, best: Score, is_hurried: Bool) {
   expect (outcome is :shortest) == (yours == best)
@@ -133,4 +117,27 @@ test "until half of its time is gone, it shows the best shortcut" {
   room = random_room(edit rng, 4, 4, 3)
   made = random_recording(edit rng, room, 200).puzzle(room) else return
   expect_answer(finish(made, elapsed: 4999ms), made.score(), best_score(made), is_hurried: false)
+}
+
+test "with a push banned, it finds the best solution that's left, however long" {
+  made = puzzle_of(two_ways, "UruLulDD", [1, 8])
+  expect run(Search(made, roomy).without(made.trick[0].push), 0s) is :shortcut(found)
+    and notation.write_solution(found) == "luurrdLulD"
+  expect run(Search(made, roomy).without(made.trick[1].push), 0s) is :shortest
+}
+
+test "with a push banned, it agrees with trying every other move" {
+  var rng = random.new(each(0..100))
+  room = random_room(edit rng, 4, 4, 2)
+  made = random_recording(edit rng, room, 100).puzzle(room) else return
+  pushes = made.pushes().filter_map(push => push)
+  banned = pushes[rng.below(pushes.size)]
+  best = slow_solver.best_score(made, banned)
+  for elapsed in [0s, 9s] {
+    outcome = run(Search(made, roomy).without(banned), elapsed)
+    expect (outcome is :shortest) == (best is none)
+    if outcome is :shortcut(found) {
+      expect not found.pushes().has(banned) and (elapsed > 0s or found.score() == best)
+    }
+  }
 }

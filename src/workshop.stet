@@ -40,11 +40,12 @@ pub type Workshop {
   claim if @inquiry is :running(search, _) {
     @draft.recording.puzzle(@draft.room) is some(made)
       and identical(search.puzzle, made)
+      and search.banned is none
       and search.has_missed_nothing()
   }
   claim if @inquiry is :answered(outcome, yours, fate) {
     @draft.recording.puzzle(@draft.room) is some(made)
-      and outcome.is_true_of(made)
+      and outcome.is_true_of(made, none)
       and yours == made.score()
       and if outcome is :shortcut(found) {
         fate.is_true_of(found.solution, made, @draft.recording.steps.size)

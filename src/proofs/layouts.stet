@@ -27,6 +27,13 @@ spec fn Measure.of_moves(self, room: Room, position: Position, moves: [Direction
   @cost(push_count(room, position, moves), moves.size)
 }
 
+// With no bound, any cost will do.
+spec fn Cost.is_under(self, bound: Cost?) -> Bool { not (bound is some(most) and self >= most) }
+
+spec fn Measure.bound(self, to_beat: Score?) -> Cost? {
+  if to_beat is some(score) { @of(score) } else { none }
+}
+
 // No play that has cost `spent`, and needs this many more pushes, can end up costing less.
 spec fn Measure.at_best(self, spent: Cost, pushes_left: Int) -> Cost {
   spent.plus(@cost(pushes_left, pushes_left))
@@ -80,6 +87,10 @@ spec fn can_push(room: Room, layout: [u32], crate: Int, direction: Direction, wa
   can_shift(room, layout, crate, direction)
     and maze_of(room, layout)
       .has_walk(figure_in(layout), Maze.of(room).next(crate, direction.opposite()), walk)
+}
+
+spec fn is_banned(room: Room, banned: Push?, crate: Int, direction: Direction) -> Bool {
+  banned is some(push) and push.direction == direction and cell_of(room, push.from) == crate
 }
 
 // The figure has taken a crate's place, and that crate has gone one cell on.

@@ -20,6 +20,7 @@ spec fn leads_to(
 // The layout is the start, or is one push on from an unsolved layout that has been visited.
 spec fn is_way(
   puzzle: Puzzle,
+  banned: Push?,
   pushes: [Int?],
   measure: Measure,
   visits: Visits,
@@ -32,18 +33,28 @@ spec fn is_way(
   before = visits.key_at(push.from)
   allowed = cost.minus(measure.of(visits.value_at(push.from).score))
   estimate(pushes, before) > 0
+    and not is_banned(puzzle.room, banned, figure_in(layout), push.direction)
     and leads_to(puzzle.room, measure, before, push.direction, layout, allowed)
 }
 
 spec fn is_traced(
   puzzle: Puzzle,
+  banned: Push?,
   pushes: [Int?],
   measure: Measure,
   visits: Visits,
   index: Int,
 ) -> Bool {
   0 <= index < visits.size
-    and is_way(puzzle, pushes, measure, visits, visits.key_at(index), visits.value_at(index))
+    and is_way(
+      puzzle,
+      banned,
+      pushes,
+      measure,
+      visits,
+      visits.key_at(index),
+      visits.value_at(index),
+    )
 }
 
 spec fn is_hopeful(
@@ -51,12 +62,12 @@ spec fn is_hopeful(
   pushes: [Int?],
   measure: Measure,
   visits: Visits,
-  to_beat: Score,
+  to_beat: Score?,
 ) -> Bool {
   lead.index < visits.size
     and lead.pushes_left == estimate(pushes, visits.key_at(lead.index))
     and measure.of(visits.value_at(lead.index).score) <= measure.of(lead.score)
-    and measure.at_best(measure.of(lead.score), lead.pushes_left) < measure.of(to_beat)
+    and measure.at_best(measure.of(lead.score), lead.pushes_left).is_under(measure.bound(to_beat))
 }
 
 // Every layout has kept its place, and costs no more than it did.
@@ -67,17 +78,20 @@ spec fn improves(measure: Measure, before: Visits, after: Visits) -> Bool {
   }
 }
 
-// The moves solve every position that the layout depicts, at this cost.
+// The moves solve every position that the layout depicts, at this cost, and with no banned push.
 spec fn finishes(
   room: Room,
   measure: Measure,
+  banned: Push?,
   layout: [u32],
   moves: [Direction],
   cost: Cost,
 ) -> Bool {
   every position: Position {
     if depicts(room, layout, position) {
-      solves(room, position, moves) and measure.of_moves(room, position, moves) == cost
+      solves(room, position, moves)
+        and avoids(room, position, moves, banned)
+        and measure.of_moves(room, position, moves) == cost
     }
   }
 }
@@ -157,6 +171,7 @@ proof fn earlier_push_finishes(
   room: Room,
   pushes: [Int?],
   measure: Measure,
+  banned: Push?,
   before: [u32],
   route: [Direction],
   direction: Direction,
@@ -168,10 +183,12 @@ proof fn earlier_push_finishes(
     and counts_from_goals(room, pushes)
     and estimate(pushes, before) > 0
   require is_leg(room, before, figure_in(before), route, direction, after)
-  require finishes(room, measure, after, rest, cost)
+  require not is_banned(room, banned, figure_in(after), direction)
+  require finishes(room, measure, banned, after, rest, cost)
   claim finishes(
     room,
     measure,
+    banned,
     before,
     route + [direction] + rest,
     cost.plus(measure.of_push(route.size)),
@@ -181,11 +198,12 @@ proof fn earlier_push_finishes(
   prove every position: Position {
     if depicts(room, before, position) {
       solves(room, position, moves)
+        and avoids(room, position, moves, banned)
         and measure.of_moves(room, position, moves) == cost.plus(measure.of_push(route.size))
     }
   } by {
     only_solved_has_no_estimate(room, pushes, before, position)
-    leg_is_legal(room, measure, before, position, route, direction, after, rest, cost)
+    leg_is_legal(room, measure, banned, before, position, route, direction, after, rest, cost)
   }
 }
 
@@ -207,6 +225,7 @@ spec fn is_leg(
 proof fn leg_is_legal(
   room: Room,
   measure: Measure,
+  banned: Push?,
   before: [u32],
   position: Position,
   route: [Direction],
@@ -217,10 +236,12 @@ proof fn leg_is_legal(
 ) {
   require has_crates(room, before, position) and not is_solved(room, position)
   require is_leg(room, before, cell_of(room, position.figure), route, direction, after)
-  require finishes(room, measure, after, rest, cost)
+  require not is_banned(room, banned, figure_in(after), direction)
+  require finishes(room, measure, banned, after, rest, cost)
 
   spec moves = route + [direction] + rest
   claim solves(room, position, moves)
+    and avoids(room, position, moves, banned)
     and measure.of_moves(room, position, moves) == cost.plus(measure.of_push(route.size))
 
   decreases route.size
@@ -228,7 +249,7 @@ proof fn leg_is_legal(
   if route.first() is some(first) {
     walk_matches(room, before, position, first)
     if moved(room, position, first) is some(next) {
-      leg_is_legal(room, measure, before, next, route[1..], direction, after, rest, cost)
+      leg_is_legal(room, measure, banned, before, next, route[1..], direction, after, rest, cost)
     }
   } else {
     push_matches(room, before, position, direction, after)

@@ -5,13 +5,18 @@
 // can't get shorter forever, so for every winner there's a lead that can do as well.
 part of search
 
-// A solution wins if it costs less than `bound`.
-spec data Contest { room: Room, measure: Measure, bound: Cost }
+// A solution wins if it costs less than `bound`, and doesn't make the banned push.
+spec data Contest { room: Room, measure: Measure, banned: Push?, bound: Cost? }
 
 data Play { position: Position, moves: List<Direction> }
 
 spec fn Search.contest(self) -> Contest {
-  Contest { room: @puzzle.room, measure: @measure, bound: @measure.of(@to_beat) }
+  Contest {
+    room: @puzzle.room,
+    measure: @measure,
+    banned: @banned,
+    bound: @measure.bound(@to_beat),
+  }
 }
 
 // The most moves that a play may have, and the most that the solution which it ends may cost.
@@ -27,7 +32,8 @@ spec fn Search.par_of(self, moves: [Direction]) -> Par {
 spec fn Contest.is_won_by(self, play: Play, spent: Cost, par: Par) -> Bool {
   cost = spent.plus(@measure.of_moves(@room, play.position, play.moves))
   solves(@room, play.position, play.moves)
-    and cost < @bound
+    and avoids(@room, play.position, play.moves, @banned)
+    and cost.is_under(@bound)
     and cost <= par.cost
     and play.moves.size <= par.length
 }
@@ -59,6 +65,7 @@ spec fn Contest.opens(
   par: Par,
 ) -> Bool {
   can_push(@room, layout, crate, direction, opening.walk)
+    and not is_banned(@room, @banned, crate, direction)
     and has_crates(@room, layout, opening.position)
     and Maze.of(@room).next(cell_of(@room, opening.position.figure), direction) == crate
     and moved(@room, opening.position, direction) == opening.rest.position
@@ -105,9 +112,11 @@ spec fn has_lead(leads: [Lead], index: Int, score: Score) -> Bool {
 
 // Following these leads would find any solution that beats the rival.
 spec fn Search.is_covered_by(self, leads: [Lead]) -> Bool {
-  (@open_measure() is :pushes or is_unbeaten(@puzzle, :pushes))
+  (@open_measure() is :pushes or is_unbeaten(@puzzle, :pushes, @banned))
     and every moves: List<Direction> {
-      if beats(moves, @rival(), @measure) { @contest().has_winner(@visits, @par_of(moves)) }
+      if beats(moves, @rival(), @measure, @banned) {
+        @contest().has_winner(@visits, @par_of(moves))
+      }
     }
     and every index in 0..@visits.size {
       score = @visits.value_at(index).score
@@ -198,11 +207,13 @@ proof fn winner_costs_its_estimate(
 
   require is_lower_bound(contest.room, pushes)
 
-  claim if contest.can_win(layout, spent, par) { least < contest.bound and least <= par.cost }
+  claim if contest.can_win(layout, spent, par) {
+    least.is_under(contest.bound) and least <= par.cost
+  }
 
   prove every play: Play {
     if depicts(contest.room, layout, play.position) and contest.is_won_by(play, spent, par) {
-      least < contest.bound and least <= par.cost
+      least.is_under(contest.bound) and least <= par.cost
     }
   } by {
     estimate_is_never_high(contest.room, pushes, layout, play)
@@ -220,7 +231,7 @@ proof fn winner_is_kept(
   par: Par,
 ) {
   require is_lower_bound(contest.room, pushes) and improves(contest.measure, before, after)
-  require contest.measure.at_best(spent, estimate(pushes, layout)) >= contest.bound
+  require not contest.measure.at_best(spent, estimate(pushes, layout)).is_under(contest.bound)
     or any index in 0..after.size {
       after.key_at(index) == layout and contest.measure.of(after.value_at(index).score) <= spent
     }
@@ -249,6 +260,7 @@ proof fn winning_push_is_seen(
     and 0 <= target < pushes.size
     and pushes[target] is not none
     and not crates_in(layout).has(target)
+    and not is_banned(room, contest.banned, crate, direction)
 
   require is_lower_bound(room, pushes)
     and is_complete(maze_of(room, layout), figure_in(layout), steps)
@@ -321,6 +333,7 @@ proof fn first_push_is_tried(
 ) {
   spec room = contest.room
 
+  require if contest.banned is some(push) { contest.room.is_open(push.from) }
   require every crate in crates_in(layout) {
     every way: Direction { contest.is_tried(visits, layout, spent, crate, way) }
   }
@@ -367,6 +380,7 @@ proof fn trying_every_push_expands(
   require is_lower_bound(contest.room, pushes)
     and counts_from_goals(contest.room, pushes)
     and estimate(pushes, layout) > 0
+  require if contest.banned is some(push) { contest.room.is_open(push.from) }
   require every crate in crates_in(layout) {
     every way: Direction { contest.is_tried(visits, layout, spent, crate, way) }
   }
@@ -389,6 +403,7 @@ proof fn trying_every_push_expands(
 proof fn lead_is_used_up(before: Search, after: Search, lead: Lead) {
   require identical(before.puzzle, after.puzzle)
     and before.measure == after.measure
+    and before.banned == after.banned
     and identical(before.fallback, after.fallback)
   require before.is_covered_by(before.leads.items() + [lead]) and after.follows(before)
   require is_hopeful(lead, before.pushes_to_goal, before.measure, before.visits, before.to_beat)
@@ -446,9 +461,11 @@ proof fn no_winner_is_left(search: Search, leads: [Lead], par: Par) {
 
 proof fn nothing_wins(search: Search) {
   require search.is_covered_by([])
-  claim is_unbeaten(search.rival(), search.measure)
+  claim is_unbeaten(search.rival(), search.measure, search.banned)
 
-  prove every moves: List<Direction> { not beats(moves, search.rival(), search.measure) } by {
+  prove every moves: List<Direction> {
+    not beats(moves, search.rival(), search.measure, search.banned)
+  } by {
     no_winner_is_left(search, [], search.par_of(moves))
   }
 }
@@ -464,7 +481,7 @@ proof fn first_lead_is_best(search: Search, lead: Lead) {
   require is_hopeful(lead, search.pushes_to_goal, search.measure, search.visits, search.to_beat)
 
   claim every moves: List<Direction> {
-    if beats(moves, search.rival(), search.measure) {
+    if beats(moves, search.rival(), search.measure, search.banned) {
       search.hope_of(lead) <= search.par_of(moves).cost
     }
   } by {
