@@ -18,7 +18,7 @@ import ./room { Room }
 import ./rules { Position, Push, avoids, fits, is_solved, makes, moved, push_count, solves }
 
 // Counted in cells that are visited or copied. A slice takes some tens of milliseconds.
-const work_per_slice = 1_000_000
+pub const work_per_slice = 1_000_000
 
 // Roughly what the tables hold for each layout, apart from its cells.
 const bytes_per_layout = 200
@@ -111,6 +111,15 @@ pub fn Search.without(self, banned: Push) -> Search {
 }
 
 pub fn Search.layouts_seen(self) -> Size { @visits.size }
+
+// No solution that this search could still find has fewer pushes than this.
+pub fn Search.fewest_pushes(self) -> Int {
+  if not @is_hurrying and @leads.peek() is some(lead) {
+    lead.score.pushes + lead.pushes_left
+  } else {
+    0
+  }
+}
 
 // Returns the first count on which the author's solution may still be beaten.
 pub fn Search.open_measure(self) -> Measure {

@@ -1,0 +1,105 @@
+import random
+import ./notation
+import ./sketches { mark_at_random, puzzle_of, random_recording, random_room, two_ways }
+import ./slow_solver
+
+const roomy = Limits { time: 10s }
+
+// Runs a hunt to its end, on a clock that has stopped at `elapsed`.
+fn run(take hunt: Hunt, elapsed: Duration = 0s) -> Finding {
+  loop {
+    if hunt.advance(elapsed) is some(finding) { return finding }
+  }
+}
+
+test "it finds a way round a trick, or says that there's none" {
+  expect run(Hunt(puzzle_of(two_ways, "luurrdLulD", [7]), roomy)) is :bypass(found)
+    and notation.write_solution(found) == "UruLulDD"
+  expect run(Hunt(puzzle_of(two_ways, "luurrdLulD", [10]), roomy)) is :holds
+}
+
+test "a hunt that runs out never says that the trick holds, however near its end it was" {
+  var hunt = Hunt(puzzle_of(two_ways, "luurrdLulD", [10]), roomy)
+  loop {
+    expect run(hunt, elapsed: 10s) is :out_of_time
+    if hunt.advance(9s, work: 1) is some(finding) {
+      expect finding is :holds
+      break
+    }
+  }
+
+  expect run(Hunt(hunt.model.puzzle, Limits { ..roomy, bytes: 1000 })) is :out_of_memory
+}
+
+// The crate at the top left can only get to a goal by its first push. It takes a very long time to
+// show that, since the crates in the hall can be moved in so many ways. The next push can be
+// avoided.
+fn slow_and_quick(trick: [Int]) -> Puzzle {
+  hall = [
+    "@$.#######", " #########", "          ", " $.  *  * ", "          ", "  *  *  * ",
+    "          ", "          ",
+  ]
+  puzzle_of(hall.join("|"), "RldddR", trick)
+}
+
+test "a mark that's slow to settle doesn't hide another's quick bypass" {
+  cramped = Limits { ..roomy, bytes: 2 << 20 }
+  expect run(Hunt(slow_and_quick([1]), cramped)) is :out_of_memory
+  expect run(Hunt(slow_and_quick([1, 6]), cramped), elapsed: each(0s, 5s)) is :bypass(found)
+    and not found.pushes().has(slow_and_quick([6]).trick[0].push)
+}
+
+test "a mark's search is given up once it can't match the bypass that's been found" {
+  var hunt = Hunt(slow_and_quick([1, 6]), roomy)
+
+  // The second crate goes round in five pushes, since a shorter way would need (2, 5) clear.
+  expect hunt.advance(0s) is some(:bypass(found)) and found.score().pushes == 6
+}
+
+test "a bypass that's still being improved is shown once half of a limit is gone" {
+  var hunt = Hunt(slow_and_quick([1, 6]), roomy)
+  while hunt.best is none { expect hunt.advance(0s, work: 1) is none }
+  expect hunt.advance(each(5s, 10s), work: 1) is some(:bypass(_))
+}
+
+test "the marks share one limit on memory" {
+  made = puzzle_of("@${" ".repeat(49)}.", "R".repeat(50), List.filled_by(50, i => i + 1))
+  expect run(Hunt(made.with_trick([50]), Limits { ..roomy, bytes: 50_000 })) is :holds
+  expect run(Hunt(made, Limits { ..roomy, bytes: 50_000 })) is :out_of_memory
+  expect run(Hunt(made, roomy)) is :holds
+}
+
+fn expect_answer(finding: Finding, made: Puzzle, best: Score?, is_hurried: Bool) {
+  expect (finding is :holds) == (best is none)
+  if best is none { return }
+
+  :bypass(found) = finding else panic("it missed a bypass")
+  expect found.room == made.room and found.start == made.start
+  expect made.trick.any(mark => not found.pushes().has(mark.push))
+  if not is_hurried { expect found.score() == best }
+}
+
+test "it agrees with trying every move, whenever it begins to hurry" {
+  var rng = random.new(each(0..200))
+  room = random_room(edit rng, 4, 4, 3)
+  var walk = random_recording(edit rng, room, 150)
+  mark_at_random(edit rng, edit walk)
+  made = walk.puzzle(room) else return
+  scores = made.trick.filter_map(mark => slow_solver.best_score(made, mark.push))
+  best: Score? = scores.min_by(score => (score.pushes, score.moves))
+
+  // After 0, 3, 15, 63 … turns, a copy of it is hurried to its end.
+  var hunt = Hunt(made, roomy), turns = 0, next_copy = 0
+  loop {
+    if turns == next_copy {
+      expect_answer(run(hunt, elapsed: 5s), made, best, is_hurried: true)
+      next_copy = 4 * turns + 3
+    }
+
+    if hunt.advance(4999ms, work: 1) is some(finding) {
+      return expect_answer(finding, made, best, is_hurried: false)
+    }
+
+    turns += 1
+  }
+}
