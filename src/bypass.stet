@@ -10,7 +10,10 @@ import ./search { Limits, Search, work_per_slice }
 // has visited anything.
 const bytes_per_item = 60
 
-pub type Finding = bypass(Puzzle) | holds | out_of_time | out_of_memory
+// Why there's no bypass to show.
+pub type Reason = holds | out_of_time | out_of_memory
+
+pub type Finding = bypass(Puzzle) | nothing(Reason)
 
 data Best { puzzle: Puzzle, score: Score }
 
@@ -47,7 +50,7 @@ pub fn Hunt.advance(edit self, elapsed: Duration, work: Int = work_per_slice) ->
   while work_done < work {
     if elapsed >= limits.time / 2 or @bytes_used >= limits.bytes / 2 { @is_hurrying = true }
     if @is_hurrying and @best is some(best) { return :bypass(best.puzzle) }
-    if @bytes_used > limits.bytes { return :out_of_memory }
+    if @bytes_used > limits.bytes { return :nothing(:out_of_memory) }
 
     if not @unstarted.is_empty() {
       work_done += @start_search()
@@ -61,8 +64,8 @@ pub fn Hunt.advance(edit self, elapsed: Duration, work: Int = work_per_slice) ->
   none
 }
 
-fn Hunt.best_or(self, otherwise: Finding) -> Finding {
-  if @best is some(best) { :bypass(best.puzzle) } else { otherwise }
+fn Hunt.best_or(self, reason: Reason) -> Finding {
+  if @best is some(best) { :bypass(best.puzzle) } else { :nothing(reason) }
 }
 
 // Returns how much work that was.

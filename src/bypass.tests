@@ -15,20 +15,20 @@ fn run(take hunt: Hunt, elapsed: Duration = 0s) -> Finding {
 test "it finds a way round a trick, or says that there's none" {
   expect run(Hunt(puzzle_of(two_ways, "luurrdLulD", [7]), roomy)) is :bypass(found)
     and notation.write_solution(found) == "UruLulDD"
-  expect run(Hunt(puzzle_of(two_ways, "luurrdLulD", [10]), roomy)) is :holds
+  expect run(Hunt(puzzle_of(two_ways, "luurrdLulD", [10]), roomy)) is :nothing(:holds)
 }
 
 test "a hunt that runs out never says that the trick holds, however near its end it was" {
   var hunt = Hunt(puzzle_of(two_ways, "luurrdLulD", [10]), roomy)
   loop {
-    expect run(hunt, elapsed: 10s) is :out_of_time
+    expect run(hunt, elapsed: 10s) is :nothing(:out_of_time)
     if hunt.advance(9s, work: 1) is some(finding) {
-      expect finding is :holds
+      expect finding is :nothing(:holds)
       break
     }
   }
 
-  expect run(Hunt(hunt.model.puzzle, Limits { ..roomy, bytes: 1000 })) is :out_of_memory
+  expect run(Hunt(hunt.model.puzzle, Limits { ..roomy, bytes: 1000 })) is :nothing(:out_of_memory)
 }
 
 // The crate at the top left can only get to a goal by its first push. It takes a very long time to
@@ -44,7 +44,7 @@ fn slow_and_quick(trick: [Int]) -> Puzzle {
 
 test "a mark that's slow to settle doesn't hide another's quick bypass" {
   cramped = Limits { ..roomy, bytes: 2 << 20 }
-  expect run(Hunt(slow_and_quick([1]), cramped)) is :out_of_memory
+  expect run(Hunt(slow_and_quick([1]), cramped)) is :nothing(:out_of_memory)
   expect run(Hunt(slow_and_quick([1, 6]), cramped), elapsed: each(0s, 5s)) is :bypass(found)
     and not found.pushes().has(slow_and_quick([6]).trick[0].push)
 }
@@ -64,13 +64,13 @@ test "a bypass that's still being improved is shown once half of a limit is gone
 
 test "the marks share one limit on memory" {
   made = puzzle_of("@${" ".repeat(49)}.", "R".repeat(50), List.filled_by(50, i => i + 1))
-  expect run(Hunt(made.with_trick([50]), Limits { ..roomy, bytes: 50_000 })) is :holds
-  expect run(Hunt(made, Limits { ..roomy, bytes: 50_000 })) is :out_of_memory
-  expect run(Hunt(made, roomy)) is :holds
+  expect run(Hunt(made.with_trick([50]), Limits { ..roomy, bytes: 50_000 })) is :nothing(:holds)
+  expect run(Hunt(made, Limits { ..roomy, bytes: 50_000 })) is :nothing(:out_of_memory)
+  expect run(Hunt(made, roomy)) is :nothing(:holds)
 }
 
 fn expect_answer(finding: Finding, made: Puzzle, best: Score?, is_hurried: Bool) {
-  expect (finding is :holds) == (best is none)
+  expect (finding is :nothing(:holds)) == (best is none)
   if best is none { return }
 
   :bypass(found) = finding else panic("it missed a bypass")

@@ -1,8 +1,9 @@
 // What the author is told about a search.
 import extra/term_ui as ui
+import ./bypass { Hunt, Reason }
 import ./puzzle { Score }
 import ./search { Measure, Outcome, Search }
-import ./trick { Fate }
+import ./trick { Bypass, Fate }
 import ./widgets
 
 pub fn progress(search: Search) {
@@ -68,4 +69,28 @@ fn meaning(found: Score, yours: Score, fate: Fate) -> Text {
 table what_is_open(measure: Measure) -> Str {
   :pushes => "There may still be a shortcut."
   :moves  => "No way has fewer pushes, but one may have fewer moves."
+}
+
+pub fn hunt_progress(hunt: Hunt) {
+  ui.spinner(title: "Looking for a bypass: {hunt.layouts_seen().with_commas()} positions so far")
+}
+
+pub fn report_bypass(bypass: Bypass) { ui.text(describe(bypass), style: widgets.caution) }
+
+fn describe(bypass: Bypass) -> Text {
+  "There's a bypass! It takes {bypass.puzzle.score()}, and skips step {bypass.skipped_step}."
+}
+
+pub fn report_no_bypass(reason: Reason) {
+  ui.text(explain(reason), style: if reason is :holds { widgets.good } else { widgets.caution })
+}
+
+fn explain(reason: Reason) -> Str {
+  claim result.starts_with("Your trick holds.") == (reason is :holds)
+
+  match reason {
+    :holds => "Your trick holds. Every solution makes every marked push."
+    :out_of_time => "The search ran out of time. There may still be a bypass."
+    :out_of_memory => "The search ran out of memory. There may still be a bypass."
+  }
 }

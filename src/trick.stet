@@ -1,6 +1,7 @@
 // What another solution does with the author's trick.
 import ./grid { Direction }
 import ./puzzle { Mark, Puzzle, is_same_room }
+import ./recording { Recording }
 import ./rules { makes }
 
 pub type Fate = no_trick | kept | skipped(step: Int)
@@ -41,4 +42,13 @@ pub fn carry_over(take other: Puzzle, made: Puzzle) -> Puzzle {
   indexes = made.trick.filter_map(mark => pushes.find_last_where(push => push == mark.push))
   moves = Set.of(indexes).keys().sorted().map(index => index + 1)
   other.with_trick(moves) catch _ { panic("the moves are pushes, in rising order") }
+}
+
+// A solution that never makes the push of this marked step.
+pub data Bypass { puzzle: Puzzle, skipped_step: Int }
+
+// `made` is the recording's puzzle.
+pub fn Bypass.of(take found: Puzzle, made: Puzzle, walk: Recording) -> Bypass {
+  :skipped(skipped_step) = fate(found, made, walk.steps.size) else panic("a bypass skips a mark")
+  Bypass { puzzle: found, skipped_step }
 }

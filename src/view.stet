@@ -35,7 +35,8 @@ pub fn show(edit app: App) {
       }
       some(:play(made)) => app.game = Game("Your draft", made)
       some(:search) => shop.start_search(app.limits, ui.elapsed())
-      some(:watch(shortcut)) => app.demo = Demo("The shortcut", shortcut)
+      some(:hunt) => shop.start_hunt(app.limits, ui.elapsed())
+      some(:watch(title, found)) => app.demo = Demo(title, found)
       none => {}
     }
   } else {
@@ -46,9 +47,7 @@ pub fn show(edit app: App) {
   if app.is_quitting { question_view.confirm_quit(edit app) }
 
   // A search goes on behind any screen that covers the workshop, since its clock does.
-  if edit app.workshop is some(shop)
-      and shop.inquiry is :running(_, _)
-      and ui.every("search", 1ms) {
+  if edit app.workshop is some(shop) and shop.is_searching() and ui.every("search", 1ms) {
     shop.continue_search(ui.elapsed())
   }
 }

@@ -653,12 +653,85 @@ test "a shortcut says what it does with the trick, and adopting it moves the mar
   expect marked_steps(window.press("u")) == steps
 }
 
+const holds = "Your trick holds. Every solution makes every marked push."
+
+// Returns the answer to `b`.
+fn Window.hunt(edit self) -> Text {
+  _ = @press("b")
+  status_of(@wait(1ms))
+}
+
+test "seeking a bypass needs a finished room, and then a mark" {
+  var fresh = Window.new()
+  expect fresh.press("nb").contains("There's no puzzle yet.")
+
+  var window = editing(two_ways, "luurrdLulD")
+  expect window.hunt() == "First mark your trick with t."
+  _ = window.press("\t,,,,,,t\t↑w")
+  expect window.hunt().ends_with("Mend the recording first.")
+}
+
+test "a bypass of the shortest solution can be watched, but not adopted" {
+  var window = searching(two_ways, "luurrdLulD", [7])
+  expect status_of(window.wait(1ms)) == shortest
+  expect window.hunt()
+    .starts_with("There's a bypass! It takes 8 moves, 4 pushes, and skips step 4.")
+
+  answer = window.press("")
+  expect window.press("a") == answer
+  screen = window.press("v")
+  expect screen.contains("The bypass: 8 moves") and screen.contains("Move 0 of 8  ▲→↑◄↑←▼▼")
+}
+
+test "a trick that every solution needs holds" {
+  (sketch, solution, move) = each((two_ways, "luurrdLulD", 10), (three_crates, "RuululDDR", 1))
+  var window = editing(sketch, solution, [move])
+  expect window.hunt() == holds
+}
+
+test "a hunt that runs out or is stopped says that there may still be a bypass" {
+  var window = editing(two_ways, "luurrdLulD", [10])
+  expect window.press("b").contains("Looking for a bypass")
+  _ = window.press(each("b", "s"))
+  expect status_of(window.wait(1ms)) == "The search was stopped. There may still be a bypass."
+
+  window.app.limits = Limits { time: 0s }
+  expect window.hunt() == "The search ran out of time. There may still be a bypass."
+  window.app.limits = Limits { time: 5s, bytes: 0 }
+  expect window.hunt() == "The search ran out of memory. There may still be a bypass."
+}
+
+test "b stops a search for a shortcut, and doesn't begin another" {
+  var window = searching(two_ways, "luurrdLulD", [7])
+  _ = window.press("b")
+  expect status_of(window.wait(1ms)) == "The search was stopped. There may still be a shortcut."
+}
+
+test "any edit ends a hunt, and withdraws its answer" {
+  var window = editing(two_ways, "luurrdLulD", each([7][..], [10][..]))
+  _ = window.press("b")
+  if each(true, false) { _ = window.wait(1ms) }
+  _ = window.press(each("\t,,,,,,t", "\t,x", "]", "↑↑g"))
+  status = status_of(window.wait(1ms))
+  expect not status.contains("bypass") and not status.contains("holds")
+}
+
+test "every key is listed on a screen of 80 by 24" {
+  var window = searching(three_crates, "UdRuuullDRlDuurrD", [1])
+  screen = window.wait(1ms)
+  for help in ["go and pull", "seek a bypass", "adopt the shortcut", "Esc   back", "step 17."] {
+    expect screen.contains(help)
+  }
+
+  expect window.press("\t").contains("t     trick on or off")
+}
+
 test "no keys on any size of screen crash it, or save a room that doesn't replay" (
   seed: u32,
   columns: u8,
   rows: u8,
 ) {
-  keys = "←←↑↑→→↓↓\t\r\x1b wgf[]-+,.xurpsvaednyt".char_list()
+  keys = "←←↑↑→→↓↓\t\r\x1b wgf[]-+,.xurpsvaednytb".char_list()
   var window = with_samples(), rng = random.new(seed)
   window.session.resize((Int(columns) / 2, Int(rows) / 8))
   _ = window.press(["", "↓↓e", detour][rng.below(3)])

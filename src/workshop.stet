@@ -1,4 +1,5 @@
 // The author's tools, and what each does to the draft.
+import ./bypass { Hunt, Reason }
 import ./collection { Entry }
 import ./distances
 import ./draft { Draft, Edit }
@@ -8,15 +9,18 @@ import ./recording { Recording, replay }
 import ./room { Length, Room, Tile }
 import ./rules { Position }
 import ./search { Limits, Outcome, Search }
-import ./trick { Fate }
+import ./trick { Bypass, Fate }
 
 pub type Mode = drawing | pulling
 
-// What's known about shortcuts in the draft as it is now.
+// What's known about shortcuts or bypasses in the draft as it is now.
 pub type Inquiry =
   | unasked
   | running(Search, started: Duration)
   | answered(Outcome, yours: Score, Fate)
+  | hunting(Hunt, started: Duration)
+  | bypassed(Bypass)
+  | not_bypassed(Reason)
 
 pub type Workshop {
   pub readonly draft: Draft,
@@ -60,7 +64,7 @@ pub type Workshop {
     (old @draft.recording.steps).is_prefix_of(@draft.recording.steps)
   }
   // Only a change to the draft costs the author a search or its answer.
-  claim every pub method except [start_search, continue_search, stop_search] {
+  claim every pub method except [start_search, start_hunt, continue_search, stop_search] {
     if identical(@draft, old @draft) { identical(@inquiry, old @inquiry) }
   }
 
@@ -227,6 +231,17 @@ pub fn Workshop.start_search(edit self, limits: Limits, now: Duration) {
   if @finished_puzzle() is some(made) { @inquiry = :running(Search(made, limits), now) }
 }
 
+pub fn Workshop.start_hunt(edit self, limits: Limits, now: Duration) {
+  made = @finished_puzzle() else return
+  if made.trick.is_empty() {
+    @notice = "First mark your trick with t."
+  } else {
+    @inquiry = :hunting(Hunt(made, limits), now)
+  }
+}
+
+pub fn Workshop.is_searching(self) -> Bool { @inquiry is :running(_, _) | :hunting(_, _) }
+
 pub fn Workshop.continue_search(edit self, now: Duration) {
   claim if old @inquiry is :running(search, started) {
     (@inquiry is :answered(:out_of_time(_), _, _)) == (now - started >= search.limits.time)
@@ -244,11 +259,23 @@ pub fn Workshop.continue_search(edit self, now: Duration) {
 
     @inquiry = :answered(outcome, search.puzzle.score(), fate)
   }
+
+  if edit @inquiry is :hunting(hunt, started) and hunt.advance(now - started) is some(finding) {
+    if finding is :bypass(_) and now - started >= hunt.model.limits.time {
+      @notice = "The search ran out of time. There may be a shorter bypass than this one."
+    }
+
+    @inquiry = match finding {
+      :bypass(found) => :bypassed(Bypass.of(found, hunt.model.puzzle, @draft.recording))
+      :nothing(reason) => :not_bypassed(reason)
+    }
+  }
 }
 
 pub fn Workshop.stop_search(edit self) {
+  sought = if @inquiry is :hunting(_, _) { "bypass" } else { "shortcut" }
   @inquiry = :unasked
-  @notice = "The search was stopped. There may still be a shortcut."
+  @notice = "The search was stopped. There may still be a {sought}."
 }
 
 // Makes another solution the recording, with as much of the trick as it keeps.

@@ -1,5 +1,5 @@
 import tasks
-import ./sketches { puzzle_of }
+import ./sketches { puzzle_of, two_ways }
 
 // Returns a room of 40 by 40, after the pen has drawn walls on all but its last row and column.
 fn walled_workshop() -> Workshop {
@@ -67,4 +67,15 @@ test "no tool keeps a copy of the room or the recording" {
   })
 
   expect not is_changed
+}
+
+test "a hunt that has found a bypass when its time goes shows it, and says that it ran out" {
+  var shop = Workshop.open(Entry { name: "a", puzzle: puzzle_of(two_ways, "luurrdLulD", [7]) })
+  shop.start_hunt(Limits { time: 5s }, 0s)
+  while edit shop.inquiry is :hunting(hunt, _) and (copy hunt).advance(5s) is some(:nothing(_)) {
+    expect hunt.advance(0s, work: 1) is none
+  }
+
+  shop.continue_search(5s)
+  expect shop.inquiry is :bypassed(_) and shop.notice.starts_with("The search ran out of time.")
 }

@@ -7,7 +7,7 @@ import ./search_view
 import ./widgets { Arrow, command }
 import ./workshop { Workshop }
 
-pub type Request = leave | play(Puzzle) | save(Puzzle) | search | watch(Puzzle)
+pub type Request = leave | play(Puzzle) | save(Puzzle) | search | hunt | watch(title: Text, Puzzle)
 
 pub fn show(edit shop: Workshop) -> Request? {
   var request: Request? = none
@@ -88,15 +88,19 @@ fn common_keys(edit shop: Workshop) -> Request? {
     request = :play(made)
   }
 
-  if shop.inquiry is :running(_, _) {
+  if shop.is_searching() {
     if command(:char('s'), "stop searching") { shop.stop_search() }
-  } else if command(:char('s'), "seek a shortcut") {
-    request = :search
+    if command(:char('b'), "stop searching") { shop.stop_search() }
+  } else {
+    if command(:char('s'), "seek a shortcut") { request = :search }
+    if command(:char('b'), "seek a bypass") { request = :hunt }
   }
 
   if shop.inquiry is :answered(:shortcut(found), _, _) {
-    if command(:char('v'), "view the shortcut") { request = :watch(found) }
+    if command(:char('v'), "view the shortcut") { request = :watch("The shortcut", found) }
     if command(:char('a'), "adopt the shortcut") { shop.adopt(found) }
+  } else if shop.inquiry is :bypassed(bypass) and command(:char('v'), "view the bypass") {
+    request = :watch("The bypass", bypass.puzzle)
   }
 
   if command(:enter, "save") and shop.finished_puzzle() is some(made) { request = :save(made) }
@@ -119,6 +123,9 @@ fn status(shop: Workshop) {
     :unasked => if shop.notice.is_empty() { ui.text(advice(shop)) }
     :running(search, _) => search_view.progress(search)
     :answered(outcome, yours, fate) => search_view.report(outcome, yours, fate)
+    :hunting(hunt, _) => search_view.hunt_progress(hunt)
+    :bypassed(bypass) => search_view.report_bypass(bypass)
+    :not_bypassed(reason) => search_view.report_no_bypass(reason)
   }
 }
 
