@@ -5,7 +5,12 @@ import ./grid { Square }
 import ./room { Room, Tile }
 import ./rules { Position }
 
-pub data Marks { cursor: Square? = none, obstacle: Square? = none, is_gripping: Bool = false }
+pub data Marks {
+  cursor: Square? = none,
+  obstacle: Square? = none,
+  dots: Set<Square> = Set(),
+  is_gripping: Bool = false,
+}
 
 // The colors are among the terminal's 256. With no `paper`, the floor's shows through.
 table Look       | small: Str | top: Str | bottom: Str | ink: u8 | paper: u8? {
@@ -20,6 +25,7 @@ table Look       | small: Str | top: Str | bottom: Str | ink: u8 | paper: u8? {
 }
 
 const cursor_style = Style { color: :numbered(226), background: :numbered(16), bold: true }
+const dot_style = Style { color: :numbered(213), background: :numbered(16), bold: true }
 const obstacle_style = Style { color: :numbered(231), background: :numbered(160), bold: true }
 
 // A square is 4 cells by 2 if the room fits that way, and otherwise 2 by 1. A room that's still too
@@ -53,6 +59,8 @@ pub fn show(room: Room, position: Position, dead: Set<Square>, marks: Marks = Ma
           frame.put(column, row + 1, if has_arms_out { "═╯╰═" } else { look.bottom }, style)
         }
 
+        // A dot leaves part of the square's shading in view, and the cursor doesn't cover it.
+        if marks.dots.has(square) { frame.put(column + 1, row, "•".repeat(width / 2), dot_style) }
         if square == marks.cursor { draw_cursor(edit frame, column, row, is_large) }
       }
     }

@@ -78,7 +78,13 @@ pub fn hunt_progress(hunt: Hunt) {
 pub fn report_bypass(bypass: Bypass) { ui.text(describe(bypass), style: widgets.caution) }
 
 fn describe(bypass: Bypass) -> Text {
-  "There's a bypass! It takes {bypass.puzzle.score()}, and skips step {bypass.skipped_step}."
+  advice = if bypass.dots.is_empty() {
+    "It uses only squares that you use."
+  } else {
+    "A wall on a dotted square would stop it."
+  }
+
+  "There's a bypass! It takes {bypass.puzzle.score()}, and skips step {bypass.skipped_step}. {advice}"
 }
 
 pub fn report_no_bypass(reason: Reason) {

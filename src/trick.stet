@@ -1,5 +1,5 @@
 // What another solution does with the author's trick.
-import ./grid { Direction }
+import ./grid { Direction, Square }
 import ./puzzle { Mark, Puzzle, is_same_room }
 import ./recording { Recording }
 import ./rules { makes }
@@ -44,11 +44,30 @@ pub fn carry_over(take other: Puzzle, made: Puzzle) -> Puzzle {
   other.with_trick(moves) catch _ { panic("the moves are pushes, in rising order") }
 }
 
-// A solution that never makes the push of this marked step.
-pub data Bypass { puzzle: Puzzle, skipped_step: Int }
+// A solution that never makes the push of this marked step. `dots` are the squares that it uses,
+// and that the recording never touches.
+pub data Bypass { puzzle: Puzzle, skipped_step: Int, dots: Set<Square> }
 
 // `made` is the recording's puzzle.
 pub fn Bypass.of(take found: Puzzle, made: Puzzle, walk: Recording) -> Bypass {
   :skipped(skipped_step) = fate(found, made, walk.steps.size) else panic("a bypass skips a mark")
-  Bypass { puzzle: found, skipped_step }
+  dots = dots_of(found, walk)
+  Bypass { puzzle: found, skipped_step, dots }
+}
+
+// A crate is only ever on a goal, or on a square where the figure stands before or after it. So the
+// goals and the figure's trail are all the squares that a recording touches, or a solution uses.
+fn dots_of(found: Puzzle, walk: Recording) -> Set<Square> {
+  touched = trail(walk.origin, walk.steps.map(step => step.direction))
+  trail(found.start.figure, found.solution).difference(touched).difference(found.room.goals)
+}
+
+fn trail(start: Square, moves: [Direction]) -> Set<Square> {
+  var squares = Set.of([start]), square = start
+  for direction in moves {
+    square = square.next(direction)
+    squares.add(square)
+  }
+
+  squares
 }

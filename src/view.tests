@@ -654,6 +654,7 @@ test "a shortcut says what it does with the trick, and adopting it moves the mar
 }
 
 const holds = "Your trick holds. Every solution makes every marked push."
+const wall_advice = "A wall on a dotted square would stop it."
 
 // Returns the answer to `b`.
 fn Window.hunt(edit self) -> Text {
@@ -675,7 +676,7 @@ test "a bypass of the shortest solution can be watched, but not adopted" {
   var window = searching(two_ways, "luurrdLulD", [7])
   expect status_of(window.wait(1ms)) == shortest
   expect window.hunt()
-    .starts_with("There's a bypass! It takes 8 moves, 4 pushes, and skips step 4.")
+    == "There's a bypass! It takes 8 moves, 4 pushes, and skips step 4. {wall_advice}"
 
   answer = window.press("")
   expect window.press("a") == answer
@@ -687,6 +688,63 @@ test "a trick that every solution needs holds" {
   (sketch, solution, move) = each((two_ways, "luurrdLulD", 10), (three_crates, "RuululDDR", 1))
   var window = editing(sketch, solution, [move])
   expect window.hunt() == holds
+}
+
+// Returns the dotted squares in reading order, by counting from the corner of the outer wall.
+fn dotted_squares(screen: Str, is_large: Bool = true) -> List<(Int, Int)> {
+  (left, top) = place_of(screen, "█")
+  (width, height) = if is_large { (4, 2) } else { (2, 1) }
+  var squares = List<(Int, Int)>()
+  for row, line in screen.lines()[1..] {
+    for column, char in line.char_list() {
+      if char == '•' {
+        squares.push_unique(((column - left) / width - 1, (row - top) / height - 1))
+      }
+    }
+  }
+
+  squares
+}
+
+test "a wall on a dotted square stops the bypass, and leaves the recording whole" {
+  var window = editing(two_ways, "luurrdLulD", [7])
+  _ = window.hunt()
+
+  // Both squares are shaded too.
+  screen = window.press(each("↑↑", "↑↑←"))
+  expect dotted_squares(screen) == [(0, 0), (1, 0)] and screen.contains("░••░")
+  expect not window.press("p").contains("•")
+  expect dotted_squares(window.press("\x1b\t")) == [(0, 0), (1, 0)]
+
+  walled = window.press("\tw")
+  expect dotted_squares(walled).is_empty() and walled.contains("Step 10 of 10")
+  expect window.hunt() == holds
+}
+
+test "dots show in a room that's drawn small, even under the cursor" {
+  var window = editing(two_ways + "|###".repeat(6), "luurrdLulD", [7])
+  _ = window.hunt()
+  screen = window.press("↑↑↑↑↑")
+  expect dotted_squares(screen, is_large: false) == [(0, 0), (1, 0)] and screen.contains("░•»•")
+}
+
+test "a bypass may take more pushes, and need only skip one mark" {
+  var window = editing(three_crates, "RuululDDR", [1, 9])
+  expect window.hunt()
+    == "There's a bypass! It takes 15 moves, 6 pushes, and skips step 1. {wall_advice}"
+  expect dotted_squares(window.press("")) == [(2, 0)]
+  expect dotted_squares(window.press("s")).is_empty()
+}
+
+test "a bypass of the Cellar uses only the author's squares" {
+  var window = with_samples()
+  expect window.press("↓↓↓e\t,,,,,t\r\r").contains("Step 52 of 57 (trick)")
+  _ = window.press("\x1be")
+  expect window.hunt()
+    == "There's a bypass! It takes 66 moves, 11 pushes, and skips step 52. It uses only squares that you use."
+  expect not window.press("").contains("•")
+  expect not status_of(window.press("\t,,,,,t")).contains("bypass")
+  expect window.hunt() == "First mark your trick with t."
 }
 
 test "a hunt that runs out or is stopped says that there may still be a bypass" {

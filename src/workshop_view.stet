@@ -44,6 +44,7 @@ fn marks(shop: Workshop) -> Marks {
   Marks {
     cursor: if shop.mode is :drawing { shop.cursor } else { none },
     obstacle: shop.draft.end.broken.map(broken => broken.obstacle.square()),
+    dots: if shop.inquiry is :bypassed(bypass) { bypass.dots } else { Set() },
     is_gripping: shop.mode is :pulling and shop.is_gripping,
   }
 }
