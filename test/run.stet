@@ -43,14 +43,17 @@ fn session(steps: [(Str, Str)]) {
 }
 
 // A room of 100 by 100, with a crate to push along each row. It's far too large to search.
+// Every push is marked as part of its trick.
 fn save_warehouse() {
   edge = "#".repeat(102)
   lanes = List.filled_by(100, y => "#{if y == 0 { "@" } else { " " }}${" ".repeat(97)}.#")
   solution = List.filled(100, "R".repeat(98)).join("l".repeat(98) + "d")
+  trick = List.filled_by(solution.size, i => i + 1).filter(move => solution[move - 1] == 'R')
   room = json.object()
     .put("name", "Warehouse")
     .put("rows", [edge] + lanes + [edge])
     .put("solution", solution)
+    .put("trick", trick)
     .finish()
   io.save("crates.json", `{"rooms":[` + room + "]}")
 }
@@ -58,11 +61,14 @@ fn save_warehouse() {
 fn main() {
   session([("", "0 rooms"), ("ng\x1b[Cf\t\x1b[C\rHall\r", "Saved"), ("\x1b", "1 room")])
   session([("", "Hall"), ("\r\x1b[D", "Solved!"), ("\x1b", "1 room")])
+  session([("", "Hall"), ("e\tt\r\r", "Saved"), ("\x1b", "1 room")])
+  session([("", "Hall"), ("eb", "There's a bypass!"), ("\x1b", "1 room")])
 
   save_warehouse()
   session([
     ("", "Warehouse"),
     ("es", "The search ran out of time."),
+    ("b", "There may still be a bypass."),
     ("w", "The recording breaks at step"),
     ("\x03", "Quit and throw your changes away?"),
     ("nu\r\r", "Saved, with a solution of 19,601 moves"),
