@@ -2,9 +2,10 @@
 //
 // Each marked push has a search of its own, which bans it. They follow a lead each in turn, so one
 // that's slow to settle can't hold up the others, and they share the limits.
-import ./puzzle { Puzzle, Score }
-import ./rules { Push }
-import ./search { Limits, Search, work_per_slice }
+import ./grid { Direction }
+import ./puzzle { Puzzle, Score, is_same_room }
+import ./rules { Push, makes, push_count, solves }
+import ./search { Limits, Search, beats, work_per_slice }
 
 // Roughly what a search holds for each square of the room and each move of the solution, before it
 // has visited anything.
@@ -15,7 +16,27 @@ pub type Reason = holds | out_of_time | out_of_memory
 
 pub type Finding = bypass(Puzzle) | nothing(Reason)
 
-data Best { puzzle: Puzzle, score: Score }
+// The moves solve the puzzle, and never make the push.
+spec fn skips(moves: [Direction], puzzle: Puzzle, push: Push) -> Bool {
+  solves(puzzle.room, puzzle.start, moves) and not makes(puzzle.room, puzzle.start, moves, push)
+}
+
+pub spec fn is_bypass(moves: [Direction], puzzle: Puzzle) -> Bool {
+  any mark in puzzle.trick { skips(moves, puzzle, mark.push) }
+}
+
+// What each finding tells the author.
+pub spec fn Finding.is_true_of(self, puzzle: Puzzle) -> Bool {
+  match self {
+    :bypass(found) => is_same_room(found, puzzle) and is_bypass(found.solution, puzzle)
+    :nothing(:holds) => every moves: List<Direction> { not is_bypass(moves, puzzle) }
+    :nothing(:out_of_time | :out_of_memory) => true
+  }
+}
+
+type Best { puzzle: Puzzle, score: Score }
+  claim @score.moves == @puzzle.solution.size
+    and @score.pushes == push_count(@puzzle.room, @puzzle.start, @puzzle.solution)
 
 pub type Hunt {
   // The searches are copied from this one, which never runs.
@@ -27,8 +48,44 @@ pub type Hunt {
   bytes_used: Int = 0,
   is_hurrying: Bool = false,
 }
+  claim every push in @unstarted { is_marked(@model.puzzle, push) }
+  claim every search in @searches.items() { is_sound(search, @model.puzzle, @is_hurrying) }
+  claim if @best is some(best) {
+    is_same_room(best.puzzle, @model.puzzle) and is_bypass(best.puzzle.solution, @model.puzzle)
+  }
+  // No mark is overlooked.
+  claim every mark in @model.puzzle.trick {
+    @unstarted.has(mark.push)
+      or any search in @searches.items() { search.banned == mark.push }
+      or is_settled(mark.push, @model.puzzle, @best, @is_hurrying)
+  }
+
+spec fn is_marked(puzzle: Puzzle, push: Push) -> Bool {
+  any mark in puzzle.trick { mark.push == push }
+}
+
+spec fn is_sound(search: Search, puzzle: Puzzle, is_hurrying: Bool) -> Bool {
+  identical(search.puzzle, puzzle)
+    and search.banned is some(push)
+    and is_marked(puzzle, push)
+    and search.has_missed_nothing()
+    and (is_hurrying or not search.is_hurrying)
+}
+
+// If any solution skips the push, a bypass has been found. It's as short, unless that was in a
+// hurry.
+spec fn is_settled(push: Push, puzzle: Puzzle, best: Best?, is_hurrying: Bool) -> Bool {
+  every moves: List<Direction> {
+    if skips(moves, puzzle, push) {
+      best is some(found) and (is_hurrying or not beats(moves, found.puzzle, :moves, none))
+    }
+  }
+}
 
 pub fn Hunt.new(puzzle: Puzzle, limits: Limits) -> Hunt {
+  claim identical(result.model.puzzle, puzzle) and result.model.limits == limits
+  claim not result.is_hurrying
+
   Hunt {
     model: Search(puzzle, limits),
     unstarted: Set.of(puzzle.trick.map(mark => mark.push)).keys(),
@@ -40,6 +97,30 @@ pub fn Hunt.layouts_seen(self) -> Int { @searches.map(search => search.layouts_s
 // Does one slice of the work, and returns none if there's more to do. `elapsed` is the time since
 // the hunt began.
 pub fn Hunt.advance(edit self, elapsed: Duration, work: Int = work_per_slice) -> Finding? {
+  claim identical(@model, old @model)
+  claim if result is some(finding) { finding.is_true_of(@model.puzzle) }
+
+  // A hunt whose time is up says so, unless it has already found a bypass. No other says so.
+  claim if elapsed >= @model.limits.time {
+    if old @best is none {
+      result is some(:nothing(:out_of_time))
+    } else {
+      result is some(:bypass(_))
+    }
+  } else {
+    result is not some(:nothing(:out_of_time))
+  }
+
+  claim if result is some(:nothing(:out_of_memory)) { @bytes_used > @model.limits.bytes }
+  claim if result is some(:nothing(_)) { @best is none }
+
+  // Until half of a limit is gone, a bypass is the best there is.
+  claim if result is some(:bypass(found)) and not @is_hurrying {
+    every moves: List<Direction> {
+      not (is_bypass(moves, @model.puzzle) and beats(moves, found, :moves, none))
+    }
+  }
+
   limits = @model.limits
   if elapsed >= limits.time {
     @is_hurrying = true
@@ -84,22 +165,22 @@ fn Hunt.take_turn(edit self, edit work_done: Int) {
 
   had_fallback = search.fallback is not none
   if search.step(edit work_done) is some(outcome) {
-    if outcome is :shortcut(found) { @consider(found) }
+    if outcome is :shortcut(found) { keep_shorter(edit @best, found) }
     return
   }
 
-  if not had_fallback and search.fallback is some(found) { @consider(found) }
+  if not had_fallback and search.fallback is some(found) { keep_shorter(edit @best, found) }
   @bytes_used += bytes_held_by(search)
   @searches.push_back(search)
 }
 
-fn Hunt.consider(edit self, found: Puzzle) {
+fn keep_shorter(edit best: Best?, found: Puzzle) {
   score = found.score()
-  if @best is some(best) and (best.score.pushes, best.score.moves) <= (score.pushes, score.moves) {
+  if best is some(kept) and (kept.score.pushes, kept.score.moves) <= (score.pushes, score.moves) {
     return
   }
 
-  @best = Best { puzzle: found, score }
+  best = Best { puzzle: found, score }
 }
 
 fn items_in(puzzle: Puzzle) -> Int {

@@ -62,6 +62,15 @@ test "a bypass that's still being improved is shown once half of a limit is gone
   expect hunt.advance(each(5s, 10s), work: 1) is some(:bypass(_))
 }
 
+test "it begins to hurry when half of its memory is gone, and no sooner" {
+  var hunt = Hunt(slow_and_quick([1]), Limits { ..roomy, bytes: 100_000 })
+  while hunt.bytes_used < 50_000 {
+    expect hunt.advance(0s, work: 1) is none and not hunt.is_hurrying
+  }
+
+  expect hunt.advance(0s, work: 1) is none and hunt.is_hurrying
+}
+
 test "the marks share one limit on memory" {
   made = puzzle_of("@${" ".repeat(49)}.", "R".repeat(50), List.filled_by(50, i => i + 1))
   expect run(Hunt(made.with_trick([50]), Limits { ..roomy, bytes: 50_000 })) is :nothing(:holds)

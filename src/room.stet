@@ -45,10 +45,18 @@ pub fn Room.open_squares(self) -> List<Square> {
   squares
 }
 
+// This is the other room with a wall on that square, and the same goals.
+pub spec fn Room.adds_wall_to(self, other: Room, wall: Square) -> Bool {
+  identical(@goals, other.goals) and every square: Square {
+    @is_open(square) == (other.is_open(square) and square != wall)
+  }
+}
+
 pub fn Room.paint(edit self, square: Square, tile: Tile) {
   require @contains(square)
   claim @tile(square) == tile
   claim every other: Square { other == square or @tile(other) == (old self).tile(other) }
+  claim if tile is :wall and not (old @goals).has(square) { @adds_wall_to(old self, square) }
 
   _ = @walls.swap_remove(square)
   _ = @goals.swap_remove(square)

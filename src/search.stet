@@ -112,9 +112,18 @@ pub fn Search.without(self, banned: Push) -> Search {
 
 pub fn Search.layouts_seen(self) -> Size { @visits.size }
 
-// No solution that this search could still find has fewer pushes than this.
+// Returns a number of pushes that every solution needs, unless it makes the banned push.
 pub fn Search.fewest_pushes(self) -> Int {
+  proved require @has_missed_nothing()
+  claim every moves: List<Direction> {
+    if solves(@puzzle.room, @puzzle.start, moves)
+        and avoids(@puzzle.room, @puzzle.start, moves, @banned) {
+      result <= push_count(@puzzle.room, @puzzle.start, moves)
+    }
+  }
+
   if not @is_hurrying and @leads.peek() is some(lead) {
+    proof top_lead_is_best(self, lead)
     lead.score.pushes + lead.pushes_left
   } else {
     0
@@ -158,6 +167,7 @@ pub fn Search.advance(edit self, elapsed: Duration, work: Int = work_per_slice) 
   var work_done = 0
   while work_done < work {
     invariant @has_missed_nothing()
+    invariant identical(@puzzle, old @puzzle) and @limits == old @limits and @banned == old @banned
     invariant if @is_hurrying and not old @is_hurrying {
       elapsed >= @limits.time / 2 or @bytes_used() >= @limits.bytes / 2
     }
@@ -186,7 +196,7 @@ pub fn Search.step(edit self, edit work_done: Int) -> Outcome? {
     is_unbeaten(found, :moves, @banned)
   }
 
-  claim if @is_hurrying { old @is_hurrying }
+  claim if @is_hurrying { old @is_hurrying and @visits.size >= old @visits.size }
 
   proof if @leads.is_empty() { nothing_wins(self) }
   match @next_lead() {

@@ -1,8 +1,11 @@
 // What another solution does with the author's trick.
+part proofs/dots
+
 import ./grid { Direction, Square }
 import ./puzzle { Mark, Puzzle, is_same_room }
-import ./recording { Recording }
-import ./rules { makes }
+import ./recording { Recording, Step, walked }
+import ./room { Room }
+import ./rules { Position, makes, moved, solves }
 
 pub type Fate = no_trick | kept | skipped(step: Int)
 
@@ -49,7 +52,25 @@ pub fn carry_over(take other: Puzzle, made: Puzzle) -> Puzzle {
 pub data Bypass { puzzle: Puzzle, skipped_step: Int, dots: Set<Square> }
 
 // `made` is the recording's puzzle.
+pub spec fn Bypass.is_true_of(self, made: Puzzle, walk: Recording) -> Bool {
+  is_same_room(@puzzle, made)
+    and Fate.skipped(@skipped_step).is_true_of(@puzzle.solution, made, walk.steps.size)
+    and every dot in @dots { is_safe_to_wall(dot, @puzzle, walk) }
+}
+
+// A wall on the square stops the solution, and the recording still ends where it did.
+spec fn is_safe_to_wall(dot: Square, found: Puzzle, walk: Recording) -> Bool {
+  not found.room.goals.has(dot) and every walled: Room {
+    if walled.adds_wall_to(found.room, dot) {
+      not solves(walled, found.start, found.solution)
+        and walked(walled, walk.origin, walk.steps) == walked(found.room, walk.origin, walk.steps)
+    }
+  }
+}
+
 pub fn Bypass.of(take found: Puzzle, made: Puzzle, walk: Recording) -> Bypass {
+  claim if is_same_room(old found, made) { result.is_true_of(made, walk) }
+
   :skipped(skipped_step) = fate(found, made, walk.steps.size) else panic("a bypass skips a mark")
   dots = dots_of(found, walk)
   Bypass { puzzle: found, skipped_step, dots }
@@ -58,15 +79,35 @@ pub fn Bypass.of(take found: Puzzle, made: Puzzle, walk: Recording) -> Bypass {
 // A crate is only ever on a goal, or on a square where the figure stands before or after it. So the
 // goals and the figure's trail are all the squares that a recording touches, or a solution uses.
 fn dots_of(found: Puzzle, walk: Recording) -> Set<Square> {
+  claim every dot in result { is_safe_to_wall(dot, found, walk) }
+
+  used = trail(found.start.figure, found.solution)
   touched = trail(walk.origin, walk.steps.map(step => step.direction))
-  trail(found.start.figure, found.solution).difference(touched).difference(found.room.goals)
+  dots = Set.of(used).difference(Set.of(touched)).difference(found.room.goals)
+  prove every dot in dots {
+    every walled: Room {
+      if walled.adds_wall_to(found.room, dot) {
+        not solves(walled, found.start, found.solution)
+          and walked(walled, walk.origin, walk.steps) == walked(found.room, walk.origin, walk.steps)
+      }
+    }
+  } by {
+    trail_is_open(walled, found.start, found.solution, used)
+    wall_is_missed(found.room, walled, dot, walk.origin, walk.steps, touched)
+  }
+
+  dots
 }
 
-fn trail(start: Square, moves: [Direction]) -> Set<Square> {
-  var squares = Set.of([start]), square = start
-  for direction in moves {
-    square = square.next(direction)
-    squares.add(square)
+// Returns the squares that the figure stands on, from the start.
+fn trail(start: Square, moves: [Direction]) -> List<Square> {
+  claim is_trail(result, start, moves)
+
+  var squares: List<Square> = [start]
+  for index, direction in moves {
+    invariant is_trail(squares, start, moves[..index])
+
+    squares.push(squares[index].next(direction))
   }
 
   squares

@@ -1,5 +1,5 @@
 // The author's tools, and what each does to the draft.
-import ./bypass { Hunt, Reason }
+import ./bypass { Finding, Hunt, Reason }
 import ./collection { Entry }
 import ./distances
 import ./draft { Draft, Edit }
@@ -10,6 +10,8 @@ import ./room { Length, Room, Tile }
 import ./rules { Position }
 import ./search { Limits, Outcome, Search }
 import ./trick { Bypass, Fate }
+
+const late_bypass = "The search ran out of time. There may be a shorter bypass than this one."
 
 pub type Mode = drawing | pulling
 
@@ -54,6 +56,15 @@ pub type Workshop {
       and if outcome is :shortcut(found) {
         fate.is_true_of(found.solution, made, @draft.recording.steps.size)
       }
+  }
+  claim if @inquiry is :hunting(hunt, _) {
+    @draft.recording.puzzle(@draft.room) is some(made) and identical(hunt.model.puzzle, made)
+  }
+  claim if @inquiry is :bypassed(bypass) {
+    @draft.recording.puzzle(@draft.room) is some(made) and bypass.is_true_of(made, @draft.recording)
+  }
+  claim if @inquiry is :not_bypassed(reason) {
+    @draft.recording.puzzle(@draft.room) is some(made) and Finding.nothing(reason).is_true_of(made)
   }
   // No tool costs the author a step, apart from those that are meant to.
   claim every pub method except [cut, undo, redo, adopt] {
@@ -250,6 +261,15 @@ pub fn Workshop.continue_search(edit self, now: Duration) {
       }
   }
 
+  claim if old @inquiry is :hunting(hunt, started) {
+    if now - started >= hunt.model.limits.time {
+      @inquiry is :not_bypassed(:out_of_time)
+        or (@inquiry is :bypassed(_) and @notice == late_bypass)
+    } else {
+      @inquiry is not :not_bypassed(:out_of_time)
+    }
+  }
+
   if edit @inquiry is :running(search, started) and search.advance(now - started) is some(outcome) {
     fate: Fate = if outcome is :shortcut(found) {
       trick.fate(found, search.puzzle, @draft.recording.steps.size)
@@ -261,9 +281,7 @@ pub fn Workshop.continue_search(edit self, now: Duration) {
   }
 
   if edit @inquiry is :hunting(hunt, started) and hunt.advance(now - started) is some(finding) {
-    if finding is :bypass(_) and now - started >= hunt.model.limits.time {
-      @notice = "The search ran out of time. There may be a shorter bypass than this one."
-    }
+    if finding is :bypass(_) and now - started >= hunt.model.limits.time { @notice = late_bypass }
 
     @inquiry = match finding {
       :bypass(found) => :bypassed(Bypass.of(found, hunt.model.puzzle, @draft.recording))
