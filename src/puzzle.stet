@@ -108,6 +108,11 @@ pub fn Puzzle.pushes(self) -> List<Push?> {
 
 // Returns the same puzzle, with just these moves marked.
 pub fn Puzzle.with_trick(take self, moves: [Int]) -> Puzzle {
+  claim succeeds == every index, move in moves {
+    pushes_made(old @room, old @start, old @solution).get(move - 1) is some(some(_))
+      and (index == 0 or moves[index - 1] < move)
+  }
+
   claim if succeeds {
     identical(result, Puzzle { ..old self, trick: result.trick }) and result.marked_moves() == moves
   }

@@ -2,7 +2,7 @@
 import ./grid { Direction, Square }
 import ./puzzle { Puzzle }
 import ./room { Room }
-import ./rules { Position, fits, is_solved, moved, solves }
+import ./rules { Position, fits, is_solved, moved, pushes_made, solves }
 
 // A step that pulls brings along the crate that's behind the figure. The author can mark it as part
 // of the trick.
@@ -171,6 +171,14 @@ spec fn retraces(moves: [Direction], steps: [Step]) -> Bool {
   }
 }
 
+// Each move that undoes a pull is a push.
+spec fn pushes_undo_pulls(room: Room, start: Position, moves: [Direction], steps: [Step]) -> Bool {
+  pushes = pushes_made(room, start, moves)
+  pushes.size == moves.size
+    and moves.size <= steps.size
+    and every index, push in pushes { push is not none or not steps[steps.size - 1 - index].pulls }
+}
+
 // Returns the puzzle that starts where the recording ends. A game is over as soon as it's solved,
 // so the solution leaves out any steps from before the room was last solved, and their marks.
 pub fn Recording.puzzle(self, room: Room) -> Puzzle? {
@@ -193,13 +201,29 @@ pub fn Recording.puzzle(self, room: Room) -> Puzzle? {
   (start, solution) = try @unwind(room)
   if is_solved(room, start) { return none }
 
+  marked = @marked_moves(solution.size)
+  made = Puzzle(room, start, solution) catch _ { panic("`unwind` is proved to give a solution") }
+  made.with_trick(marked) catch _ {
+    prove false
+    panic("only pulls are marked, and a push undoes each")
+  }
+}
+
+// Returns the numbers of the moves that undo marked steps, in a solution of this length.
+fn Recording.marked_moves(self, length: Size) -> List<Int> {
+  require length <= @steps.size
+  claim every move: Int {
+    result.has(move) == (1 <= move <= length and @steps[@steps.size - move].is_marked)
+  }
+
+  claim every index in 1..result.size { result[index - 1] < result[index] }
+
   var marked = List<Int>()
-  for move in 1..=solution.size {
+  for move in 1..=length {
     if @steps[@steps.size - move].is_marked { marked.push(move) }
   }
 
-  made = Puzzle(room, start, solution) catch _ { panic("`unwind` is proved to give a solution") }
-  made.with_trick(marked) catch _ { panic("only pulls are marked, and a push undoes each") }
+  marked
 }
 
 // Returns where the recording ends, and the moves that lead back from there.
@@ -210,7 +234,9 @@ fn Recording.unwind(self, room: Room) -> (Position, List<Direction>)? {
     walked(room, @origin, @steps) is none
   }
 
-  claim if result is some((_, moves)) { retraces(moves, @steps) }
+  claim if result is some((start, moves)) {
+    retraces(moves, @steps) and pushes_undo_pulls(room, start, moves, @steps)
+  }
 
   if room.tile(@origin) is not :floor {
     proof stays_broken(room, @origin, @steps, 0)
@@ -221,6 +247,7 @@ fn Recording.unwind(self, room: Room) -> (Position, List<Direction>)? {
   for index, step in @steps {
     invariant walked(room, @origin, @steps[..index]) == position and fits(room, position)
     invariant solves(room, position, moves) and retraces(moves, @steps[..index])
+    invariant pushes_undo_pulls(room, position, moves, @steps[..index])
 
     if obstacle_to(room, position, step) is not none {
       proof stays_broken(room, @origin, @steps, index + 1)

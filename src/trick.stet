@@ -1,6 +1,7 @@
 // What another solution does with the author's trick.
 part proofs/dots
 
+import ./bypass { is_bypass }
 import ./grid { Direction, Square }
 import ./puzzle { Mark, Puzzle, is_same_room }
 import ./recording { Recording, Step, walked }
@@ -69,7 +70,8 @@ spec fn is_safe_to_wall(dot: Square, found: Puzzle, walk: Recording) -> Bool {
 }
 
 pub fn Bypass.of(take found: Puzzle, made: Puzzle, walk: Recording) -> Bypass {
-  claim if is_same_room(old found, made) { result.is_true_of(made, walk) }
+  proved require is_same_room(found, made) and is_bypass(found.solution, made)
+  claim result.is_true_of(made, walk)
 
   :skipped(skipped_step) = fate(found, made, walk.steps.size) else panic("a bypass skips a mark")
   dots = dots_of(found, walk)
