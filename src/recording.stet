@@ -204,6 +204,7 @@ pub fn Recording.puzzle(self, room: Room) -> Puzzle? {
   marked = @marked_moves(solution.size)
   made = Puzzle(room, start, solution) catch _ { panic("`unwind` is proved to give a solution") }
   made.with_trick(marked) catch _ {
+    // A panic here would lose the draft, so this shows that it's never reached.
     prove false
     panic("only pulls are marked, and a push undoes each")
   }

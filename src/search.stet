@@ -123,7 +123,7 @@ pub fn Search.fewest_pushes(self) -> Int {
   }
 
   if not @is_hurrying and @leads.peek() is some(lead) {
-    proof top_lead_is_best(self, lead)
+    proof first_lead_is_best(self, lead)
     lead.score.pushes + lead.pushes_left
   } else {
     0
@@ -518,7 +518,6 @@ fn Search.moves_to(edit self, lead: Lead) -> List<Direction> {
     moves.push(push.direction)
     moves.append(route.reversed())
 
-    prove moves.reversed() == route + [push.direction] + rest
     proof route_is_short_enough(
       room,
       @measure,

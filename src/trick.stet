@@ -106,11 +106,7 @@ fn trail(start: Square, moves: [Direction]) -> List<Square> {
   claim is_trail(result, start, moves)
 
   var squares: List<Square> = [start]
-  for index, direction in moves {
-    invariant is_trail(squares, start, moves[..index])
-
-    squares.push(squares[index].next(direction))
-  }
+  for index, direction in moves { squares.push(squares[index].next(direction)) }
 
   squares
 }

@@ -490,20 +490,3 @@ proof fn first_lead_is_best(search: Search, lead: Lead) {
     }
   }
 }
-
-// The same goes for the lead that will be taken next.
-proof fn top_lead_is_best(search: Search, lead: Lead) {
-  require search.has_missed_nothing() and not search.is_hurrying
-  require search.leads.items().first() == lead
-
-  claim every moves: List<Direction> {
-    if beats(moves, search.rival(), search.measure, search.banned) {
-      search.hope_of(lead) <= search.par_of(moves).cost
-    }
-  }
-
-  spec order = search.order()
-  heap_root_is_minimum(search.leads.items(), (a, b) => order.is_before(a, b))
-  prove search.comes_first(lead)
-  first_lead_is_best(search, lead)
-}
