@@ -21,7 +21,7 @@ claim before io.update(wait: longest) { longest <= 5s }
 // Builds crate-pushing puzzles backward, and plays them.
 data Options {
   file: cli.File?,             // the collection of rooms, or else crates.json
-  search_time: Duration = 5s,  // how long a search for shortcuts may take
+  search_time: Duration = 5s,  // how long a search for a shortcut or a bypass may take
 }
 
 Options is cli.Cli { file as "FILE" }
