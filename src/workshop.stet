@@ -267,6 +267,9 @@ pub fn Workshop.continue_search(edit self, now: Duration) {
         or (@inquiry is :bypassed(_) and @notice == late_bypass)
     } else {
       @inquiry is not :not_bypassed(:out_of_time)
+        and if @inquiry is :hunting(later, since) {
+          since == started and later.model.limits == hunt.model.limits
+        }
     }
   }
 
