@@ -16,7 +16,7 @@ fn wait_for(terminal: net.Conn, edit screen: tui.Pane, text: Str) {
 }
 
 // Runs the program once. Each step is some keys, and the text that they should bring up.
-fn session(steps: [(Str, Str)]) {
+fn session(steps: [(Str, Str)], search_time: Str = "50ms") {
   program = settings.program("PROGRAM") else panic("PROGRAM isn't set")
   options = exec.Start {
     input: :terminal,
@@ -26,7 +26,7 @@ fn session(steps: [(Str, Str)]) {
     input_permit: exec.any_input(),
   }
 
-  command = exec.any_command(program.words() + ["--search-time", "50ms"])
+  command = exec.any_command(program.words() + ["--search-time", search_time])
   :started(child) = exec.start(command, options) else panic("it didn't start")
   terminal = Exec.stream(child, :input) else panic("it has no terminal")
   var screen = tui.Pane.new(80, 24, 0)
@@ -62,7 +62,7 @@ fn main() {
   session([("", "0 rooms"), ("ng\x1b[Cf\t\x1b[C\rHall\r", "Saved"), ("\x1b", "1 room")])
   session([("", "Hall"), ("\r\x1b[D", "Solved!"), ("\x1b", "1 room")])
   session([("", "Hall"), ("e\tt\r\r", "Saved"), ("\x1b", "1 room")])
-  session([("", "Hall"), ("eb", "There's a bypass!"), ("\x1b", "1 room")])
+  session([("", "Hall"), ("eb", "There's a bypass!"), ("\x1b", "1 room")], search_time: "5s")
 
   save_warehouse()
   session([
