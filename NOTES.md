@@ -11,6 +11,8 @@
 8. I'm told that my trick holds only if every solution makes every marked push, and never by a search that ran out.
 9. A bypass that I'm shown solves the room, and really skips the step that it names.
 10. A wall on a dotted square stops that bypass, and never breaks my recording.
+11. Putting a wall on spare floor never costs me the answer that my solution is the shortest, or that my trick holds.
+12. A wall on spare floor never breaks my recording, or changes a step or a mark.
 
 ## Other rules
 - Steps are numbered as they were recorded, from the solved room backward. So the first step affected is the latest of the player's moves.
@@ -19,7 +21,10 @@
 - Changing a goal, the room's size or the figure's start can break a recording just as a wall can, and is reported in the same way.
 - A break's square is marked even if the room has shrunk past it. If it's out of view, an arrow at the edge points to it.
 - Shading considers one crate alone, with the figure wherever suits it best. A crate on an unshaded square may still be stuck.
-- Any edit stops a search and withdraws its answer.
+- Spare floor is the floor that my recording never touches. The recording touches every goal, and the squares of any steps that the solution leaves out.
+- Any edit stops a running search, and withdraws a shortcut, a bypass, or word that a search ran out.
+- "Your solution is the shortest" and "Your trick holds" stay while walls go on and come off the floor that was spare when the search ran, whether by `w`, dragging, `u` or `r`. Every other edit withdraws them, and undoing it doesn't bring them back. Answers aren't saved.
+- Taking off a wall that stood during the latest search withdraws its answer, even if an earlier answer outlasted that wall. The search never tried that square, so there may be a way through it.
 - One solution is shorter than another if it has fewer pushes, or as many pushes and fewer moves. A way with more pushes is never a shortcut.
 - A search that has used less than half of its time and memory shows the best shortcut: the fewest pushes, and of those the fewest moves. Past half, it may show any shortcut.
 - A search says that no way has fewer pushes, or that nothing saves a push, only when that's true.
@@ -31,7 +36,7 @@
 - A search for a bypass has the limits of one for a shortcut, and shows the best bypass until half of one is gone. The marks take turns, so one that's slow to settle doesn't hide another's quick bypass.
 - If a search has found a bypass, and its whole time goes before it can show it, it shows the bypass and also says that it ran out of time.
 - Only one search runs at a time. `s` or `b` stops it, whichever began it.
-- While a bypass is the answer, every square that it uses and my recording never touches is dotted. The recording touches every goal, and the squares of any steps that the solution leaves out.
+- While a bypass is the answer, all the spare floor that it uses is dotted.
 - Adopting a shortcut moves each mark to the lowest new step that stands for the same push, and drops the marks that have none. One undo brings everything back.
 - A saved room's `trick` has the numbers of its solution's marked moves, from 1, in rising order. A room without one has no marks. If a number is out of order, repeated or not a push of the solution, the room is damaged.
 - Names are compared exactly, once spaces are trimmed from their ends. Saving an edited room under a new name keeps the old one too.
