@@ -4,9 +4,10 @@ part proofs/dots
 import ./bypass { is_bypass }
 import ./grid { Direction, Square }
 import ./puzzle { Mark, Puzzle, is_same_room }
-import ./recording { Recording, Step, walked }
+import ./recording { Recording, walked }
 import ./room { Room }
 import ./rules { Position, makes, moved, solves }
+import ./spare { is_trail, spare_floor, trail, wall_is_missed }
 
 pub type Fate = no_trick | kept | skipped(step: Int)
 
@@ -78,14 +79,13 @@ pub fn Bypass.of(take found: Puzzle, made: Puzzle, walk: Recording) -> Bypass {
   Bypass { puzzle: found, skipped_step, dots }
 }
 
-// A crate is only ever on a goal, or on a square where the figure stands before or after it. So the
-// goals and the figure's trail are all the squares that a recording touches, or a solution uses.
+// A solution uses only the goals and the figure's trail, just as a recording does.
 fn dots_of(found: Puzzle, walk: Recording) -> Set<Square> {
   claim every dot in result { is_safe_to_wall(dot, found, walk) }
 
   used = trail(found.start.figure, found.solution)
-  touched = trail(walk.origin, walk.steps.map(step => step.direction))
-  dots = Set.of(used).difference(Set.of(touched)).difference(found.room.goals)
+  dots = Set.of(used).intersection(spare_floor(found.room, walk))
+  spec touched = trail(walk.origin, walk.steps.map(step => step.direction))
   prove every dot in dots {
     every walled: Room {
       if walled.adds_wall_to(found.room, dot) {
@@ -99,14 +99,4 @@ fn dots_of(found: Puzzle, walk: Recording) -> Set<Square> {
   }
 
   dots
-}
-
-// Returns the squares that the figure stands on, from the start.
-fn trail(start: Square, moves: [Direction]) -> List<Square> {
-  claim is_trail(result, start, moves)
-
-  var squares: List<Square> = [start]
-  for index, direction in moves { squares.push(squares[index].next(direction)) }
-
-  squares
 }
