@@ -60,8 +60,9 @@ pub fn Draft.change(edit self, take change: Edit) {
   @redos.clear()
 }
 
-pub fn Draft.can_undo(self) -> Bool { not @undos.is_empty() }
-pub fn Draft.can_redo(self) -> Bool { not @redos.is_empty() }
+// These return the edit that `undo` or `redo` would make, if there is one.
+pub fn Draft.next_undo(self) -> read Edit? { @undos.last() }
+pub fn Draft.next_redo(self) -> read Edit? { @redos.last() }
 
 pub fn Draft.undo(edit self) {
   inverse = @apply(@undos.pop() else return)

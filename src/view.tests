@@ -557,13 +557,16 @@ test "a search that stops while it counts moves only rules out fewer pushes" {
     == "The search ran out of memory. No way has fewer pushes, but one may have fewer moves."
 }
 
-test "any edit ends a search, and withdraws its answer" {
+test "any edit ends a search, and all but a wall on spare floor withdraw its answer" {
   var window = Window.new()
   _ = window.press(two_pulls + "s")
-  if each(true, false) { expect window.wait(1ms).contains("shortest") }
-  _ = window.press(each("↓", "u", ",x", "\t↓w", "\t]", "\t↓f"))
+  is_answered = each(true, false)
+  if is_answered { expect window.wait(1ms).contains("shortest") }
+  keys = each("↓", "u", ",x", "\t↓w", "\t→w", "\t]", "\t↓f")
+  _ = window.press(keys)
   screen = window.wait(1ms)
-  expect not screen.contains("shortest") and not screen.contains("Looking")
+  expect screen.contains("shortest") == (is_answered and keys == "\t↓w")
+  expect not screen.contains("Looking")
 }
 
 test "a redo with nothing to redo leaves a search and its answer alone" {
@@ -765,13 +768,141 @@ test "b stops a search for a shortcut, and doesn't begin another" {
   expect status_of(window.wait(1ms)) == "The search was stopped. There may still be a shortcut."
 }
 
-test "any edit ends a hunt, and withdraws its answer" {
+test "a mark, a cut, a new size or a goal ends a hunt, and withdraws its answer" {
   var window = editing(two_ways, "luurrdLulD", each([7][..], [10][..]))
   _ = window.press("b")
   if each(true, false) { _ = window.wait(1ms) }
   _ = window.press(each("\t,,,,,,t", "\t,x", "]", "↑↑g"))
   status = status_of(window.wait(1ms))
   expect not status.contains("bypass") and not status.contains("holds")
+}
+
+// Opens a room whose top row is all of its spare floor, and gets the answer that `s` or `b` gives.
+fn with_good_news(answer: Str) -> Window {
+  var window = editing(two_ways, "luurrdLulD", [10])
+  _ = window.press(if answer == shortest { "s" } else { "b" })
+  expect status_of(window.wait(1ms)) == answer
+  window
+}
+
+// Presses the keys one at a time, and expects the answer on the screen at once after each.
+fn Window.press_keeping(edit self, answer: Str, keys: Str) -> Text {
+  for key in keys.chars { expect status_of(@press("{key}")) == answer }
+  @press("")
+}
+
+const no_answer = "No crate could get back to a goal from a shaded square."
+
+fn is_shaded(screen: Str, x: Int, y: Int) -> Bool {
+  (left, top) = place_of(screen, "█")
+  screen.lines()[1 + top + 2 * (y + 1)].char_list()[left + 4 * (x + 1) + 1] == '░'
+}
+
+test "a solution is still the shortest with walls on spare floor, which are edits all the same" {
+  var window = searching(two_ways, "luurrdLulD")
+  screen = window.wait(1ms)
+  expect not is_shaded(screen, 2, 1) and not screen.contains("(not saved)")
+
+  walled = window.press_keeping(shortest, "↑↑→w")
+  expect is_shaded(walled, 2, 1) and walled.contains("(not saved)")
+  expect tape_of(window.press_keeping(shortest, "←w←w")) == tape_of(screen)
+}
+
+test "a trick still holds after a wall is dragged over spare floor, but that isn't saved" {
+  var window = with_good_news(holds)
+  _ = window.press_keeping(holds, "↑↑←w →→ ")
+  expect window.press("\r\r").contains("Saved, with")
+  saved = collection.load("rooms")[0].puzzle
+  expect notation.write_rows(saved.room, saved.start)
+    == ["#####", "#####", "#   #", "# $ #", "#.@*#", "#####"]
+  expect saved_rooms() == ["a luurrdLulD"] and saved.marked_moves() == [10]
+
+  var later = Window.new()
+  expect status_of(later.press("e")) == no_answer
+}
+
+test "good news outlasts undoing, redoing and taking off walls on spare floor" {
+  answer = each(shortest, holds)
+  var window = with_good_news(answer)
+  expect not window.press_keeping(answer, "↑↑←w →→ uuu").contains("(not saved)")
+  expect is_shaded(window.press_keeping(answer, "rrr"), 2, 1)
+  expect not is_shaded(window.press_keeping(answer, "w"), 2, 1)
+
+  // This drags the bare floor back over the other two walls.
+  expect not window.press_keeping(answer, " ←← ").contains("(not saved)")
+}
+
+test "a wall that breaks the recording withdraws good news, and undoing it doesn't bring it back" {
+  var window = with_good_news(each(shortest, holds))
+  expect status_of(window.press("↑w"))
+    == "The recording breaks at step 2: the figure walks into a wall. Your steps are kept. Mend the room, undo with u, or cut them off with x."
+  screen = window.press("u")
+  expect screen.contains("Step 10 of 10") and status_of(screen) == no_answer
+}
+
+test "every other edit withdraws good news for good" {
+  var window = with_good_news(each(shortest, holds))
+
+  // The last three put a goal on a new wall, a wall on a goal, and the figure's start elsewhere.
+  keys = each("↑↑→g", "]", "\t,,,,,,t\t", "↑↑→wg", "↓→w", "↑↑f")
+  status = status_of(window.press(keys))
+  expect not status.contains("shortest") and not status.contains("holds")
+  expect status_of(window.press("u")) == no_answer
+}
+
+test "taking off a wall that stood during the search withdraws its answer" {
+  var window = editing(two_ways, "luurrdLulD", [7])
+  expect window.press("s").contains("Looking") and status_of(window.wait(1ms)) == shortest
+
+  // The trick only holds because of this wall, which the first answer outlasted.
+  _ = window.press_keeping(shortest, "↑↑w")
+  expect window.hunt() == holds
+  expect status_of(window.press(each("w", "u", "← →"))) == no_answer
+  expect window.hunt().starts_with("There's a bypass!")
+}
+
+test "good news outlasts a wall that's redone from before the search, and then undone" {
+  var window = editing(two_ways, "luurrdLulD")
+  _ = window.press("↑↑wus")
+  _ = window.wait(1ms)
+  expect window.press_keeping(shortest, "r").contains("(not saved)")
+  expect not window.press_keeping(shortest, "u").contains("(not saved)")
+}
+
+test "a wall on spare floor withdraws a bypass and its dots" {
+  var window = editing(two_ways, "luurrdLulD", [7])
+  expect window.hunt().starts_with("There's a bypass!")
+  screen = window.press("↑↑→w")
+  expect status_of(screen) == no_answer and dotted_squares(screen).is_empty()
+}
+
+test "a wall on spare floor withdraws a shortcut" {
+  var window = searching(three_crates, "UdRuuullDRlDuurrD")
+  expect window.wait(1ms).contains("There's a shortcut!")
+  screen = window.press("↑↑→w")
+  expect status_of(screen) == no_answer and window.press("a") == screen
+}
+
+test "a wall on spare floor withdraws word that a search ran out" {
+  var window = editing(two_ways, "luurrdLulD", [10])
+  (no_time, no_memory) = (Limits { time: 0s }, Limits { time: 5s, bytes: 0 })
+  (limits, key, words) = each(
+    (no_time, "s", "time. There may still be a shortcut."),
+    (no_time, "b", "time. There may still be a bypass."),
+    (no_memory, "s", "memory. No way has fewer pushes, but one may have fewer moves."),
+    (no_memory, "b", "memory. There may still be a bypass."),
+  )
+  window.app.limits = limits
+  _ = window.press(key)
+  expect status_of(window.wait(1ms)) == "The search ran out of {words}"
+  expect status_of(window.press("↑↑→w")) == no_answer
+}
+
+test "a wall on spare floor stops a search, even one that follows good news" {
+  var window = with_good_news(each(shortest, holds))
+  expect window.press(each("s", "b")).contains("Looking")
+  _ = window.press("↑↑→w")
+  expect status_of(window.wait(1ms)) == no_answer
 }
 
 test "every key is listed on a screen of 80 by 24" {

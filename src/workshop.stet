@@ -9,6 +9,7 @@ import ./recording { Recording, replay }
 import ./room { Length, Room, Tile }
 import ./rules { Position }
 import ./search { Limits, Outcome, Search }
+import ./spare { spare_floor }
 import ./trick { Bypass, Fate }
 
 const late_bypass = "The search ran out of time. There may be a shorter bypass than this one."
@@ -24,6 +25,9 @@ pub type Inquiry =
   | bypassed(Bypass)
   | not_bypassed(Reason)
 
+// These two answers say that a kind of solution doesn't exist, and more walls can't make one.
+fn Inquiry.is_good_news(self) -> Bool { self is :answered(:shortest, _, _) | :not_bypassed(:holds) }
+
 pub type Workshop {
   pub readonly draft: Draft,
   pub readonly saved_as: Entry?,
@@ -38,6 +42,9 @@ pub type Workshop {
   // How many steps back from the end, or from the break, the author is looking.
   rewound: Size = 0,
   pub readonly inquiry: Inquiry = :unasked,
+  // While the answer is good news, this is the floor that was spare when the search ran. It leaves
+  // out the walls that stood then, since taking one off could open a way that was never tried.
+  spare: Set<Square> = Set(),
   // The answer to the last key, if it needs one.
   pub notice: Text = "",
 }
@@ -113,18 +120,26 @@ pub fn Workshop.switch_mode(edit self) {
   @pen = none
 }
 
-fn Workshop.change(edit self, take change: Edit) { @revise((edit draft) => draft.change(change)) }
+fn Workshop.change(edit self, take change: Edit) {
+  @revise(@answer_outlasts(change), (edit draft) => draft.change(change))
+}
 
 pub fn Workshop.undo(edit self) {
-  if @draft.can_undo() { @revise((edit draft) => draft.undo()) }
+  change = @draft.next_undo() else return
+  @revise(@answer_outlasts(change), (edit draft) => draft.undo())
 }
 
 pub fn Workshop.redo(edit self) {
-  if @draft.can_redo() { @revise((edit draft) => draft.redo()) }
+  change = @draft.next_redo() else return
+  @revise(@answer_outlasts(change), (edit draft) => draft.redo())
+}
+
+fn Workshop.answer_outlasts(self, change: Edit) -> Bool {
+  @inquiry.is_good_news() and change is :paint(square, :wall | :floor) and @spare.has(square)
 }
 
 // Every change to the draft goes through here, so that nothing worked out from it goes stale.
-fn Workshop.revise(edit self, update: fn(edit Draft)) {
+fn Workshop.revise(edit self, keeps_answer: Bool, update: fn(edit Draft)) {
   room = @draft.room
   update(edit @draft)
   proof if @draft.room == room {
@@ -135,7 +150,7 @@ fn Workshop.revise(edit self, update: fn(edit Draft)) {
   @cursor.x = min(@cursor.x, @draft.room.width - 1)
   @cursor.y = min(@cursor.y, @draft.room.height - 1)
   @rewound = 0
-  @inquiry = :unasked
+  if not keeps_answer { @inquiry = :unasked }
 }
 
 pub fn Workshop.move_cursor(edit self, direction: Direction) {
@@ -273,6 +288,8 @@ pub fn Workshop.continue_search(edit self, now: Duration) {
     }
   }
 
+  if not @is_searching() { return }
+
   if edit @inquiry is :running(search, started) and search.advance(now - started) is some(outcome) {
     fate: Fate = if outcome is :shortcut(found) {
       trick.fate(found, search.puzzle, @draft.recording.steps.size)
@@ -291,6 +308,8 @@ pub fn Workshop.continue_search(edit self, now: Duration) {
       :nothing(reason) => :not_bypassed(reason)
     }
   }
+
+  if @inquiry.is_good_news() { @spare = spare_floor(@draft.room, @draft.recording) }
 }
 
 pub fn Workshop.stop_search(edit self) {
