@@ -1,5 +1,7 @@
+import random
 import tasks
-import ./sketches { puzzle_of, two_ways }
+import ./sketches { mark_at_random, puzzle_of, random_recording, random_room, two_ways }
+import ./slow_solver { best_score }
 
 // Returns a room of 40 by 40, after the pen has drawn walls on all but its last row and column.
 fn walled_workshop() -> Workshop {
@@ -78,4 +80,76 @@ test "a hunt that has found a bypass when its time goes shows it, and says that 
 
   shop.continue_search(5s)
   expect shop.inquiry is :bypassed(_) and shop.notice.starts_with("The search ran out of time.")
+}
+
+// The square was bare floor in the room, and neither the figure nor a crate ever stands on it.
+fn was_spare(room: Room, walk: Recording, square: Square) -> Bool {
+  for count in 0..=walk.steps.size {
+    position = replay(room, walk.origin, walk.steps[..count]).position
+    if position.figure == square or position.crates.has(square) { return false }
+  }
+
+  room.tile(square) is :floor
+}
+
+// The draft is the one that was searched, with no change but walls on its spare floor.
+fn is_walled_up(draft: Draft, room: Room, walk: Recording) -> Bool {
+  var walled = copy room
+  for wall in draft.room.walls {
+    if was_spare(room, walk, wall) { walled.paint(wall, :wall) }
+  }
+
+  draft.room == walled and draft.recording == walk
+}
+
+fn Workshop.fiddle(edit self, edit rng: random.Rng) {
+  direction = Direction.all[rng.below(4)]
+  match rng.below(40) {
+    0..=17 => @move_cursor(direction)
+    18..=25 => @toggle(:wall)
+    26..=28 => @toggle_pen()
+    29..=32 => @undo()
+    33..=35 => @redo()
+    36 => @toggle(:goal)
+    37 => @grow(rng.below(2) * 2 - 1, 0)
+    38 => @walk(direction)
+    else => @toggle_mark()
+  }
+}
+
+test "good news lasts just as long as only spare floor is walled, and is true all the while" {
+  var rng = random.new(each(0..150))
+  room = random_room(edit rng, 5, 4, 1 + rng.below(2))
+  var walk = random_recording(edit rng, room, 20)
+  mark_at_random(edit rng, edit walk)
+  var shop = Workshop.open(Entry { name: "a", puzzle: walk.puzzle(room) else return })
+  limits = Limits { time: 5s }
+  for _ in 0..8 {
+    trick = (shop.finished_puzzle() else return).trick
+    hunts = not trick.is_empty() and rng.below(2) == 0
+    if hunts { shop.start_hunt(limits, 0s) } else { shop.start_search(limits, 0s) }
+    while shop.is_searching() { shop.continue_search(0s) }
+    if shop.inquiry is :answered(:shortcut(found), _, _) { shop.adopt(found) }
+
+    is_shortest = shop.inquiry is :answered(:shortest, _, _)
+    if not is_shortest and shop.inquiry is not :not_bypassed(:holds) { continue }
+    searched = copy shop.draft
+    for _ in 0..30 {
+      shop.fiddle(edit rng)
+      if not is_walled_up(shop.draft, searched.room, searched.recording) {
+        expect shop.inquiry is :unasked
+        shop.undo()
+        expect shop.inquiry is :unasked
+        break
+      }
+
+      made = shop.draft.recording.puzzle(shop.draft.room) else panic("the recording is whole")
+      if is_shortest {
+        expect shop.inquiry is :answered(:shortest, _, _) and best_score(made) == made.score()
+      } else {
+        expect shop.inquiry is :not_bypassed(:holds)
+        expect made.trick.all(mark => best_score(made, mark.push) is none)
+      }
+    }
+  }
 }

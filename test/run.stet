@@ -58,6 +58,14 @@ fn save_warehouse() {
   io.save("crates.json", `{"rooms":[` + room + "]}")
 }
 
+// A room of 100 by 100, which one push solves. Nearly all of its floor is spare.
+fn save_field() {
+  edge = "#".repeat(102)
+  rows = [edge, "#@$.{" ".repeat(97)}#"] + List.filled(99, "#{" ".repeat(100)}#") + [edge]
+  room = json.object().put("name", "Field").put("rows", rows).put("solution", "R").finish()
+  io.save("crates.json", `{"rooms":[` + room + "]}")
+}
+
 fn main() {
   session([("", "0 rooms"), ("ng\x1b[Cf\t\x1b[C\rHall\r", "Saved"), ("\x1b", "1 room")])
   session([("", "Hall"), ("\r\x1b[D", "Solved!"), ("\x1b", "1 room")])
@@ -74,4 +82,17 @@ fn main() {
     ("nu\r\r", "Saved, with a solution of 19,601 moves"),
     ("\x1b", "1 room"),
   ])
+
+  // The answer is still on the screen once a dragged wall has been saved.
+  save_field()
+  session(
+    [
+      ("", "Field"),
+      ("es", "Your solution is the shortest."),
+      ("w " + "\x1b[C".repeat(40) + " ur\r\r", "Saved, with a solution of 1 move"),
+      ("", "Your solution is the shortest."),
+      ("\x1b", "1 room"),
+    ],
+    search_time: "5s",
+  )
 }
