@@ -2,6 +2,7 @@
 import ./grid { Direction, Square }
 import ./recording { Recording, Replay, Step, obstacle_to, replay }
 import ./room { Length, Room, Tile }
+import ./spare { is_spare, spare_wall_is_missed }
 
 // Edits are kept for as long as the draft is, so each holds only what it changes. Undoing a
 // `resize` paints the tiles that it dropped, which are `restored`.
@@ -26,6 +27,19 @@ pub type Draft {
 
 pub fn Draft.new(room: Room, recording: Recording) -> Draft {
   Draft { room, recording, end: replay(room, recording.origin, recording.steps) }
+}
+
+// If the edit paints a square, that's all that it changes. A wall on spare floor breaks nothing.
+pub spec fn Draft.follows(self, before: Draft, change: Edit) -> Bool {
+  :paint(square, tile) = change else return true
+  @recording == before.recording
+    and every other: Square {
+      other == square or @room.is_open(other) == before.room.is_open(other)
+    }
+    and (tile is :goal
+      or before.room.goals.has(square)
+      or identical(@room.goals, before.room.goals))
+    and if tile is :wall and is_spare(square, before.room, before.recording) { @end == before.end }
 }
 
 pub fn Draft.change(edit self, take change: Edit) {
@@ -55,6 +69,8 @@ pub fn Draft.change(edit self, take change: Edit) {
     else => identical(@room, old @room)
   }
 
+  claim @follows(old self, old change)
+
   inverse = @apply(change)
   @undos.push(inverse)
   @redos.clear()
@@ -65,11 +81,15 @@ pub fn Draft.next_undo(self) -> read Edit? { @undos.last() }
 pub fn Draft.next_redo(self) -> read Edit? { @redos.last() }
 
 pub fn Draft.undo(edit self) {
+  claim if (old self).next_undo() is some(change) { @follows(old self, change) }
+
   inverse = @apply(@undos.pop() else return)
   @redos.push(inverse)
 }
 
 pub fn Draft.redo(edit self) {
+  claim if (old self).next_redo() is some(change) { @follows(old self, change) }
+
   inverse = @apply(@redos.pop() else return)
   @undos.push(inverse)
 }
@@ -79,7 +99,12 @@ fn Draft.apply(edit self, take change: Edit) -> Edit {
   inverse: Edit = match take change {
     :paint(square, tile) => {
       covered = @room.tile(square)
+      spec before = @room
       @room.paint(square, tile)
+      proof if tile is :wall and is_spare(square, before, @recording) {
+        spare_wall_is_missed(before, @room, square, @recording, @recording.steps.size)
+      }
+
       :paint(square, covered)
     }
     :resize(width, height, restored) => {

@@ -179,9 +179,20 @@ spec fn pushes_undo_pulls(room: Room, start: Position, moves: [Direction], steps
     and every index, push in pushes { push is not none or not steps[steps.size - 1 - index].pulls }
 }
 
+// The puzzle starts where the recording ends, and its solution and trick are the recording's.
+pub spec fn Recording.leads_to(self, made: Puzzle) -> Bool {
+  walked(made.room, @origin, @steps) == made.start
+    and retraces(made.solution, @steps)
+    and every move in 1..=made.solution.size {
+      made.marked_moves().has(move) == @steps[@steps.size - move].is_marked
+    }
+}
+
 // Returns the puzzle that starts where the recording ends. A game is over as soon as it's solved,
 // so the solution leaves out any steps from before the room was last solved, and their marks.
 pub fn Recording.puzzle(self, room: Room) -> Puzzle? {
+  claim never panics
+
   // Every unbroken recording that leaves a crate off its goal makes a puzzle.
   claim if walked(room, @origin, @steps) is some(start) and not is_solved(room, start) {
     result is some(made) and made.start == start and identical(made.room, room)

@@ -52,11 +52,25 @@ pub spec fn Room.adds_wall_to(self, other: Room, wall: Square) -> Bool {
   }
 }
 
+// This is the other room, apart from any walls on these squares.
+pub spec fn Room.matches(self, other: Room, apart_from: Set<Square>) -> Bool {
+  identical(@goals, other.goals) and every square: Square {
+    apart_from.has(square) or @is_open(square) == other.is_open(square)
+  }
+}
+
+// This is the other room, with any number of walls added.
+pub spec fn Room.is_within(self, other: Room) -> Bool {
+  identical(@goals, other.goals)
+    and every square: Square { other.is_open(square) or not @is_open(square) }
+}
+
 pub fn Room.paint(edit self, square: Square, tile: Tile) {
   require @contains(square)
   claim @tile(square) == tile
   claim every other: Square { other == square or @tile(other) == (old self).tile(other) }
   claim if tile is :wall and not (old @goals).has(square) { @adds_wall_to(old self, square) }
+  claim if tile is not :goal and not (old @goals).has(square) { identical(@goals, old @goals) }
 
   _ = @walls.swap_remove(square)
   _ = @goals.swap_remove(square)

@@ -79,6 +79,7 @@ pub spec fn push_count(room: Room, position: Position, moves: [Direction]) -> In
 
 // The push that each move makes, if it makes one, up to any move that isn't legal.
 pub spec fn pushes_made(room: Room, position: Position, moves: [Direction]) -> [Push?] {
+  claim result.size <= moves.size
   claim every made in result {
     if made is some(push) { room.is_open(push.from) }
   }

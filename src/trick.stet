@@ -7,7 +7,7 @@ import ./puzzle { Mark, Puzzle, is_same_room }
 import ./recording { Recording, walked }
 import ./room { Room }
 import ./rules { Position, makes, moved, solves }
-import ./spare { is_trail, spare_floor, trail, wall_is_missed }
+import ./spare { is_trail, spare_floor, trail }
 
 pub type Fate = no_trick | kept | skipped(step: Int)
 
@@ -85,7 +85,6 @@ fn dots_of(found: Puzzle, walk: Recording) -> Set<Square> {
 
   used = trail(found.start.figure, found.solution)
   dots = Set.of(used).intersection(spare_floor(found.room, walk))
-  spec touched = trail(walk.origin, walk.steps.map(step => step.direction))
   prove every dot in dots {
     every walled: Room {
       if walled.adds_wall_to(found.room, dot) {
@@ -95,7 +94,6 @@ fn dots_of(found: Puzzle, walk: Recording) -> Set<Square> {
     }
   } by {
     trail_is_open(walled, found.start, found.solution, used)
-    wall_is_missed(found.room, walled, dot, walk.origin, walk.steps, touched)
   }
 
   dots

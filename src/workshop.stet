@@ -5,16 +5,17 @@ import ./distances
 import ./draft { Draft, Edit }
 import ./grid { Direction, Square }
 import ./puzzle { Puzzle, Score }
-import ./recording { Recording, replay }
+import ./recording { Recording, replay, walked }
 import ./room { Length, Room, Tile }
-import ./rules { Position }
+import ./rules { Position, is_solved, push_count }
 import ./search { Limits, Outcome, Search }
-import ./spare { spare_floor }
+import ./spare { good_news_outlasts_walls, is_spare, shares_good_news, spare_floor }
 import ./trick { Bypass, Fate }
 
 const late_bypass = "The search ran out of time. There may be a shorter bypass than this one."
 
 pub type Mode = drawing | pulling
+type Revision = change(Edit) | undo | redo
 
 // What's known about shortcuts or bypasses in the draft as it is now.
 pub type Inquiry =
@@ -57,12 +58,15 @@ pub type Workshop {
       and search.has_missed_nothing()
   }
   claim if @inquiry is :answered(outcome, yours, fate) {
-    @draft.recording.puzzle(@draft.room) is some(made)
-      and outcome.is_true_of(made, none)
-      and yours == made.score()
-      and if outcome is :shortcut(found) {
-        fate.is_true_of(found.solution, made, @draft.recording.steps.size)
-      }
+    if @draft.recording.puzzle(@draft.room) returns finished {
+      finished is some(made)
+        and outcome.is_true_of(made, none)
+        and yours.moves == made.solution.size
+        and yours.pushes == push_count(made.room, made.start, made.solution)
+        and if outcome is :shortcut(found) {
+          fate.is_true_of(found.solution, made, @draft.recording.steps.size)
+        }
+    }
   }
   claim if @inquiry is :hunting(hunt, _) {
     @draft.recording.puzzle(@draft.room) is some(made) and identical(hunt.model.puzzle, made)
@@ -71,7 +75,15 @@ pub type Workshop {
     @draft.recording.puzzle(@draft.room) is some(made) and bypass.is_true_of(made, @draft.recording)
   }
   claim if @inquiry is :not_bypassed(reason) {
-    @draft.recording.puzzle(@draft.room) is some(made) and Finding.nothing(reason).is_true_of(made)
+    if @draft.recording.puzzle(@draft.room) returns finished {
+      finished is some(made) and Finding.nothing(reason).is_true_of(made)
+    }
+  }
+  // Good news would be true whichever of the spare squares had walls.
+  claim if @inquiry.is_good_news() {
+    every square in @spare { not @draft.room.goals.has(square) } and every room: Room {
+      if room.matches(@draft.room, @spare) { stands_in(room, @inquiry, @draft.recording, @spare) }
+    }
   }
   // No tool costs the author a step, apart from those that are meant to.
   claim every pub method except [cut, undo, redo, adopt] {
@@ -85,6 +97,35 @@ pub type Workshop {
   claim every pub method except [start_search, start_hunt, continue_search, stop_search] {
     if identical(@draft, old @draft) { identical(@inquiry, old @inquiry) }
   }
+
+// The recording makes a puzzle in this room, the good news is true of that, and `spare` has all the
+// spare floor that's left.
+spec fn stands_in(room: Room, news: Inquiry, walk: Recording, spare: Set<Square>) -> Bool {
+  walked(room, walk.origin, walk.steps) is some(start)
+    and not is_solved(room, start)
+    and every square: Square { spare.has(square) or not is_spare(square, room, walk) }
+    and every made: Puzzle {
+      if identical(made.room, room) and walk.leads_to(made) {
+        match news {
+          :answered(outcome, yours, _) => outcome.is_true_of(made, none)
+            and yours.moves == made.solution.size
+            and yours.pushes == push_count(room, made.start, made.solution)
+          :not_bypassed(reason) => Finding.nothing(reason).is_true_of(made)
+          else => false
+        }
+      }
+    }
+}
+
+// If the wall went on spare floor, the recording is whole and unchanged, and good news stays.
+spec fn Workshop.lost_nothing_to(self, wall: Square, before: Workshop) -> Bool {
+  if not is_spare(wall, before.draft.room, before.draft.recording) { return true }
+  @draft.recording == before.draft.recording
+    and @draft.end.broken is none
+    and @draft.end.position == before.draft.end.position
+    and (identical(@inquiry, before.inquiry)
+      or before.inquiry is not (:answered(:shortest, _, _) | :not_bypassed(:holds)))
+}
 
 pub fn Workshop.blank() -> Workshop {
   Workshop.of(Draft(Room(7, 6), Recording { origin: Square { x: 0, y: 0 } }), none)
@@ -120,18 +161,22 @@ pub fn Workshop.switch_mode(edit self) {
   @pen = none
 }
 
-fn Workshop.change(edit self, take change: Edit) {
-  @revise(@answer_outlasts(change), (edit draft) => draft.change(change))
-}
+fn Workshop.change(edit self, take change: Edit) { @revise(:change(change)) }
 
 pub fn Workshop.undo(edit self) {
-  change = @draft.next_undo() else return
-  @revise(@answer_outlasts(change), (edit draft) => draft.undo())
+  claim if (old @draft).next_undo() is some(:paint(wall, :wall)) {
+    @lost_nothing_to(wall, old self)
+  }
+
+  @revise(:undo)
 }
 
 pub fn Workshop.redo(edit self) {
-  change = @draft.next_redo() else return
-  @revise(@answer_outlasts(change), (edit draft) => draft.redo())
+  claim if (old @draft).next_redo() is some(:paint(wall, :wall)) {
+    @lost_nothing_to(wall, old self)
+  }
+
+  @revise(:redo)
 }
 
 fn Workshop.answer_outlasts(self, change: Edit) -> Bool {
@@ -139,9 +184,34 @@ fn Workshop.answer_outlasts(self, change: Edit) -> Bool {
 }
 
 // Every change to the draft goes through here, so that nothing worked out from it goes stale.
-fn Workshop.revise(edit self, keeps_answer: Bool, update: fn(edit Draft)) {
+fn Workshop.revise(edit self, take revision: Revision) {
+  keeps_answer = match revision {
+    :change(change) => @answer_outlasts(change)
+    :undo => @answer_outlasts(@draft.next_undo() else return)
+    :redo => @answer_outlasts(@draft.next_redo() else return)
+  }
+
   room = @draft.room
-  update(edit @draft)
+  spec walk = @draft.recording
+  match take revision {
+    :change(change) => @draft.change(change)
+    :undo => @draft.undo()
+    :redo => @draft.redo()
+  }
+
+  proof if keeps_answer {
+    prove @draft.recording == walk
+    prove @draft.room.matches(room, @spare)
+    prove stands_in(@draft.room, @inquiry, walk, @spare)
+    prove every other: Room {
+      if other.matches(@draft.room, @spare) { other.matches(room, @spare) }
+    }
+
+    prove if @draft.recording.puzzle(@draft.room) returns finished {
+      finished is some(made) and walk.leads_to(made) and identical(made.room, @draft.room)
+    }
+  }
+
   proof if @draft.room == room {
     distances.equal_rooms_share_dead_squares(room, @draft.room, @dead)
   }
@@ -154,6 +224,8 @@ fn Workshop.revise(edit self, keeps_answer: Bool, update: fn(edit Draft)) {
 }
 
 pub fn Workshop.move_cursor(edit self, direction: Direction) {
+  claim if old @pen is some(:wall) { @lost_nothing_to((old @cursor).next(direction), old self) }
+
   if not @draft.room.contains(@cursor.next(direction)) { return }
   @cursor = @cursor.next(direction)
   if @pen is some(tile) { @paint(tile) }
@@ -161,6 +233,8 @@ pub fn Workshop.move_cursor(edit self, direction: Direction) {
 
 // Paints the tile under the cursor, or erases it if it's there already.
 pub fn Workshop.toggle(edit self, tile: Tile) {
+  claim if tile is :wall { @lost_nothing_to(old @cursor, old self) }
+
   @pen = none
   @paint(if @draft.room.tile(@cursor) == tile { :floor } else { tile })
 }
@@ -309,7 +383,18 @@ pub fn Workshop.continue_search(edit self, now: Duration) {
     }
   }
 
-  if @inquiry.is_good_news() { @spare = spare_floor(@draft.room, @draft.recording) }
+  if @inquiry.is_good_news() {
+    @spare = spare_floor(@draft.room, @draft.recording)
+    proof if @draft.recording.puzzle(@draft.room) is some(made) {
+      prove every walled: Puzzle {
+        if walled.room.matches(@draft.room, @spare) and @draft.recording.leads_to(walled) {
+          shares_good_news(walled, made)
+        }
+      } by {
+        good_news_outlasts_walls(made, walled, @draft.recording)
+      }
+    }
+  }
 }
 
 pub fn Workshop.stop_search(edit self) {
