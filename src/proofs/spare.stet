@@ -103,13 +103,7 @@ pub proof fn good_news_outlasts_walls(made: Puzzle, walled: Puzzle, walk: Record
   solutions_end_together(made.room, made.start, made.solution, walled.solution)
   prove walled.solution == made.solution
   prove every mark in walled.trick { made.trick.has(mark) } by {
-    prove 1 <= mark.move <= walled.solution.size
     prove walled.marked_moves().has(mark.move)
-    prove made.marked_moves().has(mark.move)
-    if made.marked_moves().find(mark.move) is some(index) {
-      prove made.trick[index].move == mark.move
-      prove made.trick[index].push == mark.push
-    }
   }
 
   prove every moves: List<Direction> {
