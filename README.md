@@ -15,7 +15,8 @@ Rooms are kept in crates.json, as walled rectangles in the usual Sokoban notatio
 4. Press `s` to seek a shortcut: a solution with fewer pushes, or as many pushes and fewer moves. `v` shows it, and `a` adopts it.
 5. While pulling, look back with `,` and press `t` to mark the pulls that are your trick. They show as double arrows, such as ⇒.
 6. Press `b` to seek a bypass: a solution, however long, that never makes one of the marked pushes. `v` shows it. Squares that it uses and you don't are dotted, and a wall on any of them stops it.
-7. Press `p` to play the room, and Enter to save it.
+7. Once your solution is the shortest, or your trick holds, wall up the floor that your recording never touches. That answer stays while those walls go on and come off. Any other edit withdraws it, even taking off a wall that stood during the search.
+8. Press `p` to play the room, and Enter to save it.
 
 Only finished rooms are written to disk. Esc and Ctrl-C ask before they drop an unsaved draft, but closing the terminal loses it.
 
@@ -36,7 +37,8 @@ For a first room, try `n` `g` → `f` Tab → ↓ ← ↓ ← ↑ ← `s`. You'v
 - A bypass solves the same room from the same start. The step that's named, for a bypass or a shortcut, is the lowest marked one whose push it never makes. A shortcut keeps the trick only if it makes them all.
 - Until the search begins to hurry, no bypass is shorter than the one that it gives. That it only hurries once half of a limit is gone is tested.
 - With a wall on a dotted square, that bypass no longer solves the room, and the recording still ends where it did.
-- Any answer from a search is true of the draft as it is now. A tool that leaves the draft alone doesn't end a search or withdraw its answer.
+- Any answer from a search is true of the draft as it is now, even one that has outlasted some walls. A tool that leaves the draft alone doesn't end a search or withdraw its answer.
+- A wall on floor that a whole recording never touches leaves it whole, with the same steps and marks, and keeps the answer that the solution is the shortest or that the trick holds. That goes for a wall that's put there by `w`, by dragging, by undoing or by redoing.
 - No crate can get from a shaded square to a goal, whatever edits have been made.
 - Adding a room to the list of rooms keeps every other, except one of the same name that it was told to replace. Deleting one keeps every other.
 
@@ -49,6 +51,7 @@ The proofs stop at what's handed to the screen and to the file. They share the c
 - That every square from which a lone crate can't return is shaded, and that a search with time to spare reaches an answer. Both are compared with trying every move, on small random rooms.
 - That a mark that's slow to settle doesn't hide another's quick bypass, and that the marks share one limit on memory.
 - That every square which a bypass uses and the recording never touches is dotted.
+- That taking a new wall off spare floor again keeps those two answers, and that every other edit withdraws them.
 - That a room and its trick read back from the file as they were saved, and that the file survives crashes, a failing disk, and saves and deletes at the same time.
 - That a save or a delete gives up on a busy file, and that the undo history stays small.
 - Undo and redo, and turning a solution back into a recording, to edit a room or adopt a shortcut, including where its marks go.
