@@ -23,26 +23,32 @@ Only finished rooms are written to disk. Esc and Ctrl-C ask before they drop an 
 For a first room, try `n` `g` → `f` Tab → ↓ ← ↓ ← ↑ ← `s`. You've pulled three times, and the search finds that one push will do.
 
 ## How far to trust it
-**Proved**
+**Proved of rooms and recordings**
 - Every finished room has a solution that's legal move for move, and that solves it on the last move.
 - Every unbroken recording that leaves a crate off the goals reverses into such a solution.
-- A draft always knows whether its recording is broken. The step that it names can't be taken, and every earlier one can. It keeps the position just before that step, and the square that it marks has what stops the step.
-- Drawing, resizing, walking, marking and moving the figure's start drop no step. Only cutting, undoing, redoing and adopting a shortcut can. Only those and marking change a step's mark.
 - A finished room's trick is pushes of its solution, in rising order. For a draft, they're just the moves that undo its marked steps.
-- A search answers "shortest" only if no solution has fewer pushes, or as many in fewer moves, whenever it began to hurry. Only that answer gets the headline that says so.
-- A search for a shortcut whose time is up answers that it ran out of time. One that runs out of time or memory says which, and says that no way has fewer pushes only if that's true.
-- A shortcut solves the same room from the same start. It has fewer pushes than the author's solution, or if nothing does, as many pushes and fewer moves. So shortcuts never lead in a circle.
-- Until a search has used half of its time or memory, a shortcut that it finds is the best: no solution is shorter.
-- A search answers that the trick holds only if every solution makes every marked push. One whose time is up answers that it ran out, or gives a bypass that it had already found and says that it ran out.
-- A bypass solves the same room from the same start. The step that's named, for a bypass or a shortcut, is the lowest marked one whose push it never makes. A shortcut keeps the trick only if it makes them all.
-- Until the search begins to hurry, no bypass is shorter than the one that it gives. That it only hurries once half of a limit is gone is tested.
-- With a wall on a dotted square, that bypass no longer solves the room, and the recording still ends where it did.
-- Any answer from a search is true of the draft as it is now, even one that has outlasted some walls. A tool that leaves the draft alone doesn't end a search or withdraw its answer.
-- A wall on floor that a whole recording never touches leaves it whole, with the same steps and marks, and keeps the answer that the solution is the shortest or that the trick holds. That goes for a wall that's put there by `w`, by dragging, by undoing or by redoing.
+- A draft always knows whether its recording is broken. The step that it names can't be taken, and every earlier one can. It keeps the position just before that step, and marks the square that stops the step.
+- While you build, only cutting, undoing, redoing and adopting a shortcut can drop a step. Only those and marking can change a step's mark.
 - No crate can get from a shaded square to a goal, whatever edits have been made.
 - Adding a room to the list of rooms keeps every other, except one of the same name that it was told to replace. Deleting one keeps every other.
 
-The proofs stop at what's handed to the screen and to the file. They share the code's definitions of an open square and a solved room, which are only tested. They don't show that a search ends, or that nothing panics. A panic would end the program, and lose an unsaved draft.
+If your recording passes through the solved room again, the solution leaves out the steps before that. They aren't saved, and their marks don't count as part of your trick, even though they stay on the screen.
+
+**Proved of searches**
+
+One solution is shorter than another if it has fewer pushes, or as many pushes and fewer moves.
+- Your solution is called the shortest only if none is shorter.
+- A shortcut solves the same room from the same start, and is shorter than your solution. It saves a push if any solution does.
+- Until a search for a shortcut has used half of its time or memory, the one that it shows is the shortest of all.
+- You're told that your trick holds only if every solution makes every marked push.
+- A bypass solves the same room from the same start, and skips a marked push. The step that's named, for a bypass or a shortcut, is the lowest marked one that it skips. A shortcut is said to keep the trick only if it skips none.
+- A bypass is the shortest there is, unless the search has begun to settle for any. That it only does so once half of its time or memory is gone is only tested.
+- A wall on a dotted square stops that bypass, and doesn't break the recording.
+- A search whose time is up says so, and still shows a bypass if it had found one. One that runs out of time or memory says which, and says that no way has fewer pushes only if that's true.
+- Any answer is true of the draft as it is now, even if you've added walls since. Only an edit, or starting or stopping a search, ends a search or withdraws its answer.
+- A wall on floor that an unbroken recording never touches leaves it unbroken, with the same steps and marks. It also keeps the answer that your solution is the shortest, or that your trick holds. That goes for a wall from `w`, dragging, undoing or redoing.
+
+The proofs stop at what's handed to the screen and to the file. They share the code's definitions of an open square and a solved room, which are only tested. They take a search's own estimate of its memory on trust. They don't show that a search ends, or that nothing panics. A panic would end the program, and lose an unsaved draft.
 
 **Checked every time**
 - Each solution is replayed when the file is read, and again from the bytes that are about to be written. The compiler checks that only the function which does that writes files.
@@ -51,8 +57,8 @@ The proofs stop at what's handed to the screen and to the file. They share the c
 - That every square from which a lone crate can't return is shaded, and that a search with time to spare reaches an answer. Both are compared with trying every move, on small random rooms.
 - That a mark that's slow to settle doesn't hide another's quick bypass, and that the marks share one limit on memory.
 - That every square which a bypass uses and the recording never touches is dotted.
-- That taking a new wall off spare floor again keeps those two answers, and that every other edit withdraws them.
+- That taking a new wall off spare floor again keeps the answer that your solution is the shortest or that your trick holds, and that every other edit withdraws it.
 - That a room and its trick read back from the file as they were saved, and that the file survives crashes, a failing disk, and saves and deletes at the same time.
 - That a save or a delete gives up on a busy file, and that the undo history stays small.
-- Undo and redo, and turning a solution back into a recording, to edit a room or adopt a shortcut, including where its marks go.
+- Undo and redo, and turning a solution back into a recording, to edit a room or adopt a shortcut, including where its marks go. So it's only tested that adopting shortcuts never leads in a circle.
 - The screens and keys, including where a break, the trick's marks, the dots and the shading are drawn, the words that describe an obstacle, a shortcut or a bypass, the clock that the search is given, and asking before a room is replaced or deleted, or Esc or Ctrl-C drops a draft.
