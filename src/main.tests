@@ -1,7 +1,9 @@
 // These tests run the real main on a fake terminal. Time is simulated, so waiting takes no time.
 import sockets { FakeSignals }
 import system { FakeDisk, FakeEnv, FakeLog, FakeStdin, FakeStdout }
+import tasks
 import unix { FakeStderr, FakeTerminal, SignalKind }
+import extra/tui
 
 with Env = FakeEnv.new(),
   Fs, Disk, FileInfo, FileControl = FakeDisk.new(),
@@ -95,4 +97,46 @@ test "a room whose trick isn't pushes in rising order is damaged" {
   expect main() == 1 and Fs.files["crates.json"] == contents
   printed = Stderr.bytes.utf8_lossy() + Log.lines.join("\n")
   expect printed.contains(`the room "A" is damaged: its trick has move `)
+}
+
+const room_a = `{"rooms":[{"name":"A","rows":["#####","#   #","#   #","# $ #","#.@*#","#####"],"solution":"luurrdLulD"}]}`
+
+// Runs main, and sends it each burst of keys in turn, a second apart. Returns the text that's on
+// the screen after each. The program has to be running still at the end.
+fn screens_after(bursts: [Text]) -> List<Text> {
+  for index, keys in bursts { Stdin.after(1s * index, keys) }
+  Stdin.after(1s * bursts.size, "\x03\x03")
+  (status, screens) = tasks.all(main, () => bursts.map(_ => {
+    _ = tasks.sleep(500ms)
+    var pane = tui.Pane.new(80, 24, 0)
+    _ = pane.push(Stdout.out)
+    _ = tasks.sleep(500ms)
+    pane.frame(0).text()
+  }))
+
+  expect status == 130
+  screens
+}
+
+const esc = "\x1b"
+const up = "\x1b[A"
+
+fn alt(key: Str) -> Text { esc + key }
+
+test "a key with Alt doesn't drop a draft, edit it, answer a question or quit" {
+  run_as_written()
+  Fs.write_file("crates.json", room_a)
+  screens =
+    screens_after(["e{up}{up}w", alt("y"), alt("u"), alt("w"), esc, alt("y"), "y", alt("q")])
+  expect screens[0].contains("(not saved)") and screens[1..4].all(screen => screen == screens[0])
+  expect screens[4].contains("Throw your changes") and screens[5] == screens[4]
+  expect screens[6].contains("1 room") and screens[7] == screens[6]
+}
+
+test "Alt-Backspace doesn't close Save as, or cost a step" {
+  run_as_written()
+  detour = one_pull + "\x1b[B\x1b[D\x1b[B\x1b[D\x1b[A\x1b[D"
+  screens = screens_after(["{detour}\t\rLow", alt("\x7f"), "wing", "\r"])
+  expect screens[2].contains("Save as") and screens[2].contains("wing")
+  expect screens[3].contains("Saved, with a solution of 7 moves, 3 pushes.")
 }
