@@ -140,3 +140,41 @@ test "Alt-Backspace doesn't close Save as, or cost a step" {
   expect screens[2].contains("Save as") and screens[2].contains("wing")
   expect screens[3].contains("Saved, with a solution of 7 moves, 3 pushes.")
 }
+
+// Returns what a terminal sends for each key, including Esc itself.
+fn every_key() -> List<Text> {
+  endings = "[A [B [C [D OA OB OC OD [H [F [Z [2~ [3~ [5~ [6~ OP [15~ [1;5A [E [29~".words()
+  List.filled_by(128, code => "{Char(u8(code))}")
+    + ["é", "日"]
+    + endings.map(ending => esc + ending)
+}
+
+test "no key with Alt does anything, on any screen" {
+  run_as_written()
+  Fs.write_file("crates.json", room_a)
+
+  // This saves a second room, and then goes back to the first.
+  two_rooms: List<Text> = ["e\r\x15B\r", esc, up]
+  walled = "e{up}{up}w"
+  (keys, words) = each(
+    ("", "2 rooms"),
+    ("d", "Delete"),
+    ("\r", "PLAY"),
+    ("v ", "VIEW"),
+    ("e", "DRAW"),
+    (walled, "(not saved)"),
+    (walled + "\t,t", "Only a pull"),
+    (walled + "s", "shortest"),
+    (walled + "p", "Your draft"),
+    (walled + "\r", "Save as"),
+    (walled + "\rB\r", "Replace"),
+    (walled + esc, "Throw your changes"),
+    (walled + "\x03", "Quit and throw"),
+  )
+
+  // Some terminals put the Alt inside an arrow's sequence.
+  with_alt = every_key().map(key => alt(key)) + ["\x1b[1;3A", "\x1b[1;3B", "\x1b[1;3C", "\x1b[1;3D"]
+  screens = screens_after(two_rooms + [keys] + with_alt)[two_rooms.size..]
+  expect screens[0].contains(words)
+  for index, key in with_alt { expect (key, screens[index + 1]) == (key, screens[0]) }
+}
