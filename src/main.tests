@@ -26,7 +26,8 @@ test "the command line chooses the file and the search's time" {
   run_as_written()
   Env.arguments = ["mine.json", "--search-time", "1ms"]
   Stdin.after(1s, "ng\x1b[Cf\t\x1b[Cs")
-  Stdin.after(2s, "\rHall\r\x1bq")
+  Stdin.after(2s, "\rHall\r\x1b")
+  Stdin.after(3s, "q")
   expect main() == 0 and Stdout.out.contains("The search ran out of time.")
   expect collection.load("mine.json").size == 1 and not Fs.files.has("crates.json")
 }
@@ -38,8 +39,10 @@ test "with nothing unsaved, Ctrl-C quits at once, and isn't a success" {
   run_as_written()
 
   // The list of rooms, a new room, a room that was just saved, and its game.
-  keys = each("", "n", one_pull + "\rab\r", one_pull + "\rab\r\x1b\r")
-  Stdin.after(1s, keys + "\x03")
+  saved = one_pull + "\rab\r"
+  (first, then) = each(("", ""), ("n", ""), (saved, ""), (saved + "\x1b", "\r"))
+  Stdin.after(1s, first)
+  Stdin.after(2s, then + "\x03")
   expect main() == 130 and not Stdout.out.contains("Quit and throw")
 }
 
@@ -53,8 +56,10 @@ test "Ctrl-C asks about an unsaved room, and then quits without writing it" {
 
 test "after a no to Ctrl-C, the room can be saved, and the program left as usual" {
   run_as_written()
-  (keys, status) = each(("\x03", u8(130)), ("\x1bq", u8(0)))
-  Stdin.after(1s, one_pull + "\rab\x03\x1b\r" + keys)
+  (keys, last, status) = each(("", "\x03", u8(130)), ("\x1b", "q", u8(0)))
+  Stdin.after(1s, one_pull + "\rab\x03\x1b")
+  Stdin.after(2s, "\r" + keys)
+  Stdin.after(3s, last)
   expect main() == status and collection.load("crates.json").map(entry => entry.name) == ["ab"]
 }
 

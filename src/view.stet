@@ -11,6 +11,9 @@ import ./workshop_view
 
 // This runs again after every key or timer, so the state only changes inside a handler.
 pub fn show(edit app: App) {
+  // No key with Alt means anything here, though some widgets would take it for the plain key.
+  ui.intercept_keys(event => event is :key(_, mods) and mods.has_alt)
+
   // A Ctrl-C that isn't taken here ends the program.
   ui.intercept_keys(event => {
     asks = event is :key(:char('c'), :ctrl) and app.has_unsaved_room() and not app.is_quitting
