@@ -7,7 +7,7 @@
 4. A shortcut that I'm shown really solves the room, and really is shorter than my solution, so adopting shortcuts never leads me in a circle.
 5. A square is shaded only if no crate could get from there to a goal.
 6. Saving a room never loses another, and never replaces one without my say.
-7. No key throws away my unsaved room without asking me first.
+7. No key, with or without Alt, throws away my unsaved room without a question that I get to see and answer.
 8. I'm told that my trick holds only if every solution makes every marked push, and never by a search that ran out.
 9. A bypass that I'm shown solves the room, and really skips the step that it names.
 10. A wall on a dotted square stops that bypass, and never breaks my recording.

@@ -20,6 +20,8 @@ Rooms are kept in crates.json, as walled rectangles in the usual Sokoban notatio
 
 Only finished rooms are written to disk. Esc and Ctrl-C ask before they drop an unsaved draft, but closing the terminal loses it.
 
+A key with Alt does nothing. A terminal sends it as Esc and then the key, so an Esc that's followed within about 50 ms by another key is taken for Alt, and both are ignored. If a slow connection splits the two by more than that, they count as Esc and a plain key. Alt with a key that the program can't make out at all, such as the keypad's 5 with Num Lock off, may also count as Esc.
+
 For a first room, try `n` `g` → `f` Tab → ↓ ← ↓ ← ↑ ← `s`. You've pulled three times, and the search finds that one push will do.
 
 ## How far to trust it
@@ -61,4 +63,5 @@ The proofs stop at what's handed to the screen and to the file. They share the c
 - That a room and its trick read back from the file as they were saved, and that the file survives crashes, a failing disk, and saves and deletes at the same time.
 - That a save or a delete gives up on a busy file, and that the undo history stays small.
 - Undo and redo, and turning a solution back into a recording, to edit a room or adopt a shortcut, including where its marks go. So it's only tested that adopting shortcuts never leads in a circle.
+- That a key with Alt does nothing, on every screen.
 - The screens and keys, including where a break, the trick's marks, the dots and the shading are drawn, the words that describe an obstacle, a shortcut or a bypass, the clock that the search is given, and asking before a room is replaced or deleted, or Esc or Ctrl-C drops a draft.

@@ -25,6 +25,8 @@ pub data App {
   problem: Text = "",
   // Ctrl-C has asked about an unsaved room. That covers everything else, even another question.
   is_quitting: Bool = false,
+  // An Esc has come, and it's too soon to tell whether it stands alone.
+  is_escape_held: Bool = false,
 }
 
 pub fn App.selection(self) -> Entry? { @entries.get(@selected) }
@@ -38,6 +40,24 @@ fn App.select(edit self, name: Str) {
 pub fn App.close_question(edit self) {
   @question = none
   @problem.clear()
+}
+
+// What Esc does. It closes whatever is on top, but asks before it drops an unsaved room.
+pub fn App.go_back(edit self) {
+  if @is_quitting {
+    @is_quitting = false
+  } else if @question is not none {
+    @close_question()
+  } else if @demo is not none {
+    @demo = none
+  } else if @game is not none {
+    @game = none
+  } else if edit @workshop is some(shop) and shop.has_changes() {
+    shop.notice.clear()
+    @question = :discard
+  } else {
+    @workshop = none
+  }
 }
 
 // Saves the workshop's puzzle under the name that was typed. It asks before it replaces any room

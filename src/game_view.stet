@@ -6,10 +6,9 @@ import ./widgets { Arrow, command }
 
 const demo_beat = 200ms
 
-pub type Request = leave | show_solution
-
-pub fn play(edit game: Game) -> Request? {
-  var request: Request? = none
+// Returns true when the player asks for the solution.
+pub fn play(edit game: Game) -> Bool {
+  var wants_solution = false
   widgets.title("PLAY", "{game.title}: {game.score()}")
   ui.row(height: :fill, () => {
     board.show(game.puzzle.room, game.position(), game.dead, Marks {
@@ -20,8 +19,8 @@ pub fn play(edit game: Game) -> Request? {
       if widgets.arrows("walk and push") is some(direction) { game.move(direction) }
       if command(:char('u'), "undo") or ui.is_pressed(:backspace) { game.undo() }
       if command(:char('r'), "restart") { game.restart() }
-      if command(:char('v'), "view the solution") { request = :show_solution }
-      if command(:escape, "back") { request = :leave }
+      wants_solution = command(:char('v'), "view the solution")
+      widgets.legend("Esc", "back")
     })
   })
 
@@ -33,12 +32,11 @@ pub fn play(edit game: Game) -> Request? {
     ui.label("Push every crate onto a goal, and keep them off the shaded squares.")
   }
 
-  request
+  wants_solution
 }
 
-// Returns true when the viewer leaves. The solution waits while a question covers it.
-pub fn watch(edit demo: Demo, is_covered: Bool) -> Bool {
-  var is_leaving = false
+// The solution waits while a question covers it.
+pub fn watch(edit demo: Demo, is_covered: Bool) {
   widgets.title("VIEW", "{demo.game.title}: {demo.game.puzzle.score()}")
   ui.row(height: :fill, () => {
     board.show(demo.game.puzzle.room, demo.game.position(), demo.game.dead)
@@ -57,7 +55,7 @@ pub fn watch(edit demo: Demo, is_covered: Bool) -> Bool {
         demo.forward()
       }
 
-      is_leaving = command(:escape, "back")
+      widgets.legend("Esc", "back")
     })
   })
 
@@ -72,6 +70,4 @@ pub fn watch(edit demo: Demo, is_covered: Bool) -> Bool {
     shifts_crate: pushes[i] is not none,
     is_marked: marked.has(i + 1),
   })
-
-  is_leaving
 }

@@ -146,9 +146,9 @@ test "Alt-Backspace doesn't close Save as, or cost a step" {
   expect screens[3].contains("Saved, with a solution of 7 moves, 3 pushes.")
 }
 
-// Returns what a terminal sends for each key, including Esc itself.
+// Returns what a terminal sends for each key that the library knows, including Esc itself.
 fn every_key() -> List<Text> {
-  endings = "[A [B [C [D OA OB OC OD [H [F [Z [2~ [3~ [5~ [6~ OP [15~ [1;5A [E [29~".words()
+  endings = "[A [B [C [D OA OB OC OD [H [F [Z [2~ [3~ [5~ [6~ OP [15~ [29~ [1;5A".words()
   List.filled_by(128, code => "{Char(u8(code))}")
     + ["é", "日"]
     + endings.map(ending => esc + ending)
@@ -172,7 +172,7 @@ test "no key with Alt does anything, on any screen" {
     (walled + "s", "shortest"),
     (walled + "p", "Your draft"),
     (walled + "\r", "Save as"),
-    (walled + "\rB\r", "Replace"),
+    (walled + "\r\x15B\r", "Replace"),
     (walled + esc, "Throw your changes"),
     (walled + "\x03", "Quit and throw"),
   )
@@ -182,4 +182,21 @@ test "no key with Alt does anything, on any screen" {
   screens = screens_after(two_rooms + [keys] + with_alt)[two_rooms.size..]
   expect screens[0].contains(words)
   for index, key in with_alt { expect (key, screens[index + 1]) == (key, screens[0]) }
+}
+
+test "Alt with a key that the library doesn't know is a lone Esc, which asks first" {
+  run_as_written()
+
+  // This is the keypad's 5, with Num Lock off.
+  screens = screens_after([one_pull, alt("\x1b[E"), esc, esc])
+  expect screens[1].contains("Throw your changes") and screens[1] == screens[3]
+}
+
+test "a key has Alt if it comes within 50 ms of an Esc" {
+  run_as_written()
+  (gap, has_alt) = each((0ms, true), (49ms, true), (52ms, false))
+  Stdin.after(1s, one_pull + esc)
+  Stdin.after(1s + gap, each("y", esc))
+  Stdin.after(2s, "\x03\x03")
+  expect main() == 130 and Stdout.out.contains("Throw your changes") != has_alt
 }

@@ -48,4 +48,7 @@ fn agrees(question: Str) -> Bool {
   command(:char('y'), "yes")
 }
 
-fn declines() -> Bool { command(:escape, "cancel") or ui.is_pressed(:char('n')) }
+fn declines() -> Bool {
+  widgets.legend("Esc", "cancel")
+  ui.is_pressed(:char('n'))
+}

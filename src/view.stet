@@ -11,8 +11,7 @@ import ./workshop_view
 
 // This runs again after every key or timer, so the state only changes inside a handler.
 pub fn show(edit app: App) {
-  // No key with Alt means anything here, though some widgets would take it for the plain key.
-  ui.intercept_keys(event => event is :key(_, mods) and mods.has_alt)
+  take_alt_and_escape(edit app)
 
   // A Ctrl-C that isn't taken here ends the program.
   ui.intercept_keys(event => {
@@ -22,16 +21,11 @@ pub fn show(edit app: App) {
   })
 
   if edit app.demo is some(demo) {
-    if game_view.watch(edit demo, is_covered: app.is_quitting) { app.demo = none }
+    game_view.watch(edit demo, is_covered: app.is_quitting)
   } else if edit app.game is some(current) {
-    match game_view.play(edit current) {
-      some(:leave) => app.game = none
-      some(:show_solution) => app.demo = Demo(current.title, current.puzzle)
-      none => {}
-    }
+    if game_view.play(edit current) { app.demo = Demo(current.title, current.puzzle) }
   } else if edit app.workshop is some(shop) {
     match workshop_view.show(edit shop) {
-      some(:leave) => if shop.has_changes() { app.question = :discard } else { app.workshop = none }
       some(:save(made)) => {
         app.typed_name = shop.saved_as?.name else ""
         app.question = :name(made)
@@ -52,6 +46,21 @@ pub fn show(edit app: App) {
   // A search goes on behind any screen that covers the workshop, since its clock does.
   if edit app.workshop is some(shop) and shop.is_searching() and ui.every("search", 1ms) {
     shop.continue_search(ui.elapsed())
+  }
+}
+
+// A key with Alt does nothing, and only an Esc that stands alone goes back. The library reports
+// Alt-Esc as two Escs at once, so an Esc is held until the keys that came with it have been seen.
+fn take_alt_and_escape(edit app: App) {
+  ui.intercept_keys(event => {
+    has_alt = app.is_escape_held or (event is :key(_, mods) and mods.has_alt)
+    app.is_escape_held = not has_alt and event is :key(:escape, :plain)
+    has_alt or app.is_escape_held
+  })
+
+  if app.is_escape_held and ui.after("escape", 1ms) {
+    app.is_escape_held = false
+    app.go_back()
   }
 }
 

@@ -39,6 +39,9 @@ fn Window.press(edit self, keys: Str) -> Text {
     }
 
     @session.send_keys(typed)
+
+    // A key that came right behind it would have Alt.
+    if key == '\x1b' { _ = @wait(1ms) }
   }
 
   @frame().text()

@@ -39,7 +39,6 @@ fn key_name(key: Key) -> Text {
     :char(char) => "{char}"
     :enter => "Enter"
     :tab => "Tab"
-    :escape => "Esc"
     :backspace => "Bksp"
     else => "{key}"
   }

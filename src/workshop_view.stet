@@ -7,7 +7,7 @@ import ./search_view
 import ./widgets { Arrow, command }
 import ./workshop { Workshop }
 
-pub type Request = leave | play(Puzzle) | save(Puzzle) | search | hunt | watch(title: Text, Puzzle)
+pub type Request = play(Puzzle) | save(Puzzle) | search | hunt | watch(title: Text, Puzzle)
 
 pub fn show(edit shop: Workshop) -> Request? {
   var request: Request? = none
@@ -105,7 +105,7 @@ fn common_keys(edit shop: Workshop) -> Request? {
   }
 
   if command(:enter, "save") and shop.finished_puzzle() is some(made) { request = :save(made) }
-  if command(:escape, "back") { request = :leave }
+  widgets.legend("Esc", "back")
   request
 }
 
