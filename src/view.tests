@@ -330,6 +330,61 @@ test "saving a room that another window has edited too says so" {
   expect first.press("e\t→\r\r").contains("Someone has changed it")
 }
 
+const warning = "Someone has changed it since you last looked."
+const ctrl_u = "\x15"
+
+// Returns the words in the workshop's dialog, on one line.
+fn dialog_of(screen: Str) -> Text {
+  screen.lines().filter_map(line => line.split_text("│").get(1)).join(" ").words().list().join(" ")
+}
+
+fn warns(screen: Str) -> Bool { dialog_of(screen).contains(warning) }
+
+// Saves a room as A, and opens it in two windows.
+fn two_editors() -> (Window, Window) {
+  _ = collection.store(
+    "rooms",
+    Entry { name: "A", puzzle: puzzle_of(two_ways, "luurrdLulD") },
+    none,
+  )
+  var first = Window.new(), second = Window.new()
+  _ = first.press("e")
+  _ = second.press("e")
+  (first, second)
+}
+
+test "saving a copy doesn't hide another window's change, and nor does cancelling" {
+  var (first, second) = two_editors()
+  _ = second.press("↑↑w\r\r")
+  theirs = collection.load("rooms")[0]
+  expect warns(first.press("\r backup\r↑↑←w\r{ctrl_u}A\r"))
+  expect warns(first.press("n\r{ctrl_u}A\r")) and collection.load("rooms")[0] == theirs
+}
+
+test "a save doesn't hide another window's new room" {
+  var (first, second) = two_editors()
+  _ = second.press("↑↑w\r{ctrl_u}B\r")
+  expect warns(first.press("\r\r\r{ctrl_u}B\r"))
+}
+
+test "there's no warning about a room that's untouched, or that the collection has shown" {
+  var (first, second) = two_editors()
+  is_changed = each(false, true)
+  if is_changed { _ = second.press("↑↑w\r\r") }
+  _ = first.press("\r backup\r" + if is_changed { "\x1be" } else { "" })
+  screen = first.press("↑↑←w\r{ctrl_u}A\r")
+  expect screen.contains(`Replace the room that's saved as "A"?`) and not warns(screen)
+}
+
+test "the warning stays on a question whose yes has failed" {
+  var (first, second) = two_editors()
+  _ = second.press("↑↑w\r\r")
+  expect warns(first.press("\r\r"))
+  Fs.free_bytes = 0
+  screen = first.press("y")
+  expect screen.contains("Not saved:") and warns(screen)
+}
+
 // Saves or deletes a few rooms, as another window might.
 fn meddle(edit rng: random.Rng) {
   for _ in 0..rng.below(4) {
