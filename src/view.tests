@@ -420,6 +420,47 @@ test "whatever another window does, a question says what would be lost" {
   }
 }
 
+fn room_named(name: Str) -> Entry? {
+  collection.load("rooms").first_where(entry => entry.name == name)
+}
+
+test "over many saves, the author is warned of just the rooms that this window hasn't seen" {
+  var rng = random.new(each(0..60))
+  for name in ["a", "b", "c"] {
+    _ = collection.store(
+      "rooms",
+      Entry { name, puzzle: puzzle_of(three_crates, "RuululDDR") },
+      none,
+    )
+  }
+
+  var window = Window.new(), seen = Map<Text, Entry>()
+  for _ in 0..15 {
+    if window.press("").starts_with(" CRATES") {
+      seen = Map.of(window.app.entries, entry => (entry.name, entry))
+      _ = window.press(
+        if seen.is_empty() { two_pulls + "\t" } else { "↓".repeat(rng.below(3)) + "e" }
+      )
+    }
+
+    if rng.below(3) == 0 { meddle(edit rng) }
+
+    // This makes the room taller, so there's always something new to save.
+    name = ["a", "b", "c"][rng.below(3)]
+    existing = room_named(name)
+    var screen = window.press("+\r{ctrl_u}{name}\r")
+    if room_named(name) != existing {
+      expect existing is none or existing == seen.get(name)
+    } else if screen.contains("Replace") {
+      expect warns(screen) == (existing != seen.get(name))
+      screen = window.press(["y", "y", "n", "\x1b"][rng.below(4)])
+    }
+
+    if screen.contains("Saved, with") { seen[name] = room_named(name) else panic("it was saved") }
+    if rng.below(5) == 0 { _ = window.press("\x1by") }
+  }
+}
+
 test "only the selected room is deleted, and only after a yes" {
   var window = with_samples(), rooms = saved_rooms()
   index = each(0..4)
