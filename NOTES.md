@@ -13,6 +13,7 @@
 10. A wall on a dotted square stops that bypass, and never breaks my recording.
 11. Putting a wall on spare floor never costs me the answer that my solution is the shortest, or that my trick holds.
 12. A wall on spare floor never breaks my recording, or changes a step or a mark.
+13. I never replace another window's change that I haven't seen without being told of it.
 
 ## Other rules
 - Steps are numbered as they were recorded, from the solved room backward. So the first step affected is the latest of the player's moves.
@@ -43,6 +44,7 @@
 - Only finished rooms are written to disk. Whenever Esc would ask before it drops a draft, Ctrl-C asks too, even over a game, a solution or another question. `y` or Ctrl-C again quits with 130, and writes nothing.
 - `n` or Esc at that question puts everything back as it was. Meanwhile a search goes on, and a solution that's being watched waits.
 - With nothing unsaved, Ctrl-C quits at once with 130. A signal from outside ends the program without a question.
-- Before it replaces or deletes a room that another window has saved meanwhile, the program says so, and asks.
+- Before it replaces or deletes a room that differs from the one that this window last saw under that name, or one that it hasn't seen, the program says so, and asks. If the room changes while the question is open, a yes asks again, and says so.
+- Showing the collection counts as seeing every room as it's listed there, and a name that isn't listed as having none. Saving a room counts as seeing that room alone. Cancelling a question about replacing doesn't count.
 - A save or a delete waits 3 seconds for another window to finish its own. Then it says that the file is busy, and can be tried again.
 - If any room in the file is damaged, the program names it, exits with 1 and leaves the file alone.

@@ -64,4 +64,5 @@ The proofs stop at what's handed to the screen and to the file. They share the c
 - That a save or a delete gives up on a busy file, and that the undo history stays small.
 - Undo and redo, and turning a solution back into a recording, to edit a room or adopt a shortcut, including where its marks go. So it's only tested that adopting shortcuts never leads in a circle.
 - That a key with Alt does nothing, on every screen.
+- That you're warned before you replace a room that another window has changed since you saw it.
 - The screens and keys, including where a break, the trick's marks, the dots and the shading are drawn, the words that describe an obstacle, a shortcut or a bypass, the clock that the search is given, and asking before a room is replaced or deleted, or Esc or Ctrl-C drops a draft.

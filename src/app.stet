@@ -6,14 +6,22 @@ import ./puzzle { Puzzle }
 import ./search { Limits }
 import ./workshop { Workshop }
 
-pub type Question = name(Puzzle) | replace(Puzzle, existing: Entry) | remove(Entry) | discard
+pub type Question =
+  | name(Puzzle)
+  | replace(Puzzle, existing: Entry, has_changed: Bool)
+  | remove(Entry)
+  | discard
 
-const changed_meanwhile = "Someone has changed it since you last looked."
+pub const changed_meanwhile = "Someone has changed it since you last looked."
 
 pub data App {
   path: Path,
   limits: Limits,
+  // What the file held when this window last read or changed it.
   entries: List<Entry>,
+  // While the workshop is open, this is each room as the author last saw it, in the collection or
+  // by saving it. A save also brings other windows' changes into `entries`, but shows none of them.
+  seen: Map<Text, Entry> = Map(),
   selected: Size = 0,
   // Each of these screens that's open covers those before it.
   workshop: Workshop? = none,
@@ -35,6 +43,12 @@ pub fn App.has_unsaved_room(self) -> Bool { @workshop is some(shop) and shop.has
 
 fn App.select(edit self, name: Str) {
   @selected = @entries.find_where(entry => entry.name == name) else panic("the room is listed")
+}
+
+// Leaves the collection, which has shown every room.
+pub fn App.open_workshop(edit self, take shop: Workshop) {
+  @seen = Map.of(@entries, entry => (entry.name, entry))
+  @workshop = shop
 }
 
 pub fn App.close_question(edit self) {
@@ -73,9 +87,9 @@ pub fn App.save(edit self, made: Puzzle, agreed: Entry? = none) {
   @entries = collection.store(@path, entry, agreed else shop.saved_as) catch e {
     match e {
       NameTaken(taken) => {
-        is_as_last_seen = agreed is none and @entries.has(taken.existing)
-        @question = :replace(made, taken.existing)
-        @problem = if is_as_last_seen { "" } else { changed_meanwhile }
+        has_changed = agreed is not none or @seen.get(entry.name) != taken.existing
+        @question = :replace(made, taken.existing, has_changed)
+        @problem.clear()
       }
       Trouble(trouble) => @problem = "Not saved: {trouble.message}"
     }
@@ -85,6 +99,9 @@ pub fn App.save(edit self, made: Puzzle, agreed: Entry? = none) {
 
   shop.mark_saved(entry)
   @select(entry.name)
+
+  // The room as it reads back may have its crates in another order than `entry` does.
+  @seen[entry.name] = @entries[@selected]
   @close_question()
 }
 

@@ -1,6 +1,6 @@
 // The dialogs that come before work is saved or thrown away.
 import extra/term_ui as ui
-import ./app { App, Question }
+import ./app { App, Question, changed_meanwhile }
 import ./widgets { command }
 
 pub fn show(edit app: App, question: Question) {
@@ -11,7 +11,7 @@ pub fn show(edit app: App, question: Question) {
         ui.separator()
         widgets.legend("Enter", "save")
       }
-      :replace(made, existing) => if agrees(
+      :replace(made, existing, _) => if agrees(
         "Replace the room that's saved as \"{existing.name}\"?"
       ) {
         app.save(made, existing)
@@ -24,6 +24,7 @@ pub fn show(edit app: App, question: Question) {
     }
 
     if declines() { app.close_question() }
+    if question is :replace(_, _, true) { ui.text(changed_meanwhile, style: widgets.bad) }
     if not app.problem.is_empty() { ui.text(app.problem, style: widgets.bad) }
   }))
 }
@@ -36,10 +37,10 @@ pub fn confirm_quit(edit app: App) {
 }
 
 table heading(question: Question) -> Str {
-  :name(_)       => "Save as"
-  :replace(_, _) => "Replace"
-  :remove(_)     => "Delete"
-  :discard       => "Leave"
+  :name(_)          => "Save as"
+  :replace(_, _, _) => "Replace"
+  :remove(_)        => "Delete"
+  :discard          => "Leave"
 }
 
 fn agrees(question: Str) -> Bool {

@@ -77,11 +77,11 @@ fn collection_screen(edit app: App) {
       if app.selection() is some(entry) {
         if command(:enter, "play") { app.game = Game(entry.name, entry.puzzle) }
         if command(:char('v'), "view the solution") { app.demo = Demo(entry.name, entry.puzzle) }
-        if command(:char('e'), "edit") { app.workshop = Workshop.open(entry) }
+        if command(:char('e'), "edit") { app.open_workshop(Workshop.open(entry)) }
         if command(:char('d'), "delete") { app.question = :remove(entry) }
       }
 
-      if command(:char('n'), "build a new room") { app.workshop = Workshop.blank() }
+      if command(:char('n'), "build a new room") { app.open_workshop(Workshop.blank()) }
       if command(:char('q'), "quit") { ui.quit() }
     })
   })
