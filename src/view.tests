@@ -1004,6 +1004,48 @@ test "a wall on spare floor stops a search, even one that follows good news" {
   expect status_of(window.wait(1ms)) == no_answer
 }
 
+const left_out = "Your solution leaves out steps 1 to 12. Saving doesn't keep them."
+
+// Pulls the crate off its goal, which is marked, and walks round to pull it back and one further.
+fn through_the_solved_room() -> Window {
+  var window = editing("  .$@| ### |     ", "L", [1])
+  _ = window.press("\t ↓↓←←←←↑↑→→ ←←")
+  window
+}
+
+test "steps that the solution leaves out are named, and aren't shown as marked" {
+  var window = through_the_solved_room()
+  expect tape_of(window.press("t")) == "Step 13 of 13 (trick)  ►↓↓←←←←↑↑→→◄⇐"
+  expect window.hunt() == "{left_out} {holds}"
+
+  naming = window.press("\r")
+  expect dialog_of(naming).contains(left_out) and status_of(naming) == "{left_out} {holds}"
+  _ = window.press("\r")
+  expect saved_rooms() == ["a R"] and collection.load("rooms")[0].puzzle.marked_moves() == [1]
+}
+
+test "a step that's left out can't be marked, and its mark shows again once it's back in" {
+  var window = through_the_solved_room()
+  expect tape_of(window.press(",".repeat(12))) == "Step 1 of 13  ►↓↓←←←←↑↑→→◄◄"
+  expect status_of(window.press("t")) == "{left_out} That step isn't in your solution."
+
+  for count in [12, 11] {
+    screen = window.press("u")
+    expect tape_of(screen).starts_with("Step {count} of {count}  ⇒")
+    expect not screen.contains("leaves out")
+  }
+
+  screen = window.press("rr")
+  expect tape_of(screen).starts_with("Step 13 of 13  ►") and screen.contains(left_out)
+}
+
+test "a broken recording shows every mark, and leaves nothing out" {
+  var window = through_the_solved_room()
+  screen = window.press("\t↑←←w")
+  expect screen.contains("breaks at step") and not screen.contains("leaves out")
+  expect marked_steps(screen) == [1]
+}
+
 test "every key is listed on a screen of 80 by 24" {
   var window = searching(three_crates, "UdRuuullDRlDuurrD", [1])
   screen = window.wait(1ms)
