@@ -1046,6 +1046,48 @@ test "a broken recording shows every mark, and leaves nothing out" {
   expect marked_steps(screen) == [1]
 }
 
+test "whatever the author does, the screen agrees with the solution that would be saved" {
+  var window = through_the_solved_room(), rng = random.new(each(0..40))
+
+  // This goes round the other way, and through the solved room once more.
+  if rng.below(2) == 0 { _ = window.press("t ↓↓→→→→↑↑←← →t→") }
+  for _ in 0..25 {
+    keys = [
+      "←", "→", "↑", "↓", " ", "t", ",t", ",,,t", ".", "x", "u", "uu", "rr", "\tw\t", "\t←g\t",
+    ]
+    screen = window.press(keys[rng.below(keys.size)])
+    draft = (window.app.workshop else panic("the workshop is open")).draft
+    steps = draft.recording.steps
+    (marked, dropped) = match draft.recording.puzzle(draft.room) {
+      some(made) => (
+        made.marked_moves().reversed().map(move => steps.size + 1 - move),
+        steps.size - made.solution.size,
+      )
+      none => (List.filled_by(steps.size, i => i + 1).filter(step => steps[step - 1].is_marked), 0)
+    }
+
+    expect marked_steps(screen) == marked
+    expect screen.contains("(trick)") == marked.any(step => screen.contains("Step {step} of"))
+    expect screen.contains("leaves out") == (dropped > 0)
+    if dropped > 0 {
+      words = left_out.replace("12", "{dropped}")
+      expect screen.contains(words) and dialog_of(window.press("\r")).contains(words)
+      _ = window.press("\x1b")
+    }
+  }
+}
+
+test "word of left-out steps shares 80 by 24 with the longest answer, a notice and every key" {
+  var window = through_the_solved_room()
+  _ = window.press("t↓↓↑s\t")
+  _ = window.wait(1ms)
+  screen = window.press("f")
+  notice = "The figure has to start on bare floor, since every goal starts with a crate."
+  expect status_of(screen).starts_with("{left_out} {notice} There's a shortcut!")
+  expect status_of(screen).ends_with("It keeps your trick.")
+  for help in ["go and pull", "adopt the shortcut", "Esc   back"] { expect screen.contains(help) }
+}
+
 test "every key is listed on a screen of 80 by 24" {
   var window = searching(three_crates, "UdRuuullDRlDuurrD", [1])
   screen = window.wait(1ms)

@@ -1,6 +1,7 @@
 // The screen for building a room.
 import extra/term_ui as ui
 import ./board { Marks }
+import ./draft { Draft }
 import ./puzzle { Puzzle }
 import ./recording { Break }
 import ./search_view
@@ -110,13 +111,9 @@ fn common_keys(edit shop: Workshop) -> Request? {
 }
 
 fn status(shop: Workshop) {
-  steps = shop.draft.recording.steps
+  count = shop.draft.recording.steps.size
   broken = shop.draft.end.broken
-  widgets.tape("Step", shop.shown_steps(), steps.size, broken?.step, i => Arrow {
-    direction: steps[i].direction,
-    shifts_crate: steps[i].pulls,
-    is_marked: steps[i].is_marked,
-  })
+  widgets.tape("Step", shop.shown_steps(), count, broken?.step, i => step_arrow(shop.draft, i))
 
   if broken is some(fault) { ui.text(describe_break(fault), style: widgets.bad) }
   if not shop.notice.is_empty() { ui.text(shop.notice, style: widgets.caution) }
@@ -128,6 +125,19 @@ fn status(shop: Workshop) {
     :bypassed(bypass) => search_view.report_bypass(bypass)
     :not_bypassed(reason) => search_view.report_no_bypass(reason)
   }
+}
+
+fn step_arrow(draft: Draft, index: Int) -> Arrow {
+  require 0 <= index < draft.recording.steps.size
+
+  // If there's a solution, the steps shown as marked are just the trick that's searched and saved.
+  claim result.is_marked == match draft.recording.puzzle(draft.room) {
+    some(made) => made.marked_moves().has(draft.recording.steps.size - index)
+    none => draft.recording.steps[index].is_marked
+  }
+
+  step = draft.recording.steps[index]
+  Arrow { direction: step.direction, shifts_crate: step.pulls, is_marked: step.is_marked }
 }
 
 fn describe_break(broken: Break) -> Text {
