@@ -14,10 +14,12 @@
 11. Putting a wall on spare floor never costs me the answer that my solution is the shortest, or that my trick holds.
 12. A wall on spare floor never breaks my recording, or changes a step or a mark.
 13. I never replace another window's change that I haven't seen without being told of it.
+14. While I have a solution, the steps shown as marked are just the trick that's searched and saved, and I'm told of any steps that it leaves out.
 
 ## Other rules
 - Steps are numbered as they were recorded, from the solved room backward. So the first step affected is the latest of the player's moves.
-- A game ends as soon as every crate is on a goal. So if a recording passes through the solved room again, its solution leaves out the steps before that.
+- A game ends as soon as every crate is on a goal. So if a recording passes through the solved room again, its solution leaves out the steps before that. The workshop and "Save as" say which, and at 80 by 24 that hides no answer, notice or key.
+- A recording that's broken, or that ends in the solved room, has no solution, so no step is left out, and every mark shows.
 - A room in which every crate starts on a goal can't be saved, played or searched.
 - Changing a goal, the room's size or the figure's start can break a recording just as a wall can, and is reported in the same way.
 - A break's square is marked even if the room has shrunk past it. If it's out of view, an arrow at the edge points to it.
@@ -31,7 +33,7 @@
 - A search says that no way has fewer pushes, or that nothing saves a push, only when that's true.
 - Only a pull can be marked. Its mark stands for the player's push that undoes it: any crate, from that square, in that direction. The trick is all the marked pushes, in any order.
 - Marks stay on their steps through edits and breaks, and are cut with them. Marking is an edit, which leaves the view where it is.
-- Marks on steps that the solution leaves out don't count, aren't saved, and don't move to an adopted shortcut.
+- Marks on steps that the solution leaves out don't count, aren't shown or saved, and don't move to an adopted shortcut. `t` on such a step changes nothing, and says why. The step keeps its mark, which shows again once it's no longer left out.
 - Watching my solution shows its marks. Playing doesn't, and nor does watching a shortcut or a bypass.
 - A bypass is a solution, however long, that never makes some marked push. It can't be adopted. An answer about a bypass or a shortcut names the lowest marked step that it skips.
 - A search for a bypass has the limits of one for a shortcut, and shows the best bypass until half of one is gone. The marks take turns, so one that's slow to settle doesn't hide another's quick bypass.

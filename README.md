@@ -18,6 +18,8 @@ Rooms are kept in crates.json, as walled rectangles in the usual Sokoban notatio
 7. Once your solution is the shortest, or your trick holds, wall up the floor that your recording never touches. That answer stays while those walls go on and come off. Any other edit withdraws it, even taking off a wall that stood during the search.
 8. Press `p` to play the room, and Enter to save it.
 
+If your recording passes through the solved room again, the solution leaves out the steps before that, and the workshop and "Save as" tell you which. They aren't saved. Their marks are hidden, can't be changed and aren't part of your trick, for as long as they're left out.
+
 Only finished rooms are written to disk. Esc and Ctrl-C ask before they drop an unsaved draft, but closing the terminal loses it.
 
 A key with Alt does nothing. A terminal sends it as Esc and then the key, so an Esc that's followed within about 50 ms by another key is taken for Alt, and both are ignored. If a slow connection splits the two by more than that, they count as Esc and a plain key. Alt with a key that the program can't make out at all, such as the keypad's 5 with Num Lock off, may also count as Esc.
@@ -28,13 +30,12 @@ For a first room, try `n` `g` → `f` Tab → ↓ ← ↓ ← ↑ ← `s`. You'v
 **Proved of rooms and recordings**
 - Every finished room has a solution that's legal move for move, and that solves it on the last move.
 - Every unbroken recording that leaves a crate off the goals reverses into such a solution.
-- A finished room's trick is pushes of its solution, in rising order. For a draft, they're just the moves that undo its marked steps.
+- A finished room's trick is pushes of its solution, in rising order. For a draft, they're just the moves that undo its marked steps, apart from steps that are left out.
+- While you have a solution, the steps shown as marked are just its trick. The steps that it leaves out are counted correctly, there's a warning just when there are some, and marking one changes nothing in the draft. The warning's words, and where it's drawn, are only tested.
 - A draft always knows whether its recording is broken. The step that it names can't be taken, and every earlier one can. It keeps the position just before that step, and marks the square that stops the step.
 - While you build, only cutting, undoing, redoing and adopting a shortcut can drop a step. Only those and marking can change a step's mark.
 - No crate can get from a shaded square to a goal, whatever edits have been made.
 - Adding a room to the list of rooms keeps every other, except one of the same name that it was told to replace. Deleting one keeps every other.
-
-If your recording passes through the solved room again, the solution leaves out the steps before that. They aren't saved, and their marks don't count as part of your trick, even though they stay on the screen.
 
 **Proved of searches**
 

@@ -1,6 +1,6 @@
 // A room that's being built: its drawing, its recording, and the edits that can be undone.
 import ./grid { Direction, Square }
-import ./recording { Recording, Replay, Step, obstacle_to, replay }
+import ./recording { Recording, Replay, Step, obstacle_to, replay, stays_broken }
 import ./room { Length, Room, Tile }
 import ./spare { is_spare, spare_wall_is_missed }
 
@@ -39,7 +39,9 @@ pub spec fn Draft.follows(self, before: Draft, change: Edit) -> Bool {
     and (tile is :goal
       or before.room.goals.has(square)
       or identical(@room.goals, before.room.goals))
-    and if tile is :wall and is_spare(square, before.room, before.recording) { @end == before.end }
+    and if tile is :wall and is_spare(square, before.room, before.recording) {
+      @end.position == before.end.position and @end.broken == before.end.broken
+    }
 }
 
 pub fn Draft.change(edit self, take change: Edit) {
@@ -134,6 +136,22 @@ fn Draft.apply(edit self, take change: Edit) -> Edit {
 // Returns how many steps come before the break, or all of them if there's none.
 pub fn Draft.sound_steps(self) -> Size {
   if @end.broken is some(broken) { max(broken.step - 1, 0) } else { @recording.steps.size }
+}
+
+// Returns how many steps the solution leaves out, which are the first ones, or 0 if there's no
+// solution.
+pub fn Draft.left_out_steps(self) -> Size {
+  claim result == match @recording.puzzle(@room) {
+    some(made) => @recording.steps.size - made.solution.size
+    none => 0
+  }
+
+  proof if @end.broken is some(broken) {
+    stays_broken(@room, @recording.origin, @recording.steps, broken.step)
+  }
+
+  has_solution = @end.broken is none and @end.last_solved < @recording.steps.size
+  if has_solution { @end.last_solved } else { 0 }
 }
 
 // Returns the step that goes this way from the end of the recording, or none if it's blocked. With

@@ -2,12 +2,22 @@
 import extra/term_ui as ui
 import ./app { App, Question, changed_meanwhile }
 import ./widgets { command }
+import ./workshop_view
 
 pub fn show(edit app: App, question: Question) {
-  ui.dialog(heading(question), heading(question), () => ui.column(padding: (1, 0), () => {
+  left_out = if question is :name(_) and app.workshop is some(shop) {
+    workshop_view.left_out_warning(shop.draft)
+  } else {
+    none
+  }
+
+  // That warning needs a wider dialog to stay on one line.
+  width = ui.Length.fixed(if left_out is none { 50 } else { 76 })
+  ui.dialog(heading(question), heading(question), width, () => ui.column(padding: (1, 0), () => {
     match question {
       :name(made) => {
         if ui.text_input("name", edit app.typed_name, placeholder: "a name") { app.save(made) }
+        if left_out is some(warning) { ui.text(warning, style: widgets.caution) }
         ui.separator()
         widgets.legend("Enter", "save")
       }

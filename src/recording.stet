@@ -21,8 +21,9 @@ pub type Obstacle = wall(Square) | crate(Square) | nothing_to_pull(Square)
 // Steps are numbered from 1, and step 0 is standing at the origin.
 pub data Break { step: Size, obstacle: Obstacle }
 
-// If the recording is broken, `position` is the one just before the break.
-pub data Replay { position: Position, broken: Break? = none }
+// If the recording is broken, `position` is the one just before the break. Otherwise `last_solved`
+// is the latest step that leaves the room solved.
+pub data Replay { position: Position, broken: Break? = none, last_solved: Size = 0 }
 
 pub fn Obstacle.square(self) -> Square {
   claim self == :wall(result) or self == :crate(result) or self == :nothing_to_pull(result)
@@ -111,8 +112,18 @@ pub spec fn walked(room: Room, origin: Square, steps: [Step]) -> Position? {
   if can_take(room, before, last) { after_step(before, last) } else { none }
 }
 
+// The latest of these steps that leaves the room solved, as step 0 does.
+pub spec fn last_solved_step(room: Room, origin: Square, steps: [Step]) -> Int {
+  claim 0 <= result <= steps.size
+
+  if steps.is_empty() { return 0 }
+  if walked(room, origin, steps) is some(end) and is_solved(room, end) { return steps.size }
+  last_solved_step(room, origin, steps[..steps.size - 1])
+}
+
 pub fn replay(room: Room, origin: Square, steps: [Step]) -> Replay {
   claim if result.broken is none { walked(room, origin, steps) == result.position }
+  claim if result.broken is none { result.last_solved == last_solved_step(room, origin, steps) }
 
   // The step that's named can't be taken, and every step before it can.
   claim if result.broken is some(broken) {
@@ -132,7 +143,7 @@ pub fn replay(room: Room, origin: Square, steps: [Step]) -> Replay {
       and broken.obstacle == if room.tile(origin) is :wall { :wall(origin) } else { :crate(origin) }
   }
 
-  var position = solved_position(room, origin)
+  var position = solved_position(room, origin), last_solved: Size = 0
   if obstacle_at(room, position, origin) is some(obstacle) {
     return Replay { position, broken: Break { step: 0, obstacle } }
   }
@@ -140,15 +151,19 @@ pub fn replay(room: Room, origin: Square, steps: [Step]) -> Replay {
   for index, step in steps {
     invariant walked(room, origin, steps[..index]) == position and fits(room, position)
     invariant every count in 0..index { walked(room, origin, steps[..count]) is not none }
+    invariant last_solved == last_solved_step(room, origin, steps[..index])
 
     if obstacle_to(room, position, step) is some(obstacle) {
       return Replay { position, broken: Break { step: index + 1, obstacle } }
     }
 
+    // `is_solved` is slow with many crates. Only a pull onto a goal can solve an unsolved room.
+    may_be_solved = if step.pulls { room.goals.has(position.figure) } else { last_solved == index }
     position = stepped(room, position, step)
+    if may_be_solved and is_solved(room, position) { last_solved = index + 1 }
   }
 
-  Replay { position }
+  Replay { position, last_solved }
 }
 
 // Returns the walk whose reverse is the puzzle's solution.
@@ -201,6 +216,9 @@ pub fn Recording.puzzle(self, room: Room) -> Puzzle? {
   }
 
   claim if result is some(made) { retraces(made.solution, @steps) }
+  claim if result is some(made) {
+    made.solution.size == @steps.size - last_solved_step(room, @origin, @steps)
+  }
 
   // The trick is the moves that undo the marked steps.
   claim if result is some(made) {
@@ -247,7 +265,9 @@ fn Recording.unwind(self, room: Room) -> (Position, List<Direction>)? {
   }
 
   claim if result is some((start, moves)) {
-    retraces(moves, @steps) and pushes_undo_pulls(room, start, moves, @steps)
+    retraces(moves, @steps)
+      and pushes_undo_pulls(room, start, moves, @steps)
+      and moves.size == @steps.size - last_solved_step(room, @origin, @steps)
   }
 
   if room.tile(@origin) is not :floor {
@@ -260,6 +280,7 @@ fn Recording.unwind(self, room: Room) -> (Position, List<Direction>)? {
     invariant walked(room, @origin, @steps[..index]) == position and fits(room, position)
     invariant solves(room, position, moves) and retraces(moves, @steps[..index])
     invariant pushes_undo_pulls(room, position, moves, @steps[..index])
+    invariant moves.size == index - last_solved_step(room, @origin, @steps[..index])
 
     if obstacle_to(room, position, step) is not none {
       proof stays_broken(room, @origin, @steps, index + 1)
@@ -278,7 +299,7 @@ fn Recording.unwind(self, room: Room) -> (Position, List<Direction>)? {
 }
 
 // No later step mends a broken recording.
-proof fn stays_broken(room: Room, origin: Square, steps: [Step], count: Int) {
+pub proof fn stays_broken(room: Room, origin: Square, steps: [Step], count: Int) {
   require 0 <= count <= steps.size and walked(room, origin, steps[..count]) is none
   claim walked(room, origin, steps) is none
 

@@ -302,6 +302,15 @@ pub fn Workshop.cut(edit self) {
 
 // Marks or unmarks the step that the author is looking at, and stays on it.
 pub fn Workshop.toggle_mark(edit self) {
+  claim if 1 <= (old self).shown_steps() <= (old @draft).left_out_steps() {
+    identical(@draft, old @draft)
+  }
+
+  if 1 <= @shown_steps() <= @draft.left_out_steps() {
+    @notice = "That step isn't in your solution."
+    return
+  }
+
   if @shown_steps() == 0 or not @draft.recording.steps[@shown_steps() - 1].pulls {
     @notice = "Only a pull can be part of the trick."
     return

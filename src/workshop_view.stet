@@ -23,16 +23,19 @@ pub fn show(edit shop: Workshop) -> Request? {
   name = shop.saved_as?.name else "New room"
   subject = "{name}, {size}{if shop.has_changes() { " (not saved)" } else { "" }}"
   widgets.title(if shop.mode is :drawing { "DRAW" } else { "PULL" }, subject)
+
+  // At 80 by 24 every row may be in use, so this warning takes the one of the sidebar's separator.
+  warning = left_out_warning(shop.draft)
   ui.row(height: :fill, () => {
     board.show(shop.draft.room, shop.shown_position(), shop.dead, marks(shop))
     widgets.sidebar(() => {
       if shop.mode is :drawing { drawing_keys(edit shop) } else { pulling_keys(edit shop) }
-      ui.separator()
+      if warning is none { ui.separator() }
       request = common_keys(edit shop)
     })
   })
 
-  ui.column(height: :fixed(4), () => status(shop))
+  ui.column(height: :fixed(if warning is none { 4 } else { 5 }), () => status(shop))
   request
 }
 
@@ -115,6 +118,7 @@ fn status(shop: Workshop) {
   broken = shop.draft.end.broken
   widgets.tape("Step", shop.shown_steps(), count, broken?.step, i => step_arrow(shop.draft, i))
 
+  if left_out_warning(shop.draft) is some(warning) { ui.text(warning, style: widgets.caution) }
   if broken is some(fault) { ui.text(describe_break(fault), style: widgets.bad) }
   if not shop.notice.is_empty() { ui.text(shop.notice, style: widgets.caution) }
   match shop.inquiry {
@@ -137,7 +141,19 @@ fn step_arrow(draft: Draft, index: Int) -> Arrow {
   }
 
   step = draft.recording.steps[index]
-  Arrow { direction: step.direction, shifts_crate: step.pulls, is_marked: step.is_marked }
+  is_marked = step.is_marked and index >= draft.left_out_steps()
+  Arrow { direction: step.direction, shifts_crate: step.pulls, is_marked }
+}
+
+// Returns what the author is told if the solution leaves out steps.
+pub fn left_out_warning(draft: Draft) -> Text? {
+  claim (result is not none)
+    == (draft.recording.puzzle(draft.room) is some(made)
+      and made.solution.size < draft.recording.steps.size)
+
+  count = draft.left_out_steps()
+  if count == 0 { return none }
+  "Your solution leaves out steps 1 to {count}. Saving doesn't keep them."
 }
 
 fn describe_break(broken: Break) -> Text {
