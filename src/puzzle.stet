@@ -87,11 +87,13 @@ fn has_overlap(room: Room, position: Position) -> Bool {
 
 // Returns, for each move of the solution, the push that it makes, if any.
 pub fn Puzzle.pushes(self) -> List<Push?> {
+  claim never panics
   claim result == pushes_made(@room, @start, @solution)
   claim result.count(push => push is not none) == push_count(@room, @start, @solution)
 
   var pushes = List<Push?>(), position = copy @start
   for index, direction in @solution {
+    invariant solves(@room, position, @solution[index..])
     invariant pushes + pushes_made(@room, position, @solution[index..])
       == pushes_made(@room, @start, @solution)
     invariant pushes.count(push => push is not none)
