@@ -328,6 +328,9 @@ fn Search.begin(edit self, measure: Measure, take fallback: Puzzle?) {
   pushes_left = crates.sum(crate => @pushes_from(crate))
   layout = [u32(@floor.cell(start.figure))] + crates
   proof start_is_depicted(@puzzle, unsorted, layout)
+
+  // The sum above is the first layout's estimate. Without this step, the proof takes a long search.
+  prove pushes_left == estimate(@pushes_to_goal, layout)
   prove every moves: List<Direction> {
     if beats(moves, @rival(), measure, @banned) {
       @contest().can_win(layout, Cost {}, @par_of(moves))

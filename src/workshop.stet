@@ -203,9 +203,6 @@ fn Workshop.revise(edit self, take revision: Revision) {
     prove @draft.recording == walk
     prove @draft.room.matches(room, @spare)
     prove stands_in(@draft.room, @inquiry, walk, @spare)
-    prove every other: Room {
-      if other.matches(@draft.room, @spare) { other.matches(room, @spare) }
-    }
 
     prove if @draft.recording.puzzle(@draft.room) returns finished {
       finished is some(made) and walk.leads_to(made) and identical(made.room, @draft.room)
