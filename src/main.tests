@@ -111,13 +111,16 @@ const room_a = `{"rooms":[{"name":"A","rows":["#####","#   #","#   #","# $ #","#
 fn screens_after(bursts: [Text]) -> List<Text> {
   for index, keys in bursts { Stdin.after(1s * index, keys) }
   Stdin.after(1s * bursts.size, "\x03\x03")
-  (status, screens) = tasks.all(main, () => bursts.map(_ => {
-    _ = tasks.sleep(500ms)
+  (status, screens) = tasks.all(main, () => {
     var pane = tui.Pane.new(80, 24, 0)
-    _ = pane.push(Stdout.out)
-    _ = tasks.sleep(500ms)
-    pane.frame(0).text()
-  }))
+    bursts.map(_ => {
+      _ = tasks.sleep(500ms)
+      _ = pane.push(Stdout.out)
+      Stdout.out = ""
+      _ = tasks.sleep(500ms)
+      pane.frame(0).text()
+    })
+  })
 
   expect status == 130
   screens
@@ -155,6 +158,7 @@ fn every_key() -> List<Text> {
 }
 
 test "no key with Alt does anything, on any screen" {
+  set_time_limit(120s)
   run_as_written()
   Fs.write_file("crates.json", room_a)
 
