@@ -4,6 +4,7 @@ import system { FakeDisk, FakeEnv, FakeLog, FakeStdin, FakeStdout }
 import tasks
 import unix { FakeStderr, FakeTerminal, SignalKind }
 import extra/tui
+import ./keys { alt, backspace, codes_for, ctrl_c, ctrl_u, esc }
 
 with Env = FakeEnv.new(),
   Fs, Disk, FileInfo, FileControl = FakeDisk.new(),
@@ -14,10 +15,41 @@ with Env = FakeEnv.new(),
   Stdout, Console = FakeStdout.new(),
   Terminal = FakeTerminal.new()
 
+// Builds a room with one pull.
+const one_pull = "ng→f\t→"
+
+// The file that holds room A. `more` is added to the room's fields.
+fn room_a_file(more: Str = "") -> Text {
+  rows = `["#####","#   #","#   #","# $ #","#.@*#","#####"]`
+  `{"rooms":[{"name":"A","rows":` + rows + `,"solution":"luurrdLulD"` + more + "}]}"
+}
+
+fn press_after(delay: Duration, keys: Str) { Stdin.after(delay, codes_for(keys)) }
+
+// Runs main, and sends it each burst of keys in turn, a second apart. Returns the text that's on
+// the screen after each. The program has to be running still at the end.
+fn screens_after(bursts: [Text]) -> List<Text> {
+  for index, keys in bursts { press_after(1s * index, keys) }
+  press_after(1s * bursts.size, "{ctrl_c}{ctrl_c}")
+  (status, screens) = tasks.all(main, () => {
+    var pane = tui.Pane.new(80, 24, 0)
+    bursts.map(_ => {
+      _ = tasks.sleep(500ms)
+      _ = pane.push(Stdout.out)
+      Stdout.out = ""
+      _ = tasks.sleep(500ms)
+      pane.frame(0).text()
+    })
+  })
+
+  expect status == 130
+  screens
+}
+
 test "q quits, and the terminal is put back" {
   // If the q were lost, the program would rightly keep running.
   run_as_written()
-  Stdin.after(2s, "q")
+  press_after(2s, "q")
   expect main() == 0 and Terminal.mode is :normal
   expect Stdout.out.contains("CRATES")
 }
@@ -25,48 +57,45 @@ test "q quits, and the terminal is put back" {
 test "the command line chooses the file and the search's time" {
   run_as_written()
   Env.arguments = ["mine.json", "--search-time", "1ms"]
-  Stdin.after(1s, "ng\x1b[Cf\t\x1b[Cs")
-  Stdin.after(2s, "\rHall\r\x1b")
-  Stdin.after(3s, "q")
+  press_after(1s, "ng→f\t→s")
+  press_after(2s, "\rHall\r{esc}")
+  press_after(3s, "q")
   expect main() == 0 and Stdout.out.contains("The search ran out of time.")
   expect collection.load("mine.json").size == 1 and not Fs.files.has("crates.json")
 }
-
-// Builds a room with one pull.
-const one_pull = "ng\x1b[Cf\t\x1b[C"
 
 test "with nothing unsaved, Ctrl-C quits at once, and isn't a success" {
   run_as_written()
 
   // The list of rooms, a new room, a room that was just saved, and its game.
   saved = one_pull + "\rab\r"
-  (first, then) = each(("", ""), ("n", ""), (saved, ""), (saved + "\x1b", "\r"))
-  Stdin.after(1s, first)
-  Stdin.after(2s, then + "\x03")
+  (first, then) = each(("", ""), ("n", ""), (saved, ""), (saved + esc, "\r"))
+  press_after(1s, first)
+  press_after(2s, then + ctrl_c)
   expect main() == 130 and not Stdout.out.contains("Quit and throw")
 }
 
 test "Ctrl-C asks about an unsaved room, and then quits without writing it" {
   run_as_written()
-  Stdin.after(1s, one_pull + each("", "\x1b[Bp\x1b[A", "\rab") + "\x03")
-  Stdin.after(2s, "n\x03" + each("y", "\x03"))
+  press_after(1s, one_pull + each("", "↓p↑", "\rab") + ctrl_c)
+  press_after(2s, "n{ctrl_c}" + each("y", ctrl_c))
   expect main() == 130 and Stdout.out.contains("Quit and throw your changes away?")
   expect Terminal.mode is :normal and not Fs.files.has("crates.json")
 }
 
 test "after a no to Ctrl-C, the room can be saved, and the program left as usual" {
   run_as_written()
-  (keys, last, status) = each(("", "\x03", u8(130)), ("\x1b", "q", u8(0)))
-  Stdin.after(1s, one_pull + "\rab\x03\x1b")
-  Stdin.after(2s, "\r" + keys)
-  Stdin.after(3s, last)
+  (keys, last, status) = each(("", ctrl_c, u8(130)), (esc, "q", u8(0)))
+  press_after(1s, one_pull + "\rab{ctrl_c}{esc}")
+  press_after(2s, "\r" + keys)
+  press_after(3s, last)
   expect main() == status and collection.load("crates.json").map(entry => entry.name) == ["ab"]
 }
 
 test "a signal ends it without a question, and the terminal is put back" {
   run_as_written()  // If the signal were lost, the program would rightly keep running.
   signal: SignalKind = each(:term, :int, :hup)
-  Stdin.after(1s, each("", one_pull, one_pull + "\x03"))
+  press_after(1s, each("", one_pull, one_pull + ctrl_c))
   Signals.after(2s, signal)
   _ = main()
   expect Terminal.mode is :normal and Signals.exit_signal == signal
@@ -89,53 +118,23 @@ test "a damaged room's name can't send codes to the terminal" {
   expect main() == 1
   printed = (Stderr.bytes.utf8_lossy() + Log.lines.join("\n")).trim()
   expect printed.starts_with(`crates: the room "a`)
-  expect not printed.contains("\x1b") and not printed.contains("\n")
+  expect not printed.contains(esc) and not printed.contains("\n")
 }
 
 test "a room whose trick isn't pushes in rising order is damaged" {
   run_as_written()
-  rows = `["#####","#   #","#   #","# $ #","#.@*#","#####"]`
   trick = each("[6]", "[0]", "[11]", "[7, 7]", "[10, 7]", "[-1]")
-  contents =
-    `{"rooms":[{"name":"A","rows":` + rows + `,"solution":"luurrdLulD","trick":` + trick + "}]}"
+  contents = room_a_file(`,"trick":` + trick)
   Fs.write_file("crates.json", contents)
   expect main() == 1 and Fs.files["crates.json"] == contents
   printed = Stderr.bytes.utf8_lossy() + Log.lines.join("\n")
   expect printed.contains(`the room "A" is damaged: its trick has move `)
 }
 
-const room_a = `{"rooms":[{"name":"A","rows":["#####","#   #","#   #","# $ #","#.@*#","#####"],"solution":"luurrdLulD"}]}`
-
-// Runs main, and sends it each burst of keys in turn, a second apart. Returns the text that's on
-// the screen after each. The program has to be running still at the end.
-fn screens_after(bursts: [Text]) -> List<Text> {
-  for index, keys in bursts { Stdin.after(1s * index, keys) }
-  Stdin.after(1s * bursts.size, "\x03\x03")
-  (status, screens) = tasks.all(main, () => {
-    var pane = tui.Pane.new(80, 24, 0)
-    bursts.map(_ => {
-      _ = tasks.sleep(500ms)
-      _ = pane.push(Stdout.out)
-      Stdout.out = ""
-      _ = tasks.sleep(500ms)
-      pane.frame(0).text()
-    })
-  })
-
-  expect status == 130
-  screens
-}
-
-const esc = "\x1b"
-const up = "\x1b[A"
-
-fn alt(key: Str) -> Text { esc + key }
-
 test "a key with Alt doesn't drop a draft, edit it, answer a question or quit" {
   run_as_written()
-  Fs.write_file("crates.json", room_a)
-  screens =
-    screens_after(["e{up}{up}w", alt("y"), alt("u"), alt("w"), esc, alt("y"), "y", alt("q")])
+  Fs.write_file("crates.json", room_a_file())
+  screens = screens_after(["e↑↑w", alt("y"), alt("u"), alt("w"), esc, alt("y"), "y", alt("q")])
   expect screens[0].contains("(not saved)") and screens[1..4].all(screen => screen == screens[0])
   expect screens[4].contains("Throw your changes") and screens[5] == screens[4]
   expect screens[6].contains("1 room") and screens[7] == screens[6]
@@ -143,8 +142,8 @@ test "a key with Alt doesn't drop a draft, edit it, answer a question or quit" {
 
 test "Alt-Backspace doesn't close Save as, or cost a step" {
   run_as_written()
-  detour = one_pull + "\x1b[B\x1b[D\x1b[B\x1b[D\x1b[A\x1b[D"
-  screens = screens_after(["{detour}\t\rLow", alt("\x7f"), "wing", "\r"])
+  detour = one_pull + "↓←↓←↑←"
+  screens = screens_after(["{detour}\t\rLow", alt(backspace), "wing", "\r"])
   expect screens[2].contains("Save as") and screens[2].contains("wing")
   expect screens[3].contains("Saved, with a solution of 7 moves, 3 pushes.")
 }
@@ -160,11 +159,11 @@ fn every_key() -> List<Text> {
 test "no key with Alt does anything, on any screen" {
   set_time_limit(120s)
   run_as_written()
-  Fs.write_file("crates.json", room_a)
+  Fs.write_file("crates.json", room_a_file())
 
   // This saves a second room, and then goes back to the first.
-  two_rooms: List<Text> = ["e\r\x15B\r", esc, up]
-  walled = "e{up}{up}w"
+  two_rooms: List<Text> = ["e\r{ctrl_u}B\r", esc, "↑"]
+  walled = "e↑↑w"
   (keys, words) = each(
     ("", "2 rooms"),
     ("d", "Delete"),
@@ -176,9 +175,9 @@ test "no key with Alt does anything, on any screen" {
     (walled + "s", "shortest"),
     (walled + "p", "Your draft"),
     (walled + "\r", "Save as"),
-    (walled + "\r\x15B\r", "Replace"),
+    (walled + "\r{ctrl_u}B\r", "Replace"),
     (walled + esc, "Throw your changes"),
-    (walled + "\x03", "Quit and throw"),
+    (walled + ctrl_c, "Quit and throw"),
   )
 
   // Some terminals put the Alt inside an arrow's sequence.
@@ -199,8 +198,8 @@ test "Alt with a key that the library doesn't know is a lone Esc, which asks fir
 test "a key has Alt if it comes within 50 ms of an Esc" {
   run_as_written()
   (gap, has_alt) = each((0ms, true), (49ms, true), (52ms, false))
-  Stdin.after(1s, one_pull + esc)
-  Stdin.after(1s + gap, each("y", esc))
-  Stdin.after(2s, "\x03\x03")
+  press_after(1s, one_pull + esc)
+  press_after(1s + gap, each("y", esc))
+  press_after(2s, "{ctrl_c}{ctrl_c}")
   expect main() == 130 and Stdout.out.contains("Throw your changes") != has_alt
 }

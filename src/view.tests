@@ -5,6 +5,7 @@ import system { FakeDisk, FakeLog }
 import tasks
 import extra/tui { Frame }
 import ./collection { Entry }
+import ./keys { codes_for, ctrl_c, ctrl_d, ctrl_u, esc }
 import ./notation
 import ./search { Limits }
 import ./sketches { corridor, puzzle_of, three_crates, two_ways }
@@ -27,21 +28,13 @@ fn with_samples() -> Window {
   Window.new()
 }
 
-// Returns the text on the screen after these keys. An arrow stands for its key.
+// Returns the text on the screen after these keys.
 fn Window.press(edit self, keys: Str) -> Text {
   for key in keys.chars {
-    typed: Text = match key {
-      '↑' => "\x1b[A"
-      '↓' => "\x1b[B"
-      '→' => "\x1b[C"
-      '←' => "\x1b[D"
-      else => "{key}"
-    }
-
-    @session.send_keys(typed)
+    @session.send_keys(codes_for("{key}"))
 
     // A key that came right behind it would have Alt.
-    if key == '\x1b' { _ = @wait(1ms) }
+    if "{key}" == esc { _ = @wait(1ms) }
   }
 
   @frame().text()
@@ -73,7 +66,7 @@ test "a room is played to its end" {
   expect window.press("←").contains("Solved!")
   expect window.press("←").contains("The Pantry: 8 moves, 1 push")
   expect window.press("r").contains("The Pantry: 0 moves, 0 pushes")
-  expect window.press("\x1b").contains("4 rooms")
+  expect window.press(esc).contains("4 rooms")
 }
 
 test "a crate on a shaded square is pointed out, until that's undone" {
@@ -96,7 +89,7 @@ test "a solution plays by itself or a move at a time, and leaves the game as it 
   expect window.wait(200ms).contains("Move 1 of 8")
   expect window.press("........").contains("╔══╗")
   expect window.press(",").contains("Move 7 of 8") and window.wait(1s).contains("Move 7 of 8")
-  expect window.press("\x1b").contains("The Pantry: 1 move,")
+  expect window.press(esc).contains("The Pantry: 1 move,")
 }
 
 // Puts a goal in the middle of a new room and the figure beside it, pulls the crate two squares to
@@ -107,7 +100,7 @@ test "a room that's built backward is played forward" {
   var window = Window.new()
   expect window.press(two_pulls).contains("Step 3 of 3  ►►↑")
   expect window.press("p↓←←").contains("Solved! The author took 3 moves, 2 pushes.")
-  expect window.press("\x1b").contains("Step 3 of 3")
+  expect window.press(esc).contains("Step 3 of 3")
 }
 
 test "the recording begins with the first pull" {
@@ -293,11 +286,11 @@ test "a saved room can be played and edited in a later session" {
   var first = Window.new()
   expect first.press(two_pulls + "\r \r").contains("It needs a name")
   expect first.press("pun\r").contains("Saved, with a solution of 3 moves, 2 pushes")
-  expect first.press("\x1b").contains("1 room") and saved_rooms() == ["pun dLL"]
+  expect first.press(esc).contains("1 room") and saved_rooms() == ["pun dLL"]
 
   var second = Window.new()
   expect second.press("\r↓←←").contains("Solved!")
-  expect second.press("\x1be").contains("Step 3 of 3  ►►↑")
+  expect second.press("{esc}e").contains("Step 3 of 3  ►►↑")
   expect second.press("\t←\r\r").contains("Saved") and saved_rooms() == ["pun rdLL"]
 }
 
@@ -308,7 +301,7 @@ test "a broken or unfinished room can't be saved" {
 
 test "one window asks before it replaces or deletes another's work" {
   var first = Window.new(), second = Window.new()
-  _ = first.press(two_pulls + "\rhall\r\x1b")
+  _ = first.press(two_pulls + "\rhall\r{esc}")
   expect second.press(two_pulls + "↑\rhall\r").contains("Replace the room")
   expect second.press("n").contains("not saved") and saved_rooms() == ["hall dLL"]
   expect second.press("\rhall\ry").contains("Saved") and saved_rooms() == ["hall ddLL"]
@@ -331,7 +324,6 @@ test "saving a room that another window has edited too says so" {
 }
 
 const warning = "Someone has changed it since you last looked."
-const ctrl_u = "\x15"
 
 // Returns the words in the workshop's dialog, on one line.
 fn dialog_of(screen: Str) -> Text {
@@ -371,7 +363,7 @@ test "there's no warning about a room that's untouched, or that the collection h
   var (first, second) = two_editors()
   is_changed = each(false, true)
   if is_changed { _ = second.press("↑↑w\r\r") }
-  _ = first.press("\r backup\r" + if is_changed { "\x1be" } else { "" })
+  _ = first.press("\r backup\r" + if is_changed { "{esc}e" } else { "" })
   screen = first.press("↑↑←w\r{ctrl_u}A\r")
   expect screen.contains(`Replace the room that's saved as "A"?`) and not warns(screen)
 }
@@ -453,11 +445,11 @@ test "over many saves, the author is warned of just the rooms that this window h
       expect existing is none or existing == seen.get(name)
     } else if screen.contains("Replace") {
       expect warns(screen) == (existing != seen.get(name))
-      screen = window.press(["y", "y", "n", "\x1b"][rng.below(4)])
+      screen = window.press(["y", "y", "n", esc][rng.below(4)])
     }
 
     if screen.contains("Saved, with") { seen[name] = room_named(name) else panic("it was saved") }
-    if rng.below(5) == 0 { _ = window.press("\x1by") }
+    if rng.below(5) == 0 { _ = window.press("{esc}y") }
   }
 }
 
@@ -504,18 +496,18 @@ test "a window that's stuck in a save doesn't freeze this one" {
 
 test "leaving asks before it throws work away" {
   var window = Window.new()
-  expect window.press("n\x1b").contains("0 rooms")
-  expect window.press(two_pulls + "\x1b").contains("isn't saved")
-  expect window.press("\x1b").contains("Step 3 of 3")
-  expect window.press("\x1by").contains("0 rooms")
+  expect window.press("n{esc}").contains("0 rooms")
+  expect window.press(two_pulls + esc).contains("isn't saved")
+  expect window.press(esc).contains("Step 3 of 3")
+  expect window.press("{esc}y").contains("0 rooms")
 }
 
 test "any one edit is work to ask about, until it's undone" {
   var window = with_samples()
   edit_keys = each("w", "g", "]", "-", "↑f", "\t↑", "\t,x")
-  expect window.press("e{edit_keys}\x1b").contains("isn't saved")
-  expect window.press("nur\x1b").contains("isn't saved")
-  expect window.press("nu\x1b").contains("4 rooms")
+  expect window.press("e{edit_keys}{esc}").contains("isn't saved")
+  expect window.press("nur{esc}").contains("isn't saved")
+  expect window.press("nu{esc}").contains("4 rooms")
 }
 
 test "a room that was just saved is saved again without a question" {
@@ -532,17 +524,16 @@ test "a shortcut can be watched and adopted" {
   expect window.press(detour + "s").contains("Looking for a way with fewer pushes")
   expect window.wait(1ms).contains("It takes 3 moves, 1 push, and yours takes 7 moves, 3 pushes")
   expect window.press("v").contains("Move 0 of 3  ↓→▲")
-  expect window.press("\x1bas").contains("Step 3 of 3  ▼←↑")
+  expect window.press("{esc}as").contains("Step 3 of 3  ▼←↑")
   expect window.wait(1ms).contains("Your solution is the shortest.")
   expect window.press("u").contains("Step 7 of 7")
 }
 
-const ctrl_c = "\x03"
 const quit_question = "This room isn't saved. Quit and throw your changes away?"
 
 test "Ctrl-C asks over any screen of an unsaved room, and a no changes nothing" {
   // The workshop, a notice, a game, its solution, a shortcut, and each of the other questions.
-  keys = each("", "ss", "p↓", "pv", "sv", "\rab", "\r\r", "\rThe Pantry\r", "\x1b")
+  keys = each("", "ss", "p↓", "pv", "sv", "\rab", "\r\r", "\rThe Pantry\r", esc)
   var window = with_samples(), rooms = saved_rooms()
   _ = window.press(detour)
   for key in keys.chars {
@@ -554,7 +545,7 @@ test "Ctrl-C asks over any screen of an unsaved room, and a no changes nothing" 
   expect window.press(ctrl_c).contains(quit_question)
   _ = window.press("↑u\tsq.\r")
   expect window.wait(1s).contains(quit_question)
-  expect window.press(each("n", "\x1b")) == before and not window.session.has_quit()
+  expect window.press(each("n", esc)) == before and not window.session.has_quit()
 
   _ = window.press(ctrl_c + each("y", ctrl_c))
   expect window.session.has_quit() and saved_rooms() == rooms
@@ -566,7 +557,7 @@ test "a name, a game and a solution all go on from where Ctrl-C found them" {
   expect window.press("↓p↑{ctrl_c}n").contains("Your draft: 1 move,")
   _ = window.press("v{ctrl_c}n")
   expect window.wait(200ms).contains("Move 1 of 2")
-  expect window.press("\x1b\x1b\rac←{ctrl_c}\x1bb\r").contains("Saved, with")
+  expect window.press("{esc}{esc}\rac←{ctrl_c}{esc}b\r").contains("Saved, with")
   expect saved_rooms() == ["abc uL"]
 }
 
@@ -708,12 +699,12 @@ test "marking is an edit like any other, but only while pulling" {
 
 test "watching the solution shows its marks, and playing gives nothing away" {
   var window = editing(two_ways, "luurrdLulD", [7])
-  way_in = each("p", "\x1b\r")
+  way_in = each("p", "{esc}\r")
   playing = window.press(way_in + "←↑↑→→↓←")
   expect playing.contains("7 moves, 1 push")
     and not playing.contains("trick")
     and not playing.contains("⇐")
-  expect window.press(each("v", if way_in == "p" { "\x1b\x1bv" } else { "\x1bv" }))
+  expect window.press(each("v", if way_in == "p" { "{esc}{esc}v" } else { "{esc}v" }))
     .contains("Move 0 of 10  ←↑↑→→↓⇐↑←▼")
   for move in 1..=10 {
     expect window.press(".").contains("Move {move} of 10 (trick)") == (move == 7)
@@ -750,7 +741,7 @@ test "a shortcut says what it does with the trick, and adopting it moves the mar
   expect status_of(window.wait(1ms))
     == "There's a shortcut! It takes 9 moves, 4 pushes, and yours takes 17 moves, 6 pushes. {ending}"
   expect not window.press("v").contains("⇒")
-  adopted = window.press("\x1ba")
+  adopted = window.press("{esc}a")
   expect adopted.contains("Step 9 of 9 (trick)") and marked_steps(adopted) == [9]
   expect marked_steps(window.press("u")) == steps
 }
@@ -816,7 +807,7 @@ test "a wall on a dotted square stops the bypass, and leaves the recording whole
   screen = window.press(each("↑↑", "↑↑←"))
   expect dotted_squares(screen) == [(0, 0), (1, 0)] and screen.contains("░••░")
   expect not window.press("p").contains("•")
-  expect dotted_squares(window.press("\x1b\t")) == [(0, 0), (1, 0)]
+  expect dotted_squares(window.press("{esc}\t")) == [(0, 0), (1, 0)]
 
   walled = window.press("\tw")
   expect dotted_squares(walled).is_empty() and walled.contains("Step 10 of 10")
@@ -841,7 +832,7 @@ test "a bypass may take more pushes, and need only skip one mark" {
 test "a bypass of the Cellar uses only the author's squares" {
   var window = with_samples()
   expect window.press("↓↓↓e\t,,,,,t\r\r").contains("Step 52 of 57 (trick)")
-  _ = window.press("\x1be")
+  _ = window.press("{esc}e")
   expect window.hunt()
     == "There's a bypass! It takes 66 moves, 11 pushes, and skips step 52. It uses only squares that you use."
   expect not window.press("").contains("•")
@@ -1072,7 +1063,7 @@ test "whatever the author does, the screen agrees with the solution that would b
     if dropped > 0 {
       words = left_out.replace("12", "{dropped}")
       expect screen.contains(words) and dialog_of(window.press("\r")).contains(words)
-      _ = window.press("\x1b")
+      _ = window.press(esc)
     }
   }
 }
@@ -1103,7 +1094,7 @@ test "no keys on any size of screen crash it, or save a room that doesn't replay
   columns: u8,
   rows: u8,
 ) {
-  keys = "←←↑↑→→↓↓\t\r\x1b wgf[]-+,.xurpsvaednytb".char_list()
+  keys = "←←↑↑→→↓↓\t\r{esc} wgf[]-+,.xurpsvaednytb".char_list()
   var window = with_samples(), rng = random.new(seed)
   window.session.resize((Int(columns) / 2, Int(rows) / 8))
   _ = window.press(["", "↓↓e", detour][rng.below(3)])
@@ -1116,19 +1107,19 @@ test "no keys on any size of screen crash it, or save a room that doesn't replay
 }
 
 test "no key throws away an unsaved room unless the screen has just asked" {
-  keys = "\x03\x03\x1b\x1b\r←↑→\twupsvanyq\x04".char_list()
+  keys = "{ctrl_c}{ctrl_c}{esc}{esc}\r←↑→\twupsvanyq{ctrl_d}".char_list()
   var window = with_samples(), rng = random.new(each(0..40))
   var screen = window.press([detour, "ew", "e"][rng.below(3)])
   for _ in 0..40 {
     is_unsaved = window.app.workshop?.has_changes() else false
     words = screen.lower_ascii()
-    key = keys[rng.below(keys.size)]
-    screen = window.press("{key}")
+    key = "{keys[rng.below(keys.size)]}"
+    screen = window.press(key)
     if is_unsaved and (window.session.has_quit() or window.app.workshop is none) {
-      expect words.contains("throw your changes") and key is 'y' | '\x03'
+      expect words.contains("throw your changes") and (key == "y" or key == ctrl_c)
     }
 
     if window.session.has_quit() { return }
-    expect key != '\x03' or (is_unsaved and screen.contains(quit_question))
+    expect key != ctrl_c or (is_unsaved and screen.contains(quit_question))
   }
 }
