@@ -1,6 +1,9 @@
 import random
 import ./notation
-import ./sketches { mark_at_random, puzzle_of, random_recording, random_room, two_ways }
+import ./sketches {
+  fewest_moves, mark_at_random, puzzle_of, random_recording, random_room, room_a, trick_that_holds,
+  trick_with_bypass,
+}
 import ./slow_solver
 
 const roomy = Limits { time: 10s }
@@ -13,13 +16,13 @@ fn run(take hunt: Hunt, elapsed: Duration = 0s) -> Finding {
 }
 
 test "it finds a way round a trick, or says that there's none" {
-  expect run(Hunt(puzzle_of(two_ways, "luurrdLulD", [7]), roomy)) is :bypass(found)
-    and notation.write_solution(found) == "UruLulDD"
-  expect run(Hunt(puzzle_of(two_ways, "luurrdLulD", [10]), roomy)) is :nothing(:holds)
+  expect run(Hunt(room_a(trick_with_bypass), roomy)) is :bypass(found)
+    and notation.write_solution(found) == fewest_moves
+  expect run(Hunt(room_a(trick_that_holds), roomy)) is :nothing(:holds)
 }
 
 test "a hunt that runs out never says that the trick holds, however near its end it was" {
-  var hunt = Hunt(puzzle_of(two_ways, "luurrdLulD", [10]), roomy)
+  var hunt = Hunt(room_a(trick_that_holds), roomy)
   loop {
     expect run(hunt, elapsed: 10s) is :nothing(:out_of_time)
     if hunt.advance(9s, work: 1) is some(finding) {

@@ -2,7 +2,9 @@ import random
 import sim
 import system { FakeDisk, FakeLog }
 import tasks
-import ./sketches { corridor, puzzle_of, random_recording, random_room, two_ways }
+import ./sketches {
+  corridor, random_recording, random_room, room_a, trick_that_holds, trick_with_bypass,
+}
 
 with Fs, Disk, FileInfo, FileControl = FakeDisk.new(), Log = FakeLog.new()
 
@@ -30,7 +32,7 @@ test "a room is only replaced or removed by someone who has seen it" {
 
 test "a trick is saved with its room, and a room from before tricks has none" {
   Fs.write_file("rooms", `{"rooms":[{"name":"a","rows":["#####","#@$.#","#####"],"solution":"R"}]}`)
-  marked = Entry { name: "b", puzzle: puzzle_of(two_ways, "luurrdLulD", [7, 10]) }
+  marked = Entry { name: "b", puzzle: room_a(trick_with_bypass + trick_that_holds) }
   _ = store("rooms", marked, none)
   expect load("rooms").map(entry => entry.puzzle.marked_moves()) == [[], [7, 10]]
   expect Fs.files["rooms"].utf8_lossy().words().list().join("").contains(`"trick":[7,10]`)

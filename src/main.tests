@@ -1,10 +1,12 @@
 // These tests run the real main on a fake terminal. Time is simulated, so waiting takes no time.
+import json
 import sockets { FakeSignals }
 import system { FakeDisk, FakeEnv, FakeLog, FakeStdin, FakeStdout }
 import tasks
 import unix { FakeStderr, FakeTerminal, SignalKind }
 import extra/tui
 import ./keys { alt, backspace, codes_for, ctrl_c, ctrl_u, esc }
+import ./sketches { fewest_pushes, rows_of, two_ways }
 
 with Env = FakeEnv.new(),
   Fs, Disk, FileInfo, FileControl = FakeDisk.new(),
@@ -20,8 +22,8 @@ const one_pull = "ng→f\t→"
 
 // The file that holds room A. `more` is added to the room's fields.
 fn room_a_file(more: Str = "") -> Text {
-  rows = `["#####","#   #","#   #","# $ #","#.@*#","#####"]`
-  `{"rooms":[{"name":"A","rows":` + rows + `,"solution":"luurrdLulD"` + more + "}]}"
+  rows = json.encode(rows_of(two_ways))
+  `{"rooms":[{"name":"A","rows":` + rows + `,"solution":"` + fewest_pushes + `"` + more + "}]}"
 }
 
 fn press_after(delay: Duration, keys: Str) { Stdin.after(delay, codes_for(keys)) }

@@ -1,6 +1,9 @@
 import random
 import ./notation
-import ./sketches { puzzle_of, random_recording, random_room, two_ways }
+import ./sketches {
+  fewest_moves, fewest_pushes, long_way, puzzle_of, random_recording, random_room, three_crates,
+  two_ways,
+}
 import ./slow_solver
 
 const roomy = Limits { time: 10s }
@@ -46,7 +49,7 @@ test "a search that runs out of time says so, however near its end it was" {
 }
 
 test "a search that has saved a push never denies it, and shows it once half of a limit is gone" {
-  made = puzzle_of("    |$   | $. |.@$.", "UdRuuullDRlDuurrD")
+  made = puzzle_of(three_crates, long_way)
   var search = Search(made, roomy)
   while search.fallback is none { expect search.advance(0s, work: 1) is none }
   expect run(search, elapsed: 10s) == :out_of_time(:pushes)
@@ -120,9 +123,9 @@ test "until half of its time is gone, it shows the best shortcut" {
 }
 
 test "with a push banned, it finds the best solution that's left, however long" {
-  made = puzzle_of(two_ways, "UruLulDD", [1, 8])
+  made = puzzle_of(two_ways, fewest_moves, [1, 8])
   expect run(Search(made, roomy).without(made.trick[0].push), 0s) is :shortcut(found)
-    and notation.write_solution(found) == "luurrdLulD"
+    and notation.write_solution(found) == fewest_pushes
   expect run(Search(made, roomy).without(made.trick[1].push), 0s) is :shortest
 }
 

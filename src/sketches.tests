@@ -17,11 +17,22 @@ pub fn puzzle_of(sketch: Str, solution: Str, trick: [Int] = []) -> Puzzle {
   notation.read_puzzle(rows_of(sketch), solution, trick)
 }
 
-// `luurrdLulD` solves this in the fewest pushes, and `UruLulDD` in the fewest moves.
+// One solution of this has the fewest pushes, and another the fewest moves.
 pub const two_ways = "   |   | $ |.@*"
+pub const fewest_pushes = "luurrdLulD"
+pub const fewest_moves = "UruLulDD"
 
-// `RuululDDR` is the shortest solution of this.
+// Room A is `two_ways` with its shortest solution. Its top row is all of its spare floor.
+pub fn room_a(trick: [Int] = []) -> Puzzle { puzzle_of(two_ways, fewest_pushes, trick) }
+
+// Room A's two pushes. `fewest_moves` skips the first, and every solution makes the second.
+pub const trick_with_bypass: List<Int> = [7]
+pub const trick_that_holds: List<Int> = [10]
+
+// The first of these solutions is the shortest, and the second takes two more pushes.
 pub const three_crates = "    |$   | $. |.@$."
+pub const direct_way = "RuululDDR"
+pub const long_way = "UdRuuullDRlDuurrD"
 
 pub fn corridor(name: Str, length: Int) -> Entry {
   Entry { name, puzzle: puzzle_of("@${" ".repeat(length - 1)}.", "R".repeat(length)) }

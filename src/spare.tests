@@ -1,9 +1,9 @@
 import random
 import ./recording { replay }
-import ./sketches { puzzle_of, random_recording, random_room, two_ways }
+import ./sketches { random_recording, random_room, room_a }
 
 test "a row that the solution never enters is spare, and a crate's goal isn't" {
-  made = puzzle_of(two_ways, "luurrdLulD")
+  made = room_a()
   top_row = List.filled_by(3, x => Square { x, y: 0 })
   expect spare_floor(made.room, Recording.of(made)) == Set.of(top_row)
 }

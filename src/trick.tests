@@ -4,7 +4,10 @@ import ./notation
 import ./recording { Step }
 import ./rules { moved }
 import ./search { Limits }
-import ./sketches { mark_at_random, puzzle_of, random_recording, random_room, two_ways }
+import ./sketches {
+  fewest_moves, mark_at_random, puzzle_of, random_recording, random_room, room_a, trick_with_bypass,
+  two_ways,
+}
 
 // The crate can be pushed right from its first square, then back, and right again.
 const hall = "@ $  .|      "
@@ -66,12 +69,12 @@ test "the dots are the squares that a bypass uses and the recording never touche
 }
 
 test "a square isn't dotted if only the steps that the solution leaves out touch it" {
-  made = puzzle_of(two_ways, "luurrdLulD", [7])
+  made = room_a(trick_with_bypass)
   var walk = Recording.of(made)
 
   // The figure goes up to the top left corner and back, before its first pull.
   walk.steps =
     notation.read_moves("uudd").map(direction => Step { direction, pulls: false }) + walk.steps
-  bypass = Bypass.of(puzzle_of(two_ways, "UruLulDD"), made, walk)
+  bypass = Bypass.of(puzzle_of(two_ways, fewest_moves), made, walk)
   expect bypass.skipped_step == 8 and bypass.dots == Set.of([Square { x: 1, y: 0 }])
 }

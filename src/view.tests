@@ -7,8 +7,12 @@ import extra/tui { Frame }
 import ./collection { Entry }
 import ./keys { codes_for, ctrl_c, ctrl_d, ctrl_u, esc }
 import ./notation
+import ./puzzle { Puzzle }
 import ./search { Limits }
-import ./sketches { corridor, puzzle_of, three_crates, two_ways }
+import ./sketches {
+  corridor, direct_way, fewest_moves, fewest_pushes, long_way, puzzle_of, room_a, three_crates,
+  trick_that_holds, trick_with_bypass, two_ways,
+}
 
 const samples: [u8] = embed "../samples.json"
 
@@ -332,15 +336,10 @@ fn dialog_of(screen: Str) -> Text {
 
 fn warns(screen: Str) -> Bool { dialog_of(screen).contains(warning) }
 
-// Saves a room as A, and opens it in two windows.
+// Opens room A in two windows.
 fn two_editors() -> (Window, Window) {
-  _ = collection.store(
-    "rooms",
-    Entry { name: "A", puzzle: puzzle_of(two_ways, "luurrdLulD") },
-    none,
-  )
-  var first = Window.new(), second = Window.new()
-  _ = first.press("e")
+  first = editing(room_a())
+  var second = Window.new()
   _ = second.press("e")
   (first, second)
 }
@@ -381,9 +380,7 @@ test "the warning stays on a question whose yes has failed" {
 fn meddle(edit rng: random.Rng) {
   for _ in 0..rng.below(4) {
     name = ["a", "b", "c"][rng.below(3)]
-    if collection.load("rooms").first_where(entry => entry.name == name) is some(entry) {
-      _ = collection.remove("rooms", entry)
-    }
+    if room_named(name) is some(entry) { _ = collection.remove("rooms", entry) }
 
     if rng.below(4) > 0 {
       _ = collection.store("rooms", corridor(name, 1 + rng.below(3)), none)
@@ -418,13 +415,7 @@ fn room_named(name: Str) -> Entry? {
 
 test "over many saves, the author is warned of just the rooms that this window hasn't seen" {
   var rng = random.new(each(0..60))
-  for name in ["a", "b", "c"] {
-    _ = collection.store(
-      "rooms",
-      Entry { name, puzzle: puzzle_of(three_crates, "RuululDDR") },
-      none,
-    )
-  }
+  for name in ["a", "b", "c"] { save_room(name, puzzle_of(three_crates, direct_way)) }
 
   var window = Window.new(), seen = Map<Text, Entry>()
   for _ in 0..15 {
@@ -585,18 +576,21 @@ fn status_of(screen: Str) -> Text {
   screen.lines()[tape_row(screen) + 1..].join(" ").words().list().join(" ")
 }
 
-// Saves a room, and opens it in the workshop.
-fn editing(sketch: Str, solution: Str, trick: [Int] = []) -> Window {
-  entry = Entry { name: "a", puzzle: puzzle_of(sketch, solution, trick) }
-  _ = collection.store("rooms", entry, none)
+fn save_room(name: Str, made: Puzzle) {
+  _ = collection.store("rooms", Entry { name, puzzle: made }, none)
+}
+
+// Saves a room as A, and opens it in the workshop.
+fn editing(made: Puzzle) -> Window {
+  save_room("A", made)
   var window = Window.new()
   _ = window.press("e")
   window
 }
 
 // Opens a saved room, and starts a search.
-fn searching(sketch: Str, solution: Str, trick: [Int] = []) -> Window {
-  var window = editing(sketch, solution, trick)
+fn searching(made: Puzzle) -> Window {
+  var window = editing(made)
   _ = window.press("s")
   window
 }
@@ -605,16 +599,16 @@ const shortest =
   "Your solution is the shortest. No way has fewer pushes, or as many in fewer moves."
 
 test "a way with more pushes isn't a shortcut, however few its moves" {
-  var window = searching(two_ways, "luurrdLulD")
+  var window = searching(room_a())
   expect status_of(window.wait(1ms)) == shortest
 }
 
 test "a shortcut saves pushes or else moves, and adopting it ends the matter" {
   (solution, yours) = each(
-    ("lrluurrdLulD", "12 moves, 2 pushes. It saves walking, but nothing saves a push."),
-    ("UruLulDD", "8 moves, 4 pushes. It may bypass your trick."),
+    ("lr" + fewest_pushes, "12 moves, 2 pushes. It saves walking, but nothing saves a push."),
+    (fewest_moves, "8 moves, 4 pushes. It may bypass your trick."),
   )
-  var window = searching(two_ways, solution)
+  var window = searching(puzzle_of(two_ways, solution))
   expect status_of(window.wait(1ms))
     == "There's a shortcut! It takes 10 moves, 2 pushes, and yours takes {yours}"
   _ = window.press("as")
@@ -622,7 +616,7 @@ test "a shortcut saves pushes or else moves, and adopting it ends the matter" {
 }
 
 test "the first shortcut that's shown is the best" {
-  var window = searching(three_crates, "UdRuuullDRlDuurrD")
+  var window = searching(puzzle_of(three_crates, long_way))
   expect status_of(window.wait(1ms))
     .contains("It takes 9 moves, 4 pushes, and yours takes 17 moves, 6 pushes")
   _ = window.press("as")
@@ -674,12 +668,12 @@ test "an undo with nothing to undo leaves a search alone" {
 fn tape_of(screen: Str) -> Text { screen.lines()[tape_row(screen)].trim() }
 
 test "a pull is marked, saved, and found again after a restart" {
-  var window = editing(two_ways, "luurrdLulD")
+  var window = editing(room_a())
   expect status_of(window.press("\t,,,,,t")) == "Only a pull can be part of the trick."
   screen = window.press(",t")
   expect tape_of(screen) == "Step 4 of 10 (trick)  ▲→↓⇒↑←←↓↓→" and screen.contains("not saved")
   expect window.press("\r\r").contains("Saved, with")
-  expect collection.load("rooms")[0].puzzle.marked_moves() == [7]
+  expect collection.load("rooms")[0].puzzle.marked_moves() == trick_with_bypass
 
   var later = Window.new()
   expect tape_of(later.press("e\t")) == "Step 10 of 10  ▲→↓⇒↑←←↓↓→"
@@ -698,7 +692,7 @@ test "marking is an edit like any other, but only while pulling" {
 }
 
 test "watching the solution shows its marks, and playing gives nothing away" {
-  var window = editing(two_ways, "luurrdLulD", [7])
+  var window = editing(room_a(trick_with_bypass))
   way_in = each("p", "{esc}\r")
   playing = window.press(way_in + "←↑↑→→↓←")
   expect playing.contains("7 moves, 1 push")
@@ -712,7 +706,7 @@ test "watching the solution shows its marks, and playing gives nothing away" {
 }
 
 test "a mark stays on its step through a break, and is cut with it" {
-  var window = editing(two_ways, "luurrdLulD", [7])
+  var window = editing(room_a(trick_with_bypass))
   expect window.press("↑w").contains("breaks at step 2")
   expect tape_of(window.press("w")) == "Step 10 of 10  ▲→↓⇒↑←←↓↓→"
   expect tape_of(window.press("wx")) == "Step 1 of 1  ▲"
@@ -721,7 +715,7 @@ test "a mark stays on its step through a break, and is cut with it" {
 
 test "a long tape still fits the screen on a marked step" {
   pacing = "du".repeat(20)
-  var window = editing("@$ .|    ", "{pacing}R{pacing}{pacing}R", [41])
+  var window = editing(puzzle_of("@$ .|    ", "{pacing}R{pacing}{pacing}R", [41]))
   tape = tape_of(window.press("\t" + ",".repeat(40)))
   expect tape.starts_with("Step 82 of 122 (trick) …") and tape.ends_with("…") and tape.contains("⇐")
 }
@@ -737,7 +731,7 @@ test "a shortcut says what it does with the trick, and adopting it moves the mar
     ([1, 3][..], [15, 17][..], "It skips step 17."),
     ([3][..], [15][..], "It keeps your trick."),
   )
-  var window = searching(three_crates, "UdRuuullDRlDuurrD", trick)
+  var window = searching(puzzle_of(three_crates, long_way, trick))
   expect status_of(window.wait(1ms))
     == "There's a shortcut! It takes 9 moves, 4 pushes, and yours takes 17 moves, 6 pushes. {ending}"
   expect not window.press("v").contains("⇒")
@@ -759,14 +753,14 @@ test "seeking a bypass needs a finished room, and then a mark" {
   var fresh = Window.new()
   expect fresh.press("nb").contains("There's no puzzle yet.")
 
-  var window = editing(two_ways, "luurrdLulD")
+  var window = editing(room_a())
   expect window.hunt() == "First mark your trick with t."
   _ = window.press("\t,,,,,,t\t↑w")
   expect window.hunt().ends_with("Mend the recording first.")
 }
 
 test "a bypass of the shortest solution can be watched, but not adopted" {
-  var window = searching(two_ways, "luurrdLulD", [7])
+  var window = searching(room_a(trick_with_bypass))
   expect status_of(window.wait(1ms)) == shortest
   expect window.hunt()
     == "There's a bypass! It takes 8 moves, 4 pushes, and skips step 4. {wall_advice}"
@@ -778,8 +772,7 @@ test "a bypass of the shortest solution can be watched, but not adopted" {
 }
 
 test "a trick that every solution needs holds" {
-  (sketch, solution, move) = each((two_ways, "luurrdLulD", 10), (three_crates, "RuululDDR", 1))
-  var window = editing(sketch, solution, [move])
+  var window = editing(each(room_a(trick_that_holds), puzzle_of(three_crates, direct_way, [1])))
   expect window.hunt() == holds
 }
 
@@ -800,7 +793,7 @@ fn dotted_squares(screen: Str, is_large: Bool = true) -> List<(Int, Int)> {
 }
 
 test "a wall on a dotted square stops the bypass, and leaves the recording whole" {
-  var window = editing(two_ways, "luurrdLulD", [7])
+  var window = editing(room_a(trick_with_bypass))
   _ = window.hunt()
 
   // Both squares are shaded too.
@@ -815,14 +808,14 @@ test "a wall on a dotted square stops the bypass, and leaves the recording whole
 }
 
 test "dots show in a room that's drawn small, even under the cursor" {
-  var window = editing(two_ways + "|###".repeat(6), "luurrdLulD", [7])
+  var window = editing(puzzle_of(two_ways + "|###".repeat(6), fewest_pushes, trick_with_bypass))
   _ = window.hunt()
   screen = window.press("↑↑↑↑↑")
   expect dotted_squares(screen, is_large: false) == [(0, 0), (1, 0)] and screen.contains("░•»•")
 }
 
 test "a bypass may take more pushes, and need only skip one mark" {
-  var window = editing(three_crates, "RuululDDR", [1, 9])
+  var window = editing(puzzle_of(three_crates, direct_way, [1, 9]))
   expect window.hunt()
     == "There's a bypass! It takes 15 moves, 6 pushes, and skips step 1. {wall_advice}"
   expect dotted_squares(window.press("")) == [(2, 0)]
@@ -841,7 +834,7 @@ test "a bypass of the Cellar uses only the author's squares" {
 }
 
 test "a hunt that runs out or is stopped says that there may still be a bypass" {
-  var window = editing(two_ways, "luurrdLulD", [10])
+  var window = editing(room_a(trick_that_holds))
   expect window.press("b").contains("Looking for a bypass")
   _ = window.press(each("b", "s"))
   expect status_of(window.wait(1ms)) == "The search was stopped. There may still be a bypass."
@@ -853,13 +846,13 @@ test "a hunt that runs out or is stopped says that there may still be a bypass" 
 }
 
 test "b stops a search for a shortcut, and doesn't begin another" {
-  var window = searching(two_ways, "luurrdLulD", [7])
+  var window = searching(room_a(trick_with_bypass))
   _ = window.press("b")
   expect status_of(window.wait(1ms)) == "The search was stopped. There may still be a shortcut."
 }
 
 test "a mark, a cut, a new size or a goal ends a hunt, and withdraws its answer" {
-  var window = editing(two_ways, "luurrdLulD", each([7][..], [10][..]))
+  var window = editing(room_a(each(trick_with_bypass, trick_that_holds)))
   _ = window.press("b")
   if each(true, false) { _ = window.wait(1ms) }
   _ = window.press(each("\t,,,,,,t", "\t,x", "]", "↑↑g"))
@@ -869,7 +862,7 @@ test "a mark, a cut, a new size or a goal ends a hunt, and withdraws its answer"
 
 // Opens a room whose top row is all of its spare floor, and gets the answer that `s` or `b` gives.
 fn with_good_news(answer: Str) -> Window {
-  var window = editing(two_ways, "luurrdLulD", [10])
+  var window = editing(room_a(trick_that_holds))
   _ = window.press(if answer == shortest { "s" } else { "b" })
   expect status_of(window.wait(1ms)) == answer
   window
@@ -889,7 +882,7 @@ fn is_shaded(screen: Str, x: Int, y: Int) -> Bool {
 }
 
 test "a solution is still the shortest with walls on spare floor, which are edits all the same" {
-  var window = searching(two_ways, "luurrdLulD")
+  var window = searching(room_a())
   screen = window.wait(1ms)
   expect not is_shaded(screen, 2, 1) and not screen.contains("(not saved)")
 
@@ -905,7 +898,7 @@ test "a trick still holds after a wall is dragged over spare floor, but that isn
   saved = collection.load("rooms")[0].puzzle
   expect notation.write_rows(saved.room, saved.start)
     == ["#####", "#####", "#   #", "# $ #", "#.@*#", "#####"]
-  expect saved_rooms() == ["a luurrdLulD"] and saved.marked_moves() == [10]
+  expect saved_rooms() == ["A {fewest_pushes}"] and saved.marked_moves() == trick_that_holds
 
   var later = Window.new()
   expect status_of(later.press("e")) == no_answer
@@ -941,7 +934,7 @@ test "every other edit withdraws good news for good" {
 }
 
 test "taking off a wall that stood during the search withdraws its answer" {
-  var window = editing(two_ways, "luurrdLulD", [7])
+  var window = editing(room_a(trick_with_bypass))
   expect window.press("s").contains("Looking") and status_of(window.wait(1ms)) == shortest
 
   // The trick only holds because of this wall, which the first answer outlasted.
@@ -952,7 +945,7 @@ test "taking off a wall that stood during the search withdraws its answer" {
 }
 
 test "good news outlasts a wall that's redone from before the search, and then undone" {
-  var window = editing(two_ways, "luurrdLulD")
+  var window = editing(room_a())
   _ = window.press("↑↑wus")
   _ = window.wait(1ms)
   expect window.press_keeping(shortest, "r").contains("(not saved)")
@@ -960,21 +953,21 @@ test "good news outlasts a wall that's redone from before the search, and then u
 }
 
 test "a wall on spare floor withdraws a bypass and its dots" {
-  var window = editing(two_ways, "luurrdLulD", [7])
+  var window = editing(room_a(trick_with_bypass))
   expect window.hunt().starts_with("There's a bypass!")
   screen = window.press("↑↑→w")
   expect status_of(screen) == no_answer and dotted_squares(screen).is_empty()
 }
 
 test "a wall on spare floor withdraws a shortcut" {
-  var window = searching(three_crates, "UdRuuullDRlDuurrD")
+  var window = searching(puzzle_of(three_crates, long_way))
   expect window.wait(1ms).contains("There's a shortcut!")
   screen = window.press("↑↑→w")
   expect status_of(screen) == no_answer and window.press("a") == screen
 }
 
 test "a wall on spare floor withdraws word that a search ran out" {
-  var window = editing(two_ways, "luurrdLulD", [10])
+  var window = editing(room_a(trick_that_holds))
   (no_time, no_memory) = (Limits { time: 0s }, Limits { time: 5s, bytes: 0 })
   (limits, key, words) = each(
     (no_time, "s", "time. There may still be a shortcut."),
@@ -999,7 +992,7 @@ const left_out = "Your solution leaves out steps 1 to 12. Saving doesn't keep th
 
 // Pulls the crate off its goal, which is marked, and walks round to pull it back and one further.
 fn through_the_solved_room() -> Window {
-  var window = editing("  .$@| ### |     ", "L", [1])
+  var window = editing(puzzle_of("  .$@| ### |     ", "L", [1]))
   _ = window.press("\t ↓↓←←←←↑↑→→ ←←")
   window
 }
@@ -1012,7 +1005,7 @@ test "steps that the solution leaves out are named, and aren't shown as marked" 
   naming = window.press("\r")
   expect dialog_of(naming).contains(left_out) and status_of(naming) == "{left_out} {holds}"
   _ = window.press("\r")
-  expect saved_rooms() == ["a R"] and collection.load("rooms")[0].puzzle.marked_moves() == [1]
+  expect saved_rooms() == ["A R"] and collection.load("rooms")[0].puzzle.marked_moves() == [1]
 }
 
 test "a step that's left out can't be marked, and its mark shows again once it's back in" {
@@ -1080,7 +1073,7 @@ test "word of left-out steps shares 80 by 24 with the longest answer, a notice a
 }
 
 test "every key is listed on a screen of 80 by 24" {
-  var window = searching(three_crates, "UdRuuullDRlDuurrD", [1])
+  var window = searching(puzzle_of(three_crates, long_way, [1]))
   screen = window.wait(1ms)
   for help in ["go and pull", "seek a bypass", "adopt the shortcut", "Esc   back", "step 17."] {
     expect screen.contains(help)

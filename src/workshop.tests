@@ -1,6 +1,8 @@
 import random
 import tasks
-import ./sketches { mark_at_random, puzzle_of, random_recording, random_room, two_ways }
+import ./sketches {
+  mark_at_random, puzzle_of, random_recording, random_room, room_a, trick_with_bypass,
+}
 import ./slow_solver { best_score }
 
 // Returns a room of 40 by 40, after the pen has drawn walls on all but its last row and column.
@@ -72,7 +74,7 @@ test "no tool keeps a copy of the room or the recording" {
 }
 
 test "a hunt that has found a bypass when its time goes shows it, and says that it ran out" {
-  var shop = Workshop.open(Entry { name: "a", puzzle: puzzle_of(two_ways, "luurrdLulD", [7]) })
+  var shop = Workshop.open(Entry { name: "a", puzzle: room_a(trick_with_bypass) })
   shop.start_hunt(Limits { time: 5s }, 0s)
   while edit shop.inquiry is :hunting(hunt, _) and (copy hunt).advance(5s) is some(:nothing(_)) {
     expect hunt.advance(0s, work: 1) is none
