@@ -3,54 +3,23 @@ import io
 import random
 import system { FakeDisk, FakeLog }
 import tasks
-import extra/tui { Frame }
 import ./collection { Entry }
-import ./keys { codes_for, ctrl_c, ctrl_d, ctrl_u, esc }
+import ./keys { ctrl_c, ctrl_d, ctrl_u, esc }
 import ./notation
-import ./puzzle { Puzzle }
+import ./screens {
+  dialog_of, dotted_squares, is_shaded, marked_steps, square_showing, status_of, tape_of, tape_row,
+}
 import ./search { Limits }
 import ./sketches {
   corridor, direct_way, fewest_moves, fewest_pushes, long_way, puzzle_of, room_a, three_crates,
   trick_that_holds, trick_with_bypass, two_ways,
 }
-
-const samples: [u8] = embed "../samples.json"
+import ./window {
+  Window, detour, editing, room_named, samples, save_room, saved_rooms, searching, two_pulls,
+  with_samples,
+}
 
 with Fs, Disk, FileInfo, FileControl = FakeDisk.new(), Log = FakeLog.new()
-
-type Window { app: App, session: ui.Session }
-
-fn Window.new() -> Window {
-  Window {
-    app: App { path: "rooms", limits: Limits { time: 5s }, entries: collection.load("rooms") },
-    session: ui.Session.new((80, 24)),
-  }
-}
-
-fn with_samples() -> Window {
-  Fs.write_file("rooms", samples)
-  Window.new()
-}
-
-// Returns the text on the screen after these keys.
-fn Window.press(edit self, keys: Str) -> Text {
-  for key in keys.chars {
-    @session.send_keys(codes_for("{key}"))
-
-    // A key that came right behind it would have Alt.
-    if "{key}" == esc { _ = @wait(1ms) }
-  }
-
-  @frame().text()
-}
-
-fn Window.frame(edit self) -> Frame {
-  @session.render((edit provider) => with ui.View = edit provider { show(edit @app) })
-}
-
-fn tape_row(screen: Str) -> Int {
-  screen.lines().find_where(line => line.starts_with("Step ")) else panic("there's no tape")
-}
 
 test "an empty collection says how to begin" {
   var window = Window.new()
@@ -81,12 +50,6 @@ test "a crate on a shaded square is pointed out, until that's undone" {
   expect screen.contains("3 moves, 0 pushes") and not screen.contains("No crate can come back")
 }
 
-fn Window.wait(edit self, time: Duration) -> Text {
-  _ = @press("")
-  @session.advance(time)
-  @press("")
-}
-
 test "a solution plays by itself or a move at a time, and leaves the game as it was" {
   var window = with_samples()
   expect window.press("\r→v").contains("Move 0 of 8  →→↑↑→→↓◄")
@@ -95,10 +58,6 @@ test "a solution plays by itself or a move at a time, and leaves the game as it 
   expect window.press(",").contains("Move 7 of 8") and window.wait(1s).contains("Move 7 of 8")
   expect window.press(esc).contains("The Pantry: 1 move,")
 }
-
-// Puts a goal in the middle of a new room and the figure beside it, pulls the crate two squares to
-// the right, and steps up. The cursor stays where the figure started.
-const two_pulls = "ng→f\t→→↑"
 
 test "a room that's built backward is played forward" {
   var window = Window.new()
@@ -140,26 +99,6 @@ test "other edits name the step that they break too" {
   )
   var window = Window.new()
   expect window.press("{two_pulls}\t{keys}").contains(message)
-}
-
-// Returns the column and the row at which the text first appears in the room, which is below the
-// title, and to the left of the keys.
-fn place_of(screen: Str, text: Str) -> (Int, Int) {
-  for row, line in screen.lines()[1..] {
-    if line.cut_text(text) is (before, some(_)) and before.char_count() < 54 {
-      return (before.char_count(), row)
-    }
-  }
-
-  panic("{text} isn't in the room")
-}
-
-// Returns the square that shows `text`, by counting from the corner of the outer wall.
-fn square_showing(screen: Str, text: Str, is_large: Bool = true) -> (Int, Int) {
-  (left, top) = place_of(screen, "█")
-  (column, row) = place_of(screen, text)
-  (width, height) = if is_large { (4, 2) } else { (2, 1) }
-  ((column - left) / width - 1, (row - top) / height - 1)
 }
 
 test "a break is marked on the square at fault, with the figure where it was just before" {
@@ -273,17 +212,13 @@ test "the shading is drawn on the dead squares" {
   var window = Window.new()
 
   // With a goal in the top row, only its ends are dead. The figure stands on one that isn't.
-  lines = window.press("nf↑↑↑g↓↓").lines().filter(line => line.contains("░"))
+  screen = window.press("nf↑↑↑g↓↓")
   shading = List.filled_by(6, y => {
-    inside = lines[2 * y].trim_start().char_list()[4..]
-    List.filled_by(7, x => if inside[4 * x] == '░' { "x" } else { "-" }).join("")
+    List.filled_by(7, x => if is_shaded(screen, x, y) { "x" } else { "-" }).join("")
   })
 
   expect shading.join("|") == "x-----x|x-----x|x-----x|x-----x|x-----x|xxxxxxx"
-}
-
-fn saved_rooms() -> List<Text> {
-  collection.load("rooms").map(entry => "{entry.name} {notation.write_solution(entry.puzzle)}")
+  expect screen.count("░░░░") == 2 * 17
 }
 
 test "a saved room can be played and edited in a later session" {
@@ -328,11 +263,6 @@ test "saving a room that another window has edited too says so" {
 }
 
 const warning = "Someone has changed it since you last looked."
-
-// Returns the words in the workshop's dialog, on one line.
-fn dialog_of(screen: Str) -> Text {
-  screen.lines().filter_map(line => line.split_text("│").get(1)).join(" ").words().list().join(" ")
-}
 
 fn warns(screen: Str) -> Bool { dialog_of(screen).contains(warning) }
 
@@ -407,10 +337,6 @@ test "whatever another window does, a question says what would be lost" {
     screen = window.press("y")
     expect before.all(entry => entry == seen or collection.load("rooms").has(entry))
   }
-}
-
-fn room_named(name: Str) -> Entry? {
-  collection.load("rooms").first_where(entry => entry.name == name)
 }
 
 test "over many saves, the author is warned of just the rooms that this window hasn't seen" {
@@ -507,9 +433,6 @@ test "a room that was just saved is saved again without a question" {
   expect window.press("↑\r\r").contains("Saved, with") and saved_rooms() == ["hall ddLL"]
 }
 
-// Pulls the crate right, down and left, which leaves it one push from its goal.
-const detour = "ng→f\t→↓←↓←↑←"
-
 test "a shortcut can be watched and adopted" {
   var window = Window.new()
   expect window.press(detour + "s").contains("Looking for a way with fewer pushes")
@@ -569,30 +492,6 @@ test "a search that's late or stopped never says shortest" {
   // Each search gets the whole time.
   _ = window.press("s")
   expect window.wait(4s).contains("shortest")
-}
-
-// Returns the words below the tape of steps, on one line.
-fn status_of(screen: Str) -> Text {
-  screen.lines()[tape_row(screen) + 1..].join(" ").words().list().join(" ")
-}
-
-fn save_room(name: Str, made: Puzzle) {
-  _ = collection.store("rooms", Entry { name, puzzle: made }, none)
-}
-
-// Saves a room as A, and opens it in the workshop.
-fn editing(made: Puzzle) -> Window {
-  save_room("A", made)
-  var window = Window.new()
-  _ = window.press("e")
-  window
-}
-
-// Opens a saved room, and starts a search.
-fn searching(made: Puzzle) -> Window {
-  var window = editing(made)
-  _ = window.press("s")
-  window
 }
 
 const shortest =
@@ -665,8 +564,6 @@ test "an undo with nothing to undo leaves a search alone" {
   expect window.press("esu").contains("Looking for a way")
 }
 
-fn tape_of(screen: Str) -> Text { screen.lines()[tape_row(screen)].trim() }
-
 test "a pull is marked, saved, and found again after a restart" {
   var window = editing(room_a())
   expect status_of(window.press("\t,,,,,t")) == "Only a pull can be part of the trick."
@@ -720,12 +617,6 @@ test "a long tape still fits the screen on a marked step" {
   expect tape.starts_with("Step 82 of 122 (trick) …") and tape.ends_with("…") and tape.contains("⇐")
 }
 
-// Returns the numbers of the steps that the tape sets apart.
-fn marked_steps(screen: Str) -> List<Int> {
-  arrows = (tape_of(screen).words().last() else "").char_list()
-  List.filled_by(arrows.size, i => i + 1).filter(step => arrows[step - 1] is '⇑' | '⇓' | '⇐' | '⇒')
-}
-
 test "a shortcut says what it does with the trick, and adopting it moves the marks" {
   (trick, steps, ending) = each(
     ([1, 3][..], [15, 17][..], "It skips step 17."),
@@ -742,12 +633,6 @@ test "a shortcut says what it does with the trick, and adopting it moves the mar
 
 const holds = "Your trick holds. Every solution makes every marked push."
 const wall_advice = "A wall on a dotted square would stop it."
-
-// Returns the answer to `b`.
-fn Window.hunt(edit self) -> Text {
-  _ = @press("b")
-  status_of(@wait(1ms))
-}
 
 test "seeking a bypass needs a finished room, and then a mark" {
   var fresh = Window.new()
@@ -774,22 +659,6 @@ test "a bypass of the shortest solution can be watched, but not adopted" {
 test "a trick that every solution needs holds" {
   var window = editing(each(room_a(trick_that_holds), puzzle_of(three_crates, direct_way, [1])))
   expect window.hunt() == holds
-}
-
-// Returns the dotted squares in reading order, by counting from the corner of the outer wall.
-fn dotted_squares(screen: Str, is_large: Bool = true) -> List<(Int, Int)> {
-  (left, top) = place_of(screen, "█")
-  (width, height) = if is_large { (4, 2) } else { (2, 1) }
-  var squares = List<(Int, Int)>()
-  for row, line in screen.lines()[1..] {
-    for column, char in line.char_list() {
-      if char == '•' {
-        squares.push_unique(((column - left) / width - 1, (row - top) / height - 1))
-      }
-    }
-  }
-
-  squares
 }
 
 test "a wall on a dotted square stops the bypass, and leaves the recording whole" {
@@ -875,11 +744,6 @@ fn Window.press_keeping(edit self, answer: Str, keys: Str) -> Text {
 }
 
 const no_answer = "No crate could get back to a goal from a shaded square."
-
-fn is_shaded(screen: Str, x: Int, y: Int) -> Bool {
-  (left, top) = place_of(screen, "█")
-  screen.lines()[1 + top + 2 * (y + 1)].char_list()[left + 4 * (x + 1) + 1] == '░'
-}
 
 test "a solution is still the shortest with walls on spare floor, which are edits all the same" {
   var window = searching(room_a())
