@@ -1,5 +1,11 @@
 // Helpers that read the text of a screen of 80 by 24.
 
+// The two answers that are good news.
+pub const shortest =
+  "Your solution is the shortest. No way has fewer pushes, or as many in fewer moves."
+
+pub const holds = "Your trick holds. Every solution makes every marked push."
+
 // The room is drawn in these columns, to the left of the keys.
 const room_columns = 54
 

@@ -3,15 +3,10 @@ import random
 import system { FakeDisk, FakeLog }
 import ./collection
 import ./keys { esc }
-import ./notation
 import ./screens {
-  dialog_of, dotted_squares, is_shaded, marked_steps, square_showing, status_of, tape_of, tape_row,
+  dialog_of, holds, is_shaded, marked_steps, square_showing, status_of, tape_of, tape_row,
 }
-import ./search { Limits }
-import ./sketches {
-  direct_way, fewest_moves, fewest_pushes, long_way, puzzle_of, room_a, three_crates,
-  trick_that_holds, trick_with_bypass, two_ways,
-}
+import ./sketches { long_way, puzzle_of, room_a, three_crates, trick_with_bypass }
 import ./window { Window, detour, editing, saved_rooms, searching, two_pulls, with_samples }
 
 with Fs, Disk, FileInfo, FileControl = FakeDisk.new(), Log = FakeLog.new()
@@ -228,98 +223,6 @@ test "a saved room can be played and edited in a later session" {
   expect second.press("\t←\r\r").contains("Saved") and saved_rooms() == ["pun rdLL"]
 }
 
-test "a shortcut can be watched and adopted" {
-  var window = Window.new()
-  expect window.press(detour + "s").contains("Looking for a way with fewer pushes")
-  expect window.wait(1ms).contains("It takes 3 moves, 1 push, and yours takes 7 moves, 3 pushes")
-  expect window.press("v").contains("Move 0 of 3  ↓→▲")
-  expect window.press("{esc}as").contains("Step 3 of 3  ▼←↑")
-  expect window.wait(1ms).contains("Your solution is the shortest.")
-  expect window.press("u").contains("Step 7 of 7")
-}
-
-test "a search that's late or stopped never says shortest" {
-  var window = Window.new()
-  _ = window.press(two_pulls + "s")
-  late = window.wait(5s)
-  expect late.contains("The search ran out of time.") and not late.contains("shortest")
-  expect window.press("ss").contains("was stopped") and not window.wait(1ms).contains("shortest")
-
-  // Each search gets the whole time.
-  _ = window.press("s")
-  expect window.wait(4s).contains("shortest")
-}
-
-const shortest =
-  "Your solution is the shortest. No way has fewer pushes, or as many in fewer moves."
-
-test "a way with more pushes isn't a shortcut, however few its moves" {
-  var window = searching(room_a())
-  expect status_of(window.wait(1ms)) == shortest
-}
-
-test "a shortcut saves pushes or else moves, and adopting it ends the matter" {
-  (solution, yours) = each(
-    ("lr" + fewest_pushes, "12 moves, 2 pushes. It saves walking, but nothing saves a push."),
-    (fewest_moves, "8 moves, 4 pushes. It may bypass your trick."),
-  )
-  var window = searching(puzzle_of(two_ways, solution))
-  expect status_of(window.wait(1ms))
-    == "There's a shortcut! It takes 10 moves, 2 pushes, and yours takes {yours}"
-  _ = window.press("as")
-  expect status_of(window.wait(1ms)) == shortest
-}
-
-test "the first shortcut that's shown is the best" {
-  var window = searching(puzzle_of(three_crates, long_way))
-  expect status_of(window.wait(1ms))
-    .contains("It takes 9 moves, 4 pushes, and yours takes 17 moves, 6 pushes")
-  _ = window.press("as")
-  expect status_of(window.wait(1ms)) == shortest
-}
-
-test "a search that stops while it counts pushes rules nothing out" {
-  (limits, resource) =
-    each((Limits { time: 1ms }, "time"), (Limits { time: 5s, bytes: 0 }, "memory"))
-  var window = Window.new()
-  window.app.limits = limits
-  _ = window.press(detour + "s")
-  expect status_of(window.wait(1ms))
-    == "The search ran out of {resource}. There may still be a shortcut."
-}
-
-test "a search that stops while it counts moves only rules out fewer pushes" {
-  var window = Window.new()
-  window.app.limits.bytes = 0
-  _ = window.press(two_pulls + "s")
-  expect status_of(window.wait(1ms))
-    == "The search ran out of memory. No way has fewer pushes, but one may have fewer moves."
-}
-
-test "any edit ends a search, and all but a wall on spare floor withdraw its answer" {
-  var window = Window.new()
-  _ = window.press(two_pulls + "s")
-  is_answered = each(true, false)
-  if is_answered { expect window.wait(1ms).contains("shortest") }
-  keys = each("↓", "u", ",x", "\t↓w", "\t→w", "\t]", "\t↓f")
-  _ = window.press(keys)
-  screen = window.wait(1ms)
-  expect screen.contains("shortest") == (is_answered and keys == "\t↓w")
-  expect not screen.contains("Looking")
-}
-
-test "a redo with nothing to redo leaves a search and its answer alone" {
-  var window = Window.new()
-  expect window.press(detour + "sr").contains("Looking for a way")
-  _ = window.wait(1ms)
-  expect window.press("r").contains("There's a shortcut!")
-}
-
-test "an undo with nothing to undo leaves a search alone" {
-  var window = with_samples()
-  expect window.press("esu").contains("Looking for a way")
-}
-
 test "a pull is marked, saved, and found again after a restart" {
   var window = editing(room_a())
   expect status_of(window.press("\t,,,,,t")) == "Only a pull can be part of the trick."
@@ -371,241 +274,6 @@ test "a long tape still fits the screen on a marked step" {
   var window = editing(puzzle_of("@$ .|    ", "{pacing}R{pacing}{pacing}R", [41]))
   tape = tape_of(window.press("\t" + ",".repeat(40)))
   expect tape.starts_with("Step 82 of 122 (trick) …") and tape.ends_with("…") and tape.contains("⇐")
-}
-
-test "a shortcut says what it does with the trick, and adopting it moves the marks" {
-  (trick, steps, ending) = each(
-    ([1, 3][..], [15, 17][..], "It skips step 17."),
-    ([3][..], [15][..], "It keeps your trick."),
-  )
-  var window = searching(puzzle_of(three_crates, long_way, trick))
-  expect status_of(window.wait(1ms))
-    == "There's a shortcut! It takes 9 moves, 4 pushes, and yours takes 17 moves, 6 pushes. {ending}"
-  expect not window.press("v").contains("⇒")
-  adopted = window.press("{esc}a")
-  expect adopted.contains("Step 9 of 9 (trick)") and marked_steps(adopted) == [9]
-  expect marked_steps(window.press("u")) == steps
-}
-
-const holds = "Your trick holds. Every solution makes every marked push."
-const wall_advice = "A wall on a dotted square would stop it."
-
-test "seeking a bypass needs a finished room, and then a mark" {
-  var fresh = Window.new()
-  expect fresh.press("nb").contains("There's no puzzle yet.")
-
-  var window = editing(room_a())
-  expect window.hunt() == "First mark your trick with t."
-  _ = window.press("\t,,,,,,t\t↑w")
-  expect window.hunt().ends_with("Mend the recording first.")
-}
-
-test "a bypass of the shortest solution can be watched, but not adopted" {
-  var window = searching(room_a(trick_with_bypass))
-  expect status_of(window.wait(1ms)) == shortest
-  expect window.hunt()
-    == "There's a bypass! It takes 8 moves, 4 pushes, and skips step 4. {wall_advice}"
-
-  answer = window.press("")
-  expect window.press("a") == answer
-  screen = window.press("v")
-  expect screen.contains("The bypass: 8 moves") and screen.contains("Move 0 of 8  ▲→↑◄↑←▼▼")
-}
-
-test "a trick that every solution needs holds" {
-  var window = editing(each(room_a(trick_that_holds), puzzle_of(three_crates, direct_way, [1])))
-  expect window.hunt() == holds
-}
-
-test "a wall on a dotted square stops the bypass, and leaves the recording whole" {
-  var window = editing(room_a(trick_with_bypass))
-  _ = window.hunt()
-
-  // Both squares are shaded too.
-  screen = window.press(each("↑↑", "↑↑←"))
-  expect dotted_squares(screen) == [(0, 0), (1, 0)] and screen.contains("░••░")
-  expect not window.press("p").contains("•")
-  expect dotted_squares(window.press("{esc}\t")) == [(0, 0), (1, 0)]
-
-  walled = window.press("\tw")
-  expect dotted_squares(walled).is_empty() and walled.contains("Step 10 of 10")
-  expect window.hunt() == holds
-}
-
-test "dots show in a room that's drawn small, even under the cursor" {
-  var window = editing(puzzle_of(two_ways + "|###".repeat(6), fewest_pushes, trick_with_bypass))
-  _ = window.hunt()
-  screen = window.press("↑↑↑↑↑")
-  expect dotted_squares(screen, is_large: false) == [(0, 0), (1, 0)] and screen.contains("░•»•")
-}
-
-test "a bypass may take more pushes, and need only skip one mark" {
-  var window = editing(puzzle_of(three_crates, direct_way, [1, 9]))
-  expect window.hunt()
-    == "There's a bypass! It takes 15 moves, 6 pushes, and skips step 1. {wall_advice}"
-  expect dotted_squares(window.press("")) == [(2, 0)]
-  expect dotted_squares(window.press("s")).is_empty()
-}
-
-test "a bypass of the Cellar uses only the author's squares" {
-  var window = with_samples()
-  expect window.press("↓↓↓e\t,,,,,t\r\r").contains("Step 52 of 57 (trick)")
-  _ = window.press("{esc}e")
-  expect window.hunt()
-    == "There's a bypass! It takes 66 moves, 11 pushes, and skips step 52. It uses only squares that you use."
-  expect not window.press("").contains("•")
-  expect not status_of(window.press("\t,,,,,t")).contains("bypass")
-  expect window.hunt() == "First mark your trick with t."
-}
-
-test "a hunt that runs out or is stopped says that there may still be a bypass" {
-  var window = editing(room_a(trick_that_holds))
-  expect window.press("b").contains("Looking for a bypass")
-  _ = window.press(each("b", "s"))
-  expect status_of(window.wait(1ms)) == "The search was stopped. There may still be a bypass."
-
-  window.app.limits = Limits { time: 0s }
-  expect window.hunt() == "The search ran out of time. There may still be a bypass."
-  window.app.limits = Limits { time: 5s, bytes: 0 }
-  expect window.hunt() == "The search ran out of memory. There may still be a bypass."
-}
-
-test "b stops a search for a shortcut, and doesn't begin another" {
-  var window = searching(room_a(trick_with_bypass))
-  _ = window.press("b")
-  expect status_of(window.wait(1ms)) == "The search was stopped. There may still be a shortcut."
-}
-
-test "a mark, a cut, a new size or a goal ends a hunt, and withdraws its answer" {
-  var window = editing(room_a(each(trick_with_bypass, trick_that_holds)))
-  _ = window.press("b")
-  if each(true, false) { _ = window.wait(1ms) }
-  _ = window.press(each("\t,,,,,,t", "\t,x", "]", "↑↑g"))
-  status = status_of(window.wait(1ms))
-  expect not status.contains("bypass") and not status.contains("holds")
-}
-
-// Opens a room whose top row is all of its spare floor, and gets the answer that `s` or `b` gives.
-fn with_good_news(answer: Str) -> Window {
-  var window = editing(room_a(trick_that_holds))
-  _ = window.press(if answer == shortest { "s" } else { "b" })
-  expect status_of(window.wait(1ms)) == answer
-  window
-}
-
-// Presses the keys one at a time, and expects the answer on the screen at once after each.
-fn Window.press_keeping(edit self, answer: Str, keys: Str) -> Text {
-  for key in keys.chars { expect status_of(@press("{key}")) == answer }
-  @press("")
-}
-
-const no_answer = "No crate could get back to a goal from a shaded square."
-
-test "a solution is still the shortest with walls on spare floor, which are edits all the same" {
-  var window = searching(room_a())
-  screen = window.wait(1ms)
-  expect not is_shaded(screen, 2, 1) and not screen.contains("(not saved)")
-
-  walled = window.press_keeping(shortest, "↑↑→w")
-  expect is_shaded(walled, 2, 1) and walled.contains("(not saved)")
-  expect tape_of(window.press_keeping(shortest, "←w←w")) == tape_of(screen)
-}
-
-test "a trick still holds after a wall is dragged over spare floor, but that isn't saved" {
-  var window = with_good_news(holds)
-  _ = window.press_keeping(holds, "↑↑←w →→ ")
-  expect window.press("\r\r").contains("Saved, with")
-  saved = collection.load("rooms")[0].puzzle
-  expect notation.write_rows(saved.room, saved.start)
-    == ["#####", "#####", "#   #", "# $ #", "#.@*#", "#####"]
-  expect saved_rooms() == ["A {fewest_pushes}"] and saved.marked_moves() == trick_that_holds
-
-  var later = Window.new()
-  expect status_of(later.press("e")) == no_answer
-}
-
-test "good news outlasts undoing, redoing and taking off walls on spare floor" {
-  answer = each(shortest, holds)
-  var window = with_good_news(answer)
-  expect not window.press_keeping(answer, "↑↑←w →→ uuu").contains("(not saved)")
-  expect is_shaded(window.press_keeping(answer, "rrr"), 2, 1)
-  expect not is_shaded(window.press_keeping(answer, "w"), 2, 1)
-
-  // This drags the bare floor back over the other two walls.
-  expect not window.press_keeping(answer, " ←← ").contains("(not saved)")
-}
-
-test "a wall that breaks the recording withdraws good news, and undoing it doesn't bring it back" {
-  var window = with_good_news(each(shortest, holds))
-  expect status_of(window.press("↑w"))
-    == "The recording breaks at step 2: the figure walks into a wall. Your steps are kept. Mend the room, undo with u, or cut them off with x."
-  screen = window.press("u")
-  expect screen.contains("Step 10 of 10") and status_of(screen) == no_answer
-}
-
-test "every other edit withdraws good news for good" {
-  var window = with_good_news(each(shortest, holds))
-
-  // The last three put a goal on a new wall, a wall on a goal, and the figure's start elsewhere.
-  keys = each("↑↑→g", "]", "\t,,,,,,t\t", "↑↑→wg", "↓→w", "↑↑f")
-  status = status_of(window.press(keys))
-  expect not status.contains("shortest") and not status.contains("holds")
-  expect status_of(window.press("u")) == no_answer
-}
-
-test "taking off a wall that stood during the search withdraws its answer" {
-  var window = editing(room_a(trick_with_bypass))
-  expect window.press("s").contains("Looking") and status_of(window.wait(1ms)) == shortest
-
-  // The trick only holds because of this wall, which the first answer outlasted.
-  _ = window.press_keeping(shortest, "↑↑w")
-  expect window.hunt() == holds
-  expect status_of(window.press(each("w", "u", "← →"))) == no_answer
-  expect window.hunt().starts_with("There's a bypass!")
-}
-
-test "good news outlasts a wall that's redone from before the search, and then undone" {
-  var window = editing(room_a())
-  _ = window.press("↑↑wus")
-  _ = window.wait(1ms)
-  expect window.press_keeping(shortest, "r").contains("(not saved)")
-  expect not window.press_keeping(shortest, "u").contains("(not saved)")
-}
-
-test "a wall on spare floor withdraws a bypass and its dots" {
-  var window = editing(room_a(trick_with_bypass))
-  expect window.hunt().starts_with("There's a bypass!")
-  screen = window.press("↑↑→w")
-  expect status_of(screen) == no_answer and dotted_squares(screen).is_empty()
-}
-
-test "a wall on spare floor withdraws a shortcut" {
-  var window = searching(puzzle_of(three_crates, long_way))
-  expect window.wait(1ms).contains("There's a shortcut!")
-  screen = window.press("↑↑→w")
-  expect status_of(screen) == no_answer and window.press("a") == screen
-}
-
-test "a wall on spare floor withdraws word that a search ran out" {
-  var window = editing(room_a(trick_that_holds))
-  (no_time, no_memory) = (Limits { time: 0s }, Limits { time: 5s, bytes: 0 })
-  (limits, key, words) = each(
-    (no_time, "s", "time. There may still be a shortcut."),
-    (no_time, "b", "time. There may still be a bypass."),
-    (no_memory, "s", "memory. No way has fewer pushes, but one may have fewer moves."),
-    (no_memory, "b", "memory. There may still be a bypass."),
-  )
-  window.app.limits = limits
-  _ = window.press(key)
-  expect status_of(window.wait(1ms)) == "The search ran out of {words}"
-  expect status_of(window.press("↑↑→w")) == no_answer
-}
-
-test "a wall on spare floor stops a search, even one that follows good news" {
-  var window = with_good_news(each(shortest, holds))
-  expect window.press(each("s", "b")).contains("Looking")
-  _ = window.press("↑↑→w")
-  expect status_of(window.wait(1ms)) == no_answer
 }
 
 const left_out = "Your solution leaves out steps 1 to 12. Saving doesn't keep them."
