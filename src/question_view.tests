@@ -5,10 +5,11 @@ import system { FakeDisk, FakeLog }
 import tasks
 import ./collection { Entry }
 import ./keys { ctrl_c, ctrl_d, ctrl_u, esc }
-import ./screens { dialog_of }
-import ./sketches { corridor, direct_way, puzzle_of, room_a, three_crates }
+import ./screens { dialog_of, status_of }
+import ./sketches { corridor, direct_way, fewest_pushes, puzzle_of, room_a, three_crates }
 import ./window {
-  Window, detour, editing, room_named, samples, save_room, saved_rooms, two_pulls, with_samples,
+  Window, detour, editing, room_named, samples, save_room, saved_rooms, two_pulls, with_room,
+  with_samples,
 }
 
 with Fs, Disk, FileInfo, FileControl = FakeDisk.new(), Log = FakeLog.new()
@@ -47,6 +48,14 @@ test "a room that was just saved is saved again without a question" {
   var window = Window.new()
   _ = window.press(two_pulls + "\rhall\r")
   expect window.press("↑\r\r").contains("Saved, with") and saved_rooms() == ["hall ddLL"]
+}
+
+test "a name is trimmed, and its case counts" {
+  var window = editing(room_a())
+  expect window.press("\r{ctrl_u} a \r").contains("Saved, with")
+  expect saved_rooms() == ["A {fewest_pushes}", "a {fewest_pushes}"]
+  expect window.press("{esc}d").contains(`Delete "a" for good?`)
+  expect window.press("yd").contains(`Delete "A" for good?`)
 }
 
 test "a save that fails says so, and can be tried again" {
@@ -114,6 +123,15 @@ test "saving a room that another window has edited too says so" {
   expect first.press("e\t→\r\r").contains("Someone has changed it")
 }
 
+test "a room that another window has deleted is saved again without a question" {
+  var first = editing(room_a()), second = Window.new()
+  expect second.press("dy").contains("0 rooms") and saved_rooms().is_empty()
+  expect status_of(first.press("↑↑w\r\r")) == "Saved, with a solution of 10 moves, 2 pushes."
+  expect saved_rooms() == ["A {fewest_pushes}"]
+  expect room_named("A") is some(entry)
+    and entry.puzzle.room.walls.keys().map(wall => (wall.x, wall.y)) == [(1, 0)]
+}
+
 test "saving a copy doesn't hide another window's change, and nor does cancelling" {
   var (first, second) = two_editors()
   _ = second.press("↑↑w\r\r")
@@ -144,6 +162,15 @@ test "the warning stays on a question whose yes has failed" {
   Fs.free_bytes = 0
   screen = first.press("y")
   expect screen.contains("Not saved:") and warns(screen)
+}
+
+test "a delete that fails says so in place of the warning" {
+  var first = with_room(room_a()), second = Window.new()
+  _ = second.press("e↑↑w\r\r")
+  expect first.press("dy").contains("Someone has changed it")
+  Fs.free_bytes = 0
+  screen = first.press("y")
+  expect screen.contains("Not deleted:") and not screen.contains("Someone has changed it")
 }
 
 test "whatever another window does, a question says what would be lost" {

@@ -51,6 +51,8 @@ pub fn is_shaded(screen: Str, x: Int, y: Int) -> Bool {
   squares_showing(screen, "░", is_large: true).has((x, y))
 }
 
+pub fn title_of(screen: Str) -> Text { screen.lines()[0].trim() }
+
 pub fn tape_row(screen: Str) -> Int {
   screen.lines().find_where(line => line.starts_with("Step ")) else panic("there's no tape")
 }

@@ -29,6 +29,9 @@ pub fn room_a(trick: [Int] = []) -> Puzzle { puzzle_of(two_ways, fewest_pushes, 
 pub const trick_with_bypass: List<Int> = [7]
 pub const trick_that_holds: List<Int> = [10]
 
+// Room C is solved by one push, which is marked. The figure can walk round to the goal's far side.
+pub fn room_c() -> Puzzle { puzzle_of("  .$@| ### |     ", "L", [1]) }
+
 // The first of these solutions is the shortest, and the second takes two more pushes.
 pub const three_crates = "    |$   | $. |.@$."
 pub const direct_way = "RuululDDR"

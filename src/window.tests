@@ -34,10 +34,15 @@ pub fn with_samples() -> Window {
   Window.new()
 }
 
-// Saves a room as A, and opens it in the workshop.
-pub fn editing(made: Puzzle) -> Window {
-  save_room("A", made)
-  var window = Window.new()
+// Saves a room, and shows the collection.
+pub fn with_room(made: Puzzle, name: Str = "A") -> Window {
+  save_room(name, made)
+  Window.new()
+}
+
+// Saves a room, and opens it in the workshop.
+pub fn editing(made: Puzzle, name: Str = "A") -> Window {
+  var window = with_room(made, name)
   _ = window.press("e")
   window
 }

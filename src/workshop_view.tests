@@ -2,11 +2,11 @@
 import random
 import system { FakeDisk, FakeLog }
 import ./collection
-import ./keys { esc }
+import ./keys { backspace, esc }
 import ./screens {
-  dialog_of, holds, is_shaded, marked_steps, square_showing, status_of, tape_of, tape_row,
+  dialog_of, holds, is_shaded, marked_steps, square_showing, status_of, tape_of, tape_row, title_of,
 }
-import ./sketches { puzzle_of, room_a, trick_with_bypass }
+import ./sketches { puzzle_of, room_a, room_c, trick_with_bypass }
 import ./window { Window, editing, saved_rooms, two_pulls }
 
 with Fs, Disk, FileInfo, FileControl = FakeDisk.new(), Log = FakeLog.new()
@@ -15,7 +15,7 @@ const left_out = "Your solution leaves out steps 1 to 12. Saving doesn't keep th
 
 // Pulls the crate off its goal, which is marked, and walks round to pull it back and one further.
 fn through_the_solved_room() -> Window {
-  var window = editing(puzzle_of("  .$@| ### |     ", "L", [1]))
+  var window = editing(room_c(), "C")
   _ = window.press("\t ↓↓←←←←↑↑→→ ←←")
   window
 }
@@ -40,6 +40,19 @@ test "the shading is drawn on the dead squares" {
 
   expect shading.join("|") == "x-----x|x-----x|x-----x|x-----x|x-----x|xxxxxxx"
   expect screen.count("░░░░") == 2 * 17
+}
+
+test "= makes the room taller, and Backspace undoes in the workshop and in a game" {
+  var window = editing(room_a())
+  expect title_of(window.press("=")) == "DRAW  A, 3 by 5 (not saved)"
+  expect title_of(window.press(backspace)) == "DRAW  A, 3 by 4"
+  expect window.press("p←↑{backspace}").contains("1 move, 0 pushes")
+}
+
+test "a key that can't shrink the room isn't an edit" {
+  var window = Window.new()
+  expect window.press("n" + "[".repeat(7) + "-".repeat(6)).contains("New room, 1 by 1")
+  expect window.press("u").contains("New room, 1 by 2")
 }
 
 test "a room that's built backward is played forward" {
@@ -149,6 +162,18 @@ test "the tape of a long recording scrolls to the broken step, and picks it out"
   expect runs.filter(run => run.style.reverse).map(run => "{run.text}") == ["↑"]
 }
 
+test "a blocked start with no steps says how to move the figure" {
+  var window = Window.new()
+  blocked = "The recording breaks before step 1: the figure starts in a wall."
+  expect status_of(window.press("nfw"))
+    == "{blocked} Undo that with u, or start the figure somewhere else with f."
+
+  screen = window.press("\t→")
+  expect tape_of(screen) == "Step 0 of 0"
+  expect status_of(screen)
+    == "{blocked} First press Tab, and then f on bare floor, to start the figure there."
+}
+
 test "a blocked start isn't blamed on the steps after it" {
   var window = Window.new()
   screen = window.press(two_pulls + "\tw\t→")
@@ -229,7 +254,7 @@ test "steps that the solution leaves out are named, and aren't shown as marked" 
   naming = window.press("\r")
   expect dialog_of(naming).contains(left_out) and status_of(naming) == "{left_out} {holds}"
   _ = window.press("\r")
-  expect saved_rooms() == ["A R"] and collection.load("rooms")[0].puzzle.marked_moves() == [1]
+  expect saved_rooms() == ["C R"] and collection.load("rooms")[0].puzzle.marked_moves() == [1]
 }
 
 test "a step that's left out can't be marked, and its mark shows again once it's back in" {
@@ -245,6 +270,21 @@ test "a step that's left out can't be marked, and its mark shows again once it's
 
   screen = window.press("rr")
   expect tape_of(screen).starts_with("Step 13 of 13  ►") and screen.contains(left_out)
+}
+
+test "a mark that's left out doesn't count for a shortcut, which is adopted without those steps" {
+  var window = through_the_solved_room()
+  _ = window.press("↓↓↑s")
+  expect status_of(window.wait(1ms))
+    == "{left_out} There's a shortcut! It takes 2 moves, 1 push, and yours takes 4 moves, 1 push. It saves walking, but nothing saves a push."
+
+  adopted = window.press("a")
+  expect tape_of(adopted) == "Step 2 of 2  ◄↓"
+  expect status_of(adopted)
+    == "That's your solution now. Search again to see whether it can be beaten."
+
+  undone = window.press("u")
+  expect undone.contains("Step 16 of 16") and undone.contains(left_out)
 }
 
 test "a broken recording shows every mark, and leaves nothing out" {
