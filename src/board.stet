@@ -5,7 +5,8 @@ import ./grid { Square }
 import ./room { Room, Tile }
 import ./rules { Position }
 
-pub data Marks {
+// What the board shows on top of the room and its crates.
+pub data Overlay {
   cursor: Square? = none,
   obstacle: Square? = none,
   dots: Set<Square> = Set(),
@@ -30,14 +31,14 @@ const obstacle_style = Style { color: :numbered(231), background: :numbered(160)
 
 // A square is 4 cells by 2 if the room fits that way, and otherwise 2 by 1. A room that's still too
 // large scrolls to keep the cursor, or else the figure, in view.
-pub fn show(room: Room, position: Position, dead: Set<Square>, marks: Marks = Marks {}) {
+pub fn show(room: Room, position: Position, dead: Set<Square>, overlay: Overlay = Overlay {}) {
   ui.canvas((edit frame) => {
     is_large = 4 * (room.width + 2) <= frame.columns and 2 * (room.height + 2) <= frame.rows
     (width, height) = if is_large { (4, 2) } else { (2, 1) }
     (across, down) = (frame.columns / width, frame.rows / height)
     if across == 0 or down == 0 { return }
 
-    focus = marks.cursor else position.figure
+    focus = overlay.cursor else position.figure
     left = first_shown(room.width, across, focus.x)
     top = first_shown(room.height, down, focus.y)
     crates = Set.of(position.crates)
@@ -55,17 +56,17 @@ pub fn show(room: Room, position: Position, dead: Set<Square>, marks: Marks = Ma
         style = style_of(look, square)
         frame.put(column, row, if is_large { look.top } else { look.small }, style)
         if is_large {
-          has_arms_out = marks.is_gripping and look is :figure | :figure_on_goal
+          has_arms_out = overlay.is_gripping and look is :figure | :figure_on_goal
           frame.put(column, row + 1, if has_arms_out { "═╯╰═" } else { look.bottom }, style)
         }
 
         // A dot leaves part of the square's shading in view, and the cursor doesn't cover it.
-        if marks.dots.has(square) { frame.put(column + 1, row, "•".repeat(width / 2), dot_style) }
-        if square == marks.cursor { draw_cursor(edit frame, column, row, is_large) }
+        if overlay.dots.has(square) { frame.put(column + 1, row, "•".repeat(width / 2), dot_style) }
+        if square == overlay.cursor { draw_cursor(edit frame, column, row, is_large) }
       }
     }
 
-    if marks.obstacle is some(obstacle) {
+    if overlay.obstacle is some(obstacle) {
       x = obstacle.x.clamp(left, left + across - 1)
       y = obstacle.y.clamp(top, top + down - 1)
       sign = sign_toward(obstacle, Square { x, y }).repeat(width / 2)
@@ -125,7 +126,7 @@ test "an obstacle is always marked or pointed to" (size: (u8, u8), cursor: (u8, 
   obstacle = Square { x: at.0 % 45, y: at.1 % 35 }
   var session = ui.Session.new((54, 19))
   frame = session.render((edit provider) => with ui.View = edit provider {
-    show(room, Position { figure: focus, crates: [] }, Set(), Marks { cursor: focus, obstacle })
+    show(room, Position { figure: focus, crates: [] }, Set(), Overlay { cursor: focus, obstacle })
   })
 
   var signs = ""

@@ -71,9 +71,9 @@ pub spec fn are_dead(room: Room, squares: Set<Square>) -> Bool {
 pub fn dead_squares(room: Room) -> Set<Square> {
   claim are_dead(room, result)
 
-  floor = Plan(room)
+  plan = Plan(room)
   pushes = pushes_to_goal(room)
-  Set.of(room.open_squares().filter(square => pushes[floor.cell(square)] is none))
+  Set.of(room.open_squares().filter(square => pushes[plan.cell(square)] is none))
 }
 
 // A lone crate, and the side of it that the figure stands on.
@@ -85,8 +85,8 @@ data Stance { crate: Cell, side: Direction }
 pub fn pushes_to_goal(room: Room) -> List<Int?> {
   claim is_lower_bound(room, result) and counts_from_goals(room, result)
 
-  var floor = Plan(room), seen = Set<Stance>(), pending = Deque<(Stance, Int)>()
-  var pushes: List<Int?> = List.filled(floor.cell_count(), none)
+  var plan = Plan(room), seen = Set<Stance>(), pending = Deque<(Stance, Int)>()
+  var pushes: List<Int?> = List.filled(plan.cell_count(), none)
   spec empty = Maze.of(room)
   for goal in room.goals {
     invariant every known in pushes { known is none or known == 0 }
@@ -98,17 +98,17 @@ pub fn pushes_to_goal(room: Room) -> List<Int?> {
           and every side: Direction { is_pending(pending.items(), cell_of(room, done), side, 0) })
     }
 
-    pushes[floor.cell(goal)] = 0
-    add_stances(edit pending, floor.cell(goal), Direction.all, 0)
+    pushes[plan.cell(goal)] = 0
+    add_stances(edit pending, plan.cell(goal), Direction.all, 0)
   }
 
   // The pulls that led to each stance that's seen, and to the latest that was taken from `pending`.
   spec var counts = Counts()
   spec var level = 0
   while pending.pop_front() is some((stance, pulls)) {
-    invariant floor.maze() == empty
+    invariant plan.maze() == empty
     invariant every known: Stance { seen.has(known) == counts.has(known) }
-    invariant is_in_order(pending.items(), level)
+    invariant is_fewest_pulls_first(pending.items(), level)
     invariant every known in pushes { (known else 0) <= level + 1 }
     invariant level >= 0 and counts_from_goals(room, pushes)
     invariant every known: Stance {
@@ -133,15 +133,13 @@ pub fn pushes_to_goal(room: Room) -> List<Int?> {
     invariant walking_is_free(empty, counts)
 
     spec level = pulls
-    crate = floor.next(stance.crate, stance.side)
-    if not floor.can_enter(crate) or not floor.can_enter(floor.next(crate, stance.side)) {
-      continue
-    }
+    crate = plan.next(stance.crate, stance.side)
+    if not plan.can_enter(crate) or not plan.can_enter(plan.next(crate, stance.side)) { continue }
 
     pulled = Stance { crate, side: stance.side }
     if seen.has(pulled) { continue }
     if pushes[crate] is none { pushes[crate] = pulls + 1 }
-    sides = sides_in_reach(edit floor, pulled)
+    sides = sides_in_reach(edit plan, pulled)
     for index, side in sides {
       invariant every known: Stance {
         seen.has(known)
@@ -168,29 +166,29 @@ fn add_stances(edit pending: Deque<(Stance, Int)>, crate: Cell, sides: [Directio
 }
 
 // Returns the sides of the crate that the figure can walk to.
-fn sides_in_reach(edit floor: Plan, stance: Stance) -> List<Direction> {
-  proved require floor.maze().can_enter(stance.crate)
-  proved require floor.maze()
+fn sides_in_reach(edit plan: Plan, stance: Stance) -> List<Direction> {
+  proved require plan.maze().can_enter(stance.crate)
+  proved require plan.maze()
     .with_crate(stance.crate)
-    .can_enter(floor.maze().next(stance.crate, stance.side))
-  claim floor.maze() == (old floor).maze() and result.has(stance.side)
+    .can_enter(plan.maze().next(stance.crate, stance.side))
+  claim plan.maze() == (old plan).maze() and result.has(stance.side)
   claim every side: Direction {
     every other in result {
-      if can_go_around(floor.maze(), stance.crate, side, other) { result.has(side) }
+      if can_go_around(plan.maze(), stance.crate, side, other) { result.has(side) }
     }
   }
 
-  around = Direction.all.map(side => floor.next(stance.crate, side))
-  floor.block(stance.crate)
-  floor.explore(floor.next(stance.crate, stance.side), around.filter(cell => floor.can_enter(cell)))
-  floor.free(stance.crate)
-  spec empty = (old floor).maze()
-  prove floor.explored == empty.with_crate(stance.crate)
+  around = Direction.all.map(side => plan.next(stance.crate, side))
+  plan.block(stance.crate)
+  plan.explore(plan.next(stance.crate, stance.side), around.filter(cell => plan.can_enter(cell)))
+  plan.free(stance.crate)
+  spec empty = (old plan).maze()
+  prove plan.explored == empty.with_crate(stance.crate)
   prove every side: Direction { around.has(empty.next(stance.crate, side)) }
-  prove is_reached(floor.steps, empty.next(stance.crate, stance.side))
-  proof if is_complete(floor.explored, floor.start, floor.steps) {
-    no_side_is_missed(empty, stance.crate, floor.start, floor.steps)
+  prove is_reached(plan.steps, empty.next(stance.crate, stance.side))
+  proof if is_complete(plan.explored, plan.start, plan.steps) {
+    no_side_is_missed(empty, stance.crate, plan.start, plan.steps)
   }
 
-  Direction.all.filter(side => floor.steps_to(floor.next(stance.crate, side)) is not none)
+  Direction.all.filter(side => plan.steps_to(plan.next(stance.crate, side)) is not none)
 }

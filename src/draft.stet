@@ -30,7 +30,7 @@ pub fn Draft.new(room: Room, recording: Recording) -> Draft {
 }
 
 // If the edit paints a square, that's all that it changes. A wall on spare floor breaks nothing.
-pub spec fn Draft.follows(self, before: Draft, change: Edit) -> Bool {
+pub spec fn Draft.has_only_painted(self, before: Draft, change: Edit) -> Bool {
   :paint(square, tile) = change else return true
   @recording == before.recording
     and every other: Square {
@@ -71,7 +71,7 @@ pub fn Draft.change(edit self, take change: Edit) {
     else => identical(@room, old @room)
   }
 
-  claim @follows(old self, old change)
+  claim @has_only_painted(old self, old change)
 
   inverse = @apply(change)
   @undos.push(inverse)
@@ -83,14 +83,14 @@ pub fn Draft.next_undo(self) -> read Edit? { @undos.last() }
 pub fn Draft.next_redo(self) -> read Edit? { @redos.last() }
 
 pub fn Draft.undo(edit self) {
-  claim if (old self).next_undo() is some(change) { @follows(old self, change) }
+  claim if (old self).next_undo() is some(change) { @has_only_painted(old self, change) }
 
   inverse = @apply(@undos.pop() else return)
   @redos.push(inverse)
 }
 
 pub fn Draft.redo(edit self) {
-  claim if (old self).next_redo() is some(change) { @follows(old self, change) }
+  claim if (old self).next_redo() is some(change) { @has_only_painted(old self, change) }
 
   inverse = @apply(@redos.pop() else return)
   @undos.push(inverse)

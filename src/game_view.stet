@@ -1,6 +1,6 @@
 // The screens for playing a room, and for watching its solution.
 import extra/term_ui as ui
-import ./board { Marks }
+import ./board { Overlay }
 import ./game { Demo, Game }
 import ./widgets { Arrow, command }
 
@@ -11,7 +11,7 @@ pub fn play(edit game: Game) -> Bool {
   var wants_solution = false
   widgets.title("PLAY", "{game.title}: {game.score()}")
   ui.row(height: :fill, () => {
-    board.show(game.puzzle.room, game.position(), game.dead, Marks {
+    board.show(game.puzzle.room, game.position(), game.dead, Overlay {
       obstacle: game.stranded_crate(),
     })
 

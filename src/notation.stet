@@ -24,7 +24,7 @@ pub table Mistake | message: Str {
 }
 
 // A move that shifts a crate is a capital.
-pub table letter(direction: Direction, shifts_crate: Bool) -> Char {
+table letter(direction: Direction, shifts_crate: Bool) -> Char {
   :up    | false => 'u'
   :up    | true  => 'U'
   :down  | false => 'd'

@@ -69,7 +69,7 @@ pub spec fn is_reached(steps: [Size?], cell: Int) -> Bool {
   0 <= cell < steps.size and steps[cell] is not none
 }
 
-pub spec fn is_within(steps: [Size?], cell: Int, most: Int) -> Bool {
+pub spec fn is_reached_within(steps: [Size?], cell: Int, most: Int) -> Bool {
   0 <= cell < steps.size and steps[cell] is some(count) and count <= most
 }
 
@@ -78,7 +78,7 @@ spec fn is_spread(maze: Maze, steps: [Size?], cell: Int) -> Bool {
   if 0 <= cell < steps.size and steps[cell] is some(count) {
     every direction: Direction {
       if maze.can_enter(maze.next(cell, direction)) {
-        is_within(steps, maze.next(cell, direction), count + 1)
+        is_reached_within(steps, maze.next(cell, direction), count + 1)
       }
     }
   } else {
@@ -88,17 +88,20 @@ spec fn is_spread(maze: Maze, steps: [Size?], cell: Int) -> Bool {
 
 // Nothing is left to explore. `no_walk_is_shorter` says what follows from that.
 pub spec fn is_complete(maze: Maze, start: Int, steps: [Size?]) -> Bool {
-  is_within(steps, start, 0) and every cell in 0..steps.size { is_spread(maze, steps, cell) }
+  is_reached_within(steps, start, 0)
+    and every cell in 0..steps.size { is_spread(maze, steps, cell) }
 }
 
 pub proof fn no_walk_is_shorter(maze: Maze, start: Int, steps: [Size?], cell: Int, length: Int) {
   require is_complete(maze, start, steps) and maze.has_walk(start, cell, length)
-  claim is_within(steps, cell, length)
+  claim is_reached_within(steps, cell, length)
   decreases length
 
   if length > 0 {
     prove every back: Direction {
-      if maze.has_walk(start, maze.next(cell, back), length - 1) { is_within(steps, cell, length) }
+      if maze.has_walk(start, maze.next(cell, back), length - 1) {
+        is_reached_within(steps, cell, length)
+      }
     } by {
       no_walk_is_shorter(maze, start, steps, maze.next(cell, back), length - 1)
     }
@@ -156,7 +159,7 @@ pub fn Plan.explore(edit self, figure: Cell, targets: [Cell] = []) {
 
   var done = 0
   while done < @reached.size {
-    invariant is_within(@steps, figure, 0)
+    invariant is_reached_within(@steps, figure, 0)
     invariant is_nearest_first(@reached, @steps)
     invariant if done < @reached.size {
       every other in @reached { depth(@steps, other) <= depth(@steps, @reached[done]) + 1 }
@@ -174,7 +177,7 @@ pub fn Plan.explore(edit self, figure: Cell, targets: [Cell] = []) {
       invariant every i in 0..done { is_spread(@explored, @steps, @reached[i]) }
       invariant every way: Direction {
         if Int(way) < tried and @explored.can_enter(@explored.next(cell, way)) {
-          is_within(@steps, @explored.next(cell, way), steps + 1)
+          is_reached_within(@steps, @explored.next(cell, way), steps + 1)
         }
       }
 

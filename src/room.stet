@@ -60,7 +60,7 @@ pub spec fn Room.matches(self, other: Room, apart_from: Set<Square>) -> Bool {
 }
 
 // This is the other room, with any number of walls added.
-pub spec fn Room.is_within(self, other: Room) -> Bool {
+pub spec fn Room.only_adds_walls_to(self, other: Room) -> Bool {
   identical(@goals, other.goals)
     and every square: Square { other.is_open(square) or not @is_open(square) }
 }

@@ -49,7 +49,7 @@ pub type Search {
   // What the first pass found. The second then has to beat that, and not just the author.
   pub readonly fallback: Puzzle? = none,
   to_beat: Score? = none,
-  floor: Plan,
+  plan: Plan,
   pushes_to_goal: List<Int?>,
   visits: Map<Layout, Visit> = Map(),
   leads: Heap<Lead> = Heap(),
@@ -62,7 +62,7 @@ pub type Search {
       and score.pushes == push_count(@puzzle.room, @puzzle.start, @rival().solution)
   }
   claim if @fallback is some(found) { @measure is :moves and saves_pushes(found, @puzzle, @banned) }
-  claim @floor.maze() == Maze.of(@puzzle.room)
+  claim @plan.maze() == Maze.of(@puzzle.room)
   claim is_lower_bound(@puzzle.room, @pushes_to_goal)
     and counts_from_goals(@puzzle.room, @pushes_to_goal)
   // Every layout can really be reached, as cheaply as its visit says.
@@ -74,7 +74,7 @@ pub type Search {
   claim every lead in @leads.items() {
     is_hopeful(lead, @pushes_to_goal, @measure, @visits, @to_beat)
   }
-  claim is_in_order(@leads.items(), Order { measure: @measure, is_hurrying: @is_hurrying })
+  claim is_heap_of_leads(@leads.items(), Order { measure: @measure, is_hurrying: @is_hurrying })
 
 pub fn Search.new(puzzle: Puzzle, limits: Limits) -> Search {
   claim identical(result.puzzle, puzzle) and result.limits == limits and result.has_missed_nothing()
@@ -84,7 +84,7 @@ pub fn Search.new(puzzle: Puzzle, limits: Limits) -> Search {
     puzzle,
     limits,
     to_beat: puzzle.score(),
-    floor: Plan(puzzle.room),
+    plan: Plan(puzzle.room),
     pushes_to_goal: distances.pushes_to_goal(puzzle.room),
   }
 
@@ -102,7 +102,7 @@ pub fn Search.without(self, banned: Push) -> Search {
     puzzle: @puzzle,
     limits: @limits,
     banned,
-    floor: @floor,
+    plan: @plan,
     pushes_to_goal: @pushes_to_goal,
   }
 
@@ -271,7 +271,7 @@ fn Order.key(self, lead: Lead) -> (i128, i128, u32, Int) {
   (left + lead.score.pushes, moves, lead.pushes_left, lead.score.moves)
 }
 
-spec fn is_in_order(leads: [Lead], order: Order) -> Bool {
+spec fn is_heap_of_leads(leads: [Lead], order: Order) -> Bool {
   is_heap(leads, (a, b) => order.is_before(a, b))
 }
 
@@ -322,11 +322,11 @@ fn Search.begin(edit self, measure: Measure, take fallback: Puzzle?) {
   @leads.clear()
 
   start = @puzzle.start
-  cells = start.crates.map(crate => u32(@floor.cell(crate)))
+  cells = start.crates.map(crate => u32(@plan.cell(crate)))
   spec unsorted = cells
   crates = cells.sorted()
   pushes_left = crates.sum(crate => @pushes_from(crate))
-  layout = [u32(@floor.cell(start.figure))] + crates
+  layout = [u32(@plan.cell(start.figure))] + crates
   proof start_is_depicted(@puzzle, unsorted, layout)
 
   // The sum above is the first layout's estimate. Without this step, the proof takes a long search.
@@ -347,7 +347,7 @@ fn Search.pushes_from(self, crate: Cell) -> Int {
 fn Search.bans(self, crate: Cell, direction: Direction) -> Bool {
   claim result == is_banned(@puzzle.room, @banned, crate, direction)
 
-  @banned is some(push) and push.direction == direction and @floor.cell(push.from) == crate
+  @banned is some(push) and push.direction == direction and @plan.cell(push.from) == crate
 }
 
 // Adds a lead, unless it can't beat the rival, or the layout has been reached as cheaply before.
@@ -355,7 +355,7 @@ fn Search.offer(edit self, layout: [u32], visit: Visit, pushes_left: Int) {
   proved require is_layout(@puzzle.room, layout)
     and pushes_left == estimate(@pushes_to_goal, layout)
   proved require is_way(@puzzle, @banned, @pushes_to_goal, @measure, @visits, layout, visit)
-  claim @follows(old self)
+  claim @keeps_leads_of(old self)
   claim every par: Par {
     if @contest().has_winner(old @visits, par)
         or @contest().can_win(layout, @measure.of(visit.score), par) {
@@ -406,18 +406,18 @@ fn Search.expand(edit self, lead: Lead) -> Int {
 
   layout = copy @visits.key_at(lead.index)
   @explore(layout)
-  var work = @floor.reached.size + layout.size, after = Layout()
+  var work = @plan.reached.size + layout.size, after = Layout()
   spec contest = @contest()
   spec spent = @measure.of(lead.score)
   for slot in 1..layout.size {
-    invariant @follows(old self)
+    invariant @keeps_leads_of(old self)
     invariant every done in 1..slot {
       every way: Direction { contest.is_tried(@visits, layout, spent, layout[done], way) }
     }
 
     crate = Int(layout[slot])
     for tried, direction in Direction.all {
-      invariant @follows(old self)
+      invariant @keeps_leads_of(old self)
       invariant every done in 1..slot {
         every way: Direction { contest.is_tried(@visits, layout, spent, layout[done], way) }
       }
@@ -427,10 +427,10 @@ fn Search.expand(edit self, lead: Lead) -> Int {
       }
 
       proof winning_push_is_seen(
-        contest, @pushes_to_goal, @floor.steps, layout, spent, crate, direction,
+        contest, @pushes_to_goal, @plan.steps, layout, spent, crate, direction,
       )
-      walk = @floor.steps_to(@floor.next(crate, direction.opposite())) else continue
-      target = @floor.next(crate, direction)
+      walk = @plan.steps_to(@plan.next(crate, direction.opposite())) else continue
+      target = @plan.next(crate, direction)
       pushes_from_target = @pushes_to_goal[target] else continue
       if layout[1..].has(u32(target)) or @bans(crate, direction) { continue }
 
@@ -442,7 +442,7 @@ fn Search.expand(edit self, lead: Lead) -> Int {
       proof sorting_keeps_the_push(Maze.of(@puzzle.room), layout, slot, direction, unsorted, after)
       prove can_push(@puzzle.room, layout, crate, direction, walk)
       proof push_leads_on(@puzzle.room, @measure, layout, direction, walk, after)
-      proof winning_push_leads_on(contest, @floor.steps, layout, spent, direction, walk, after)
+      proof winning_push_leads_on(contest, @plan.steps, layout, spent, direction, walk, after)
       proof estimate_after_push(Maze.of(@puzzle.room), @pushes_to_goal, layout, direction, after)
 
       score = Score { moves: lead.score.moves + walk + 1, pushes: lead.score.pushes + 1 }
@@ -458,27 +458,27 @@ fn Search.expand(edit self, lead: Lead) -> Int {
 
 fn Search.explore(edit self, layout: [u32]) {
   proved require is_layout(@puzzle.room, layout)
-  claim @floor.explored == maze_of(@puzzle.room, layout) and @floor.start == figure_in(layout)
-  claim is_complete(@floor.explored, @floor.start, @floor.steps)
+  claim @plan.explored == maze_of(@puzzle.room, layout) and @plan.start == figure_in(layout)
+  claim is_complete(@plan.explored, @plan.start, @plan.steps)
 
   spec empty = Maze.of(@puzzle.room)
   spec crates = crates_in(layout)
   proof crates_are_on_open_cells(@puzzle.room, layout)
   for index, crate in layout[1..] {
-    invariant @floor.maze() == empty.with_crates(crates[..index])
+    invariant @plan.maze() == empty.with_crates(crates[..index])
 
-    @floor.block(crate)
+    @plan.block(crate)
   }
 
-  @floor.explore(layout[0])
+  @plan.explore(layout[0])
   for index, crate in layout[1..] {
-    invariant @floor.maze().stride == empty.stride
-      and @floor.maze().is_free.size == empty.is_free.size
-    invariant every cell, is_free in @floor.maze().is_free {
+    invariant @plan.maze().stride == empty.stride
+      and @plan.maze().is_free.size == empty.is_free.size
+    invariant every cell, is_free in @plan.maze().is_free {
       is_free == empty.is_free[cell] or crates[index..].has(cell)
     }
 
-    @floor.free(crate)
+    @plan.free(crate)
   }
 }
 
@@ -513,10 +513,10 @@ fn Search.moves_to(edit self, lead: Lead) -> List<Direction> {
     spec allowed = @measure.of(@visits.value_at(index).score)
       .minus(@measure.of(@visits.value_at(push.from).score))
 
-    figure = @floor.next(@visits.key_at(index)[0], push.direction.opposite())
+    figure = @plan.next(@visits.key_at(index)[0], push.direction.opposite())
     index = push.from
     @explore(@visits.key_at(index))
-    route = @floor.route_to(figure)
+    route = @plan.route_to(figure)
     moves.push(push.direction)
     moves.append(route.reversed())
 
@@ -527,7 +527,7 @@ fn Search.moves_to(edit self, lead: Lead) -> List<Direction> {
       push.direction,
       after,
       allowed,
-      @floor.steps,
+      @plan.steps,
       route.size,
     )
     proof earlier_push_finishes(

@@ -1,6 +1,6 @@
 // The screen for building a room.
 import extra/term_ui as ui
-import ./board { Marks }
+import ./board { Overlay }
 import ./draft { Draft }
 import ./puzzle { Puzzle }
 import ./recording { Break }
@@ -27,7 +27,7 @@ pub fn show(edit shop: Workshop) -> Request? {
   // At 80 by 24 every row may be in use, so this warning takes the one of the sidebar's separator.
   warning = left_out_warning(shop.draft)
   ui.row(height: :fill, () => {
-    board.show(shop.draft.room, shop.shown_position(), shop.dead, marks(shop))
+    board.show(shop.draft.room, shop.shown_position(), shop.dead, overlay(shop))
     widgets.sidebar(() => {
       if shop.mode is :drawing { drawing_keys(edit shop) } else { pulling_keys(edit shop) }
       if warning is none { ui.separator() }
@@ -39,13 +39,13 @@ pub fn show(edit shop: Workshop) -> Request? {
   request
 }
 
-fn marks(shop: Workshop) -> Marks {
+fn overlay(shop: Workshop) -> Overlay {
   claim match shop.draft.end.broken {
     some(broken) => result.obstacle == broken.obstacle.square()
     none => result.obstacle is none
   }
 
-  Marks {
+  Overlay {
     cursor: if shop.mode is :drawing { shop.cursor } else { none },
     obstacle: shop.draft.end.broken.map(broken => broken.obstacle.square()),
     dots: if shop.inquiry is :bypassed(bypass) { bypass.dots } else { Set() },

@@ -39,7 +39,7 @@ spec fn is_pending(pending: [(Stance, Int)], crate: Int, side: Direction, pulls:
   }
 }
 
-spec fn is_in_order(pending: [(Stance, Int)], level: Int) -> Bool {
+spec fn is_fewest_pulls_first(pending: [(Stance, Int)], level: Int) -> Bool {
   every i, item in pending {
     level <= item.1 <= level + 1 and every j in 0..i { pending[j].1 <= item.1 }
   }

@@ -4,7 +4,7 @@ part of search
 type Visits = Map<Layout, Visit>
 
 // A walk and a push lead from one layout to the other, and cost no more than is `allowed`.
-spec fn leads_to(
+spec fn is_one_push_on(
   room: Room,
   measure: Measure,
   before: [u32],
@@ -34,7 +34,7 @@ spec fn is_way(
   allowed = cost.minus(measure.of(visits.value_at(push.from).score))
   estimate(pushes, before) > 0
     and not is_banned(puzzle.room, banned, figure_in(layout), push.direction)
-    and leads_to(puzzle.room, measure, before, push.direction, layout, allowed)
+    and is_one_push_on(puzzle.room, measure, before, push.direction, layout, allowed)
 }
 
 spec fn is_traced(
@@ -107,7 +107,7 @@ proof fn push_leads_on(
   require is_layout(room, before) and is_push(Maze.of(room), before, direction, after)
   require can_push(room, before, figure_in(after), direction, walk)
   claim is_layout(room, after)
-    and leads_to(room, measure, before, direction, after, measure.of_push(walk))
+    and is_one_push_on(room, measure, before, direction, after, measure.of_push(walk))
 
   spec behind = Maze.of(room).next(figure_in(after), direction.opposite())
   prove every position: Position {
@@ -154,7 +154,7 @@ proof fn route_is_short_enough(
 ) {
   spec behind = Maze.of(room).next(figure_in(after), direction.opposite())
 
-  require leads_to(room, measure, before, direction, after, allowed)
+  require is_one_push_on(room, measure, before, direction, after, allowed)
   require is_complete(maze_of(room, before), figure_in(before), steps)
   require 0 <= behind < steps.size and steps[behind] is some(count) and count == length
 

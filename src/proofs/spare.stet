@@ -56,7 +56,7 @@ proof fn trail_is_not_spare(square: Square, room: Room, walk: Recording, squares
 
 // A solution of the room with more walls is also one of the room without them.
 proof fn walls_add_no_solution(room: Room, walled: Room, position: Position, moves: [Direction]) {
-  require walled.is_within(room) and solves(walled, position, moves)
+  require walled.only_adds_walls_to(room) and solves(walled, position, moves)
   claim solves(room, position, moves)
   claim push_count(room, position, moves) == push_count(walled, position, moves)
   claim pushes_made(room, position, moves) == pushes_made(walled, position, moves)
@@ -96,7 +96,7 @@ pub spec fn shares_good_news(walled: Puzzle, made: Puzzle) -> Bool {
 
 pub proof fn good_news_outlasts_walls(made: Puzzle, walled: Puzzle, walk: Recording) {
   require walk.leads_to(made) and walk.leads_to(walled)
-  require walled.room.is_within(made.room) and walled.start == made.start
+  require walled.room.only_adds_walls_to(made.room) and walled.start == made.start
   claim shares_good_news(walled, made)
 
   walls_add_no_solution(made.room, walled.room, made.start, walled.solution)

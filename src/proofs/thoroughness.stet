@@ -128,7 +128,7 @@ spec fn Search.is_covered_by(self, leads: [Lead]) -> Bool {
 pub spec fn Search.has_missed_nothing(self) -> Bool { @is_covered_by(@leads.items()) }
 
 // No lead has gone since `earlier`, and every visit that's new or cheaper has one.
-spec fn Search.follows(self, earlier: Search) -> Bool {
+spec fn Search.keeps_leads_of(self, earlier: Search) -> Bool {
   improves(@measure, earlier.visits, @visits)
     and every lead in earlier.leads.items() { has_lead(@leads.items(), lead.index, lead.score) }
     and every index in 0..@visits.size {
@@ -405,7 +405,7 @@ proof fn lead_is_used_up(before: Search, after: Search, lead: Lead) {
     and before.measure == after.measure
     and before.banned == after.banned
     and identical(before.fallback, after.fallback)
-  require before.is_covered_by(before.leads.items() + [lead]) and after.follows(before)
+  require before.is_covered_by(before.leads.items() + [lead]) and after.keeps_leads_of(before)
   require is_hopeful(lead, before.pushes_to_goal, before.measure, before.visits, before.to_beat)
     and lead.pushes_left > 0
 
