@@ -1,6 +1,6 @@
 // A room that's being built: its drawing, its recording, and the edits that can be undone.
 import ./grid { Direction, Square }
-import ./recording { Recording, Replay, Step, obstacle_to, replay, stays_broken }
+import ./recording { Recording, Replay, Step, obstacle_to, replay }
 import ./room { Length, Room, Tile }
 import ./spare { is_spare, spare_wall_is_missed }
 
@@ -146,12 +146,7 @@ pub fn Draft.left_out_steps(self) -> Size {
     none => 0
   }
 
-  proof if @end.broken is some(broken) {
-    stays_broken(@room, @recording.origin, @recording.steps, broken.step)
-  }
-
-  has_solution = @end.broken is none and @end.last_solved < @recording.steps.size
-  if has_solution { @end.last_solved } else { 0 }
+  if @end.has_solution(@recording.steps.size) { @end.last_solved } else { 0 }
 }
 
 // Returns the step that goes this way from the end of the recording, or none if it's blocked. With

@@ -1,4 +1,6 @@
 // The author's walk backward from the solved room, and the puzzle that it leaves behind.
+part proofs/recording
+
 import ./grid { Direction, Square }
 import ./puzzle { Puzzle }
 import ./room { Room }
@@ -21,9 +23,9 @@ pub type Obstacle = wall(Square) | crate(Square) | nothing_to_pull(Square)
 // Steps are numbered from 1, and step 0 is standing at the origin.
 pub data Break { step: Size, obstacle: Obstacle }
 
-// If the recording is broken, `position` is the one just before the break. Otherwise `last_solved`
-// is the latest step that leaves the room solved.
-pub data Replay { position: Position, broken: Break? = none, last_solved: Size = 0 }
+// A replay takes the steps that come before any break. `position` is where those end, and
+// `last_solved` is the latest of them that leaves the room solved.
+pub data Replay { position: Position, last_solved: Size, broken: Break? = none }
 
 pub fn Obstacle.square(self) -> Square {
   claim self == :wall(result) or self == :crate(result) or self == :nothing_to_pull(result)
@@ -122,8 +124,9 @@ pub spec fn last_solved_step(room: Room, origin: Square, steps: [Step]) -> Int {
 }
 
 pub fn replay(room: Room, origin: Square, steps: [Step]) -> Replay {
-  claim if result.broken is none { walked(room, origin, steps) == result.position }
-  claim if result.broken is none { result.last_solved == last_solved_step(room, origin, steps) }
+  claim walked(room, origin, steps)
+    == if result.broken is none { some(result.position) } else { none }
+  claim result.last_solved == last_solved_step(room, origin, steps)
 
   // The step that's named can't be taken, and every step before it can.
   claim if result.broken is some(broken) {
@@ -145,7 +148,8 @@ pub fn replay(room: Room, origin: Square, steps: [Step]) -> Replay {
 
   var position = solved_position(room, origin), last_solved: Size = 0
   if obstacle_at(room, position, origin) is some(obstacle) {
-    return Replay { position, broken: Break { step: 0, obstacle } }
+    proof stays_broken(room, origin, steps, 0)
+    return Replay { position, last_solved, broken: Break { step: 0, obstacle } }
   }
 
   for index, step in steps {
@@ -154,7 +158,8 @@ pub fn replay(room: Room, origin: Square, steps: [Step]) -> Replay {
     invariant last_solved == last_solved_step(room, origin, steps[..index])
 
     if obstacle_to(room, position, step) is some(obstacle) {
-      return Replay { position, broken: Break { step: index + 1, obstacle } }
+      proof stays_broken(room, origin, steps, index + 1)
+      return Replay { position, last_solved, broken: Break { step: index + 1, obstacle } }
     }
 
     // `is_solved` is slow with many crates. Only a pull onto a goal can solve an unsolved room.
@@ -164,6 +169,11 @@ pub fn replay(room: Room, origin: Square, steps: [Step]) -> Replay {
   }
 
   Replay { position, last_solved }
+}
+
+// A recording of this many steps has a solution if it's whole, and doesn't end in the solved room.
+pub fn Replay.has_solution(self, step_count: Size) -> Bool {
+  @broken is none and @last_solved < step_count
 }
 
 // Returns the walk whose reverse is the puzzle's solution.
@@ -184,14 +194,6 @@ spec fn retraces(moves: [Direction], steps: [Step]) -> Bool {
   moves.size <= steps.size and every index, direction in moves {
     direction == steps[steps.size - 1 - index].direction.opposite()
   }
-}
-
-// Each move that undoes a pull is a push.
-spec fn pushes_undo_pulls(room: Room, start: Position, moves: [Direction], steps: [Step]) -> Bool {
-  pushes = pushes_made(room, start, moves)
-  pushes.size == moves.size
-    and moves.size <= steps.size
-    and every index, push in pushes { push is not none or not steps[steps.size - 1 - index].pulls }
 }
 
 // The puzzle starts where the recording ends, and its solution and trick are the recording's.
@@ -215,23 +217,20 @@ pub fn Recording.puzzle(self, room: Room) -> Puzzle? {
     result is none
   }
 
-  claim if result is some(made) { retraces(made.solution, @steps) }
   claim if result is some(made) {
-    made.solution.size == @steps.size - last_solved_step(room, @origin, @steps)
+    @leads_to(made) and made.solution.size == @steps.size - last_solved_step(room, @origin, @steps)
   }
 
-  // The trick is the moves that undo the marked steps.
-  claim if result is some(made) {
-    every move in 1..=made.solution.size {
-      made.marked_moves().has(move) == @steps[@steps.size - move].is_marked
-    }
-  }
+  end = replay(room, @origin, @steps)
+  if not end.has_solution(@steps.size) { return none }
 
-  (start, solution) = try @unwind(room)
-  if is_solved(room, start) { return none }
-
+  solution = @steps[end.last_solved..].reversed().map(step => step.direction.opposite())
+  proof retracing_solves(room, @origin, @steps, solution)
   marked = @marked_moves(solution.size)
-  made = Puzzle(room, start, solution) catch _ { panic("`unwind` is proved to give a solution") }
+  made = Puzzle(room, end.position, solution) catch _ {
+    panic("retracing the steps solves the room")
+  }
+
   made.with_trick(marked) catch _ {
     // A panic here would lose the draft, so this shows that it's never reached.
     prove false
@@ -254,54 +253,4 @@ fn Recording.marked_moves(self, length: Size) -> List<Int> {
   }
 
   marked
-}
-
-// Returns where the recording ends, and the moves that lead back from there.
-fn Recording.unwind(self, room: Room) -> (Position, List<Direction>)? {
-  claim if result is some((start, moves)) {
-    walked(room, @origin, @steps) == start and fits(room, start) and solves(room, start, moves)
-  } else {
-    walked(room, @origin, @steps) is none
-  }
-
-  claim if result is some((start, moves)) {
-    retraces(moves, @steps)
-      and pushes_undo_pulls(room, start, moves, @steps)
-      and moves.size == @steps.size - last_solved_step(room, @origin, @steps)
-  }
-
-  if room.tile(@origin) is not :floor {
-    proof stays_broken(room, @origin, @steps, 0)
-    return none
-  }
-
-  var position = solved_position(room, @origin), moves = List<Direction>()
-  for index, step in @steps {
-    invariant walked(room, @origin, @steps[..index]) == position and fits(room, position)
-    invariant solves(room, position, moves) and retraces(moves, @steps[..index])
-    invariant pushes_undo_pulls(room, position, moves, @steps[..index])
-    invariant moves.size == index - last_solved_step(room, @origin, @steps[..index])
-
-    if obstacle_to(room, position, step) is not none {
-      proof stays_broken(room, @origin, @steps, index + 1)
-      return none
-    }
-
-    position = stepped(room, position, step)
-    if is_solved(room, position) {
-      moves.clear()
-    } else {
-      moves.insert(0, step.direction.opposite())
-    }
-  }
-
-  (position, moves)
-}
-
-// No later step mends a broken recording.
-pub proof fn stays_broken(room: Room, origin: Square, steps: [Step], count: Int) {
-  require 0 <= count <= steps.size and walked(room, origin, steps[..count]) is none
-  claim walked(room, origin, steps) is none
-
-  if count < steps.size { stays_broken(room, origin, steps[..steps.size - 1], count) }
 }

@@ -70,6 +70,11 @@ test "a break names its step and what's in the way" {
   expect break_in("#@   ", "rlR") == Break { step: 3, obstacle: :nothing_to_pull(column(0)) }
 }
 
+test "a replay says when the room was last solved, even if it breaks later" {
+  (room, walk) = record(".  @ ", each("ll", "llR", "llRrrr"))
+  expect replay(room, walk.origin, walk.steps).last_solved == 2
+}
+
 test "a new wall breaks the first step that touches its square, and no other" (seed: u32) {
   var rng = random.new(seed)
   room = random_room(edit rng, 5, 5, 3)
