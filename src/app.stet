@@ -7,12 +7,20 @@ import ./search { Limits }
 import ./workshop { Workshop }
 
 pub type Question =
-  | name(Puzzle)
-  | replace(Puzzle, existing: Entry, has_changed: Bool)
+  | name(Puzzle, left_out_warning: Text?)
+  | replace(Puzzle, existing: Entry)
   | remove(Entry)
   | discard
+  | quit
 
-pub const changed_meanwhile = "Someone has changed it since you last looked."
+// A question that's open.
+pub data Dialog {
+  question: Question,
+  // The room that a yes would replace or remove isn't the one that the author last saw.
+  warns_of_change: Bool = false,
+  // Why the answer couldn't be carried out. The question then stays open.
+  problem: Text = "",
+}
 
 pub data App {
   path: Path,
@@ -27,12 +35,9 @@ pub data App {
   workshop: Workshop? = none,
   game: Game? = none,
   demo: Demo? = none,
-  question: Question? = none,
+  // Only the question about quitting is ever asked over another.
+  dialogs: List<Dialog> = [],
   typed_name: Text = "",
-  // Why the answer to the question couldn't be carried out. The question then stays open.
-  problem: Text = "",
-  // Ctrl-C has asked about an unsaved room. That covers everything else, even another question.
-  is_quitting: Bool = false,
   // An Esc has come, and it's too soon to tell whether it stands alone.
   is_escape_held: Bool = false,
 }
@@ -51,16 +56,18 @@ pub fn App.open_workshop(edit self, take shop: Workshop) {
   @workshop = shop
 }
 
-pub fn App.close_question(edit self) {
-  @question = none
-  @problem.clear()
-}
+pub fn App.ask(edit self, take question: Question) { @dialogs.push(Dialog { question }) }
+
+// Returns the question that's on top.
+pub fn App.question(self) -> read Question? { (try @dialogs.last()).question }
+
+pub fn App.is_quitting(self) -> Bool { @question() is some(:quit) }
+
+pub fn App.close_question(edit self) { _ = @dialogs.pop() }
 
 // What Esc does. It closes whatever is on top, but asks before it drops an unsaved room.
 pub fn App.go_back(edit self) {
-  if @is_quitting {
-    @is_quitting = false
-  } else if @question is not none {
+  if @question() is not none {
     @close_question()
   } else if @demo is not none {
     @demo = none
@@ -68,7 +75,7 @@ pub fn App.go_back(edit self) {
     @game = none
   } else if edit @workshop is some(shop) and shop.has_changes() {
     shop.notice.clear()
-    @question = :discard
+    @ask(:discard)
   } else {
     @workshop = none
   }
@@ -78,20 +85,20 @@ pub fn App.go_back(edit self) {
 // but the one that's being edited, or the one that the author has `agreed` to replace.
 pub fn App.save(edit self, made: Puzzle, agreed: Entry? = none) {
   edit shop = @workshop else panic("only the workshop saves")
+  edit dialog = @dialogs.last() else panic("a save answers a question")
   entry = Entry { name: unicode.trim(@typed_name), puzzle: made }
   if entry.name.is_empty() {
-    @problem = "It needs a name."
+    dialog.problem = "It needs a name."
     return
   }
 
   @entries = collection.store(@path, entry, agreed else shop.saved_as) catch e {
     match e {
-      NameTaken(taken) => {
-        has_changed = agreed is not none or @seen.get(entry.name) != taken.existing
-        @question = :replace(made, taken.existing, has_changed)
-        @problem.clear()
+      NameTaken(taken) => dialog = Dialog {
+        question: :replace(made, taken.existing),
+        warns_of_change: agreed is not none or @seen.get(entry.name) != taken.existing,
       }
-      Trouble(trouble) => @problem = "Not saved: {trouble.message}"
+      Trouble(trouble) => dialog.problem = "Not saved: {trouble.message}"
     }
 
     return
@@ -106,14 +113,14 @@ pub fn App.save(edit self, made: Puzzle, agreed: Entry? = none) {
 }
 
 pub fn App.remove(edit self, entry: Entry) {
+  edit dialog = @dialogs.last() else panic("a delete answers a question")
   @entries = collection.remove(@path, entry) catch trouble {
-    @problem = "Not deleted: {trouble.message}"
+    dialog = Dialog { question: :remove(entry), problem: "Not deleted: {trouble.message}" }
     return
   }
 
   if @entries.first_where(kept => kept.name == entry.name) is some(changed) {
-    @question = :remove(changed)
-    @problem = changed_meanwhile
+    dialog = Dialog { question: :remove(changed), warns_of_change: true }
     @select(entry.name)
   } else {
     @close_question()

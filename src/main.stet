@@ -58,5 +58,5 @@ fn main() -> u8 {
   }
 
   // A shell reports Ctrl-C as 130.
-  if ending is :interrupted or app.is_quitting { 130 } else { 0 }
+  if ending is :interrupted or app.is_quitting() { 130 } else { 0 }
 }

@@ -1,65 +1,62 @@
 // The dialogs that come before work is saved or thrown away.
 import extra/term_ui as ui
-import ./app { App, Question, changed_meanwhile }
+import ./app { App, Dialog, Question }
 import ./widgets { command }
-import ./workshop_view
 
-pub fn show(edit app: App, question: Question) {
-  left_out = if question is :name(_) and app.workshop is some(shop) {
-    workshop_view.left_out_warning(shop.draft)
-  } else {
-    none
-  }
+const usual_width = 50
 
-  // That warning needs a wider dialog to stay on one line.
-  width = ui.Length.fixed(if left_out is none { 50 } else { 76 })
-  ui.dialog(heading(question), heading(question), width, () => ui.column(padding: (1, 0), () => {
-    match question {
-      :name(made) => {
-        if ui.text_input("name", edit app.typed_name, placeholder: "a name") { app.save(made) }
-        if left_out is some(warning) { ui.text(warning, style: widgets.caution) }
-        ui.separator()
-        widgets.legend("Enter", "save")
-      }
-      :replace(made, existing, _) => if agrees(
-        "Replace the room that's saved as \"{existing.name}\"?"
-      ) {
-        app.save(made, existing)
-      }
-      :remove(entry) => if agrees("Delete \"{entry.name}\" for good?") { app.remove(entry) }
-      :discard => if agrees("This room isn't saved. Throw your changes away?") {
-        app.workshop = none
-        app.close_question()
-      }
+// These are wide enough for their words to stay on one line.
+const quit_width = 62
+const left_out_width = 76
+
+table heading_and_width(question: Question) -> (Str, Size) {
+  :name(_, none)    => ("Save as", usual_width)
+  :name(_, some(_)) => ("Save as", left_out_width)
+  :replace(_, _)    => ("Replace", usual_width)
+  :remove(_)        => ("Delete", usual_width)
+  :discard          => ("Leave", usual_width)
+  :quit             => ("Quit", quit_width)
+}
+
+pub fn show(edit app: App, dialog: Dialog) {
+  (heading, width) = heading_and_width(dialog.question)
+  ui.dialog(heading, heading, width: :fixed(width), () => ui.column(padding: (1, 0), () => {
+    take_answer(edit app, dialog.question)
+
+    // `n` closes any question, just as Esc does.
+    widgets.legend("Esc", "cancel")
+    if ui.is_pressed(:char('n')) { app.go_back() }
+
+    if dialog.warns_of_change {
+      ui.text("Someone has changed it since you last looked.", style: widgets.bad)
     }
 
-    if declines() { app.close_question() }
-    if question is :replace(_, _, true) { ui.text(changed_meanwhile, style: widgets.bad) }
-    if not app.problem.is_empty() { ui.text(app.problem, style: widgets.bad) }
+    if not dialog.problem.is_empty() { ui.text(dialog.problem, style: widgets.bad) }
   }))
 }
 
-pub fn confirm_quit(edit app: App) {
-  ui.dialog("Quit", "Quit", width: :fixed(62), () => ui.column(padding: (1, 0), () => {
-    if agrees("This room isn't saved. Quit and throw your changes away?") { ui.quit() }
-    if declines() { app.is_quitting = false }
-  }))
-}
-
-table heading(question: Question) -> Str {
-  :name(_)          => "Save as"
-  :replace(_, _, _) => "Replace"
-  :remove(_)        => "Delete"
-  :discard          => "Leave"
+fn take_answer(edit app: App, question: Question) {
+  match question {
+    :name(made, left_out_warning) => {
+      if ui.text_input("name", edit app.typed_name, placeholder: "a name") { app.save(made) }
+      if left_out_warning is some(warning) { ui.text(warning, style: widgets.caution) }
+      ui.separator()
+      widgets.legend("Enter", "save")
+    }
+    :replace(made, existing) => if agrees("Replace the room that's saved as \"{existing.name}\"?") {
+      app.save(made, existing)
+    }
+    :remove(entry) => if agrees("Delete \"{entry.name}\" for good?") { app.remove(entry) }
+    :discard => if agrees("This room isn't saved. Throw your changes away?") {
+      app.workshop = none
+      app.close_question()
+    }
+    :quit => if agrees("This room isn't saved. Quit and throw your changes away?") { ui.quit() }
+  }
 }
 
 fn agrees(question: Str) -> Bool {
   ui.text(question)
   ui.separator()
   command(:char('y'), "yes")
-}
-
-fn declines() -> Bool {
-  widgets.legend("Esc", "cancel")
-  ui.is_pressed(:char('n'))
 }

@@ -182,7 +182,7 @@ test "whatever another window does, a question says what would be lost" {
 
   // These delete b, edit it, and save a new room over it.
   var screen = window.press(["↓d", "↓e+\r\r", two_pulls + "\rb\r"][rng.below(3)])
-  while window.app.question is some(:remove(asked) | :replace(_, asked, _)) {
+  while window.app.question() is some(:remove(asked) | :replace(_, asked)) {
     expect screen.contains("Someone has changed it") == (asked != seen)
     if window.app.workshop is none { expect window.app.selection() == asked }
     seen = asked

@@ -15,20 +15,21 @@ pub fn show(edit app: App) {
 
   // A Ctrl-C that isn't taken here ends the program.
   ui.intercept_keys(event => {
-    asks = event is :key(:char('c'), :ctrl) and app.has_unsaved_room() and not app.is_quitting
-    if asks { app.is_quitting = true }
+    asks = event is :key(:char('c'), :ctrl) and app.has_unsaved_room() and not app.is_quitting()
+    if asks { app.ask(:quit) }
     asks
   })
 
+  is_covered = app.question() is not none
   if edit app.demo is some(demo) {
-    game_view.watch(edit demo, is_covered: app.is_quitting)
+    game_view.watch(edit demo, is_covered)
   } else if edit app.game is some(current) {
     if game_view.play(edit current) { app.demo = Demo(current.title, current.puzzle) }
   } else if edit app.workshop is some(shop) {
     match workshop_view.show(edit shop) {
       some(:save(made)) => {
         app.typed_name = shop.saved_as?.name else ""
-        app.question = :name(made)
+        app.ask(:name(made, shop.left_out_warning()))
       }
       some(:play(made)) => app.game = Game("Your draft", made)
       some(:search) => shop.start_search(app.limits, ui.elapsed())
@@ -40,8 +41,7 @@ pub fn show(edit app: App) {
     collection_screen(edit app)
   }
 
-  if app.question is some(question) { question_view.show(edit app, question) }
-  if app.is_quitting { question_view.confirm_quit(edit app) }
+  for dialog in copy app.dialogs { question_view.show(edit app, dialog) }
 
   // A search goes on behind any screen that covers the workshop, since its clock does.
   if edit app.workshop is some(shop) and shop.is_searching() and ui.every("search", 1ms) {
@@ -78,7 +78,7 @@ fn collection_screen(edit app: App) {
         if command(:enter, "play") { app.game = Game(entry.name, entry.puzzle) }
         if command(:char('v'), "view the solution") { app.demo = Demo(entry.name, entry.puzzle) }
         if command(:char('e'), "edit") { app.open_workshop(Workshop.open(entry)) }
-        if command(:char('d'), "delete") { app.question = :remove(entry) }
+        if command(:char('d'), "delete") { app.ask(:remove(entry)) }
       }
 
       if command(:char('n'), "build a new room") { app.open_workshop(Workshop.blank()) }

@@ -332,6 +332,17 @@ pub fn Workshop.finished_puzzle(edit self) -> Puzzle? {
   made
 }
 
+// Returns what the author is told if the solution leaves out steps.
+pub fn Workshop.left_out_warning(self) -> Text? {
+  claim (result is not none)
+    == (@draft.recording.puzzle(@draft.room) is some(made)
+      and made.solution.size < @draft.recording.steps.size)
+
+  count = @draft.left_out_steps()
+  if count == 0 { return none }
+  "Your solution leaves out steps 1 to {count}. Saving doesn't keep them."
+}
+
 // Here and in `continue_search`, `now` is the time since the program started.
 pub fn Workshop.start_search(edit self, limits: Limits, now: Duration) {
   if @finished_puzzle() is some(made) { @inquiry = :running(Search(made, limits), now) }

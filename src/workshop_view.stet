@@ -10,6 +10,9 @@ import ./workshop { Workshop }
 
 pub type Request = play(Puzzle) | save(Puzzle) | search | hunt | watch(title: Text, Puzzle)
 
+// Below the room there's a row for the tape, one for a notice, and two for the longest answer.
+const status_rows = 4
+
 pub fn show(edit shop: Workshop) -> Request? {
   var request: Request? = none
 
@@ -25,7 +28,8 @@ pub fn show(edit shop: Workshop) -> Request? {
   widgets.title(if shop.mode is :drawing { "DRAW" } else { "PULL" }, subject)
 
   // At 80 by 24 every row may be in use, so this warning takes the one of the sidebar's separator.
-  warning = left_out_warning(shop.draft)
+  warning = shop.left_out_warning()
+  warning_rows = if warning is none { 0 } else { 1 }
   ui.row(height: :fill, () => {
     board.show(shop.draft.room, shop.shown_position(), shop.dead, overlay(shop))
     widgets.sidebar(() => {
@@ -35,7 +39,7 @@ pub fn show(edit shop: Workshop) -> Request? {
     })
   })
 
-  ui.column(height: :fixed(if warning is none { 4 } else { 5 }), () => status(shop))
+  ui.column(height: :fixed(status_rows + warning_rows), () => status(shop))
   request
 }
 
@@ -118,7 +122,7 @@ fn status(shop: Workshop) {
   broken = shop.draft.end.broken
   widgets.tape("Step", shop.shown_steps(), count, broken?.step, i => step_arrow(shop.draft, i))
 
-  if left_out_warning(shop.draft) is some(warning) { ui.text(warning, style: widgets.caution) }
+  if shop.left_out_warning() is some(warning) { ui.text(warning, style: widgets.caution) }
   if broken is some(fault) { ui.text(describe_break(fault), style: widgets.bad) }
   if not shop.notice.is_empty() { ui.text(shop.notice, style: widgets.caution) }
   match shop.inquiry {
@@ -143,17 +147,6 @@ fn step_arrow(draft: Draft, index: Int) -> Arrow {
   step = draft.recording.steps[index]
   is_marked = step.is_marked and index >= draft.left_out_steps()
   Arrow { direction: step.direction, shifts_crate: step.pulls, is_marked }
-}
-
-// Returns what the author is told if the solution leaves out steps.
-pub fn left_out_warning(draft: Draft) -> Text? {
-  claim (result is not none)
-    == (draft.recording.puzzle(draft.room) is some(made)
-      and made.solution.size < draft.recording.steps.size)
-
-  count = draft.left_out_steps()
-  if count == 0 { return none }
-  "Your solution leaves out steps 1 to {count}. Saving doesn't keep them."
 }
 
 fn describe_break(broken: Break) -> Text {
