@@ -5,7 +5,7 @@
 import ./grid { Direction }
 import ./puzzle { Puzzle, Score, is_same_room }
 import ./rules { Push, makes, push_count, solves }
-import ./search { Limits, Search, beats, work_per_slice }
+import ./search { Limits, Search, Survey, beats, work_per_slice }
 
 // Roughly what a search holds for each square of the room and each move of the solution, before it
 // has visited anything.
@@ -39,8 +39,9 @@ type Best { puzzle: Puzzle, score: Score }
     and @score.pushes == push_count(@puzzle.room, @puzzle.start, @puzzle.solution)
 
 pub type Hunt {
-  // The searches are copied from this one, which never runs.
-  pub readonly model: Search,
+  pub readonly puzzle: Puzzle,
+  pub readonly limits: Limits,
+  survey: Survey,
   // The pushes whose searches haven't begun, and the searches that are waiting for their turns.
   unstarted: List<Push>,
   searches: Deque<Search> = Deque(),
@@ -48,16 +49,17 @@ pub type Hunt {
   bytes_used: Int = 0,
   is_hurrying: Bool = false,
 }
-  claim every push in @unstarted { is_marked(@model.puzzle, push) }
-  claim every search in @searches.items() { is_sound(search, @model.puzzle, @is_hurrying) }
+  claim @survey.is_of(@puzzle.room)
+  claim every push in @unstarted { is_marked(@puzzle, push) }
+  claim every search in @searches.items() { is_sound(search, @puzzle, @is_hurrying) }
   claim if @best is some(best) {
-    is_same_room(best.puzzle, @model.puzzle) and is_bypass(best.puzzle.solution, @model.puzzle)
+    is_same_room(best.puzzle, @puzzle) and is_bypass(best.puzzle.solution, @puzzle)
   }
   // No mark is overlooked.
-  claim every mark in @model.puzzle.trick {
+  claim every mark in @puzzle.trick {
     @unstarted.has(mark.push)
       or any search in @searches.items() { search.banned == mark.push }
-      or is_settled(mark.push, @model.puzzle, @best, @is_hurrying)
+      or is_settled(mark.push, @puzzle, @best, @is_hurrying)
   }
 
 spec fn is_marked(puzzle: Puzzle, push: Push) -> Bool {
@@ -83,11 +85,13 @@ spec fn is_settled(push: Push, puzzle: Puzzle, best: Best?, is_hurrying: Bool) -
 }
 
 pub fn Hunt.new(puzzle: Puzzle, limits: Limits) -> Hunt {
-  claim identical(result.model.puzzle, puzzle) and result.model.limits == limits
+  claim identical(result.puzzle, puzzle) and result.limits == limits
   claim not result.is_hurrying
 
   Hunt {
-    model: Search(puzzle, limits),
+    puzzle,
+    limits,
+    survey: Survey(puzzle.room),
     unstarted: Set.of(puzzle.trick.map(mark => mark.push)).keys(),
   }
 }
@@ -97,11 +101,11 @@ pub fn Hunt.layouts_seen(self) -> Int { @searches.map(search => search.layouts_s
 // Does one slice of the work, and returns none if there's more to do. `elapsed` is the time since
 // the hunt began.
 pub fn Hunt.advance(edit self, elapsed: Duration, work: Int = work_per_slice) -> Finding? {
-  claim identical(@model, old @model)
-  claim if result is some(finding) { finding.is_true_of(@model.puzzle) }
+  claim identical(@puzzle, old @puzzle) and @limits == old @limits
+  claim if result is some(finding) { finding.is_true_of(@puzzle) }
 
   // A hunt whose time is up says so, unless it has already found a bypass. No other says so.
-  claim if elapsed >= @model.limits.time {
+  claim if elapsed >= @limits.time {
     if old @best is none {
       result is some(:nothing(:out_of_time))
     } else {
@@ -111,27 +115,26 @@ pub fn Hunt.advance(edit self, elapsed: Duration, work: Int = work_per_slice) ->
     result is not some(:nothing(:out_of_time))
   }
 
-  claim if result is some(:nothing(:out_of_memory)) { @bytes_used > @model.limits.bytes }
+  claim if result is some(:nothing(:out_of_memory)) { @bytes_used > @limits.bytes }
   claim if result is some(:nothing(_)) { @best is none }
 
   // Until half of a limit is gone, a bypass is the best there is.
   claim if result is some(:bypass(found)) and not @is_hurrying {
     every moves: List<Direction> {
-      not (is_bypass(moves, @model.puzzle) and beats(moves, found, :moves, none))
+      not (is_bypass(moves, @puzzle) and beats(moves, found, :moves, none))
     }
   }
 
-  limits = @model.limits
-  if elapsed >= limits.time {
+  if elapsed >= @limits.time {
     @is_hurrying = true
     return @best_or(:out_of_time)
   }
 
   var work_done = 0
   while work_done < work {
-    if elapsed >= limits.time / 2 or @bytes_used >= limits.bytes / 2 { @is_hurrying = true }
+    if @limits.is_half_gone(elapsed, @bytes_used) { @is_hurrying = true }
     if @is_hurrying and @best is some(best) { return :bypass(best.puzzle) }
-    if @bytes_used > limits.bytes { return :nothing(:out_of_memory) }
+    if @bytes_used > @limits.bytes { return :nothing(:out_of_memory) }
 
     if not @unstarted.is_empty() {
       work_done += @start_search()
@@ -151,10 +154,11 @@ fn Hunt.best_or(self, reason: Reason) -> Finding {
 
 // Returns how much work that was.
 fn Hunt.start_search(edit self) -> Int {
-  search = @model.without(@unstarted.pop() else panic("a push is waiting"))
+  banned = @unstarted.pop() else panic("a push is waiting")
+  search = Search.without(banned, @puzzle, @limits, @survey)
   @bytes_used += bytes_held_by(search)
   @searches.push_back(search)
-  items_in(@model.puzzle)
+  items_in(@puzzle)
 }
 
 fn Hunt.take_turn(edit self, edit work_done: Int) {

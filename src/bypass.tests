@@ -31,7 +31,7 @@ test "a hunt that runs out never says that the trick holds, however near its end
     }
   }
 
-  expect run(Hunt(hunt.model.puzzle, Limits { ..roomy, bytes: 1000 })) is :nothing(:out_of_memory)
+  expect run(Hunt(hunt.puzzle, Limits { ..roomy, bytes: 1000 })) is :nothing(:out_of_memory)
 }
 
 // The crate at the top left can only get to a goal by its first push. It takes a very long time to

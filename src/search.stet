@@ -25,6 +25,11 @@ const bytes_per_layout = 200
 
 pub data Limits { time: Duration, bytes: Size = 1 << 29 }
 
+// From then on a search hurries, and settles for any solution that will do.
+pub fn Limits.is_half_gone(self, elapsed: Duration, bytes_used: Int) -> Bool {
+  elapsed >= @time / 2 or bytes_used >= @bytes / 2
+}
+
 // Pushes always count first. Under `:moves`, the moves settle a tie.
 pub type Measure = pushes | moves
 
@@ -40,6 +45,22 @@ data LastPush { from: u32, direction: Direction }
 
 // A layout that's waiting to be expanded. It needs at least `pushes_left` more pushes.
 data Lead { index: u32, pushes_left: u32, score: Score }
+
+// What a search has to know of its room before it begins. That's slow to work out in a large room,
+// so several searches can be given copies of one.
+pub type Survey { plan: Plan, pushes_to_goal: List<Int?> }
+
+pub spec fn Survey.is_of(self, room: Room) -> Bool {
+  @plan.maze() == Maze.of(room)
+    and is_lower_bound(room, @pushes_to_goal)
+    and counts_from_goals(room, @pushes_to_goal)
+}
+
+pub fn Survey.new(room: Room) -> Survey {
+  claim result.is_of(room)
+
+  Survey { plan: Plan(room), pushes_to_goal: distances.pushes_to_goal(room) }
+}
 
 pub type Search {
   pub readonly puzzle: Puzzle,
@@ -80,32 +101,21 @@ pub fn Search.new(puzzle: Puzzle, limits: Limits) -> Search {
   claim identical(result.puzzle, puzzle) and result.limits == limits and result.has_missed_nothing()
   claim not result.is_hurrying and result.banned is none
 
-  var search = Search {
-    puzzle,
-    limits,
-    to_beat: puzzle.score(),
-    plan: Plan(puzzle.room),
-    pushes_to_goal: distances.pushes_to_goal(puzzle.room),
-  }
-
+  Survey { plan, pushes_to_goal } = Survey(puzzle.room)
+  var search = Search { puzzle, limits, to_beat: puzzle.score(), plan, pushes_to_goal }
   search.begin(:pushes, none)
   search
 }
 
-// Returns a new search of the same puzzle, for a solution that never makes this push.
-pub fn Search.without(self, banned: Push) -> Search {
-  proved require makes(@puzzle.room, @puzzle.start, @puzzle.solution, banned)
-  claim identical(result.puzzle, @puzzle) and result.banned == banned
+// Returns a search for a solution that never makes this push.
+pub fn Search.without(banned: Push, puzzle: Puzzle, limits: Limits, survey: Survey) -> Search {
+  proved require makes(puzzle.room, puzzle.start, puzzle.solution, banned)
+    and survey.is_of(puzzle.room)
+  claim identical(result.puzzle, puzzle) and result.banned == banned
   claim result.has_missed_nothing() and not result.is_hurrying
 
-  var search = Search {
-    puzzle: @puzzle,
-    limits: @limits,
-    banned,
-    plan: @plan,
-    pushes_to_goal: @pushes_to_goal,
-  }
-
+  Survey { plan, pushes_to_goal } = survey
+  var search = Search { puzzle, limits, banned, plan, pushes_to_goal }
   search.begin(:pushes, none)
   search
 }
@@ -169,10 +179,10 @@ pub fn Search.advance(edit self, elapsed: Duration, work: Int = work_per_slice) 
     invariant @has_missed_nothing()
     invariant identical(@puzzle, old @puzzle) and @limits == old @limits and @banned == old @banned
     invariant if @is_hurrying and not old @is_hurrying {
-      elapsed >= @limits.time / 2 or @bytes_used() >= @limits.bytes / 2
+      @limits.is_half_gone(elapsed, @bytes_used())
     }
 
-    if elapsed >= @limits.time / 2 or @bytes_used() >= @limits.bytes / 2 { @hurry() }
+    if @limits.is_half_gone(elapsed, @bytes_used()) { @hurry() }
     if @is_hurrying and @fallback is some(found) { return :shortcut(found) }
     if @bytes_used() > @limits.bytes { return :out_of_memory(@open_measure()) }
     if @step(edit work_done) is some(outcome) { return outcome }

@@ -19,6 +19,10 @@ fn finish(puzzle: Puzzle, limits: Limits = roomy, elapsed: Duration = 0s) -> Out
   run(Search(puzzle, limits), elapsed)
 }
 
+fn banning(push: Push, made: Puzzle) -> Search {
+  Search.without(push, made, roomy, Survey(made.room))
+}
+
 fn shortcut_in(sketch: Str, solution: Str) -> Text? {
   :shortcut(found) = finish(puzzle_of(sketch, solution)) else return none
   notation.write_solution(found)
@@ -124,9 +128,9 @@ test "until half of its time is gone, it shows the best shortcut" {
 
 test "with a push banned, it finds the best solution that's left, however long" {
   made = puzzle_of(two_ways, fewest_moves, [1, 8])
-  expect run(Search(made, roomy).without(made.trick[0].push), 0s) is :shortcut(found)
+  expect run(banning(made.trick[0].push, made), 0s) is :shortcut(found)
     and notation.write_solution(found) == fewest_pushes
-  expect run(Search(made, roomy).without(made.trick[1].push), 0s) is :shortest
+  expect run(banning(made.trick[1].push, made), 0s) is :shortest
 }
 
 test "with a push banned, it agrees with trying every other move" {
@@ -137,7 +141,7 @@ test "with a push banned, it agrees with trying every other move" {
   banned = pushes[rng.below(pushes.size)]
   best = slow_solver.best_score(made, banned)
   for elapsed in [0s, 9s] {
-    outcome = run(Search(made, roomy).without(banned), elapsed)
+    outcome = run(banning(banned, made), elapsed)
     expect (outcome is :shortest) == (best is none)
     if outcome is :shortcut(found) {
       expect not found.pushes().has(banned) and (elapsed > 0s or found.score() == best)

@@ -69,7 +69,7 @@ pub type Workshop {
     }
   }
   claim if @inquiry is :hunting(hunt, _) {
-    @draft.recording.puzzle(@draft.room) is some(made) and identical(hunt.model.puzzle, made)
+    @draft.recording.puzzle(@draft.room) is some(made) and identical(hunt.puzzle, made)
   }
   claim if @inquiry is :bypassed(bypass) {
     @draft.recording.puzzle(@draft.room) is some(made) and bypass.is_true_of(made, @draft.recording)
@@ -368,13 +368,13 @@ pub fn Workshop.continue_search(edit self, now: Duration) {
   }
 
   claim if old @inquiry is :hunting(hunt, started) {
-    if now - started >= hunt.model.limits.time {
+    if now - started >= hunt.limits.time {
       @inquiry is :not_bypassed(:out_of_time)
         or (@inquiry is :bypassed(_) and @notice == late_bypass)
     } else {
       @inquiry is not :not_bypassed(:out_of_time)
         and if @inquiry is :hunting(later, since) {
-          since == started and later.model.limits == hunt.model.limits
+          since == started and later.limits == hunt.limits
         }
     }
   }
@@ -392,10 +392,10 @@ pub fn Workshop.continue_search(edit self, now: Duration) {
   }
 
   if edit @inquiry is :hunting(hunt, started) and hunt.advance(now - started) is some(finding) {
-    if finding is :bypass(_) and now - started >= hunt.model.limits.time { @notice = late_bypass }
+    if finding is :bypass(_) and now - started >= hunt.limits.time { @notice = late_bypass }
 
     @inquiry = match finding {
-      :bypass(found) => :bypassed(Bypass.of(found, hunt.model.puzzle, @draft.recording))
+      :bypass(found) => :bypassed(Bypass.of(found, hunt.puzzle, @draft.recording))
       :nothing(reason) => :not_bypassed(reason)
     }
   }
