@@ -3,10 +3,11 @@ part proofs/dots
 
 import ./bypass { is_bypass }
 import ./grid { Direction, Square }
-import ./puzzle { Mark, Puzzle, is_same_room }
+import ./puzzle { Mark, Puzzle, Score, is_same_room }
 import ./recording { Recording, walked }
 import ./room { Room }
-import ./rules { Position, makes, moved, solves }
+import ./rules { Position, makes, moved, push_count, solves }
+import ./search { Outcome }
 import ./spare { is_trail, spare_floor, trail }
 
 pub type Fate = no_trick | kept | skipped(step: Int)
@@ -47,6 +48,24 @@ pub fn carry_over(take other: Puzzle, made: Puzzle) -> Puzzle {
   indexes = made.trick.filter_map(mark => pushes.find_last_where(push => push == mark.push))
   moves = Set.of(indexes).keys().sorted().map(index => index + 1)
   other.with_trick(moves) catch _ { panic("the moves are pushes, in rising order") }
+}
+
+// A solution that's shorter than the author's, whose score is `yours`.
+pub data Shortcut { puzzle: Puzzle, yours: Score, fate: Fate }
+
+// `made` is the recording's puzzle.
+pub spec fn Shortcut.is_true_of(self, made: Puzzle, walk: Recording) -> Bool {
+  Outcome.shortcut(@puzzle).is_true_of(made, none)
+    and @yours.moves == made.solution.size
+    and @yours.pushes == push_count(made.room, made.start, made.solution)
+    and @fate.is_true_of(@puzzle.solution, made, walk.steps.size)
+}
+
+pub fn Shortcut.of(take found: Puzzle, made: Puzzle, walk: Recording) -> Shortcut {
+  proved require Outcome.shortcut(found).is_true_of(made, none)
+  claim result.is_true_of(made, walk)
+
+  Shortcut { yours: made.score(), fate: fate(found, made, walk.steps.size), puzzle: found }
 }
 
 // A solution that never makes the push of this marked step. `dots` are the squares that it uses,

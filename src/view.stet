@@ -32,8 +32,7 @@ pub fn show(edit app: App) {
         app.ask(:name(made, shop.left_out_warning()))
       }
       some(:play(made)) => app.game = Game("Your draft", made)
-      some(:search) => shop.start_search(app.limits, ui.elapsed())
-      some(:hunt) => shop.start_hunt(app.limits, ui.elapsed())
+      some(:search(sought)) => shop.start_search(sought, app.limits, ui.elapsed())
       some(:watch(title, found)) => app.demo = Demo(title, found)
       none => {}
     }

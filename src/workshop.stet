@@ -1,33 +1,20 @@
 // The author's tools, and what each does to the draft.
-import ./bypass { Finding, Hunt, Reason }
 import ./collection { Entry }
 import ./distances
 import ./draft { Draft, Edit }
 import ./grid { Direction, Square }
-import ./puzzle { Puzzle, Score }
+import ./inquiry { Inquiry, Seeker, Sought }
+import ./puzzle { Puzzle }
 import ./recording { Recording, replay, walked }
 import ./room { Length, Room, Tile }
-import ./rules { Position, is_solved, push_count }
-import ./search { Limits, Outcome, Search }
+import ./rules { Position, is_solved }
+import ./search { Limits }
 import ./spare { good_news_outlasts_walls, is_spare, shares_good_news, spare_floor }
-import ./trick { Bypass, Fate }
-
-const late_bypass = "The search ran out of time. There may be a shorter bypass than this one."
+import ./trick
+import ./wording
 
 pub type Mode = drawing | pulling
 type Revision = change(Edit) | undo | redo
-
-// What's known about shortcuts or bypasses in the draft as it is now.
-pub type Inquiry =
-  | unasked
-  | running(Search, started: Duration)
-  | answered(Outcome, yours: Score, Fate)
-  | hunting(Hunt, started: Duration)
-  | bypassed(Bypass)
-  | not_bypassed(Reason)
-
-// These two answers say that a kind of solution doesn't exist, and more walls can't make one.
-fn Inquiry.is_good_news(self) -> Bool { self is :answered(:shortest, _, _) | :not_bypassed(:holds) }
 
 pub type Workshop {
   pub readonly draft: Draft,
@@ -42,6 +29,7 @@ pub type Workshop {
   pub is_gripping: Bool = true,
   // How many steps back from the end, or from the break, the author is looking.
   rewound: Size = 0,
+  // What's known about shortcuts or bypasses in the draft as it is now.
   pub readonly inquiry: Inquiry = :unasked,
   // While the answer is good news, this is the floor that was spare when the search ran. It leaves
   // out the walls that stood then, since taking one off could open a way that was never tried.
@@ -51,36 +39,12 @@ pub type Workshop {
 }
   // The shading, a search and its answer are all about the draft as it is now.
   claim distances.are_dead(@draft.room, @dead)
-  claim if @inquiry is :running(search, _) {
+  claim if @inquiry is not :unasked {
     @draft.recording.puzzle(@draft.room) is some(made)
-      and identical(search.puzzle, made)
-      and search.banned is none
-      and search.has_missed_nothing()
-  }
-  claim if @inquiry is :answered(outcome, yours, fate) {
-    if @draft.recording.puzzle(@draft.room) returns finished {
-      finished is some(made)
-        and outcome.is_true_of(made, none)
-        and yours.moves == made.solution.size
-        and yours.pushes == push_count(made.room, made.start, made.solution)
-        and if outcome is :shortcut(found) {
-          fate.is_true_of(found.solution, made, @draft.recording.steps.size)
-        }
-    }
-  }
-  claim if @inquiry is :hunting(hunt, _) {
-    @draft.recording.puzzle(@draft.room) is some(made) and identical(hunt.puzzle, made)
-  }
-  claim if @inquiry is :bypassed(bypass) {
-    @draft.recording.puzzle(@draft.room) is some(made) and bypass.is_true_of(made, @draft.recording)
-  }
-  claim if @inquiry is :not_bypassed(reason) {
-    if @draft.recording.puzzle(@draft.room) returns finished {
-      finished is some(made) and Finding.nothing(reason).is_true_of(made)
-    }
+      and @inquiry.is_true_of(made, @draft.recording)
   }
   // Good news would be true whichever of the spare squares had walls.
-  claim if @inquiry.is_good_news() {
+  claim if @inquiry is :answered(:good_news(_)) {
     every square in @spare { not @draft.room.goals.has(square) } and every room: Room {
       if room.matches(@draft.room, @spare) { stands_in(room, @inquiry, @draft.recording, @spare) }
     }
@@ -94,7 +58,7 @@ pub type Workshop {
     (old @draft.recording.steps).is_prefix_of(@draft.recording.steps)
   }
   // Only a change to the draft costs the author a search or its answer.
-  claim every pub method except [start_search, start_hunt, continue_search, stop_search] {
+  claim every pub method except [start_search, continue_search, stop_search] {
     if identical(@draft, old @draft) { identical(@inquiry, old @inquiry) }
   }
 
@@ -105,15 +69,7 @@ spec fn stands_in(room: Room, news: Inquiry, walk: Recording, spare: Set<Square>
     and not is_solved(room, start)
     and every square: Square { spare.has(square) or not is_spare(square, room, walk) }
     and every made: Puzzle {
-      if identical(made.room, room) and walk.leads_to(made) {
-        match news {
-          :answered(outcome, yours, _) => outcome.is_true_of(made, none)
-            and yours.moves == made.solution.size
-            and yours.pushes == push_count(room, made.start, made.solution)
-          :not_bypassed(reason) => Finding.nothing(reason).is_true_of(made)
-          else => false
-        }
-      }
+      if identical(made.room, room) and walk.leads_to(made) { news.is_true_of(made, walk) }
     }
 }
 
@@ -123,8 +79,7 @@ spec fn Workshop.lost_nothing_to(self, wall: Square, before: Workshop) -> Bool {
   @draft.recording == before.draft.recording
     and @draft.end.broken is none
     and @draft.end.position == before.draft.end.position
-    and (identical(@inquiry, before.inquiry)
-      or before.inquiry is not (:answered(:shortest, _, _) | :not_bypassed(:holds)))
+    and (identical(@inquiry, before.inquiry) or before.inquiry is not :answered(:good_news(_)))
 }
 
 pub fn Workshop.blank() -> Workshop {
@@ -180,7 +135,9 @@ pub fn Workshop.redo(edit self) {
 }
 
 fn Workshop.answer_outlasts(self, change: Edit) -> Bool {
-  @inquiry.is_good_news() and change is :paint(square, :wall | :floor) and @spare.has(square)
+  @inquiry is :answered(:good_news(_))
+    and change is :paint(square, :wall | :floor)
+    and @spare.has(square)
 }
 
 // Every change to the draft goes through here, so that nothing worked out from it goes stale.
@@ -344,63 +301,42 @@ pub fn Workshop.left_out_warning(self) -> Text? {
 }
 
 // Here and in `continue_search`, `now` is the time since the program started.
-pub fn Workshop.start_search(edit self, limits: Limits, now: Duration) {
-  if @finished_puzzle() is some(made) { @inquiry = :running(Search(made, limits), now) }
-}
-
-pub fn Workshop.start_hunt(edit self, limits: Limits, now: Duration) {
+pub fn Workshop.start_search(edit self, sought: Sought, limits: Limits, now: Duration) {
   made = @finished_puzzle() else return
-  if made.trick.is_empty() {
+  if sought is :bypass and made.trick.is_empty() {
     @notice = "First mark your trick with t."
   } else {
-    @inquiry = :hunting(Hunt(made, limits), now)
+    @inquiry = :running(Seeker(sought, made, limits), now)
   }
 }
 
-pub fn Workshop.is_searching(self) -> Bool { @inquiry is :running(_, _) | :hunting(_, _) }
+pub fn Workshop.is_searching(self) -> Bool { @inquiry is :running(_, _) }
 
 pub fn Workshop.continue_search(edit self, now: Duration) {
-  claim if old @inquiry is :running(search, started) {
-    (@inquiry is :answered(:out_of_time(_), _, _)) == (now - started >= search.limits.time)
-      and if @inquiry is :running(later, since) {
-        since == started and later.limits == search.limits
-      }
-  }
-
-  claim if old @inquiry is :hunting(hunt, started) {
-    if now - started >= hunt.limits.time {
-      @inquiry is :not_bypassed(:out_of_time)
-        or (@inquiry is :bypassed(_) and @notice == late_bypass)
+  // A search whose time is up says so, even if it shows a bypass. No other says so.
+  claim if old @inquiry is :running(seeker, started) {
+    if now - started < seeker.limits().time {
+      @inquiry is not :answered(:ran_out(:time, _))
+    } else if seeker is :shortcut(_) {
+      @inquiry is :answered(:ran_out(:time, :shortcut | :fewer_moves))
     } else {
-      @inquiry is not :not_bypassed(:out_of_time)
-        and if @inquiry is :hunting(later, since) {
-          since == started and later.limits == hunt.limits
-        }
+      @inquiry is :answered(:ran_out(:time, :bypass))
+        or (@inquiry is :answered(:bypass(_, _))
+          and @notice == "The search ran out of time. There may be a shorter bypass than this one.")
     }
   }
 
-  if not @is_searching() { return }
-
-  if edit @inquiry is :running(search, started) and search.advance(now - started) is some(outcome) {
-    fate: Fate = if outcome is :shortcut(found) {
-      trick.fate(found, search.puzzle, @draft.recording.steps.size)
-    } else {
-      :no_trick
-    }
-
-    @inquiry = :answered(outcome, search.puzzle.score(), fate)
+  // One that goes on is given no more time.
+  claim if old @inquiry is :running(seeker, started) and @inquiry is :running(later, since) {
+    since == started and later.limits() == seeker.limits()
   }
 
-  if edit @inquiry is :hunting(hunt, started) and hunt.advance(now - started) is some(finding) {
-    if finding is :bypass(_) and now - started >= hunt.limits.time { @notice = late_bypass }
+  :running(seeker, started) = edit @inquiry else return
+  answer = seeker.advance(now - started, @draft.recording) else return
+  if answer is :bypass(_, true) { @notice = wording.verdict(:ran_out(:time, :shorter_bypass)) }
+  @inquiry = :answered(answer)
 
-    @inquiry = match finding {
-      :bypass(found) => :bypassed(Bypass.of(found, hunt.puzzle, @draft.recording))
-      :nothing(reason) => :not_bypassed(reason)
-    }
-  }
-
-  if @inquiry.is_good_news() {
+  if @inquiry is :answered(:good_news(_)) {
     @spare = spare_floor(@draft.room, @draft.recording)
     proof if @draft.recording.puzzle(@draft.room) is some(made) {
       prove every walled: Puzzle {
@@ -415,9 +351,9 @@ pub fn Workshop.continue_search(edit self, now: Duration) {
 }
 
 pub fn Workshop.stop_search(edit self) {
-  sought = if @inquiry is :hunting(_, _) { "bypass" } else { "shortcut" }
+  :running(seeker, _) = @inquiry else return
+  @notice = wording.stopped(seeker.sought())
   @inquiry = :unasked
-  @notice = "The search was stopped. There may still be a {sought}."
 }
 
 // Makes another solution the recording, with as much of the trick as it keeps.

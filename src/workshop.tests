@@ -75,13 +75,15 @@ test "no tool keeps a copy of the room or the recording" {
 
 test "a hunt that has found a bypass when its time goes shows it, and says that it ran out" {
   var shop = Workshop.open(Entry { name: "a", puzzle: room_a(trick_with_bypass) })
-  shop.start_hunt(Limits { time: 5s }, 0s)
-  while edit shop.inquiry is :hunting(hunt, _) and (copy hunt).advance(5s) is some(:nothing(_)) {
+  shop.start_search(:bypass, Limits { time: 5s }, 0s)
+  while edit shop.inquiry is :running(:bypass(hunt), _)
+      and (copy hunt).advance(5s) is some(:nothing(_)) {
     expect hunt.advance(0s, work: 1) is none
   }
 
   shop.continue_search(5s)
-  expect shop.inquiry is :bypassed(_) and shop.notice.starts_with("The search ran out of time.")
+  expect shop.inquiry is :answered(:bypass(_, _))
+    and shop.notice.starts_with("The search ran out of time.")
 }
 
 // The square was bare floor in the room, and neither the figure nor a crate ever stands on it.
@@ -129,12 +131,12 @@ test "good news lasts just as long as only spare floor is walled, and is true al
   for _ in 0..8 {
     trick = (shop.finished_puzzle() else return).trick
     hunts = not trick.is_empty() and rng.below(2) == 0
-    if hunts { shop.start_hunt(limits, 0s) } else { shop.start_search(limits, 0s) }
+    shop.start_search(if hunts { :bypass } else { :shortcut }, limits, 0s)
     while shop.is_searching() { shop.continue_search(0s) }
-    if shop.inquiry is :answered(:shortcut(found), _, _) { shop.adopt(found) }
+    if shop.inquiry is :answered(:shortcut(shortcut)) { shop.adopt(shortcut.puzzle) }
 
-    is_shortest = shop.inquiry is :answered(:shortest, _, _)
-    if not is_shortest and shop.inquiry is not :not_bypassed(:holds) { continue }
+    is_shortest = shop.inquiry is :answered(:good_news(:shortcut))
+    if not is_shortest and shop.inquiry is not :answered(:good_news(:bypass)) { continue }
     searched = copy shop.draft
     for _ in 0..30 {
       shop.fiddle(edit rng)
@@ -147,9 +149,9 @@ test "good news lasts just as long as only spare floor is walled, and is true al
 
       made = shop.draft.recording.puzzle(shop.draft.room) else panic("the recording is whole")
       if is_shortest {
-        expect shop.inquiry is :answered(:shortest, _, _) and best_score(made) == made.score()
+        expect shop.inquiry is :answered(:good_news(:shortcut)) and best_score(made) == made.score()
       } else {
-        expect shop.inquiry is :not_bypassed(:holds)
+        expect shop.inquiry is :answered(:good_news(:bypass))
         expect made.trick.all(mark => best_score(made, mark.push) is none)
       }
     }

@@ -2,13 +2,14 @@
 import extra/term_ui as ui
 import ./board { Overlay }
 import ./draft { Draft }
+import ./inquiry { Sought }
 import ./puzzle { Puzzle }
 import ./recording { Break }
 import ./search_view
 import ./widgets { Arrow, command }
 import ./workshop { Workshop }
 
-pub type Request = play(Puzzle) | save(Puzzle) | search | hunt | watch(title: Text, Puzzle)
+pub type Request = play(Puzzle) | save(Puzzle) | search(Sought) | watch(title: Text, Puzzle)
 
 // Below the room there's a row for the tape, one for a notice, and two for the longest answer.
 const status_rows = 4
@@ -52,7 +53,7 @@ fn overlay(shop: Workshop) -> Overlay {
   Overlay {
     cursor: if shop.mode is :drawing { shop.cursor } else { none },
     obstacle: shop.draft.end.broken.map(broken => broken.obstacle.square()),
-    dots: if shop.inquiry is :bypassed(bypass) { bypass.dots } else { Set() },
+    dots: if shop.inquiry is :answered(:bypass(bypass, _)) { bypass.dots } else { Set() },
     is_gripping: shop.mode is :pulling and shop.is_gripping,
   }
 }
@@ -101,14 +102,18 @@ fn common_keys(edit shop: Workshop) -> Request? {
     if command(:char('s'), "stop searching") { shop.stop_search() }
     if command(:char('b'), "stop searching") { shop.stop_search() }
   } else {
-    if command(:char('s'), "seek a shortcut") { request = :search }
-    if command(:char('b'), "seek a bypass") { request = :hunt }
+    if command(:char('s'), "seek a shortcut") { request = :search(:shortcut) }
+    if command(:char('b'), "seek a bypass") { request = :search(:bypass) }
   }
 
-  if shop.inquiry is :answered(:shortcut(found), _, _) {
-    if command(:char('v'), "view the shortcut") { request = :watch("The shortcut", found) }
-    if command(:char('a'), "adopt the shortcut") { shop.adopt(found) }
-  } else if shop.inquiry is :bypassed(bypass) and command(:char('v'), "view the bypass") {
+  if shop.inquiry is :answered(:shortcut(shortcut)) {
+    if command(:char('v'), "view the shortcut") {
+      request = :watch("The shortcut", shortcut.puzzle)
+    }
+
+    if command(:char('a'), "adopt the shortcut") { shop.adopt(shortcut.puzzle) }
+  } else if shop.inquiry is :answered(:bypass(bypass, _))
+      and command(:char('v'), "view the bypass") {
     request = :watch("The bypass", bypass.puzzle)
   }
 
@@ -127,11 +132,8 @@ fn status(shop: Workshop) {
   if not shop.notice.is_empty() { ui.text(shop.notice, style: widgets.caution) }
   match shop.inquiry {
     :unasked => if shop.notice.is_empty() { ui.text(advice(shop)) }
-    :running(search, _) => search_view.progress(search)
-    :answered(outcome, yours, fate) => search_view.report(outcome, yours, fate)
-    :hunting(hunt, _) => search_view.hunt_progress(hunt)
-    :bypassed(bypass) => search_view.report_bypass(bypass)
-    :not_bypassed(reason) => search_view.report_no_bypass(reason)
+    :running(seeker, _) => search_view.progress(seeker)
+    :answered(answer) => search_view.report(answer)
   }
 }
 

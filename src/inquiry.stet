@@ -1,0 +1,115 @@
+// The life of a search, from its start to its answer, which is the same for shortcuts and bypasses.
+import ./bypass { Finding, Hunt }
+import ./puzzle { Puzzle }
+import ./recording { Recording }
+import ./search { Limits, Outcome, Search, is_unbeaten }
+import ./trick { Bypass, Shortcut }
+
+pub type Sought = shortcut | bypass
+pub type Resource = time | memory
+
+pub type Inquiry = unasked | running(Seeker, started: Duration) | answered(Answer)
+
+pub type Seeker = shortcut(Search) | bypass(Hunt)
+
+// Good news is that nothing of the kind exists: the solution is the shortest, or the trick holds. A
+// bypass is late if the time ran out before it could be shown.
+pub type Answer =
+  | shortcut(Shortcut)
+  | bypass(Bypass, is_late: Bool)
+  | good_news(Sought)
+  | ran_out(Resource, Doubt)
+
+// What there may still be, once a search has run out.
+pub type Doubt = shortcut | fewer_moves | bypass | shorter_bypass
+
+// In these, `made` is the recording's puzzle.
+pub spec fn Inquiry.is_true_of(self, made: Puzzle, walk: Recording) -> Bool {
+  match self {
+    :unasked => true
+    :running(seeker, _) => seeker.is_working_on(made)
+    :answered(answer) => answer.is_true_of(made, walk)
+  }
+}
+
+pub spec fn Answer.is_true_of(self, made: Puzzle, walk: Recording) -> Bool {
+  match self {
+    :shortcut(shortcut) => shortcut.is_true_of(made, walk)
+    :bypass(bypass, _) => bypass.is_true_of(made, walk)
+    :good_news(:shortcut) => Outcome.shortest.is_true_of(made, none)
+    :good_news(:bypass) => Finding.nothing(:holds).is_true_of(made)
+    :ran_out(_, doubt) => doubt is not :fewer_moves or is_unbeaten(made, :pushes, none)
+  }
+}
+
+pub spec fn Seeker.is_working_on(self, made: Puzzle) -> Bool {
+  match self {
+    :shortcut(search) =>
+      identical(search.puzzle, made) and search.banned is none and search.has_missed_nothing()
+    :bypass(hunt) => identical(hunt.puzzle, made)
+  }
+}
+
+pub fn Seeker.new(sought: Sought, made: Puzzle, limits: Limits) -> Seeker {
+  claim result.is_working_on(made) and result.sought() == sought and result.limits() == limits
+
+  match sought {
+    :shortcut => :shortcut(Search(made, limits))
+    :bypass => :bypass(Hunt(made, limits))
+  }
+}
+
+pub fn Seeker.sought(self) -> Sought {
+  match self {
+    :shortcut(_) => :shortcut
+    :bypass(_) => :bypass
+  }
+}
+
+pub spec fn Seeker.puzzle(self) -> Puzzle {
+  match self {
+    :shortcut(search) => search.puzzle
+    :bypass(hunt) => hunt.puzzle
+  }
+}
+
+pub fn Seeker.limits(self) -> Limits {
+  match self {
+    :shortcut(search) => search.limits
+    :bypass(hunt) => hunt.limits
+  }
+}
+
+pub fn Seeker.layouts_seen(self) -> Int {
+  match self {
+    :shortcut(search) => search.layouts_seen()
+    :bypass(hunt) => hunt.layouts_seen()
+  }
+}
+
+// Does one slice of the work, and returns none if there's more to do. `elapsed` is the time since
+// the search began, and `walk` is the recording whose puzzle it's searching.
+pub fn Seeker.advance(edit self, elapsed: Duration, walk: Recording) -> Answer? {
+  proved require @is_working_on(@puzzle())
+  claim match result {
+    some(answer) => answer.is_true_of((old self).puzzle(), walk)
+    none => @is_working_on((old self).puzzle())
+  }
+
+  match edit self {
+    :shortcut(search) => match try search.advance(elapsed) {
+      :shortcut(found) => :shortcut(Shortcut.of(found, search.puzzle, walk))
+      :shortest => :good_news(:shortcut)
+      :out_of_time(measure) =>
+        :ran_out(:time, if measure is :moves { :fewer_moves } else { :shortcut })
+      :out_of_memory(measure) =>
+        :ran_out(:memory, if measure is :moves { :fewer_moves } else { :shortcut })
+    }
+    :bypass(hunt) => match try hunt.advance(elapsed) {
+      :bypass(found) => :bypass(Bypass.of(found, hunt.puzzle, walk), elapsed >= hunt.limits.time)
+      :nothing(:holds) => :good_news(:bypass)
+      :nothing(:out_of_time) => :ran_out(:time, :bypass)
+      :nothing(:out_of_memory) => :ran_out(:memory, :bypass)
+    }
+  }
+}
