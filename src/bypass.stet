@@ -5,16 +5,11 @@
 import ./grid { Direction }
 import ./puzzle { Puzzle, Score, is_same_room }
 import ./rules { Push, makes, push_count, solves }
-import ./search { Limits, Search, Survey, beats, work_per_slice }
+import ./search { Limits, Outcome, Search, Survey, beats, work_per_slice }
 
 // Roughly what a search holds for each square of the room and each move of the solution, before it
 // has visited anything.
 const bytes_per_item = 60
-
-// Why there's no bypass to show.
-pub type Reason = holds | out_of_time | out_of_memory
-
-pub type Finding = bypass(Puzzle) | nothing(Reason)
 
 // The moves solve the puzzle, and never make the push.
 spec fn skips(moves: [Direction], puzzle: Puzzle, push: Push) -> Bool {
@@ -25,12 +20,15 @@ pub spec fn is_bypass(moves: [Direction], puzzle: Puzzle) -> Bool {
   any mark in puzzle.trick { skips(moves, puzzle, mark.push) }
 }
 
-// What each finding tells the author.
-pub spec fn Finding.is_true_of(self, puzzle: Puzzle) -> Bool {
-  match self {
-    :bypass(found) => is_same_room(found, puzzle) and is_bypass(found.solution, puzzle)
-    :nothing(:holds) => every moves: List<Direction> { not is_bypass(moves, puzzle) }
-    :nothing(:out_of_time | :out_of_memory) => true
+pub spec fn trick_holds(puzzle: Puzzle) -> Bool {
+  every moves: List<Direction> { not is_bypass(moves, puzzle) }
+}
+
+spec fn is_true_of_hunt(outcome: Outcome, puzzle: Puzzle) -> Bool {
+  match outcome {
+    :found(found) => is_same_room(found, puzzle) and is_bypass(found.solution, puzzle)
+    :ruled_out => trick_holds(puzzle)
+    :ran_out(_) => true
   }
 }
 
@@ -100,26 +98,22 @@ pub fn Hunt.layouts_seen(self) -> Int { @searches.map(search => search.layouts_s
 
 // Does one slice of the work, and returns none if there's more to do. `elapsed` is the time since
 // the hunt began.
-pub fn Hunt.advance(edit self, elapsed: Duration, work: Int = work_per_slice) -> Finding? {
+pub fn Hunt.advance(edit self, elapsed: Duration, work: Int = work_per_slice) -> Outcome? {
   claim identical(@puzzle, old @puzzle) and @limits == old @limits
-  claim if result is some(finding) { finding.is_true_of(@puzzle) }
+  claim if result is some(outcome) { is_true_of_hunt(outcome, @puzzle) }
 
   // A hunt whose time is up says so, unless it has already found a bypass. No other says so.
   claim if elapsed >= @limits.time {
-    if old @best is none {
-      result is some(:nothing(:out_of_time))
-    } else {
-      result is some(:bypass(_))
-    }
+    if old @best is none { result is some(:ran_out(:time)) } else { result is some(:found(_)) }
   } else {
-    result is not some(:nothing(:out_of_time))
+    result is not some(:ran_out(:time))
   }
 
-  claim if result is some(:nothing(:out_of_memory)) { @bytes_used > @limits.bytes }
-  claim if result is some(:nothing(_)) { @best is none }
+  claim if result is some(:ran_out(:memory)) { @bytes_used > @limits.bytes }
+  claim if result is some(:ruled_out | :ran_out(_)) { @best is none }
 
   // Until half of a limit is gone, a bypass is the best there is.
-  claim if result is some(:bypass(found)) and not @is_hurrying {
+  claim if result is some(:found(found)) and not @is_hurrying {
     every moves: List<Direction> {
       not (is_bypass(moves, @puzzle) and beats(moves, found, :moves, none))
     }
@@ -127,29 +121,29 @@ pub fn Hunt.advance(edit self, elapsed: Duration, work: Int = work_per_slice) ->
 
   if elapsed >= @limits.time {
     @is_hurrying = true
-    return @best_or(:out_of_time)
+    return @best_or(:ran_out(:time))
   }
 
   var work_done = 0
   while work_done < work {
     if @limits.is_half_gone(elapsed, @bytes_used) { @is_hurrying = true }
-    if @is_hurrying and @best is some(best) { return :bypass(best.puzzle) }
-    if @bytes_used > @limits.bytes { return :nothing(:out_of_memory) }
+    if @is_hurrying and @best is some(best) { return :found(best.puzzle) }
+    if @bytes_used > @limits.bytes { return :ran_out(:memory) }
 
     if not @unstarted.is_empty() {
       work_done += @start_search()
     } else if not @searches.is_empty() {
       @take_turn(edit work_done)
     } else {
-      return @best_or(:holds)
+      return @best_or(:ruled_out)
     }
   }
 
   none
 }
 
-fn Hunt.best_or(self, reason: Reason) -> Finding {
-  if @best is some(best) { :bypass(best.puzzle) } else { :nothing(reason) }
+fn Hunt.best_or(self, take otherwise: Outcome) -> Outcome {
+  if @best is some(best) { :found(best.puzzle) } else { otherwise }
 }
 
 // Returns how much work that was.
@@ -169,7 +163,7 @@ fn Hunt.take_turn(edit self, edit work_done: Int) {
 
   had_fallback = search.fallback is not none
   if search.step(edit work_done) is some(outcome) {
-    if outcome is :shortcut(found) { keep_shorter(edit @best, found) }
+    if outcome is :found(found) { keep_shorter(edit @best, found) }
     return
   }
 

@@ -9,29 +9,29 @@ import ./slow_solver
 const roomy = Limits { time: 10s }
 
 // Runs a hunt to its end, on a clock that has stopped at `elapsed`.
-fn run(take hunt: Hunt, elapsed: Duration = 0s) -> Finding {
+fn run(take hunt: Hunt, elapsed: Duration = 0s) -> Outcome {
   loop {
-    if hunt.advance(elapsed) is some(finding) { return finding }
+    if hunt.advance(elapsed) is some(outcome) { return outcome }
   }
 }
 
 test "it finds a way round a trick, or says that there's none" {
-  expect run(Hunt(room_a(trick_with_bypass), roomy)) is :bypass(found)
+  expect run(Hunt(room_a(trick_with_bypass), roomy)) is :found(found)
     and notation.write_solution(found) == fewest_moves
-  expect run(Hunt(room_a(trick_that_holds), roomy)) is :nothing(:holds)
+  expect run(Hunt(room_a(trick_that_holds), roomy)) is :ruled_out
 }
 
 test "a hunt that runs out never says that the trick holds, however near its end it was" {
   var hunt = Hunt(room_a(trick_that_holds), roomy)
   loop {
-    expect run(hunt, elapsed: 10s) is :nothing(:out_of_time)
-    if hunt.advance(9s, work: 1) is some(finding) {
-      expect finding is :nothing(:holds)
+    expect run(hunt, elapsed: 10s) is :ran_out(:time)
+    if hunt.advance(9s, work: 1) is some(outcome) {
+      expect outcome is :ruled_out
       break
     }
   }
 
-  expect run(Hunt(hunt.puzzle, Limits { ..roomy, bytes: 1000 })) is :nothing(:out_of_memory)
+  expect run(Hunt(hunt.puzzle, Limits { ..roomy, bytes: 1000 })) is :ran_out(:memory)
 }
 
 // The crate at the top left can only get to a goal by its first push. It takes a very long time to
@@ -47,8 +47,8 @@ fn slow_and_quick(trick: [Int]) -> Puzzle {
 
 test "a mark that's slow to settle doesn't hide another's quick bypass" {
   cramped = Limits { ..roomy, bytes: 2 << 20 }
-  expect run(Hunt(slow_and_quick([1]), cramped)) is :nothing(:out_of_memory)
-  expect run(Hunt(slow_and_quick([1, 6]), cramped), elapsed: each(0s, 5s)) is :bypass(found)
+  expect run(Hunt(slow_and_quick([1]), cramped)) is :ran_out(:memory)
+  expect run(Hunt(slow_and_quick([1, 6]), cramped), elapsed: each(0s, 5s)) is :found(found)
     and not found.pushes().has(slow_and_quick([6]).trick[0].push)
 }
 
@@ -56,13 +56,13 @@ test "a mark's search is given up once it can't match the bypass that's been fou
   var hunt = Hunt(slow_and_quick([1, 6]), roomy)
 
   // The second crate goes round in five pushes, since a shorter way would need (2, 5) clear.
-  expect hunt.advance(0s) is some(:bypass(found)) and found.score().pushes == 6
+  expect hunt.advance(0s) is some(:found(found)) and found.score().pushes == 6
 }
 
 test "a bypass that's still being improved is shown once half of a limit is gone" {
   var hunt = Hunt(slow_and_quick([1, 6]), roomy)
   while hunt.best is none { expect hunt.advance(0s, work: 1) is none }
-  expect hunt.advance(each(5s, 10s), work: 1) is some(:bypass(_))
+  expect hunt.advance(each(5s, 10s), work: 1) is some(:found(_))
 }
 
 test "it begins to hurry when half of its memory is gone, and no sooner" {
@@ -76,16 +76,16 @@ test "it begins to hurry when half of its memory is gone, and no sooner" {
 
 test "the marks share one limit on memory" {
   made = puzzle_of("@${" ".repeat(49)}.", "R".repeat(50), List.filled_by(50, i => i + 1))
-  expect run(Hunt(made.with_trick([50]), Limits { ..roomy, bytes: 50_000 })) is :nothing(:holds)
-  expect run(Hunt(made, Limits { ..roomy, bytes: 50_000 })) is :nothing(:out_of_memory)
-  expect run(Hunt(made, roomy)) is :nothing(:holds)
+  expect run(Hunt(made.with_trick([50]), Limits { ..roomy, bytes: 50_000 })) is :ruled_out
+  expect run(Hunt(made, Limits { ..roomy, bytes: 50_000 })) is :ran_out(:memory)
+  expect run(Hunt(made, roomy)) is :ruled_out
 }
 
-fn expect_answer(finding: Finding, made: Puzzle, best: Score?, is_hurried: Bool) {
-  expect (finding is :nothing(:holds)) == (best is none)
+fn expect_answer(outcome: Outcome, made: Puzzle, best: Score?, is_hurried: Bool) {
+  expect (outcome is :ruled_out) == (best is none)
   if best is none { return }
 
-  :bypass(found) = finding else panic("it missed a bypass")
+  :found(found) = outcome else panic("it missed a bypass")
   expect found.room == made.room and found.start == made.start
   expect made.trick.any(mark => not found.pushes().has(mark.push))
   if not is_hurried { expect found.score() == best }
@@ -108,8 +108,8 @@ test "it agrees with trying every move, whenever it begins to hurry" {
       next_copy = 4 * turns + 3
     }
 
-    if hunt.advance(4999ms, work: 1) is some(finding) {
-      return expect_answer(finding, made, best, is_hurried: false)
+    if hunt.advance(4999ms, work: 1) is some(outcome) {
+      return expect_answer(outcome, made, best, is_hurried: false)
     }
 
     turns += 1

@@ -1,12 +1,11 @@
 // The life of a search, from its start to its answer, which is the same for shortcuts and bypasses.
-import ./bypass { Finding, Hunt }
+import ./bypass { Hunt, trick_holds }
 import ./puzzle { Puzzle }
 import ./recording { Recording }
-import ./search { Limits, Outcome, Search, is_unbeaten }
+import ./search { Limits, Resource, Search, cannot_be_beaten, is_unbeaten }
 import ./trick { Bypass, Shortcut }
 
 pub type Sought = shortcut | bypass
-pub type Resource = time | memory
 
 pub type Inquiry = unasked | running(Seeker, started: Duration) | answered(Answer)
 
@@ -36,8 +35,8 @@ pub spec fn Answer.is_true_of(self, made: Puzzle, walk: Recording) -> Bool {
   match self {
     :shortcut(shortcut) => shortcut.is_true_of(made, walk)
     :bypass(bypass, _) => bypass.is_true_of(made, walk)
-    :good_news(:shortcut) => Outcome.shortest.is_true_of(made, none)
-    :good_news(:bypass) => Finding.nothing(:holds).is_true_of(made)
+    :good_news(:shortcut) => cannot_be_beaten(made, none)
+    :good_news(:bypass) => trick_holds(made)
     :ran_out(_, doubt) => doubt is not :fewer_moves or is_unbeaten(made, :pushes, none)
   }
 }
@@ -96,20 +95,24 @@ pub fn Seeker.advance(edit self, elapsed: Duration, walk: Recording) -> Answer? 
     none => @is_working_on((old self).puzzle())
   }
 
-  match edit self {
-    :shortcut(search) => match try search.advance(elapsed) {
-      :shortcut(found) => :shortcut(Shortcut.of(found, search.puzzle, walk))
-      :shortest => :good_news(:shortcut)
-      :out_of_time(measure) =>
-        :ran_out(:time, if measure is :moves { :fewer_moves } else { :shortcut })
-      :out_of_memory(measure) =>
-        :ran_out(:memory, if measure is :moves { :fewer_moves } else { :shortcut })
+  outcome = try match edit self {
+    :shortcut(search) => search.advance(elapsed)
+    :bypass(hunt) => hunt.advance(elapsed)
+  }
+
+  match take outcome {
+    :found(found) => match self {
+      :shortcut(search) => :shortcut(Shortcut.of(found, search.puzzle, walk))
+      :bypass(hunt) => :bypass(Bypass.of(found, hunt.puzzle, walk), elapsed >= hunt.limits.time)
     }
-    :bypass(hunt) => match try hunt.advance(elapsed) {
-      :bypass(found) => :bypass(Bypass.of(found, hunt.puzzle, walk), elapsed >= hunt.limits.time)
-      :nothing(:holds) => :good_news(:bypass)
-      :nothing(:out_of_time) => :ran_out(:time, :bypass)
-      :nothing(:out_of_memory) => :ran_out(:memory, :bypass)
-    }
+    :ruled_out => :good_news(@sought())
+    :ran_out(resource) => :ran_out(resource, @doubt())
+  }
+}
+
+fn Seeker.doubt(self) -> Doubt {
+  match self {
+    :shortcut(search) => if search.open_measure() is :moves { :fewer_moves } else { :shortcut }
+    :bypass(_) => :bypass
   }
 }

@@ -7,7 +7,7 @@
 //
 // A search can ban one of the author's pushes. That rules out the author's solution, so any other
 // beats it, however long.
-part proofs/layouts, proofs/shortcuts, proofs/thoroughness
+part proofs/layouts, proofs/solutions, proofs/thoroughness
 
 import ./distances { brings_home, counts_from_goals, is_lower_bound, pushes_of }
 import ./grid { Direction, Square }
@@ -33,8 +33,10 @@ pub fn Limits.is_half_gone(self, elapsed: Duration, bytes_used: Int) -> Bool {
 // Pushes always count first. Under `:moves`, the moves settle a tie.
 pub type Measure = pushes | moves
 
-// A search that stops early says which measure it was still trying to beat.
-pub type Outcome = shortcut(Puzzle) | shortest | out_of_time(Measure) | out_of_memory(Measure)
+pub type Resource = time | memory
+
+// A search, or a hunt, finds what it seeks, shows that there's no such thing, or reaches a limit.
+pub type Outcome = found(Puzzle) | ruled_out | ran_out(Resource)
 
 // The figure's cell, and then the crates' cells in order, since crates are all alike.
 type Layout = List<u32>
@@ -150,21 +152,21 @@ pub fn Search.open_measure(self) -> Measure {
 pub fn Search.advance(edit self, elapsed: Duration, work: Int = work_per_slice) -> Outcome? {
   proved require @has_missed_nothing()
   claim if result is none { @has_missed_nothing() }
-  claim (result is some(:out_of_time(_))) == (elapsed >= old @limits.time)
-  claim if result is some(:out_of_memory(_)) { @bytes_used() > @limits.bytes }
-  claim if result is some(:out_of_time(measure) | :out_of_memory(measure)) {
-    measure == @open_measure()
+  claim (result is some(:ran_out(:time))) == (elapsed >= old @limits.time)
+  claim if result is some(:ran_out(:memory)) { @bytes_used() > @limits.bytes }
+  claim if result is some(:ran_out(_)) and @open_measure() is :moves {
+    is_unbeaten(@puzzle, :pushes, @banned)
   }
 
-  claim if result is some(:shortest) {
+  claim if result is some(:ruled_out) {
     (@measure is :moves or @banned is not none) and @leads.is_empty()
   }
 
   claim identical(@puzzle, old @puzzle) and @limits == old @limits and @banned == old @banned
-  claim if result is some(outcome) { outcome.is_true_of(@puzzle, @banned) }
+  claim if result is some(outcome) { is_true_of_search(outcome, @puzzle, @banned) }
 
-  // Until half of a limit is gone, a shortcut is the best there is.
-  claim if result is some(:shortcut(found)) and not @is_hurrying {
+  // Until half of a limit is gone, what it finds is the best there is.
+  claim if result is some(:found(found)) and not @is_hurrying {
     is_unbeaten(found, :moves, @banned)
   }
 
@@ -172,7 +174,7 @@ pub fn Search.advance(edit self, elapsed: Duration, work: Int = work_per_slice) 
     elapsed >= @limits.time / 2 or @bytes_used() >= @limits.bytes / 2
   }
 
-  if elapsed >= @limits.time { return :out_of_time(@open_measure()) }
+  if elapsed >= @limits.time { return :ran_out(:time) }
 
   var work_done = 0
   while work_done < work {
@@ -183,8 +185,8 @@ pub fn Search.advance(edit self, elapsed: Duration, work: Int = work_per_slice) 
     }
 
     if @limits.is_half_gone(elapsed, @bytes_used()) { @hurry() }
-    if @is_hurrying and @fallback is some(found) { return :shortcut(found) }
-    if @bytes_used() > @limits.bytes { return :out_of_memory(@open_measure()) }
+    if @is_hurrying and @fallback is some(found) { return :found(found) }
+    if @bytes_used() > @limits.bytes { return :ran_out(:memory) }
     if @step(edit work_done) is some(outcome) { return outcome }
   }
 
@@ -195,14 +197,14 @@ pub fn Search.advance(edit self, elapsed: Duration, work: Int = work_per_slice) 
 pub fn Search.step(edit self, edit work_done: Int) -> Outcome? {
   proved require @has_missed_nothing()
   claim if result is none { @has_missed_nothing() }
-  claim result is none | some(:shortcut(_) | :shortest)
-  claim if result is some(:shortest) {
+  claim result is none | some(:found(_) | :ruled_out)
+  claim if result is some(:ruled_out) {
     (@measure is :moves or @banned is not none) and @leads.is_empty()
   }
 
   claim identical(@puzzle, old @puzzle) and @limits == old @limits and @banned == old @banned
-  claim if result is some(outcome) { outcome.is_true_of(@puzzle, @banned) }
-  claim if result is some(:shortcut(found)) and not @is_hurrying {
+  claim if result is some(outcome) { is_true_of_search(outcome, @puzzle, @banned) }
+  claim if result is some(:found(found)) and not @is_hurrying {
     is_unbeaten(found, :moves, @banned)
   }
 
@@ -213,12 +215,12 @@ pub fn Search.step(edit self, edit work_done: Int) -> Outcome? {
     some(lead) if lead.pushes_left > 0 => work_done += @expand(lead)
     some(lead) => {
       proof if not @is_hurrying { first_lead_is_best(self, lead) }
-      found = @shortcut_to(lead)
-      if @measure is :moves or @is_hurrying { return :shortcut(found) }
+      found = @puzzle_solved_by(lead)
+      if @measure is :moves or @is_hurrying { return :found(found) }
       @begin(:moves, found)
     }
     none if @measure is :pushes and @banned is none => @begin(:moves, none)
-    none => return if @fallback is some(found) { :shortcut(found) } else { :shortest }
+    none => return if @fallback is some(found) { :found(found) } else { :ruled_out }
   }
 
   none
@@ -247,15 +249,22 @@ pub spec fn is_unbeaten(puzzle: Puzzle, measure: Measure, banned: Push?) -> Bool
   every moves: List<Direction> { not beats(moves, puzzle, measure, banned) }
 }
 
-// What each outcome tells the author.
-pub spec fn Outcome.is_true_of(self, puzzle: Puzzle, banned: Push?) -> Bool {
-  match self {
-    :shortcut(found) => is_same_room(found, puzzle)
-      and (beats(found.solution, puzzle, :pushes, banned)
-        or (beats(found.solution, puzzle, :moves, banned) and is_unbeaten(puzzle, :pushes, banned)))
-    :shortest => is_unbeaten(puzzle, :pushes, banned) and is_unbeaten(puzzle, :moves, banned)
-    :out_of_time(measure) | :out_of_memory(measure) =>
-      measure is :pushes or is_unbeaten(puzzle, :pushes, banned)
+// The solution beats the puzzle's own, and it saves a push if any does.
+pub spec fn improves_on(found: Puzzle, puzzle: Puzzle, banned: Push?) -> Bool {
+  is_same_room(found, puzzle)
+    and (beats(found.solution, puzzle, :pushes, banned)
+      or (beats(found.solution, puzzle, :moves, banned) and is_unbeaten(puzzle, :pushes, banned)))
+}
+
+pub spec fn cannot_be_beaten(puzzle: Puzzle, banned: Push?) -> Bool {
+  is_unbeaten(puzzle, :pushes, banned) and is_unbeaten(puzzle, :moves, banned)
+}
+
+spec fn is_true_of_search(outcome: Outcome, puzzle: Puzzle, banned: Push?) -> Bool {
+  match outcome {
+    :found(found) => improves_on(found, puzzle, banned)
+    :ruled_out => cannot_be_beaten(puzzle, banned)
+    :ran_out(_) => true
   }
 }
 
@@ -299,7 +308,8 @@ fn Search.next_lead(edit self) -> Lead? {
   @leads.pop((a, b) => order.is_before(a, b))
 }
 
-// With half of a limit gone, any shortcut will do, so this favors the leads that are nearly solved.
+// With half of a limit gone, any solution that beats the rival will do. So this favors the leads
+// that are nearly solved.
 pub fn Search.hurry(edit self) {
   // No lead is dropped, so a search that runs out of them has still tried everything.
   claim is_permutation(@leads.items(), (old @leads).items())
@@ -492,7 +502,7 @@ fn Search.explore(edit self, layout: [u32]) {
   }
 }
 
-fn Search.shortcut_to(edit self, lead: Lead) -> Puzzle {
+fn Search.puzzle_solved_by(edit self, lead: Lead) -> Puzzle {
   proved require is_hopeful(lead, @pushes_to_goal, @measure, @visits, @to_beat)
     and lead.pushes_left == 0
 

@@ -8,35 +8,36 @@ import ./slow_solver
 
 const roomy = Limits { time: 10s }
 
-// Runs a search to its end, on a clock that has stopped at `elapsed`.
-fn run(take search: Search, elapsed: Duration) -> Outcome {
+// Runs a search to its end, on a clock that has stopped at `elapsed`. Also returns the measure that
+// it leaves open.
+fn ending_of(take search: Search, elapsed: Duration = 0s) -> (Outcome, Measure) {
   loop {
-    if search.advance(elapsed) is some(outcome) { return outcome }
+    if search.advance(elapsed) is some(outcome) { return (outcome, search.open_measure()) }
   }
 }
 
-fn finish(puzzle: Puzzle, limits: Limits = roomy, elapsed: Duration = 0s) -> Outcome {
-  run(Search(puzzle, limits), elapsed)
-}
+fn run(take search: Search, elapsed: Duration) -> Outcome { ending_of(search, elapsed).0 }
+
+fn finish(puzzle: Puzzle, elapsed: Duration = 0s) -> Outcome { run(Search(puzzle, roomy), elapsed) }
 
 fn banning(push: Push, made: Puzzle) -> Search {
   Search.without(push, made, roomy, Survey(made.room))
 }
 
 fn shortcut_in(sketch: Str, solution: Str) -> Text? {
-  :shortcut(found) = finish(puzzle_of(sketch, solution)) else return none
+  :found(found) = finish(puzzle_of(sketch, solution)) else return none
   notation.write_solution(found)
 }
 
 test "it finds fewer pushes, and failing that, fewer moves" {
   expect shortcut_in("    |@$. |    |    ", "urDldRdrU") == "R"
   expect shortcut_in("@$.|   ", "duR") == "R"
-  expect finish(puzzle_of("@ $ .", "rRR")) is :shortest
+  expect finish(puzzle_of("@ $ .", "rRR")) is :ruled_out
 }
 
 test "it finds a shortcut that saves just one move" {
   expect shortcut_in(".$@ $.", "rRllL") == "LrrR"
-  expect finish(puzzle_of(".$@ $.", "LrrR")) is :shortest
+  expect finish(puzzle_of(".$@ $.", "LrrR")) is :ruled_out
 }
 
 test "a search that runs out of time says so, however near its end it was" {
@@ -44,9 +45,9 @@ test "a search that runs out of time says so, however near its end it was" {
   var search = Search(made, roomy)
   loop {
     var late = copy search
-    expect late.advance(10s) == :out_of_time(search.measure)
+    expect late.advance(10s) == :ran_out(:time) and late.open_measure() == search.measure
     if search.advance(9s, work: 1) is some(outcome) {
-      expect outcome is :shortest
+      expect outcome is :ruled_out
       break
     }
   }
@@ -56,19 +57,20 @@ test "a search that has saved a push never denies it, and shows it once half of 
   made = puzzle_of(three_crates, long_way)
   var search = Search(made, roomy)
   while search.fallback is none { expect search.advance(0s, work: 1) is none }
-  expect run(search, elapsed: 10s) == :out_of_time(:pushes)
-  expect run(search, elapsed: 5s) is :shortcut(late) and late.score().pushes == 4
+  expect ending_of(search, elapsed: 10s) == (:ran_out(:time), :pushes)
+  expect run(search, elapsed: 5s) is :found(late) and late.score().pushes == 4
 
   search.limits.bytes = 0
-  expect run(search, elapsed: 0s) is :shortcut(cramped) and cramped.score().pushes == 4
+  expect run(search, elapsed: 0s) is :found(cramped) and cramped.score().pushes == 4
 }
 
 test "a search that runs out of memory says so" {
+  cramped = Limits { ..roomy, bytes: 300 }
   made = puzzle_of("     |@$  .|     ", "udRRR")
-  expect finish(made, Limits { ..roomy, bytes: 300 }) == :out_of_memory(:moves)
+  expect ending_of(Search(made, cramped)) == (:ran_out(:memory), :moves)
 
   detour = puzzle_of("    |@$. |    |    ", "urDldRdrU")
-  expect finish(detour, Limits { ..roomy, bytes: 300 }) == :out_of_memory(:pushes)
+  expect ending_of(Search(detour, cramped)) == (:ran_out(:memory), :pushes)
 }
 
 fn best_score(made: Puzzle) -> Score {
@@ -76,10 +78,10 @@ fn best_score(made: Puzzle) -> Score {
 }
 
 fn expect_answer(outcome: Outcome, yours: Score, best: Score, is_hurried: Bool) {
-  expect (outcome is :shortest) == (yours == best)
+  expect (outcome is :ruled_out) == (yours == best)
   if yours == best { return }
 
-  :shortcut(found) = outcome else panic("it missed a shortcut")
+  :found(found) = outcome else panic("it missed a shortcut")
   score = found.score()
   expect (score.pushes, score.moves) < (yours.pushes, yours.moves)
   if best.pushes < yours.pushes { expect score.pushes < yours.pushes }
@@ -113,7 +115,7 @@ test "it agrees with trying every move, whenever it begins to hurry" (seed: u32)
     outcome = finish_and_hurry_copies(made, best)
     expect_answer(outcome, made.score(), best, is_hurried: false)
     taken = if rng.below(2) == 0 { outcome } else { finish(made, elapsed: 9s) }
-    :shortcut(found) = taken else return
+    :found(found) = taken else return
     made = found
   }
 }
@@ -128,9 +130,9 @@ test "until half of its time is gone, it shows the best shortcut" {
 
 test "with a push banned, it finds the best solution that's left, however long" {
   made = puzzle_of(two_ways, fewest_moves, [1, 8])
-  expect run(banning(made.trick[0].push, made), 0s) is :shortcut(found)
+  expect run(banning(made.trick[0].push, made), 0s) is :found(found)
     and notation.write_solution(found) == fewest_pushes
-  expect run(banning(made.trick[1].push, made), 0s) is :shortest
+  expect run(banning(made.trick[1].push, made), 0s) is :ruled_out
 }
 
 test "with a push banned, it agrees with trying every other move" {
@@ -142,8 +144,8 @@ test "with a push banned, it agrees with trying every other move" {
   best = slow_solver.best_score(made, banned)
   for elapsed in [0s, 9s] {
     outcome = run(banning(banned, made), elapsed)
-    expect (outcome is :shortest) == (best is none)
-    if outcome is :shortcut(found) {
+    expect (outcome is :ruled_out) == (best is none)
+    if outcome is :found(found) {
       expect not found.pushes().has(banned) and (elapsed > 0s or found.score() == best)
     }
   }

@@ -7,7 +7,7 @@ import ./puzzle { Mark, Puzzle, Score, is_same_room }
 import ./recording { Recording, walked }
 import ./room { Room }
 import ./rules { Position, makes, moved, push_count, solves }
-import ./search { Outcome }
+import ./search { improves_on }
 import ./spare { is_trail, spare_floor, trail }
 
 pub type Fate = no_trick | kept | skipped(step: Int)
@@ -55,14 +55,14 @@ pub data Shortcut { puzzle: Puzzle, yours: Score, fate: Fate }
 
 // `made` is the recording's puzzle.
 pub spec fn Shortcut.is_true_of(self, made: Puzzle, walk: Recording) -> Bool {
-  Outcome.shortcut(@puzzle).is_true_of(made, none)
+  improves_on(@puzzle, made, none)
     and @yours.moves == made.solution.size
     and @yours.pushes == push_count(made.room, made.start, made.solution)
     and @fate.is_true_of(@puzzle.solution, made, walk.steps.size)
 }
 
 pub fn Shortcut.of(take found: Puzzle, made: Puzzle, walk: Recording) -> Shortcut {
-  proved require Outcome.shortcut(found).is_true_of(made, none)
+  proved require improves_on(found, made, none)
   claim result.is_true_of(made, walk)
 
   Shortcut { yours: made.score(), fate: fate(found, made, walk.steps.size), puzzle: found }

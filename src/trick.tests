@@ -44,8 +44,8 @@ test "the dots are the squares that a bypass uses and the recording never touche
   mark_at_random(edit rng, edit walk)
   made = walk.puzzle(room) else return
   var hunt = Hunt(made, Limits { time: 10s })
-  finding = hunt.advance(0s) else panic("a small room takes one slice")
-  :bypass(found) = finding else return
+  outcome = hunt.advance(0s) else panic("a small room takes one slice")
+  :found(found) = outcome else return
 
   var position = copy found.start, expected = Set<Square>()
   for direction in found.solution {

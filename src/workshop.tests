@@ -77,7 +77,7 @@ test "a hunt that has found a bypass when its time goes shows it, and says that 
   var shop = Workshop.open(Entry { name: "a", puzzle: room_a(trick_with_bypass) })
   shop.start_search(:bypass, Limits { time: 5s }, 0s)
   while edit shop.inquiry is :running(:bypass(hunt), _)
-      and (copy hunt).advance(5s) is some(:nothing(_)) {
+      and (copy hunt).advance(5s) is some(:ruled_out | :ran_out(_)) {
     expect hunt.advance(0s, work: 1) is none
   }
 

@@ -90,8 +90,8 @@ pub spec fn shares_good_news(walled: Puzzle, made: Puzzle) -> Bool {
   walled.solution == made.solution
     and push_count(walled.room, walled.start, walled.solution)
       == push_count(made.room, made.start, made.solution)
-    and (Outcome.shortest.is_true_of(walled, none) or not Outcome.shortest.is_true_of(made, none))
-    and (Finding.nothing(:holds).is_true_of(walled) or not Finding.nothing(:holds).is_true_of(made))
+    and (cannot_be_beaten(walled, none) or not cannot_be_beaten(made, none))
+    and (trick_holds(walled) or not trick_holds(made))
 }
 
 pub proof fn good_news_outlasts_walls(made: Puzzle, walled: Puzzle, walk: Recording) {

@@ -1,4 +1,4 @@
-// Why a shortcut is legal, and as short as the search's tables say.
+// Why a solution that the search finds is legal, and as short as the search's tables say.
 part of search
 
 type Visits = Map<Layout, Visit>
