@@ -1,22 +1,21 @@
 // The life of a search, from its start to its answer, which is the same for shortcuts and bypasses.
-import ./bypass { Hunt, trick_holds }
+import ./bypass { Hunt }
+import ./draft { Edit }
+import ./good_news { GoodNews }
 import ./puzzle { Puzzle }
 import ./recording { Recording }
-import ./search { Limits, Resource, Search, cannot_be_beaten, is_unbeaten }
-import ./trick { Bypass, Shortcut }
-
-pub type Sought = shortcut | bypass
+import ./search { Limits, Resource, Search, is_unbeaten }
+import ./trick { Bypass, Shortcut, Sought }
 
 pub type Inquiry = unasked | running(Seeker, started: Duration) | answered(Answer)
 
 pub type Seeker = shortcut(Search) | bypass(Hunt)
 
-// Good news is that nothing of the kind exists: the solution is the shortest, or the trick holds. A
-// bypass is late if the time ran out before it could be shown.
+// A bypass is late if the time ran out before it could be shown.
 pub type Answer =
   | shortcut(Shortcut)
   | bypass(Bypass, is_late: Bool)
-  | good_news(Sought)
+  | good_news(GoodNews)
   | ran_out(Resource, Doubt)
 
 // What there may still be, once a search has run out.
@@ -35,8 +34,7 @@ pub spec fn Answer.is_true_of(self, made: Puzzle, walk: Recording) -> Bool {
   match self {
     :shortcut(shortcut) => shortcut.is_true_of(made, walk)
     :bypass(bypass, _) => bypass.is_true_of(made, walk)
-    :good_news(:shortcut) => cannot_be_beaten(made, none)
-    :good_news(:bypass) => trick_holds(made)
+    :good_news(news) => news.is_true_of(made, walk)
     :ran_out(_, doubt) => doubt is not :fewer_moves or is_unbeaten(made, :pushes, none)
   }
 }
@@ -47,6 +45,11 @@ pub spec fn Seeker.is_working_on(self, made: Puzzle) -> Bool {
       identical(search.puzzle, made) and search.banned is none and search.has_missed_nothing()
     :bypass(hunt) => identical(hunt.puzzle, made)
   }
+}
+
+// Returns whether the answer is sure to be true after this edit. No search outlasts one.
+pub fn Inquiry.outlasts(self, change: Edit) -> Bool {
+  self is :answered(:good_news(news)) and news.outlasts(change)
 }
 
 pub fn Seeker.new(sought: Sought, made: Puzzle, limits: Limits) -> Seeker {
@@ -65,7 +68,7 @@ pub fn Seeker.sought(self) -> Sought {
   }
 }
 
-pub spec fn Seeker.puzzle(self) -> Puzzle {
+pub fn Seeker.puzzle(self) -> read Puzzle {
   match self {
     :shortcut(search) => search.puzzle
     :bypass(hunt) => hunt.puzzle
@@ -89,7 +92,7 @@ pub fn Seeker.layouts_seen(self) -> Int {
 // Does one slice of the work, and returns none if there's more to do. `elapsed` is the time since
 // the search began, and `walk` is the recording whose puzzle it's searching.
 pub fn Seeker.advance(edit self, elapsed: Duration, walk: Recording) -> Answer? {
-  proved require @is_working_on(@puzzle())
+  proved require @is_working_on(@puzzle()) and walk.leads_to(@puzzle())
   claim match result {
     some(answer) => answer.is_true_of((old self).puzzle(), walk)
     none => @is_working_on((old self).puzzle())
@@ -101,11 +104,11 @@ pub fn Seeker.advance(edit self, elapsed: Duration, walk: Recording) -> Answer? 
   }
 
   match take outcome {
-    :found(found) => match self {
-      :shortcut(search) => :shortcut(Shortcut.of(found, search.puzzle, walk))
-      :bypass(hunt) => :bypass(Bypass.of(found, hunt.puzzle, walk), elapsed >= hunt.limits.time)
+    :found(found) => match @sought() {
+      :shortcut => :shortcut(Shortcut.of(found, @puzzle(), walk))
+      :bypass => :bypass(Bypass.of(found, @puzzle(), walk), elapsed >= @limits().time)
     }
-    :ruled_out => :good_news(@sought())
+    :ruled_out => :good_news(GoodNews.of(@sought(), @puzzle(), walk))
     :ran_out(resource) => :ran_out(resource, @doubt())
   }
 }

@@ -1,13 +1,9 @@
 // The floor that a recording never touches, which the author can wall up.
 part proofs/spare
 
-import ./bypass { trick_holds }
 import ./grid { Direction, Square }
-import ./puzzle { Puzzle }
 import ./recording { Recording, Step, walked }
 import ./room { Room }
-import ./rules { Position, moved, push_count, pushes_made, solves }
-import ./search { cannot_be_beaten }
 
 // The recording is whole, and neither the figure nor a crate ever stands on this square of floor.
 pub spec fn is_spare(square: Square, room: Room, walk: Recording) -> Bool {

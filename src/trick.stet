@@ -10,6 +10,9 @@ import ./rules { Position, makes, moved, push_count, solves }
 import ./search { improves_on }
 import ./spare { is_trail, spare_floor, trail }
 
+// The two kinds of solution that the author can search for.
+pub type Sought = shortcut | bypass
+
 pub type Fate = no_trick | kept | skipped(step: Int)
 
 // The moves make this marked push of the author's, at least once.

@@ -1,6 +1,6 @@
 // What the author is told about a search. Each answer is a headline, and then its detail.
-import ./inquiry { Answer, Doubt, Seeker, Sought }
-import ./trick { Bypass, Shortcut }
+import ./inquiry { Answer, Doubt, Seeker }
+import ./trick { Bypass, Shortcut, Sought }
 
 pub fn progress(seeker: Seeker) -> Text {
   target: Text = match seeker {
@@ -20,31 +20,40 @@ pub fn verdict(answer: Answer) -> Text {
       result == "The search ran out of time. There may still be a shortcut."
     :ran_out(:time, :fewer_moves) =>
       result == "The search ran out of time. No way has fewer pushes, but one may have fewer moves."
+    :ran_out(:time, :bypass) => result == "The search ran out of time. There may still be a bypass."
     :ran_out(:time, :shorter_bypass) =>
       result == "The search ran out of time. There may be a shorter bypass than this one."
     :ran_out(:memory, :shortcut) =>
       result == "The search ran out of memory. There may still be a shortcut."
     :ran_out(:memory, :fewer_moves) => result
       == "The search ran out of memory. No way has fewer pushes, but one may have fewer moves."
-    :good_news(:shortcut) =>
+    :ran_out(:memory, :bypass) =>
+      result == "The search ran out of memory. There may still be a bypass."
+    :good_news(news) if news.ruled_out is :shortcut =>
       result == "Your solution is the shortest. No way has fewer pushes, or as many in fewer moves."
+    :good_news(_) => result == "Your trick holds. Every solution makes every marked push."
     else => result.starts_with(headline(answer))
   }
-
-  claim result.starts_with("Your trick holds.") == (answer is :good_news(:bypass))
 
   "{headline(answer)} {detail(answer)}"
 }
 
+spec fn rules_out(answer: Answer, sought: Sought) -> Bool {
+  answer is :good_news(news) and news.ruled_out == sought
+}
+
 fn headline(answer: Answer) -> Str {
-  claim (result == "Your solution is the shortest.") == (answer is :good_news(:shortcut))
+  claim (result == "Your solution is the shortest.") == rules_out(answer, :shortcut)
+  claim (result == "Your trick holds.") == rules_out(answer, :bypass)
   claim (result == "The search ran out of time.") == (answer is :ran_out(:time, _))
 
   match answer {
     :shortcut(_) => "There's a shortcut!"
     :bypass(_, _) => "There's a bypass!"
-    :good_news(:shortcut) => "Your solution is the shortest."
-    :good_news(:bypass) => "Your trick holds."
+    :good_news(news) => match news.ruled_out {
+      :shortcut => "Your solution is the shortest."
+      :bypass => "Your trick holds."
+    }
     :ran_out(:time, _) => "The search ran out of time."
     :ran_out(:memory, _) => "The search ran out of memory."
   }
@@ -54,8 +63,10 @@ fn detail(answer: Answer) -> Text {
   match answer {
     :shortcut(shortcut) => describe_shortcut(shortcut)
     :bypass(bypass, _) => describe_bypass(bypass)
-    :good_news(:shortcut) => "No way has fewer pushes, or as many in fewer moves."
-    :good_news(:bypass) => "Every solution makes every marked push."
+    :good_news(news) => match news.ruled_out {
+      :shortcut => "No way has fewer pushes, or as many in fewer moves."
+      :bypass => "Every solution makes every marked push."
+    }
     :ran_out(_, doubt) => describe_doubt(doubt)
   }
 }

@@ -1,3 +1,4 @@
+import ./good_news { GoodNews }
 import ./puzzle { Score }
 import ./sketches { puzzle_of }
 import ./trick { Fate }
@@ -23,6 +24,6 @@ test "with a trick, a shortcut is described by what it does with that" {
 }
 
 test "a solution that nothing beats is called shortest" {
-  expect verdict(:good_news(:shortcut))
+  expect verdict(:good_news(GoodNews { ruled_out: :shortcut, spare: Set() }))
     == "Your solution is the shortest. No way has fewer pushes, or as many in fewer moves."
 }

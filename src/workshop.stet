@@ -1,16 +1,18 @@
 // The author's tools, and what each does to the draft.
+part proofs/workshop
+
 import ./collection { Entry }
 import ./distances
 import ./draft { Draft, Edit }
 import ./grid { Direction, Square }
-import ./inquiry { Inquiry, Seeker, Sought }
+import ./inquiry { Inquiry, Seeker }
 import ./puzzle { Puzzle }
-import ./recording { Recording, replay, walked }
+import ./recording { Recording, replay }
 import ./room { Length, Room, Tile }
-import ./rules { Position, is_solved }
+import ./rules { Position }
 import ./search { Limits }
-import ./spare { good_news_outlasts_walls, is_spare, shares_good_news, spare_floor }
-import ./trick
+import ./spare { is_spare }
+import ./trick { Sought }
 import ./wording
 
 pub type Mode = drawing | pulling
@@ -31,9 +33,6 @@ pub type Workshop {
   rewound: Size = 0,
   // What's known about shortcuts or bypasses in the draft as it is now.
   pub readonly inquiry: Inquiry = :unasked,
-  // While the answer is good news, this is the floor that was spare when the search ran. It leaves
-  // out the walls that stood then, since taking one off could open a way that was never tried.
-  spare: Set<Square> = Set(),
   // The answer to the last key, if it needs one.
   pub notice: Text = "",
 }
@@ -42,12 +41,6 @@ pub type Workshop {
   claim if @inquiry is not :unasked {
     @draft.recording.puzzle(@draft.room) is some(made)
       and @inquiry.is_true_of(made, @draft.recording)
-  }
-  // Good news would be true whichever of the spare squares had walls.
-  claim if @inquiry is :answered(:good_news(_)) {
-    every square in @spare { not @draft.room.goals.has(square) } and every room: Room {
-      if room.matches(@draft.room, @spare) { stands_in(room, @inquiry, @draft.recording, @spare) }
-    }
   }
   // No tool costs the author a step, apart from those that are meant to.
   claim every pub method except [cut, undo, redo, adopt] {
@@ -61,17 +54,6 @@ pub type Workshop {
   claim every pub method except [start_search, continue_search, stop_search] {
     if identical(@draft, old @draft) { identical(@inquiry, old @inquiry) }
   }
-
-// The recording makes a puzzle in this room, the good news is true of that, and `spare` has all the
-// spare floor that's left.
-spec fn stands_in(room: Room, news: Inquiry, walk: Recording, spare: Set<Square>) -> Bool {
-  walked(room, walk.origin, walk.steps) is some(start)
-    and not is_solved(room, start)
-    and every square: Square { spare.has(square) or not is_spare(square, room, walk) }
-    and every made: Puzzle {
-      if identical(made.room, room) and walk.leads_to(made) { news.is_true_of(made, walk) }
-    }
-}
 
 // If the wall went on spare floor, the recording is whole and unchanged, and good news stays.
 spec fn Workshop.lost_nothing_to(self, wall: Square, before: Workshop) -> Bool {
@@ -134,42 +116,22 @@ pub fn Workshop.redo(edit self) {
   @revise(:redo)
 }
 
-fn Workshop.answer_outlasts(self, change: Edit) -> Bool {
-  @inquiry is :answered(:good_news(_))
-    and change is :paint(square, :wall | :floor)
-    and @spare.has(square)
-}
-
 // Every change to the draft goes through here, so that nothing worked out from it goes stale.
 fn Workshop.revise(edit self, take revision: Revision) {
   keeps_answer = match revision {
-    :change(change) => @answer_outlasts(change)
-    :undo => @answer_outlasts(@draft.next_undo() else return)
-    :redo => @answer_outlasts(@draft.next_redo() else return)
+    :change(change) => @inquiry.outlasts(change)
+    :undo => @inquiry.outlasts(@draft.next_undo() else return)
+    :redo => @inquiry.outlasts(@draft.next_redo() else return)
   }
 
   room = @draft.room
-  spec walk = @draft.recording
   match take revision {
     :change(change) => @draft.change(change)
     :undo => @draft.undo()
     :redo => @draft.redo()
   }
 
-  proof if keeps_answer {
-    prove @draft.recording == walk
-    prove @draft.room.matches(room, @spare)
-    prove stands_in(@draft.room, @inquiry, walk, @spare)
-
-    prove if @draft.recording.puzzle(@draft.room) returns finished {
-      finished is some(made) and walk.leads_to(made) and identical(made.room, @draft.room)
-    }
-  }
-
-  proof if @draft.room == room {
-    distances.equal_rooms_share_dead_squares(room, @draft.room, @dead)
-  }
-
+  proof findings_carry_over(old self, @draft, keeps_answer)
   if @draft.room != room { @dead = distances.dead_squares(@draft.room) }
   @cursor.x = min(@cursor.x, @draft.room.width - 1)
   @cursor.y = min(@cursor.y, @draft.room.height - 1)
@@ -335,19 +297,6 @@ pub fn Workshop.continue_search(edit self, now: Duration) {
   answer = seeker.advance(now - started, @draft.recording) else return
   if answer is :bypass(_, true) { @notice = wording.verdict(:ran_out(:time, :shorter_bypass)) }
   @inquiry = :answered(answer)
-
-  if @inquiry is :answered(:good_news(_)) {
-    @spare = spare_floor(@draft.room, @draft.recording)
-    proof if @draft.recording.puzzle(@draft.room) is some(made) {
-      prove every walled: Puzzle {
-        if walled.room.matches(@draft.room, @spare) and @draft.recording.leads_to(walled) {
-          shares_good_news(walled, made)
-        }
-      } by {
-        good_news_outlasts_walls(made, walled, @draft.recording)
-      }
-    }
-  }
 }
 
 pub fn Workshop.stop_search(edit self) {

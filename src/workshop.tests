@@ -106,6 +106,11 @@ fn is_walled_up(draft: Draft, room: Room, walk: Recording) -> Bool {
   draft.room == walled and draft.recording == walk
 }
 
+// Returns what the answer says there's none of, if it's good news.
+fn Workshop.ruled_out(self) -> Sought? {
+  if @inquiry is :answered(:good_news(news)) { news.ruled_out } else { none }
+}
+
 fn Workshop.fiddle(edit self, edit rng: random.Rng) {
   direction = Direction.all[rng.below(4)]
   match rng.below(40) {
@@ -135,8 +140,7 @@ test "good news lasts just as long as only spare floor is walled, and is true al
     while shop.is_searching() { shop.continue_search(0s) }
     if shop.inquiry is :answered(:shortcut(shortcut)) { shop.adopt(shortcut.puzzle) }
 
-    is_shortest = shop.inquiry is :answered(:good_news(:shortcut))
-    if not is_shortest and shop.inquiry is not :answered(:good_news(:bypass)) { continue }
+    ruled_out = shop.ruled_out() else continue
     searched = copy shop.draft
     for _ in 0..30 {
       shop.fiddle(edit rng)
@@ -148,10 +152,10 @@ test "good news lasts just as long as only spare floor is walled, and is true al
       }
 
       made = shop.draft.recording.puzzle(shop.draft.room) else panic("the recording is whole")
-      if is_shortest {
-        expect shop.inquiry is :answered(:good_news(:shortcut)) and best_score(made) == made.score()
+      expect shop.ruled_out() == ruled_out
+      if ruled_out is :shortcut {
+        expect best_score(made) == made.score()
       } else {
-        expect shop.inquiry is :answered(:good_news(:bypass))
         expect made.trick.all(mark => best_score(made, mark.push) is none)
       }
     }

@@ -2,10 +2,10 @@
 import extra/term_ui as ui
 import ./board { Overlay }
 import ./draft { Draft }
-import ./inquiry { Sought }
 import ./puzzle { Puzzle }
 import ./recording { Break }
 import ./search_view
+import ./trick { Sought }
 import ./widgets { Arrow, command }
 import ./workshop { Workshop }
 
