@@ -1,5 +1,5 @@
-// The author's tools, and what each does to the draft.
-part proofs/workshop
+// A draft and what's known about it, which every edit keeps in step. The tools are in its parts.
+part workshop/drawing, workshop/pulling, workshop/searching, proofs/workshop
 
 import ./collection { Entry }
 import ./distances
@@ -139,104 +139,6 @@ fn Workshop.revise(edit self, take revision: Revision) {
   if not keeps_answer { @inquiry = :unasked }
 }
 
-pub fn Workshop.move_cursor(edit self, direction: Direction) {
-  claim if old @pen is some(:wall) { @lost_nothing_to((old @cursor).next(direction), old self) }
-
-  if not @draft.room.contains(@cursor.next(direction)) { return }
-  @cursor = @cursor.next(direction)
-  if @pen is some(tile) { @paint(tile) }
-}
-
-// Paints the tile under the cursor, or erases it if it's there already.
-pub fn Workshop.toggle(edit self, tile: Tile) {
-  claim if tile is :wall { @lost_nothing_to(old @cursor, old self) }
-
-  @pen = none
-  @paint(if @draft.room.tile(@cursor) == tile { :floor } else { tile })
-}
-
-pub fn Workshop.toggle_pen(edit self) {
-  @pen = if @pen is none { @draft.room.tile(@cursor) } else { none }
-}
-
-fn Workshop.paint(edit self, tile: Tile) {
-  if @draft.room.tile(@cursor) != tile { @change(:paint(@cursor, tile)) }
-}
-
-pub fn Workshop.grow(edit self, columns: Int, rows: Int) {
-  width = Length.of(@draft.room.width + columns) else return
-  height = Length.of(@draft.room.height + rows) else return
-  @change(:resize(width, height, []))
-}
-
-pub fn Workshop.place_figure(edit self) {
-  if @draft.room.tile(@cursor) is not :floor {
-    @notice = "The figure has to start on bare floor, since every goal starts with a crate."
-  } else if @cursor != @draft.recording.origin {
-    @change(:set_origin(@cursor))
-  }
-}
-
-pub fn Workshop.walk(edit self, direction: Direction) {
-  if @draft.end.broken?.step == 0 {
-    @notice = if @draft.recording.steps.is_empty() {
-      "First press Tab, and then f on bare floor, to start the figure there."
-    } else {
-      "First clear the square that the figure starts on, or undo with u."
-    }
-  } else if @shown_steps() < @draft.recording.steps.size {
-    @notice = "To walk on from here, first press x to cut off the later steps."
-  } else if @draft.next_step(direction, @is_gripping) is some(step) {
-    // No solution needs the walk to the first crate, so a wall across that shouldn't break
-    // anything.
-    if @draft.recording.steps.is_empty() and not step.pulls {
-      @change(:set_origin(@draft.recording.origin.next(direction)))
-    } else {
-      @change(:add_steps([step]))
-    }
-  }
-}
-
-pub fn Workshop.shown_steps(self) -> Size { @draft.sound_steps() - @rewound }
-
-pub fn Workshop.shown_position(self) -> Position {
-  if @rewound == 0 { return @draft.end.position }
-  replay(@draft.room, @draft.recording.origin, @draft.recording.steps[..@shown_steps()]).position
-}
-
-pub fn Workshop.look_earlier(edit self) {
-  if @shown_steps() > 0 { @rewound += 1 }
-}
-
-pub fn Workshop.look_later(edit self) {
-  if @rewound > 0 { @rewound -= 1 }
-}
-
-pub fn Workshop.cut(edit self) {
-  if @shown_steps() < @draft.recording.steps.size { @change(:cut_after(@shown_steps())) }
-}
-
-// Marks or unmarks the step that the author is looking at, and stays on it.
-pub fn Workshop.toggle_mark(edit self) {
-  claim if 1 <= (old self).shown_steps() <= (old @draft).left_out_steps() {
-    identical(@draft, old @draft)
-  }
-
-  if 1 <= @shown_steps() <= @draft.left_out_steps() {
-    @notice = "That step isn't in your solution."
-    return
-  }
-
-  if @shown_steps() == 0 or not @draft.recording.steps[@shown_steps() - 1].pulls {
-    @notice = "Only a pull can be part of the trick."
-    return
-  }
-
-  rewound = @rewound
-  @change(:toggle_mark(@shown_steps() - 1))
-  @rewound = rewound
-}
-
 // Returns the draft as a puzzle, or leaves a notice of why it isn't one yet.
 pub fn Workshop.finished_puzzle(edit self) -> Puzzle? {
   made = @draft.recording.puzzle(@draft.room)
@@ -260,54 +162,4 @@ pub fn Workshop.left_out_warning(self) -> Text? {
   count = @draft.left_out_steps()
   if count == 0 { return none }
   "Your solution leaves out steps 1 to {count}. Saving doesn't keep them."
-}
-
-// Here and in `continue_search`, `now` is the time since the program started.
-pub fn Workshop.start_search(edit self, sought: Sought, limits: Limits, now: Duration) {
-  made = @finished_puzzle() else return
-  if sought is :bypass and made.trick.is_empty() {
-    @notice = "First mark your trick with t."
-  } else {
-    @inquiry = :running(Seeker(sought, made, limits), now)
-  }
-}
-
-pub fn Workshop.is_searching(self) -> Bool { @inquiry is :running(_, _) }
-
-pub fn Workshop.continue_search(edit self, now: Duration) {
-  // A search whose time is up says so, even if it shows a bypass. No other says so.
-  claim if old @inquiry is :running(seeker, started) {
-    if now - started < seeker.limits().time {
-      @inquiry is not :answered(:ran_out(:time, _))
-    } else if seeker is :shortcut(_) {
-      @inquiry is :answered(:ran_out(:time, :shortcut | :fewer_moves))
-    } else {
-      @inquiry is :answered(:ran_out(:time, :bypass))
-        or (@inquiry is :answered(:bypass(_, _))
-          and @notice == "The search ran out of time. There may be a shorter bypass than this one.")
-    }
-  }
-
-  // One that goes on is given no more time.
-  claim if old @inquiry is :running(seeker, started) and @inquiry is :running(later, since) {
-    since == started and later.limits() == seeker.limits()
-  }
-
-  :running(seeker, started) = edit @inquiry else return
-  answer = seeker.advance(now - started, @draft.recording) else return
-  if answer is :bypass(_, true) { @notice = wording.verdict(:ran_out(:time, :shorter_bypass)) }
-  @inquiry = :answered(answer)
-}
-
-pub fn Workshop.stop_search(edit self) {
-  :running(seeker, _) = @inquiry else return
-  @notice = wording.stopped(seeker.sought())
-  @inquiry = :unasked
-}
-
-// Makes another solution the recording, with as much of the trick as it keeps.
-pub fn Workshop.adopt(edit self, shortcut: Puzzle) {
-  made = @draft.recording.puzzle(@draft.room) else panic("only a puzzle has a shortcut")
-  @change(:set_recording(Recording.of(trick.carry_over(shortcut, made))))
-  @notice = "That's your solution now. Search again to see whether it can be beaten."
 }
