@@ -43,7 +43,6 @@ proof fn walk_fits(room: Room, origin: Square, steps: [Step]) {
 
   if steps.size > 0 and walked(room, origin, steps[..steps.size - 1]) is some(before) {
     walk_fits(room, origin, steps[..steps.size - 1])
-    step_is_undone(room, before, steps[steps.size - 1])
   }
 }
 
