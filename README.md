@@ -1,69 +1,57 @@
 # Crates
 
-A terminal workshop for crate-pushing puzzles that are built backward. You draw the solved room, and then walk a figure that pulls the crates off their goals. Wherever you stop is a puzzle, and your walk in reverse is its solution.
+Crates is a terminal workshop for making crate-pushing puzzles that are sure to have a solution. You draw the solved room, and then walk a figure backward, pulling the crates off their goals. Wherever you stop is a puzzle, and your walk in reverse solves it. The program can then look for easier ways through your room, and it saves finished rooms as a collection that you can play.
+
+## Your first room
+Build the program and start it, in a terminal of at least 80 by 24. Every screen lists its keys.
 
     stet build
-    cp samples.json crates.json    # optional: four rooms to start with
     tmp/main
 
-Rooms are kept in crates.json, as walled rectangles in the usual Sokoban notation, each with its solution and its marked moves. `tmp/main mine.json --search-time 30s` uses another file, and gives each search more than the usual 5 seconds. A search also stops at about 500 MB. The screen fits 80 by 24, and lists its keys.
+1. Press `n` for a new room, and `g` to put a goal under the cursor. Every goal starts with a crate on it.
+2. Press → and then `f`, to stand the figure beside the crate.
+3. Press Tab to start pulling, and then → ↓ ← ↓ ← ↑ ←. You've pulled the crate three times.
+4. Press `s` to search. The answer begins "There's a shortcut! It takes 3 moves, 1 push". Press `a` to make that your solution.
+5. Press Enter, type `First`, and press Enter again. The screen says "Saved, with a solution of 3 moves, 1 push.", and the room is now in crates.json.
+6. Press Esc to see the collection, and Enter to play your room, which ↓ → ↑ solves. Press Esc and then `q` to quit.
+
+To try four ready-made rooms, run `cp samples.json more.json` and then `tmp/main more.json`. A collection holds each room in the usual Sokoban notation, with its solution and its marked moves.
 
 ## Building a room
-1. Press `n`. Move the cursor with the arrows, and draw walls with `w` and goals with `g`. Squares from which no crate could return are shaded. `f` puts the figure under the cursor.
-2. Press Tab, and back away from a crate to pull it. Space lets go, and grips again. The recording begins with your first pull.
-3. Tab goes back to drawing at any time. If an edit breaks the recording, you see the first step affected, and the square is marked. Mend the room, undo with `u`, or cut the recording there with `x`.
-4. Press `s` to seek a shortcut: a solution with fewer pushes, or as many pushes and fewer moves. `v` shows it, and `a` adopts it.
-5. While pulling, look back with `,` and press `t` to mark the pulls that are your trick. They show as double arrows, such as ⇒.
-6. Press `b` to seek a bypass: a solution, however long, that never makes one of the marked pushes. `v` shows it. Squares that it uses and you don't are dotted, and a wall on any of them stops it.
-7. Once your solution is the shortest, or your trick holds, wall up the floor that your recording never touches. That answer stays while those walls go on and come off. Any other edit withdraws it, even taking off a wall that stood during the search.
-8. Press `p` to play the room, and Enter to save it.
+**Draw.** Move the cursor with the arrows, and draw walls with `w` and goals with `g`. Squares from which no crate could return are shaded.
 
-If your recording passes through the solved room again, the solution leaves out the steps before that, and the workshop and "Save as" tell you which. They aren't saved. Their marks are hidden, can't be changed and aren't part of your trick, for as long as they're left out.
+**Pull.** Tab switches between drawing and pulling. Back away from a crate to pull it, and press Space to let go or grip again. The recording begins with your first pull. If a later edit breaks it, you see the first step affected, and the square is marked. You can mend the room, undo with `u`, or cut the recording there with `x`.
 
-Only finished rooms are written to disk. Esc and Ctrl-C ask before they drop an unsaved draft, but closing the terminal loses it.
+If your recording passes through the solved room again, the solution leaves out the steps before that, and the workshop and "Save as" tell you which. Those steps aren't saved, and their marks are hidden and don't count.
 
-A key with Alt does nothing. A terminal sends it as Esc and then the key, so an Esc that's followed within about 50 ms by another key is taken for Alt, and both are ignored. If a slow connection splits the two by more than that, they count as Esc and a plain key. Alt with a key that the program can't make out at all, such as the keypad's 5 with Num Lock off, may also count as Esc.
+**Look for a shortcut.** Press `s` to seek a shorter solution, which is one with fewer pushes, or as many pushes and fewer moves. `v` shows it, and `a` adopts it.
 
-For a first room, try `n` `g` → `f` Tab → ↓ ← ↓ ← ↑ ← `s`. You've pulled three times, and the search finds that one push will do.
+**Protect your trick.** Your trick is the pushes that you want every player to need. While pulling, look back with `,` and press `t` to mark a pull, which then shows as a double arrow, such as ⇒. Press `b` to seek a bypass, which is a solution, however long, that never makes one of the marked pushes. `v` shows it. The squares that it uses and you don't are dotted, and a wall on any of them stops it.
 
-## How far to trust it
-**Proved of rooms and recordings**
-- Every finished room has a solution that's legal move for move, and that solves it on the last move.
-- Every unbroken recording that leaves a crate off the goals reverses into such a solution.
-- A finished room's trick is pushes of its solution, in rising order. For a draft, they're just the moves that undo its marked steps, apart from steps that are left out.
-- While you have a solution, the steps shown as marked are just its trick. The steps that it leaves out are counted correctly, there's a warning just when there are some, and marking one changes nothing in the draft. The warning's words, and where it's drawn, are only tested.
-- A draft always knows whether its recording is broken. The step that it names can't be taken, and every earlier one can. It keeps the position just before that step, and marks the square that stops the step.
-- While you build, only cutting, undoing, redoing and adopting a shortcut can drop a step. Only those and marking can change a step's mark.
-- No crate can get from a shaded square to a goal, whatever edits have been made.
-- Adding a room to the list of rooms keeps every other, except one of the same name that it was told to replace. Deleting one keeps every other.
+**Finish.** Once your solution is the shortest, or your trick holds, you can wall up the floor that your recording never touches without losing that answer. Press `p` to play the room, and Enter to save it.
 
-**Proved of searches**
+## Limits
+- A search stops after 5 seconds, or at about 500 MB. To give it longer, run `tmp/main --search-time 30s`.
+- Only finished rooms are written to disk. Esc and Ctrl-C ask before they drop an unsaved room, but closing the terminal loses it.
+- A key with Alt does nothing. A terminal sends it as Esc and then the key, so an Esc that's followed within about 50 ms by another key is taken for Alt, and both are ignored. If a slow connection splits the two by more than that, they count as Esc and a plain key. Alt with a key that the program can't make out, such as the keypad's 5 with Num Lock off, may also count as Esc.
 
-One solution is shorter than another if it has fewer pushes, or as many pushes and fewer moves.
-- Your solution is called the shortest only if none is shorter.
-- A shortcut solves the same room from the same start, and is shorter than your solution. It saves a push if any solution does.
-- Until a search for a shortcut has used half of its time or memory, the one that it shows is the shortest of all.
-- You're told that your trick holds only if every solution makes every marked push.
-- A bypass solves the same room from the same start, and skips a marked push. The step that's named, for a bypass or a shortcut, is the lowest marked one that it skips. A shortcut is said to keep the trick only if it skips none.
-- A bypass is the shortest there is, unless the search has begun to settle for any. That it only does so once half of its time or memory is gone is only tested.
-- A wall on a dotted square stops that bypass, and doesn't break the recording.
-- A search whose time is up says so, and still shows a bypass if it had found one. One that runs out of time or memory says which, and says that no way has fewer pushes only if that's true.
-- Any answer is true of the draft as it is now, even if you've added walls since. Only an edit, or starting or stopping a search, ends a search or withdraws its answer.
-- A wall on floor that an unbroken recording never touches leaves it unbroken, with the same steps and marks. It also keeps the answer that your solution is the shortest, or that your trick holds. That goes for a wall from `w`, dragging, undoing or redoing.
+## What is proved, and what is only tested
+`stet prove` proves these rules for every room:
+- Every finished room has a solution that's legal move for move, and ends with every crate on a goal.
+- When an edit breaks your recording, the step that's named is the first that can't be taken. Only cutting, undoing, redoing and adopting a shortcut can drop a step.
+- No crate can get from a shaded square to a goal.
+- While you have a solution, the steps shown as marked are just its trick, and there's a warning if it leaves out any steps.
+- A shortcut solves your room, and is shorter than your solution. A bypass solves it too, and skips the step that it names. A wall on a dotted square stops that bypass, and doesn't break your recording.
+- You're told that your solution is the shortest, or that your trick holds, only if that's true of the room as it is now. A wall on floor that your recording never touches costs you neither the answer nor the recording.
+- A search whose time is up says so, and rules out no more than it has tried.
+- Adding a room to the list of rooms, or deleting one, keeps every other room that it wasn't told to replace.
 
-The proofs stop at what's handed to the screen and to the file. They share the code's definitions of an open square and a solved room, which are only tested. They take a search's own estimate of its memory on trust. They don't show that a search ends, or that nothing panics. A panic would end the program, and lose an unsaved draft.
+Each solution is also replayed whenever the file is read, and again just before it's written.
 
-**Checked every time**
-- Each solution is replayed when the file is read, and again from the bytes that are about to be written. The compiler checks that only the function which does that writes files.
+The proofs stop at what's handed to the screen and to the file. They don't show that a search ends, or that the program never crashes, which would lose an unsaved room. They take on trust a search's estimate of its memory, and the code's own definitions of an open square and a solved room.
 
-**Only tested**
-- That every square from which a lone crate can't return is shaded, and that a search with time to spare reaches an answer. Both are compared with trying every move, on small random rooms.
-- That a mark that's slow to settle doesn't hide another's quick bypass, and that the marks share one limit on memory.
-- That every square which a bypass uses and the recording never touches is dotted.
-- That taking a new wall off spare floor again keeps the answer that your solution is the shortest or that your trick holds, and that every other edit withdraws it.
-- That a room and its trick read back from the file as they were saved, and that the file survives crashes, a failing disk, and saves and deletes at the same time.
-- That a save or a delete gives up on a busy file, and that the undo history stays small.
-- Undo and redo, and turning a solution back into a recording, to edit a room or adopt a shortcut, including where its marks go. So it's only tested that adopting shortcuts never leads in a circle.
-- That a key with Alt does nothing, on every screen.
-- That you're warned before you replace a room that another window has changed since you saw it.
-- The screens and keys, including where a break, the trick's marks, the dots and the shading are drawn, the words that describe an obstacle, a shortcut or a bypass, the clock that the search is given, and asking before a room is replaced or deleted, or Esc or Ctrl-C drops a draft.
+These parts are only tested, which `stet test --scripts` does:
+- The screens and keys are tested, including Alt, the clock that a search is given, and the questions and warnings that come before work is replaced, deleted or dropped.
+- The file is tested to read back as it was saved, and to survive crashes, a failing disk and several windows at once.
+- Undo and redo are tested, and so is turning a solution back into a recording, to edit a room or adopt a shortcut.
+- Small random rooms are compared with trying every move, to test that no square which should be shaded or dotted is missed, and that a search with time to spare finds the best answer.

@@ -66,7 +66,26 @@ fn save_field() {
   io.save("crates.json", `{"rooms":[` + room + "]}")
 }
 
+// The example in README.md, a step at a time.
+fn build_first_room() {
+  (up, down, right, left) = ("\x1b[A", "\x1b[B", "\x1b[C", "\x1b[D")
+  session(
+    [
+      ("", "0 rooms"),
+      ("ng{right}f\t{right}{down}{left}{down}{left}{up}{left}", "Step 7 of 7"),
+      ("s", "There's a shortcut! It takes 3 moves, 1 push"),
+      ("a\rFirst\r", "Saved, with a solution of 3 moves, 1 push."),
+      ("\x1b", "1 room"),
+      ("\r{down}{right}{up}", "Solved!"),
+      ("\x1b", "1 room"),
+    ],
+    search_time: "5s",
+  )
+  io.remove("crates.json")
+}
+
 fn main() {
+  build_first_room()
   session([("", "0 rooms"), ("ng\x1b[Cf\t\x1b[C\rHall\r", "Saved"), ("\x1b", "1 room")])
   session([("", "Hall"), ("\r\x1b[D", "Solved!"), ("\x1b", "1 room")])
   session([("", "Hall"), ("e\tt\r\r", "Saved"), ("\x1b", "1 room")])
